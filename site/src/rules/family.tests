@@ -1,0 +1,36 @@
+import ./samples { profile, sharp, soft }
+
+// Ada and Ben have Cora, who has Eve with Dan and adopts Fay.
+fn three_generations() -> Family {
+  var family = Family()
+  ada = family.welcome(profile("Ada", 1860), sharp, :founder)
+  ben = family.welcome(profile("Ben", 1860), soft, :partner_of(ada))
+  first = Birth { mother: ada, father: ben, nose: :mother, jaw: :father, brows: :mother }
+  cora = family.add_baby(profile("Cora", 1885), first)
+  dan = family.welcome(profile("Dan", 1885), soft, :partner_of(cora))
+  second = Birth { mother: cora, father: dan, nose: :mother, jaw: :mother, brows: :father }
+  _ = family.add_baby(profile("Eve", 1910), second)
+  _ = family.welcome(profile("Fay", 1912), sharp, :adopted_by([cora, dan]))
+  family
+}
+
+fn names_on_trail(start: Id, bone: Bone) -> Text {
+  family = three_generations()
+  family.bone_trail(start, bone).map(id => family.name(id)).join(" ")
+}
+
+test "a baby has each bone from the side that gave it" {
+  people = three_generations().people
+  expect people[2].bones == Bones { nose: :hawk, jaw: :round, brows: :winged }
+  expect people[4].bones == Bones { nose: :hawk, jaw: :round, brows: :arched }
+}
+
+test "a bone is followed through the parent who gave it, even if the other has one like it" {
+  expect names_on_trail(4, :nose) == "Eve Cora Ada"
+  expect names_on_trail(4, :jaw) == "Eve Cora Ben"
+  expect names_on_trail(4, :brows) == "Eve Dan"
+}
+
+test "an adopted child's nose isn't traced to a mother who happens to have the same one" {
+  expect names_on_trail(5, :nose) == "Fay"
+}
