@@ -1,5 +1,4 @@
 // The parts of a face that a person is born with.
-import json { Json }
 
 pub type Bone = nose | jaw | brows
 
@@ -8,7 +7,6 @@ pub type Jaw = round | square | pointed | lantern | cleft | heavy
 pub type Brows = level | arched | bushy | joined | winged | sloping
 
 pub data Bones { nose: Nose, jaw: Jaw, brows: Brows }
-Bones is Json
 
 pub fn Bones.shares(self, other: Bones, bone: Bone) -> Bool {
   match bone {

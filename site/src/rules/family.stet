@@ -14,7 +14,7 @@ pub type Family { pub readonly people: List<Person> }
     }
   }
 
-Family is Json
+pub Family is Json
 
 pub fn Family.new() -> Family { Family { people: [] } }
 

@@ -1,5 +1,4 @@
 // What is true of a person for life. Whatever changes with the years is in their portraits.
-import json { Json }
 import ./bones { Bone, Bones }
 
 // A person's place in the family's list.
@@ -45,7 +44,6 @@ pub type Arrival = founder | partner_of(Id) | adopted_by(List<Id>)
 pub type Origin = born(Birth) | arrived(Arrival)
 
 pub data Person { key id: Id, profile: Profile, bones: Bones, origin: Origin }
-Person is Json
 
 pub fn Person.has_birth_parent(self, parent: Id) -> Bool {
   @origin is :born(birth) and (parent == birth.mother or parent == birth.father)

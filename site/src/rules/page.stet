@@ -1,0 +1,35 @@
+// One page of the album: who lived where for five years, and how they looked at the end of them.
+import ./habits { Expression, Lines, Pursuit }
+import ./person { Id }
+
+pub const first_year = 1890
+pub const years_a_page = 5
+pub const childhood_years = 15
+
+pub table Home | label: Str           | phrase: Str {
+  house        | "Linden Street"      | "Linden Street"
+  flat         | "The attic flat"     | "the attic flat"
+  cottage      | "The harbor cottage" | "the harbor cottage"
+  farm         | "The hill farm"      | "the hill farm"
+}
+
+pub data Portrait { key person: Id, age: Int, home: Home, expression: Expression, lines: Lines }
+
+pub data Adult { portrait: Portrait, pursuit: Pursuit }
+
+// `children` are those who spent any part of the five years in childhood.
+pub data Page { year: Int, adults: List<Adult>, children: List<Portrait> }
+
+pub fn year_of(page_number: Size) -> Int { first_year + years_a_page * page_number }
+
+pub fn Page.portraits(self) -> List<Portrait> { @adults.map(adult => adult.portrait) + @children }
+
+pub fn Page.adult(self, id: Id) -> Adult? {
+  @adults.first_where(adult => adult.portrait.person == id)
+}
+
+pub fn Page.child(self, id: Id) -> Portrait? { @children.first_where(child => child.person == id) }
+
+pub fn Page.portrait(self, id: Id) -> Portrait? {
+  if @adult(id) is some(adult) { adult.portrait } else { @child(id) }
+}
