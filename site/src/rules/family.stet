@@ -20,6 +20,8 @@ pub fn Family.new() -> Family { Family { people: [] } }
 
 pub fn Family.name(self, id: Id) -> Str { @people[id].profile.name }
 
+pub fn Family.age(self, id: Id, year: Int) -> Int { year - @people[id].profile.born }
+
 pub fn Family.welcome(edit self, profile: Profile, features: Bones, arrival: Arrival) -> Id {
   claim result == old @people.size
   claim @people

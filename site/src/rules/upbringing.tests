@@ -1,5 +1,4 @@
 import ./habits { Lines, Pursuit }
-import ./page { Portrait }
 
 fn adult(person: Id, home: Home, pursuit: Pursuit) -> Adult {
   expression = pursuit.expression else :grin

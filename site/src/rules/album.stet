@@ -1,0 +1,80 @@
+// The album, with the rules that hold for every page of it.
+import json { Json }
+import ./bones { Bones }
+import ./family { Family }
+import ./page { Home, Page, year_of }
+import ./person { Arrival, Birth, Id, Person, Profile }
+import ./sitting { Stay, has_true_age, is_still_child, next_page }
+import ./upbringing { copies_most_seen }
+
+pub type Album { pub readonly family: Family, pub readonly pages: List<Page> }
+  // The pages are five years apart, and everyone's age agrees with the page's year.
+  claim every number, it in @pages { it.year == 1890 + 5 * number }
+  claim every it in @pages {
+    every adult in it.adults { has_true_age(adult.portrait, @family, it.year) }
+  }
+  claim every it in @pages {
+    every child in it.children { has_true_age(child, @family, it.year) }
+  }
+  // On each page that's added, a child wears the expression that they've seen most.
+  claim every method {
+    every number in old @pages.size..@pages.size {
+      every child in @pages[number].children {
+        copies_most_seen(@pages[..number], @pages[number].adults, child)
+      }
+    }
+  }
+  // No child escapes that rule by being counted among the adults.
+  claim every it in @pages {
+    every adult in it.adults { adult.portrait.age >= 20 }
+  }
+  // Earlier photographs never change, and nor do the people in them.
+  claim every method { continues(old self, self) }
+
+pub Album is Json
+
+pub spec fn continues(was: Album, now: Album) -> Bool {
+  was.pages.size <= now.pages.size
+    and now.pages[..was.pages.size] == was.pages
+    and was.family.people.size <= now.family.people.size
+    and now.family.people[..was.family.people.size] == was.family.people
+}
+
+pub type Refusal = not_born(Id) | in_two_places(Id) | children_alone(Home)
+
+pub fn Album.new() -> Album { Album { family: Family(), pages: [] } }
+
+pub fn Album.person(self, id: Id) -> read Person { @family.people[id] }
+
+pub fn Album.name(self, id: Id) -> Str { @family.name(id) }
+
+pub fn Album.next_year(self) -> Int { year_of(@pages.size) }
+
+pub fn Album.welcome(edit self, profile: Profile, features: Bones, arrival: Arrival) -> Id {
+  @family.welcome(profile, features, arrival)
+}
+
+pub fn Album.add_baby(edit self, profile: Profile, birth: Birth) -> Id {
+  @family.add_baby(profile, birth)
+}
+
+pub fn Album.add_page(edit self, stays: [Stay]) {
+  claim if fails { identical(self, old self) } else { @pages.size == old @pages.size + 1 }
+
+  check_stays(@family, stays, @next_year())
+  @pages.push(next_page(@family, @pages, stays))
+}
+
+fn check_stays(relatives: Family, stays: [Stay], year: Int) {
+  var homes_with_adults = Set<Home>()
+  for stay in stays {
+    member = relatives.people.get(stay.person) else fail Refusal.not_born(stay.person)
+    if member.profile.born >= year { fail Refusal.not_born(stay.person) }
+    if stays.count(it => it.person == stay.person) > 1 { fail Refusal.in_two_places(stay.person) }
+    if not is_still_child(year - member.profile.born) { homes_with_adults.add(stay.home) }
+  }
+
+  for stay in stays {
+    if not homes_with_adults.has(stay.home) { fail Refusal.children_alone(stay.home) }
+  }
+}

@@ -1,0 +1,48 @@
+import json
+import ./habits { Expression }
+import ./samples { anton, clara, conductors_album, mina, profile, soft, stay }
+
+fn expressions_of(id: Id) -> List<Expression> {
+  conductors_album().pages.filter_map(it => it.portrait(id)?.expression)
+}
+
+test "ages follow the pages' years" {
+  book = conductors_album()
+  expect book.pages[8].year == 1930
+  expect book.pages.filter_map(it => it.portrait(mina)?.age) == [3, 8, 13, 18, 23]
+}
+
+test "a child copies the parent who is home more, and goes back to that when at ease" {
+  expect expressions_of(clara)[..6] == [:grin, :grin, :grin, :grin, :grin, :smirk]
+}
+
+test "a child who moves takes up a new expression once they've seen more of it" {
+  expect expressions_of(mina) == [:grin, :grimace, :grimace, :grimace, :squint]
+}
+
+test "lines count the years, and a child's dropped expression leaves none" {
+  last = conductors_album().pages[8]
+  expect last.portrait(anton)?.lines.years_of(:grimace) == 80 - 15
+  expect last.portrait(clara)?.lines.years_of(:grin) == 15 + 5
+  expect last.portrait(clara)?.lines.years_of(:smirk) == 20
+  expect last.portrait(mina)?.lines.marks() == some([:grimace, :squint])
+}
+
+test "a page is refused if a child is alone, or someone is on it twice or not yet born" {
+  var book = conductors_album()
+  baby = book.welcome(profile("Pip", 1934), soft, :adopted_by([mina]))
+  unborn = book.welcome(profile("Quin", 1935), soft, :adopted_by([mina]))
+  at_sea = stay(mina, :cottage, :sailing)
+
+  expect book.add_page([at_sea, stay(baby, :farm, :ease)]) fails Refusal.children_alone(:farm)
+  expect book.add_page([at_sea, stay(mina, :farm, :ease)]) fails Refusal.in_two_places(3)
+  expect book.add_page([at_sea, stay(unborn, :cottage, :ease)]) fails Refusal.not_born(5)
+  expect book.add_page([stay(99, :cottage, :ease)]) fails Refusal.not_born(99)
+}
+
+test "a saved album reads back, unless an age or a nose was tampered with" {
+  saved = json.encode(conductors_album())
+  expect json.try_decode<Album>(saved) == conductors_album()
+  expect json.try_decode<Album>(saved.replace(`"age":23`, `"age":24`)) is none
+  expect json.try_decode<Album>(saved.replace(`"nose":"father"`, `"nose":"mother"`)) is none
+}

@@ -1,0 +1,102 @@
+// How five years turn into the next page's portraits.
+import ./family { Family }
+import ./habits { Expression, Lines, Pursuit, strongest }
+import ./page { Adult, Home, Page, Portrait, childhood_years, year_of, years_a_page }
+import ./person { Id }
+import ./upbringing { copies_most_seen, hours_at_home, hours_seen }
+
+// Where someone spends five years, and how. A child's pursuit is ignored.
+pub data Stay { key person: Id, home: Home, pursuit: Pursuit }
+
+pub fn is_still_child(age: Int) -> Bool { age < childhood_years + years_a_page }
+
+pub fn has_true_age(portrait: Portrait, relatives: Family, year: Int) -> Bool {
+  member = relatives.people.get(portrait.person) else return false
+
+  // A saved album is tested by this too, so no numbers may make it overflow.
+  portrait.age > 0 and i128(member.profile.born) + portrait.age == year
+}
+
+pub fn next_page(relatives: Family, earlier: [Page], stays: [Stay]) -> Page {
+  require every stay in stays {
+    stay.person < relatives.people.size
+      and relatives.people[stay.person].profile.born < year_of(earlier.size)
+  }
+
+  claim result.year == year_of(earlier.size)
+  claim every adult in result.adults { has_true_age(adult.portrait, relatives, result.year) }
+  claim every child in result.children { has_true_age(child, relatives, result.year) }
+  claim every child in result.children { copies_most_seen(earlier, result.adults, child) }
+  claim every adult in result.adults { adult.portrait.age >= 20 }
+  claim result.adults.size + result.children.size == stays.size
+
+  year = year_of(earlier.size)
+  adults = stays
+    .filter(stay => not is_still_child(relatives.age(stay.person, year)))
+    .map(
+      stay => portray_adult(
+        last_portrait(earlier, stay.person),
+        stay,
+        relatives.age(stay.person, year),
+      )
+    )
+
+  // The children go second, since they copy what the adults turn out to wear.
+  children = stays
+    .filter(stay => is_still_child(relatives.age(stay.person, year)))
+    .map(stay => portray_child(earlier, adults, stay, relatives.age(stay.person, year)))
+
+  Page { year, adults, children }
+}
+
+fn last_portrait(earlier: [Page], id: Id) -> Portrait? { (try earlier.last()).portrait(id) }
+
+// `before` is their portrait of five years ago, which a newcomer doesn't have.
+pub fn portray_adult(before: Portrait?, stay: Stay, age: Int) -> Adult {
+  claim result.portrait.person == stay.person
+    and result.portrait.home == stay.home
+    and result.portrait.age == age
+  claim if stay.pursuit.expression is some(expression) { result.portrait.expression == expression }
+
+  // Lines never fade, and only those of the expression that was worn get deeper.
+  claim if before is some(was) {
+    every expression: Expression {
+      result.portrait.lines.years_of(expression)
+        == was.lines.years_of(expression)
+          + (if expression == result.portrait.expression { 5 } else { 0 })
+    }
+  }
+
+  expression = stay.pursuit.expression else deepest_habit(before)
+  lines = match before {
+    some(was) => was.lines.deepened(expression, years_a_page)
+    // A newcomer has lived this way ever since childhood.
+    none => Lines().deepened(expression, age - childhood_years)
+  }
+
+  Adult {
+    portrait: Portrait { person: stay.person, age, home: stay.home, expression, lines },
+    pursuit: stay.pursuit,
+  }
+}
+
+fn deepest_habit(before: Portrait?) -> Expression {
+  was = before else return :grin
+  strongest(was.expression, it => was.lines.years_of(it))
+}
+
+fn portray_child(earlier: [Page], adults: [Adult], stay: Stay, age: Int) -> Portrait {
+  claim result.person == stay.person and result.home == stay.home and result.age == age
+  claim copies_most_seen(earlier, adults, result)
+
+  worn = last_portrait(earlier, stay.person)?.expression else Expression.grin
+  expression = strongest(
+    worn,
+    it => hours_seen(earlier, stay.person, it) + hours_at_home(adults, stay.home, age, it),
+  )
+
+  // A child's face keeps nothing of an expression that they've dropped, so the whole of their
+  // childhood counts toward the one that they end up with.
+  lines = Lines().deepened(expression, min(age, childhood_years))
+  Portrait { person: stay.person, age, home: stay.home, expression, lines }
+}
