@@ -1,0 +1,19 @@
+// Who is alive, and how people are related.
+import ../rules/album { Album }
+import ../rules/page { Portrait }
+import ../rules/person { Id }
+
+pub fn is_last_portrait(book: Album, portrait: Portrait) -> Bool {
+  portrait.age >= book.person(portrait.person).profile.lifespan
+}
+
+// The people on the latest page who will live to see the next, with the oldest first.
+pub fn survivors(book: Album) -> List<Portrait> {
+  latest = book.pages.last() else return []
+  latest.portraits().filter(it => not is_last_portrait(book, it)).sorted_by(it => -it.age)
+}
+
+pub fn are_partners(book: Album, one: Id, other: Id) -> Bool {
+  book.person(one).origin == :arrived(:partner_of(other))
+    or book.person(other).origin == :arrived(:partner_of(one))
+}

@@ -1,0 +1,84 @@
+// The choices for the next five years, and what they're allowed to be.
+import ../rules/album { Album }
+import ../rules/habits { Pursuit }
+import ../rules/page { Home, childhood_years, years_a_page }
+import ../rules/person { Id }
+import ./casting { Stranger }
+import ./kin { are_partners, survivors }
+
+// This is as many as fit in a reunion photograph.
+pub const most_living = 18
+
+pub type Hope = partner(Stranger) | baby | adoption
+
+pub data Choice { key person: Id, home: Home, pursuit: Pursuit, hope: Hope? = none }
+
+// There's one choice for each survivor.
+pub data Plan { choices: List<Choice> }
+
+// The plan in which everyone goes on as they are.
+pub fn Plan.unchanged(book: Album) -> Plan {
+  latest = book.pages.last() else return Plan { choices: [] }
+  choices = survivors(book).map(it => Choice {
+    person: it.person,
+    home: it.home,
+    pursuit: latest.adult(it.person)?.pursuit else :ease,
+  })
+
+  Plan { choices }
+}
+
+// Their age on the latest page, which is where the next five years begin.
+pub fn age_now(book: Album, id: Id) -> Int { book.family.age(id, book.next_year() - years_a_page) }
+
+pub fn is_child(book: Album, id: Id) -> Bool { age_now(book, id) < childhood_years }
+
+pub fn Plan.choice(self, id: Id) -> edit Choice? { @choices.first_where(it => it.person == id) }
+
+pub fn Plan.living_in(self, home: Home) -> List<Choice> { @choices.filter(it => it.home == home) }
+
+// How many people the next page will have.
+pub fn Plan.headcount(self) -> Int { @choices.size + @choices.count(it => it.hope is not none) }
+
+pub fn Plan.partner(self, book: Album, id: Id) -> Id? {
+  @choices.first_where(it => are_partners(book, id, it.person))?.person
+}
+
+pub fn Plan.has_children_alone(self, book: Album, home: Home) -> Bool {
+  household = @living_in(home)
+  not household.is_empty() and household.all(it => is_child(book, it.person))
+}
+
+// Whether someone's age and partner allow this hope, if there's room for one more.
+pub fn Plan.allows(self, book: Album, id: Id, hope: Hope) -> Bool {
+  age = age_now(book, id)
+  partner = @partner(book, id)
+  match hope {
+    :partner(_) => 18 <= age < 70 and partner is none
+    :adoption => 21 <= age <= 50
+    :baby => {
+      father = partner else return false
+      18 <= age <= 42
+        and book.person(id).profile.sex == :female
+        and book.person(father).profile.sex == :male
+    }
+  }
+}
+
+pub fn Plan.move(edit self, id: Id, home: Home) {
+  if edit @choice(id) is some(choice) { choice.home = home }
+}
+
+pub fn Plan.take_up(edit self, id: Id, pursuit: Pursuit) {
+  if edit @choice(id) is some(choice) { choice.pursuit = pursuit }
+}
+
+// Does nothing if the hope isn't allowed, or the family is full.
+pub fn Plan.hope_for(edit self, book: Album, id: Id, hope: Hope) {
+  if not @allows(book, id, hope) or @headcount() >= most_living { return }
+  if edit @choice(id) is some(choice) { choice.hope = hope }
+}
+
+pub fn Plan.give_up_hope(edit self, id: Id) {
+  if edit @choice(id) is some(choice) { choice.hope = none }
+}

@@ -1,0 +1,86 @@
+// Lives out a plan, to make the album's next page.
+import random { Rng }
+import ../rules/album { Album }
+import ../rules/page { years_a_page }
+import ../rules/person { Id, Sex }
+import ../rules/sitting { Stay }
+import ./casting { Stranger, baby, pick, stranger }
+import ./plan { Choice, Hope, Plan, age_now }
+
+pub type Occasion = suitors | child | suggestion
+
+// Each person has dice of their own for each occasion, so that changing one person's choice doesn't
+// change what happens to another.
+pub fn dice_for(seed: u32, book: Album, id: Id, occasion: Occasion) -> Rng {
+  random.stream(seed, (book.next_year() * 1000 + id) * Occasion.all.size + Int(occasion))
+}
+
+// Three women and three men of about the same age as `id`.
+pub fn suitors(seed: u32, book: Album, next: Plan, id: Id) -> List<Stranger> {
+  var dice = dice_for(seed, book, id, :suitors)
+  var taken = names_taken(book, next)
+  var found = List<Stranger>()
+  for sex in Sex.all {
+    for _ in 0..3 {
+      age = (age_now(book, id) - 4 + dice.below(9)).clamp(18, 64)
+      suitor = stranger(edit dice, sex, book.next_year() - years_a_page - age, taken)
+      taken.push(suitor.profile.name)
+      found.push(suitor)
+    }
+  }
+
+  found
+}
+
+fn names_taken(book: Album, next: Plan) -> List<Text> {
+  var taken = book.family.people.map(it => it.profile.name)
+  for choice in next.choices {
+    if choice.hope is some(:partner(suitor)) { taken.push(suitor.profile.name) }
+  }
+
+  taken
+}
+
+// The album with one more page. It fails if the plan leaves children alone.
+pub fn turned(seed: u32, book: Album, next: Plan) -> Album {
+  claim if succeeds {
+    album.continues(book, result) and result.pages.size == book.pages.size + 1
+  }
+
+  var later = copy book, stays = List<Stay>()
+  for choice in next.choices {
+    stays.push(Stay { person: choice.person, home: choice.home, pursuit: choice.pursuit })
+    hope = choice.hope else continue
+    var dice = dice_for(seed, book, choice.person, :child)
+    newcomer = fulfill(edit later, edit dice, next, choice.person, hope)
+    pursuit = if hope is :partner(suitor) { suitor.pursuit } else { :ease }
+    stays.push(Stay { person: newcomer, home: choice.home, pursuit })
+  }
+
+  later.add_page(stays)
+  later
+}
+
+// Adds the person that `id` hoped for to the family.
+fn fulfill(edit book: Album, edit dice: Rng, next: Plan, id: Id, hope: Hope) -> Id {
+  claim album.continues(old book, book) and book.pages.size == old book.pages.size
+
+  born = book.next_year() - 1 - dice.below(years_a_page - 1)
+  partner = next.partner(book, id)
+  match hope {
+    :partner(suitor) => book.welcome(suitor.profile, suitor.bones, :partner_of(id))
+    :baby => {
+      father = partner else panic("a baby is only planned by a couple")
+      (profile, birth) =
+        baby(edit dice, book.person(id), book.person(father), born, names_taken(book, next))
+      book.add_baby(profile, birth)
+    }
+    :adoption => {
+      sex = pick(edit dice, Sex.all)
+      child = stranger(edit dice, sex, born, names_taken(book, next))
+      var parents: List<Id> = [id]
+      if partner is some(other) { parents.push(other) }
+      book.welcome(child.profile, child.bones, :adopted_by(parents))
+    }
+  }
+}

@@ -1,0 +1,46 @@
+import ../rules/album { Refusal }
+import ../rules/samples { clara, conductors_album, mina }
+
+// Mina, who is 23, settles down with the suitor at this place in the list.
+fn after_wedding(place: Int) -> Album {
+  book = conductors_album()
+  var next = Plan.unchanged(book)
+  next.hope_for(book, mina, :partner(suitors(1, book, next, mina)[place]))
+  turned(1, book, next)
+}
+
+test "a couple's baby is born during the five years, and lives with its mother" {
+  book = after_wedding(5)
+  var next = Plan.unchanged(book)
+  next.hope_for(book, mina, :baby)
+  next.move(mina, :farm)
+
+  later = turned(1, book, next)
+  child = later.pages[10].children[0]
+  expect child.home == :farm and child.expression == :squint and 1 <= child.age <= 4
+  expect later.person(child.person).parents() == [3, 4]
+    and not later.person(child.person).is_adopted()
+}
+
+test "two women adopt together, and their child can't be left alone" {
+  book = after_wedding(0)
+  var next = Plan.unchanged(book)
+  expect not next.allows(book, mina, :baby)
+  next.hope_for(book, mina, :adoption)
+
+  later = turned(1, book, next)
+  expect later.person(5).origin == :arrived(:adopted_by([3, 4]))
+  var careless = Plan.unchanged(later)
+  careless.move(5, :house)
+  expect careless.has_children_alone(later, :house)
+    and not careless.has_children_alone(later, :farm)
+  expect turned(1, later, careless) fails Refusal.children_alone(:house)
+}
+
+test "someone with a partner can't take another" {
+  book = after_wedding(5)
+  next = Plan.unchanged(book)
+  suitor = Hope.partner(suitors(1, book, next, clara)[0])
+  expect next.allows(book, clara, suitor) and not next.allows(book, mina, suitor)
+  expect not next.allows(book, 4, suitor)
+}
