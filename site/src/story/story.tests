@@ -1,0 +1,95 @@
+import ../rules/habits { Expression, Pursuit }
+import ../rules/person { Id }
+import ../rules/teachers { lessons }
+import ./plan { most_living }
+import ./turning { suitors }
+
+type Whim = move(Home) | take_up(Pursuit) | court(u8) | baby | adopt | give_up
+
+fn indulge(edit tale: Story, place: u8, whim: Whim) {
+  id = tale.plan.choices[Int(place) % tale.plan.choices.size].person
+  match whim {
+    :move(home) => tale.plan.move(id, home)
+    :take_up(pursuit) => tale.plan.take_up(id, pursuit)
+    :court(which) => {
+      suitor = suitors(tale.seed, tale.album, tale.plan, id)[which % 6]
+      tale.plan.hope_for(tale.album, id, :partner(suitor))
+    }
+    :baby => tale.plan.hope_for(tale.album, id, :baby)
+    :adopt => tale.plan.hope_for(tale.album, id, :adoption)
+    :give_up => tale.plan.give_up_hope(id)
+  }
+}
+
+// Plays to the end, with the same whims on every page unless they'd leave children alone.
+fn played(seed: u32, whims: [(u8, Whim)]) -> Story {
+  var tale = Story(seed)
+  while not tale.is_over() {
+    expect tale.can_turn()
+    var meddled = copy tale
+    for (place, whim) in whims { indulge(edit meddled, place, whim) }
+    if meddled.can_turn() { tale = meddled }
+    tale.turn_page()
+  }
+
+  tale
+}
+
+// A slow model, which goes through a childhood one calendar year at a time.
+fn daily_hours_seen(book: Album, id: Id, until: Int, expression: Expression) -> Int {
+  born = book.person(id).profile.born
+  var total = 0
+  for year in born..min(born + 15, until) {
+    ending = book.pages[max(0, (year - 1885) / 5)]
+    for adult in ending.adults {
+      if adult.portrait.home == ending.portrait(id)?.home
+          and adult.portrait.expression == expression {
+        total += adult.pursuit.hours
+      }
+    }
+  }
+
+  total
+}
+
+test "in any whole album, each child copies what they saw most, and has a teacher for it" (
+  seed: u32,
+  whims: [(u8, Whim); 8],
+) {
+  set_time_limit(5m)
+  book = played(seed, whims).album
+  for number, it in book.pages {
+    expect it.portraits().size <= most_living
+    for child in it.children {
+      copied = daily_hours_seen(book, child.person, it.year, child.expression)
+      expect copied > 0
+        and Expression.all.all(
+          other => daily_hours_seen(book, child.person, it.year, other) <= copied
+        )
+      expect not lessons(book.pages[..number + 1], child.person, child.expression).is_empty()
+    }
+  }
+}
+
+test "every album opens at a reunion of eight, with an adopted grandchild" (seed: u32) {
+  book = Story(seed).album
+  expect book.pages.size == 7 and is_reunion(6) and book.pages[6].portraits().size == 8
+  expect book.pages[6].children.map(it => book.person(it.person).is_adopted()) == [true]
+}
+
+test "a family that's left to itself reaches 2025, and repeats no name" {
+  book = played(u32(each(0..20)), []).album
+  expect book.pages.last()?.year == 2025
+  expect Set.of(book.family.people.map(it => it.profile.name)).size == book.family.people.size
+}
+
+test "a family that has no more children ends early, and no page can be added" {
+  var tale = Story(1)
+  for _ in 0..page_count {
+    tale.plan = Plan.unchanged(tale.album)
+    tale.turn_page()
+  }
+
+  expect tale.is_over() and tale.album.pages.size < page_count
+  expect tale.album.pages.all(it => not it.adults.is_empty())
+}
