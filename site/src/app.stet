@@ -1,5 +1,5 @@
 import ./drawing/color { Film }
-import ./drawing/face { face }
+import ./drawing/figure { figure }
 import ./drawing/sitter { sitters_on }
 import ./story/story { Story }
 import ./views/picture { Marks }
@@ -11,7 +11,7 @@ view Page() {
     <h1>"The Family Face"</h1>
     for who in sitters_on(@tale.album, 6) {
       <svg viewBox="-80 -110 160 280" width="150" role="img" aria-label={who.name()}>
-        <Marks marks={face(who)} film={Film.of_year(who.year())}/>
+        <Marks marks={figure(who)} film={Film.of_year(who.year())}/>
       </svg>
     }
   </main>

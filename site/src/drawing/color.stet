@@ -20,7 +20,7 @@ pub fn Color.mixed(self, other: Color, share: F64) -> Color {
 }
 
 pub table Film | since: Int | shadows: u32 | highlights: u32 | color_kept: F64 {
-  sepia        | 0          | 0x1f0f04     | 0xfff0cf        | 0.1
+  sepia        | 0          | 0x2e1000     | 0xffe6c4        | 0.1
   hand_tinted  | 1915       | 0x1f1208     | 0xfff3da        | 0.42
   silver       | 1940       | 0x0b0c0e     | 0xffffff        | 0.06
   slide        | 1960       | 0x1a1020     | 0xfff0c8        | 0.88

@@ -60,7 +60,11 @@ pub fn mouth(who: Sitter) -> List<Mark> {
 
   parts.push(line(mouth_path(worn), width: 1.7).showing(:habit(worn)))
   parts.map(
-    it => it.placed(0.0, between(28.0, 39.0, who.growth()), scale: between(0.75, 1.0, who.growth()))
+    it => it.placed(
+      0.0,
+      between(29.0, 39.0, who.growth() * who.growth()),
+      scale: between(0.75, 1.0, who.growth()),
+    )
   )
 }
 

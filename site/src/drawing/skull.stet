@@ -18,7 +18,7 @@ const babys_jawline: [Point; 3] = [(43.0, 17.0), (36.0, 37.0), (14.0, 48.0)]
 
 pub fn head(who: Sitter) -> List<Mark> {
   // Even a baby shows a little of the jaw to come.
-  maturity = between(0.25, 1.0, who.growth())
+  maturity = between(0.2, 1.0, who.growth() * who.growth())
   var right: List<Point> = [(17.0, -61.0), (37.0, -42.0), (41.0, -8.0)]
   for i, (x, y) in jawline(who.person.bones.jaw) {
     right.push((between(babys_jawline[i].0, x, maturity), between(babys_jawline[i].1, y, maturity)))
@@ -66,7 +66,7 @@ table brow_points(kind: Brows) -> List<Point> {
   :arched  => [(9.0, -15.0), (20.0, -23.0), (32.0, -14.0), (20.0, -21.0)]
   :bushy   => [(7.0, -18.0), (13.0, -23.0), (17.0, -21.5), (23.0, -24.0), (27.0, -21.0), (33.0, -21.0), (35.0, -13.0), (21.0, -14.0), (9.0, -12.0)]
   :joined  => [(-1.0, -16.0), (9.0, -18.0), (21.0, -20.0), (33.0, -14.0), (21.0, -15.0), (9.0, -13.5), (-1.0, -13.0)]
-  :winged  => [(8.0, -15.0), (24.0, -20.5), (35.0, -26.0), (27.0, -16.5), (10.0, -12.0)]
+  :winged  => [(9.0, -18.0), (26.0, -18.5), (35.0, -25.0), (29.0, -15.0), (10.0, -15.5)]
   :sloping => [(8.0, -21.0), (21.0, -19.0), (34.0, -9.5), (20.0, -14.5), (9.0, -16.5)]
 }
 
