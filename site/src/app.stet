@@ -1,18 +1,22 @@
-import ./drawing/color { Film }
-import ./drawing/figure { figure }
-import ./drawing/sitter { sitters_on }
-import ./story/story { Story }
-import ./views/picture { Marks }
-
-var tale = Story(11)
+import ./reading
+import ./story/names { surname }
+import ./views/photo_page { PhotoPage }
+import ./views/years { Years }
 
 view Page() {
-  <main>
-    <h1>"The Family Face"</h1>
-    for who in sitters_on(@tale.album, 6) {
-      <svg viewBox="-80 -110 160 280" width="150" role="img" aria-label={who.name()}>
-        <Marks marks={figure(who)} film={Film.of_year(who.year())}/>
-      </svg>
-    }
-  </main>
+  <div class="desk light">
+    <header class="masthead">
+      <h1>"The Family Face"</h1>
+      <p>
+        "The {surname(reading.tale.seed)} album. Bones are inherited, but expressions are caught at home."
+      </p>
+    </header>
+    <Years/>
+    <main class="book">
+      <section class="leaf photos" aria-label="Photographs" key={reading.number}>
+        <PhotoPage number={reading.number}/>
+      </section>
+      <section class="leaf notes" aria-label="Notes"></section>
+    </main>
+  </div>
 }

@@ -1,5 +1,16 @@
 import test_tabs { css, open_tab }
 
-test "the page draws everyone at the first reunion" with test_tabs {
-  expect open_tab("/").count(css("[data-feature=nose]")) == 8
+with test_tabs
+
+test "the pages can be turned back to 1890, but not past the latest" {
+  tab = open_tab("/")
+  expect tab.texts(css(".photos h2")) == ["1920"] and tab.count(css(".photos [data-name]")) == 8
+  expect tab.is_disabled("Later page") and tab.is_disabled("1925")
+  tab.click("Earlier page")
+  expect tab.texts(css("figcaption strong")) == ["Linden Street", "The attic flat"]
+  tab.click("1890")
+  expect tab.is_disabled("Earlier page")
+  expect tab.texts(css(".photos .name")) == ["Mabel, 3", "Leopold, 35", "Bertha, 28"]
+  tab.click("Later page")
+  expect tab.texts(css(".photos h2")) == ["1895"]
 }

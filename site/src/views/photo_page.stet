@@ -1,0 +1,28 @@
+// The left-hand page, which has one year's photographs.
+import ../drawing/sitter { sitters_on }
+import ../reading
+import ../rules/page { Home, year_of }
+import ../story/story { is_reunion }
+import ./photograph { Photograph }
+
+pub view PhotoPage(number: Size) {
+  live year = year_of(number)
+  live sitters = sitters_on(reading.book, number)
+
+  <header>
+    <h2>{@year}</h2>
+    if is_reunion(number) { <p>"A reunion under the lindens."</p> }
+  </header>
+  <div class="prints">
+    if is_reunion(number) {
+      <Photograph sitters={@sitters} year={@year}/>
+    } else {
+      for home in Home.all {
+        household = @sitters.filter(it => it.portrait.home == home)
+        if not household.is_empty() {
+          <Photograph sitters={household} year={@year} home={home}/>
+        }
+      }
+    }
+  </div>
+}

@@ -1,0 +1,46 @@
+/* --units is the drawing's own width, so faces are the same size in every household's print. */
+.photograph {
+  width: min(100%, calc(var(--units) * 0.112cqw + 18px));
+  min-width: min(100%, calc(var(--units) * 0.62px + 18px));
+  margin: 0;
+}
+.photograph.reunion { width: min(100%, calc(var(--units) * 1.15px)); }
+
+.print {
+  position: relative;
+  padding: 9px;
+  background: var(--print);
+  box-shadow: 0 3px 12px #000a;
+  rotate: -1.1deg;
+}
+.photograph:nth-child(even) .print { rotate: 1.3deg; }
+.reunion .print { rotate: -0.5deg; }
+
+/* The lens darkens the edges. */
+.print::before {
+  content: "";
+  position: absolute;
+  inset: 9px;
+  box-shadow: inset 0 0 36px #2b150555;
+  pointer-events: none;
+}
+
+/* Four paper corners hold the print to the page. */
+.print::after {
+  --corner: #9c7f4e 17px, transparent 17.5px;
+  content: "";
+  position: absolute;
+  inset: -3px;
+  background:
+    linear-gradient(135deg, var(--corner)), linear-gradient(225deg, var(--corner)),
+    linear-gradient(45deg, var(--corner)), linear-gradient(315deg, var(--corner));
+  pointer-events: none;
+}
+
+svg { display: block; width: 100%; }
+
+figcaption { margin-top: 0.7rem; color: inherit; font-size: 1rem; font-style: italic; text-align: center; }
+figcaption strong { color: var(--gold); font-weight: normal; }
+
+.names { display: flex; flex-wrap: wrap; gap: 0 0.85rem; align-items: baseline; justify-content: center; margin: 0; }
+.names small { color: var(--gold); }
