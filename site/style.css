@@ -34,6 +34,7 @@ svg { stroke-linecap: round; stroke-linejoin: round; }
 .masthead { display: flex; flex-wrap: wrap; gap: 0 1.2rem; align-items: baseline; padding: 0.7rem 0.6rem; color: var(--chalk); }
 .masthead h1 { margin: 0; color: var(--gold); font-size: 1.75rem; font-weight: normal; letter-spacing: 0.01em; }
 .masthead p { flex: 1; margin: 0; font-style: italic; }
+.masthead button { width: auto; color: inherit; font-size: 0.9rem; text-decoration: underline; cursor: pointer; }
 
 .book {
   position: relative;
@@ -63,7 +64,40 @@ svg { stroke-linecap: round; stroke-linejoin: round; }
   color: var(--ink);
 }
 
+/* The part of the right-hand page that scrolls, and the bar that stays below it. */
+.sheet { flex: 1; min-height: 0; overflow-y: auto; position: relative; padding: 0.9rem 1.2rem 1rem 1.9rem; }
+.sheet h2 { margin: 0; font-size: 1.45rem; font-weight: normal; }
+.sheet-footer { display: flex; gap: 1rem; align-items: center; padding: 0.6rem 1.2rem 0.6rem 1.9rem; border-top: 1px solid var(--rule); }
+.sheet-footer p { flex: 1; }
+
+.aside { margin: 0; color: var(--faint-ink); font-size: 0.92rem; font-style: italic; line-height: 1.3; }
+
+.cameo { display: block; flex: none; background: #d9ccb0; }
+.cameo-face { border-radius: 50%; box-shadow: 0 0 0 2px var(--print), 0 1px 4px 2px #0004; }
+
+.turning-leaf {
+  position: absolute;
+  inset: 10px 10px 10px 57%;
+  background: var(--paper);
+  box-shadow: 0 0 40px #0008;
+  transform-origin: left;
+  animation: turn 700ms ease-in-out forwards;
+  pointer-events: none;
+}
+
+@keyframes turn {
+  45% { background: #cdbf9f; }
+  55% { background: #3a3431; opacity: 1; }
+  to { background: #2a2624; opacity: 0; transform: rotateY(-180deg) scaleX(1.33); }
+}
+
+@media (prefers-reduced-motion: reduce), (max-width: 900px) {
+  .turning-leaf { display: none; }
+}
+
 @media (max-width: 900px) {
+  .sheet { flex: none; overflow: visible; padding: 0.8rem; }
+  .sheet-footer { position: sticky; bottom: 0; padding: 0.6rem 0.8rem; background: var(--paper); }
   .desk { height: auto; padding: 0 0.3rem 1rem; }
   .masthead p { flex-basis: 100%; order: 1; }
   .book { display: block; padding: 5px; perspective: none; }

@@ -1,7 +1,20 @@
+import widgets/dialog
 import ./reading
 import ./story/names { surname }
 import ./views/photo_page { PhotoPage }
+import ./views/planner { NextYears }
 import ./views/years { Years }
+
+fn start_over() {
+  is_sure = await dialog.confirm(
+    "Start another album?",
+    detail: "You’ll meet a new family, and this one’s photographs will be gone.",
+    accept: "Start again",
+    decline: "Keep this one",
+    is_destructive: true,
+  )
+  if is_sure { reading.start_new_album() }
+}
 
 view Page() {
   <div class="desk light">
@@ -10,13 +23,21 @@ view Page() {
       <p>
         "The {surname(reading.tale.seed)} album. Bones are inherited, but expressions are caught at home."
       </p>
+      <button class="plain" on.click={await start_over()}>"Start another album"</button>
     </header>
+    if reading.was_unreadable {
+      <p class="alert warning" role="alert">
+        "The saved album couldn’t be read, so this is a fresh one."
+      </p>
+    }
     <Years/>
     <main class="book">
       <section class="leaf photos" aria-label="Photographs" key={reading.number}>
         <PhotoPage number={reading.number}/>
       </section>
-      <section class="leaf notes" aria-label="Notes"></section>
+      <section class="leaf notes" aria-label="Notes"><NextYears/></section>
+      if reading.turn_page.running { <div class="turning-leaf"></div> }
     </main>
+    <dialog.ConfirmDialog/>
   </div>
 }

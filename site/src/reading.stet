@@ -1,11 +1,18 @@
 // The story that's being told, and the page at which its album lies open.
+import storage
+import ./rules/page { Home }
+import ./rules/person { Id }
 import ./story/story { Story }
 
 // Everyone's first album is of the same family. Later ones are drawn at random.
 const first_seed = 22
 
-pub var tale = Story(first_seed)
+live saved = storage.slot("story", Story(first_seed), from_text: story.read_saved)
+
+pub live tale = @saved.value
+pub live was_unreadable = @saved.is_unreadable
 pub live book = @tale.album
+pub live plan = @tale.plan
 pub live latest: Size = @book.pages.size - 1
 
 // This is none while the album is open at its latest page.
@@ -17,3 +24,20 @@ pub fn open(wanted: Size) {
 }
 
 pub fn leaf(pages: Int) { open(max(0, @number + pages)) }
+
+pub fn move(id: Id, home: Home) { @saved.change(it => it.plan.move(id, home)) }
+
+// A turn can't be taken back, so a second press does nothing while the leaf is still in the air.
+pub action turn_page() {
+  skip if running
+
+  @saved.change(it => it.turn_page())
+  @earlier_page = none
+  Window.scroll_into_view("page-top")
+  await sleep(700ms)
+}
+
+pub fn start_new_album() {
+  @saved.set(Story(u32(Random.below(1_000_000_000))))
+  @earlier_page = none
+}

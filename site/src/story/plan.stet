@@ -65,6 +65,15 @@ pub fn Plan.allows(self, book: Album, id: Id, hope: Hope) -> Bool {
   }
 }
 
+pub fn Plan.fits(self, book: Album) -> Bool {
+  @choices.map(it => it.person) == survivors(book).map(it => it.person)
+    and @choices.all(it => if it.hope is some(hope) {
+      @allows(book, it.person, hope)
+    } else {
+      true
+    })
+}
+
 pub fn Plan.move(edit self, id: Id, home: Home) {
   if edit @choice(id) is some(choice) { choice.home = home }
 }

@@ -19,6 +19,19 @@ pub fn Story.new(seed: u32) -> Story {
   Story { seed, album: book, plan: suggested_plan(seed, book) }
 }
 
+// Gives none for text that isn't a story, or whose plan isn't one for its album.
+pub fn read_saved(text: Str) -> Story? {
+  tale = try json.try_decode<Story>(text)
+  people = tale.album.family.people
+  if not (1 <= tale.album.pages.size <= page_count) { return none }
+  if people.any(it => it.parents().any(parent => parent >= it.id)) { return none }
+  if people.any(it => it.origin is :arrived(:partner_of(partner)) and partner >= it.id) {
+    return none
+  }
+
+  if tale.plan.fits(tale.album) { tale } else { none }
+}
+
 pub fn is_reunion(page_number: Int) -> Bool {
   page_number > 0 and page_number % pages_between_reunions == 0
 }

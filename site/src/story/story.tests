@@ -93,3 +93,12 @@ test "a family that has no more children ends early, and no page can be added" {
   expect tale.is_over() and tale.album.pages.size < page_count
   expect tale.album.pages.all(it => not it.adults.is_empty())
 }
+
+test "a saved story reads back, unless its plan is for other people" {
+  var tale = played(3, [])
+  expect read_saved(json.encode(tale)) == tale
+  tale.plan = Story(3).plan
+  expect read_saved(json.encode(tale)) is none
+  expect read_saved(json.encode(Story { seed: 0, album: Album(), plan: Plan { choices: [] } }))
+    is none
+}

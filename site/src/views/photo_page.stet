@@ -9,7 +9,7 @@ pub view PhotoPage(number: Size) {
   live year = year_of(number)
   live sitters = sitters_on(reading.book, number)
 
-  <header>
+  <header id="page-top">
     <h2>{@year}</h2>
     if is_reunion(number) { <p>"A reunion under the lindens."</p> }
   </header>

@@ -1,0 +1,19 @@
+// What a reader does, for the page tests.
+//
+// They use the first album, in which Leopold conducts, and Bertha bakes until 1900 and then watches
+// the stars. Their daughters are Mabel (born 1887), Rosa (1891) and Mina (1897). Mabel, a clown,
+// and Felix, a satirist, have adopted Bea (1917). Rosa, a baker, lives with Julius, who keeps
+// accounts.
+import test_tabs { BrowserTab, css, wait }
+
+pub fn turn_to(tab: BrowserTab, year: Int) {
+  tab.click("Turn to {year}")
+  wait(1s)
+}
+
+pub fn move(tab: BrowserTab, name: Str, home: Str) {
+  tab.click("Move {name} to another home")
+  tab.click("To {home}")
+}
+
+pub fn residents(tab: BrowserTab, home: Str) -> List<Text> { tab.texts(css("#home-{home} .name")) }

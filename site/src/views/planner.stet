@@ -1,0 +1,84 @@
+// The right-hand page, on which the next five years are planned.
+import icons { Icon }
+import extra/sortable
+import ../reading
+import ../rules/page { Home, year_of }
+import ../story/story { pages_between_reunions }
+import ./resident { Resident }
+
+pub view NextYears() {
+  if reading.number < reading.latest {
+    <AlreadyLived/>
+  } else if reading.tale.is_over() {
+    <div class="sheet"><h2>"The album is finished"</h2></div>
+  } else {
+    // A menu or a dialog that's open doesn't outlast the page that it was about.
+    <Planner key={(reading.tale.seed, reading.latest)}/>
+    <TurnBar/>
+  }
+}
+
+view AlreadyLived() {
+  <div class="sheet">
+    <h2>"These years are already lived"</h2>
+    <p class="aside">"Once a photograph is in the album, it never changes."</p>
+  </div>
+  <footer class="sheet-footer">
+    <p></p>
+    <button class="primary" on.click={reading.open(reading.latest)}>
+      "Return to {year_of(reading.latest)}"
+    </button>
+  </footer>
+}
+
+view Planner() {
+  live households = Home.all.map(home => reading.plan.living_in(home))
+  live board = sortable.board(
+    @households,
+    choice => choice.person,
+    choice => reading.book.name(choice.person),
+    on.move: reading.move(value.id, Home.all[value.to.list]),
+  )
+
+  <div class="sheet">
+    <h2>"{year_of(reading.latest)} to {reading.book.next_year()}"</h2>
+    <p class="aside">
+      "The family has its own ideas, and you may change any of them. Children copy the face that they see most at home."
+    </p>
+    for index, home in Home.all key home {
+      <section class="home" id="home-{home.name}">
+        <h3>{home.label}</h3>
+        if reading.plan.has_children_alone(reading.book, home) {
+          <p class="alert danger" role="alert">
+            "Children can’t live alone. Move an adult in, or move them out."
+          </p>
+        }
+        <sortable.Column board={@board} index={index} label={home.label}>
+          view row(choice) { <Resident choice={choice}/> }
+        </sortable.Column>
+        if @households[index].is_empty() {
+          <p class="aside vacant">"Standing empty. Drag someone here."</p>
+        }
+      </section>
+    }
+  </div>
+}
+
+view TurnBar() {
+  live next_reunion = (reading.latest / pages_between_reunions + 1) * pages_between_reunions
+  live unattended =
+    Home.all.first_where(home => reading.plan.has_children_alone(reading.book, home))
+
+  <footer class="sheet-footer">
+    <p class="aside">
+      if @unattended is some(home) {
+        "{home.label} needs an adult."
+      } else {
+        "The next reunion is in {year_of(@next_reunion)}."
+      }
+    </p>
+    <button class="primary" disabled={not reading.tale.can_turn()} on.click={reading.turn_page()}>
+      "Turn to {reading.book.next_year()}" <Icon name={icons.arrow_right}/>
+    </button>
+  </footer>
+}

@@ -1,0 +1,6 @@
+.resident { display: flex; flex: 1; gap: 0.75rem; align-items: flex-start; min-width: 0; }
+.resident > :global(.cameo) { width: 2.9rem; }
+.details { flex: 1; min-width: 0; }
+
+.heading { display: flex; flex-wrap: wrap; align-items: center; }
+.name { flex: 1; white-space: nowrap; }
