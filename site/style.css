@@ -72,6 +72,42 @@ svg { stroke-linecap: round; stroke-linejoin: round; }
 
 .aside { margin: 0; color: var(--faint-ink); font-size: 0.92rem; font-style: italic; line-height: 1.3; }
 
+.sentence { display: inline-block; }
+.sentence::first-letter { text-transform: uppercase; }
+
+/* Each expression has an ink of its own. */
+.tone { color: var(--tone); font-weight: bold; }
+.tone-grin { --tone: #8a5a00; }
+.tone-smirk { --tone: #7a3f8f; }
+.tone-frown { --tone: #45506b; }
+.tone-grimace { --tone: #ab2f22; }
+.tone-squint { --tone: #3f6b24; }
+.tone-wonder { --tone: #11697d; }
+
+/* A dialog that offers a choice of portraits. */
+dialog.chooser { width: min(66rem, 96vw); max-width: none; background: var(--paper); color: var(--ink); cursor: auto; }
+.chooser header { display: flex; gap: 1rem; align-items: baseline; justify-content: space-between; }
+.chooser .cards { display: grid; grid-template-columns: repeat(auto-fit, minmax(min(8rem, 24vw), 1fr)); gap: 0.7rem; margin-top: 0.8rem; }
+.chooser .cards button {
+  display: flex;
+  flex-direction: column;
+  gap: 0;
+  align-items: center;
+  justify-content: start;
+  padding: 6px;
+  background: var(--print);
+  box-shadow: 0 1px 4px #0005;
+  font-size: 0.9rem;
+  line-height: 1.25;
+  text-align: center;
+  cursor: pointer;
+  transition: translate 120ms;
+}
+.chooser .cards button:hover { translate: 0 -3px; }
+.chooser .cards [aria-pressed="true"] { outline: 3px solid var(--primary); }
+.chooser .cards .tone { font-weight: normal; }
+.chooser .cameo { width: 100%; margin-bottom: 0.35rem; }
+
 .cameo { display: block; flex: none; background: #d9ccb0; }
 .cameo-face { border-radius: 50%; box-shadow: 0 0 0 2px var(--print), 0 1px 4px 2px #0004; }
 

@@ -1,7 +1,9 @@
 // The story that's being told, and the page at which its album lies open.
 import storage
+import ./rules/habits { Pursuit }
 import ./rules/page { Home }
 import ./rules/person { Id }
+import ./story/outlook { outlook }
 import ./story/story { Story }
 
 // Everyone's first album is of the same family. Later ones are drawn at random.
@@ -13,6 +15,7 @@ pub live tale = @saved.value
 pub live was_unreadable = @saved.is_unreadable
 pub live book = @tale.album
 pub live plan = @tale.plan
+pub live future = outlook(@tale)
 pub live latest: Size = @book.pages.size - 1
 
 // This is none while the album is open at its latest page.
@@ -26,6 +29,8 @@ pub fn open(wanted: Size) {
 pub fn leaf(pages: Int) { open(max(0, @number + pages)) }
 
 pub fn move(id: Id, home: Home) { @saved.change(it => it.plan.move(id, home)) }
+
+pub fn take_up(id: Id, pursuit: Pursuit) { @saved.change(it => it.plan.take_up(id, pursuit)) }
 
 // A turn can't be taken back, so a second press does nothing while the leaf is still in the air.
 pub action turn_page() {

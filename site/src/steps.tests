@@ -16,4 +16,14 @@ pub fn move(tab: BrowserTab, name: Str, home: Str) {
   tab.click("To {home}")
 }
 
+pub fn take_up(tab: BrowserTab, name: Str, pursuit: Str) {
+  tab.click(css(".resident[data-name={name}] .pursuit"))
+  tab.click(css("[data-pursuit={pursuit}]"))
+}
+
+// How many marks show this feature on someone's face, in the photographs of the open page.
+pub fn marks_on(tab: BrowserTab, name: Str, feature: Str) -> Int {
+  tab.count(css(".photos [data-name={name}] [data-feature={feature}]"))
+}
+
 pub fn residents(tab: BrowserTab, home: Str) -> List<Text> { tab.texts(css("#home-{home} .name")) }

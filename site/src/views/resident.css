@@ -4,3 +4,6 @@
 
 .heading { display: flex; flex-wrap: wrap; align-items: center; }
 .name { flex: 1; white-space: nowrap; }
+
+.forecast { margin: 0; font-size: 0.95rem; }
+.pursuit { background: var(--print); font-size: inherit; }

@@ -1,10 +1,16 @@
 // One person's row in the plan.
+import icons { Icon }
 import widgets/menus
 import ../drawing/sitter { Sitter, sitter_on }
 import ../reading
-import ../rules/page { Home }
+import ../rules/habits { Pursuit }
+import ../rules/page { Home, childhood_years, years_a_page }
+import ../rules/person { Id }
+import ../story/outlook { shares_seen }
 import ../story/plan { Choice }
 import ./picture { Cameo }
+import ./pursuits { PursuitDialog }
+import ./upbringing_bar { UpbringingBar }
 
 pub view Resident(choice: Choice) {
   live sitter = sitter_on(reading.book, reading.latest, choice.person)
@@ -18,8 +24,47 @@ pub view Resident(choice: Choice) {
         <span class="name"><strong>{who.name()}</strong> ", {who.portrait.age}"</span>
         <MoveMenu who={who} home={choice.home}/>
       </div>
+      if who.portrait.age >= childhood_years {
+        <Occupation who={who} pursuit={choice.pursuit}/>
+      } else if not reading.plan.has_children_alone(reading.book, choice.home) {
+        <Childhood who={who}/>
+      }
     </div>
   </div>
+}
+
+view Occupation(who: Sitter, pursuit: Pursuit) {
+  var is_choosing = false
+
+  <p class="forecast">
+    <button
+      class="small pursuit"
+      aria-label="{who.name()}: {pursuit.label}"
+      on.click={@is_choosing = true}
+    >
+      <span class="sentence">{pursuit.label}</span> <Icon name={icons.chevron_down}/>
+    </button>
+    " with a " <ComingExpression id={who.id}/>
+  </p>
+  if @is_choosing {
+    <PursuitDialog who={who} chosen={pursuit} on.close={@is_choosing = false}/>
+  }
+}
+
+view Childhood(who: Sitter) {
+  live is_last_chance = who.portrait.age + years_a_page >= childhood_years
+
+  <p class="forecast">
+    if @is_last_chance { "Will leave childhood with a " } else { "Will be copying a " }
+    <ComingExpression id={who.id}/> ", having seen:"
+  </p>
+  <UpbringingBar shares={shares_seen(reading.future.pages, who.id)}/>
+}
+
+view ComingExpression(id: Id) {
+  worn = reading.future.pages[reading.latest + 1].portrait(id)?.expression else return
+
+  <span class="tone tone-{worn.name}">{worn.label}</span>
 }
 
 view MoveMenu(who: Sitter, home: Home) {
