@@ -4,6 +4,7 @@ import ./rules/habits { Pursuit }
 import ./rules/page { Home }
 import ./rules/person { Id }
 import ./story/outlook { outlook }
+import ./story/plan { Hope }
 import ./story/story { Story }
 
 // Everyone's first album is of the same family. Later ones are drawn at random.
@@ -31,6 +32,10 @@ pub fn leaf(pages: Int) { open(max(0, @number + pages)) }
 pub fn move(id: Id, home: Home) { @saved.change(it => it.plan.move(id, home)) }
 
 pub fn take_up(id: Id, pursuit: Pursuit) { @saved.change(it => it.plan.take_up(id, pursuit)) }
+
+pub fn hope_for(id: Id, hope: Hope) { @saved.change(it => it.plan.hope_for(it.album, id, hope)) }
+
+pub fn give_up_hope(id: Id) { @saved.change(it => it.plan.give_up_hope(id)) }
 
 // A turn can't be taken back, so a second press does nothing while the leaf is still in the air.
 pub action turn_page() {

@@ -17,3 +17,21 @@ pub fn are_partners(book: Album, one: Id, other: Id) -> Bool {
   book.person(one).origin == :arrived(:partner_of(other))
     or book.person(other).origin == :arrived(:partner_of(one))
 }
+
+pub fn names_of(book: Album, ids: [Id]) -> Text {
+  called = ids.map(id => book.name(id))
+  if called.size <= 1 { return called.join("") }
+  "{called[..called.size - 1].join(", ")} and {called[called.size - 1]}"
+}
+
+// How someone came to be in the family, such as "adopted son of Ida and Otto".
+pub fn relation(book: Album, id: Id) -> Text {
+  member = book.person(id)
+  child_of = "{member.profile.sex.child} of {names_of(book, member.parents())}"
+  match member.origin {
+    :born(_) => child_of
+    :arrived(:adopted_by(_)) => "adopted {child_of}"
+    :arrived(:partner_of(partner)) => "{book.name(partner)}’s partner"
+    :arrived(:founder) => "the old conductor"
+  }
+}

@@ -40,6 +40,8 @@ pub fn Plan.living_in(self, home: Home) -> List<Choice> { @choices.filter(it => 
 // How many people the next page will have.
 pub fn Plan.headcount(self) -> Int { @choices.size + @choices.count(it => it.hope is not none) }
 
+pub fn Plan.is_full(self) -> Bool { @headcount() >= most_living }
+
 pub fn Plan.partner(self, book: Album, id: Id) -> Id? {
   @choices.first_where(it => are_partners(book, id, it.person))?.person
 }
@@ -49,15 +51,18 @@ pub fn Plan.has_children_alone(self, book: Album, home: Home) -> Bool {
   not household.is_empty() and household.all(it => is_child(book, it.person))
 }
 
+pub fn Plan.can_court(self, book: Album, id: Id) -> Bool {
+  18 <= age_now(book, id) < 70 and @partner(book, id) is none
+}
+
 // Whether someone's age and partner allow this hope, if there's room for one more.
 pub fn Plan.allows(self, book: Album, id: Id, hope: Hope) -> Bool {
   age = age_now(book, id)
-  partner = @partner(book, id)
   match hope {
-    :partner(_) => 18 <= age < 70 and partner is none
+    :partner(_) => @can_court(book, id)
     :adoption => 21 <= age <= 50
     :baby => {
-      father = partner else return false
+      father = @partner(book, id) else return false
       18 <= age <= 42
         and book.person(id).profile.sex == :female
         and book.person(father).profile.sex == :male
@@ -82,10 +87,13 @@ pub fn Plan.take_up(edit self, id: Id, pursuit: Pursuit) {
   if edit @choice(id) is some(choice) { choice.pursuit = pursuit }
 }
 
-// Does nothing if the hope isn't allowed, or the family is full.
+// Does nothing if the hope isn't allowed, or would add to a family that's full.
 pub fn Plan.hope_for(edit self, book: Album, id: Id, hope: Hope) {
-  if not @allows(book, id, hope) or @headcount() >= most_living { return }
-  if edit @choice(id) is some(choice) { choice.hope = hope }
+  has_room = not @is_full()
+  if not @allows(book, id, hope) { return }
+  if edit @choice(id) is some(choice) and (has_room or choice.hope is not none) {
+    choice.hope = hope
+  }
 }
 
 pub fn Plan.give_up_hope(edit self, id: Id) {

@@ -17,8 +17,12 @@ pub fn dice_for(seed: u32, book: Album, id: Id, occasion: Occasion) -> Rng {
 
 // Three women and three men of about the same age as `id`.
 pub fn suitors(seed: u32, book: Album, next: Plan, id: Id) -> List<Stranger> {
+  // A suitor who has been chosen already mustn't find that their own name is taken.
+  var others = copy next
+  others.give_up_hope(id)
+
   var dice = dice_for(seed, book, id, :suitors)
-  var taken = names_taken(book, next)
+  var taken = names_taken(book, others)
   var found = List<Stranger>()
   for sex in Sex.all {
     for _ in 0..3 {

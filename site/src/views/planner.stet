@@ -3,6 +3,7 @@ import icons { Icon }
 import extra/sortable
 import ../reading
 import ../rules/page { Home, year_of }
+import ../story/plan { most_living }
 import ../story/story { pages_between_reunions }
 import ./resident { Resident }
 
@@ -45,6 +46,11 @@ view Planner() {
     <p class="aside">
       "The family has its own ideas, and you may change any of them. Children copy the face that they see most at home."
     </p>
+    if reading.plan.is_full() {
+      <p class="alert" role="status">
+        "There’s no room for anyone new. A reunion photograph holds {most_living}."
+      </p>
+    }
     for index, home in Home.all key home {
       <section class="home" id="home-{home.name}">
         <h3>{home.label}</h3>

@@ -2,8 +2,9 @@
 .resident > :global(.cameo) { width: 2.9rem; }
 .details { flex: 1; min-width: 0; }
 
-.heading { display: flex; flex-wrap: wrap; align-items: center; }
-.name { flex: 1; white-space: nowrap; }
+.heading { display: flex; gap: 0.5rem; align-items: baseline; }
+.name { white-space: nowrap; }
+.relation { flex: 1; font-size: 0.85rem; }
 
 .forecast { margin: 0; font-size: 0.95rem; }
 .pursuit { background: var(--print); font-size: inherit; }

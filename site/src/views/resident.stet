@@ -6,8 +6,10 @@ import ../reading
 import ../rules/habits { Pursuit }
 import ../rules/page { Home, childhood_years, years_a_page }
 import ../rules/person { Id }
+import ../story/kin { relation }
 import ../story/outlook { shares_seen }
 import ../story/plan { Choice }
+import ./hopes { Hopes }
 import ./picture { Cameo }
 import ./pursuits { PursuitDialog }
 import ./upbringing_bar { UpbringingBar }
@@ -22,10 +24,12 @@ pub view Resident(choice: Choice) {
     <div class="details">
       <div class="heading">
         <span class="name"><strong>{who.name()}</strong> ", {who.portrait.age}"</span>
+        <span class="aside relation">{relation(reading.book, who.id)}</span>
         <MoveMenu who={who} home={choice.home}/>
       </div>
       if who.portrait.age >= childhood_years {
         <Occupation who={who} pursuit={choice.pursuit}/>
+        <Hopes who={who} hope={choice.hope}/>
       } else if not reading.plan.has_children_alone(reading.book, choice.home) {
         <Childhood who={who}/>
       }

@@ -1,0 +1,64 @@
+import test_tabs { BrowserTab, css, open_tab }
+import ../steps { residents, turn_to }
+
+with test_tabs
+
+fn press(tab: BrowserTab, name: Str, label: Str) {
+  tab.click(css("[data-name={name}] .hopes button", text: label))
+}
+
+test "the chosen suitor moves in, five years older" {
+  tab = open_tab("/")
+  press(tab, "Mina", "Find a partner")
+  offered = tab.texts(css(".suitor strong"))
+  (name, some(age)) = offered[4].cut_text(", ") else panic("a suitor has an age")
+  tab.click(css(".suitor:nth-child(5)"))
+
+  // The same six are offered again, with the choice marked.
+  press(tab, "Mina", "Will settle down with {name}")
+  expect tab.texts(css(".suitor strong")) == offered
+  expect tab.texts(css(".suitor[aria-pressed=true] strong")) == [offered[4]]
+  tab.click("Close")
+
+  turn_to(tab, 1925)
+  expect residents(tab, "house").has("{name}, {(age.to_int() else 0) + 5}")
+  expect tab.texts(css("[data-name={name}] .relation")) == ["Mina’s partner"]
+}
+
+test "hopes that are given up bring nobody" {
+  tab = open_tab("/")
+  press(tab, "Mina", "Find a partner")
+  tab.click(css(".suitor:first-child"))
+  tab.click(css("[data-name=Mina] .hopes [aria-pressed=true]"))
+  tab.click("Stay single")
+  press(tab, "Mabel", "Will adopt")
+  press(tab, "Rosa", "Will have a baby")
+  turn_to(tab, 1925)
+  expect tab.count(css(".resident")) == 8
+}
+
+test "one hope replaces another" {
+  tab = open_tab("/")
+  press(tab, "Mabel", "Have a baby")
+  press(tab, "Rosa", "Adopt")
+  turn_to(tab, 1925)
+  expect tab.count(css(".resident")) == 10
+  expect tab.texts(css("#home-flat .relation"))[3] is "son of Mabel and Felix"
+    | "daughter of Mabel and Felix"
+  expect tab.texts(css("#home-cottage .relation"))[2].starts_with("adopted")
+}
+
+test "the family stops growing at eighteen, and the page says why" {
+  tab = open_tab("/")
+  for name in ["Mina", "Felix", "Julius"] { press(tab, name, "Adopt") }
+  turn_to(tab, 1925)
+  for name in ["Mabel", "Rosa", "Mina", "Felix", "Julius"] {
+    if tab.count(css("[data-name={name}] .hopes [aria-pressed=true]")) == 0 {
+      press(tab, name, "Adopt")
+    }
+  }
+
+  turn_to(tab, 1930)
+  expect tab.count(css(".resident")) == 18 and tab.count(css(".hopes button:not([disabled])")) == 0
+  expect tab.is_visible("There’s no room for anyone new. A reunion photograph holds 18.")
+}
