@@ -10,3 +10,6 @@ header p { margin: 0; font-style: italic; line-height: 1.3; }
   align-items: center;
   justify-content: center;
 }
+
+.news { columns: 16rem; margin: 1rem 0 0; padding: 0.7rem 0 0; border-top: 1px solid #ffffff22; list-style: none; }
+.news li { margin: 0 0 0.2rem; color: #cfc3ac; font-size: 0.92rem; font-style: italic; line-height: 1.3; break-inside: avoid; }

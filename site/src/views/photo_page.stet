@@ -2,6 +2,7 @@
 import ../drawing/sitter { sitters_on }
 import ../reading
 import ../rules/page { Home, year_of }
+import ../story/news { news }
 import ../story/story { is_reunion }
 import ./photograph { Photograph }
 
@@ -25,4 +26,7 @@ pub view PhotoPage(number: Size) {
       }
     }
   </div>
+  <ul class="news">
+    for i, note in news(reading.book, number) key i { <li>{note}</li> }
+  </ul>
 }
