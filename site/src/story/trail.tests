@@ -1,0 +1,43 @@
+import ../rules/samples { anton, clara, conductors_album, ilse, mina }
+import ./story { Story }
+
+test "a trail names the home that was shared, and the pursuit that began it" {
+  expect trail(conductors_album(), 8, mina, :habit(:grimace)) == [
+    Step { person: mina, page: 8, note: "Copied it from Anton, growing up at the hill farm." },
+    Step { person: anton, page: 7, note: "It began here, with years of conducting." },
+  ]
+}
+
+test "an ancestor is shown at the nearest age, but never from a later page" {
+  // Clara is 43 on page 8, and Ilse was 45 on page 3.
+  expect trail(conductors_album(), 8, clara, :bone(:jaw)).map(it => it.page) == [8, 3]
+  expect trail(conductors_album(), 0, clara, :bone(:jaw)).map(it => it.page) == [0, 0]
+}
+
+test "a feature is shared only by those who have it from the same person" {
+  book = conductors_album()
+  expect sharers(book, 4, ilse, :habit(:grin)) == [ilse, clara, mina]
+
+  // Mina's jaw is round too, but she was adopted.
+  expect sharers(book, 4, ilse, :bone(:jaw)) == [ilse, clara]
+}
+
+test "in a whole album, every feature of every face leads through portraits that show it" {
+  var tale = Story(u32(each(0..10)))
+  while not tale.is_over() { tale.turn_page() }
+  features = Bone.all.map(it => Feature.bone(it)) + Expression.all.map(it => Feature.habit(it))
+
+  for number, sheet in tale.album.pages {
+    for portrait in sheet.portraits() {
+      for followed in features.filter(it => has_feature(portrait, it)) {
+        steps = trail(tale.album, number, portrait.person, followed)
+        expect steps[0].person == portrait.person and steps[0].page == number
+        for step in steps {
+          expect step.page <= number and not step.note.contains("nobody knows")
+          expect tale.album.pages[step.page].portrait(step.person) is some(shown)
+            and has_feature(shown, followed)
+        }
+      }
+    }
+  }
+}
