@@ -64,11 +64,23 @@ svg { stroke-linecap: round; stroke-linejoin: round; }
   color: var(--ink);
 }
 
+.notes [role="tablist"] { flex: none; margin: 0.2rem 1.2rem 0 1.9rem; border-color: var(--rule); }
+.notes [role="tabpanel"] { display: flex; flex: 1; flex-direction: column; min-height: 0; margin: 0; padding: 0; }
+
 /* The part of the right-hand page that scrolls, and the bar that stays below it. */
 .sheet { flex: 1; min-height: 0; overflow-y: auto; position: relative; padding: 0.9rem 1.2rem 1rem 1.9rem; }
 .sheet h2 { margin: 0; font-size: 1.45rem; font-weight: normal; }
 .sheet-footer { display: flex; gap: 1rem; align-items: center; padding: 0.6rem 1.2rem 0.6rem 1.9rem; border-top: 1px solid var(--rule); }
 .sheet-footer p { flex: 1; }
+
+.sheet .ruled {
+  margin: 0.9rem 0 0.3rem;
+  border-bottom: 1px solid var(--rule);
+  color: var(--primary);
+  font-size: 1.05rem;
+  font-style: italic;
+  font-weight: normal;
+}
 
 .aside { margin: 0; color: var(--faint-ink); font-size: 0.92rem; font-style: italic; line-height: 1.3; }
 
@@ -111,6 +123,9 @@ dialog.chooser { width: min(66rem, 96vw); max-width: none; background: var(--pap
 .cameo { display: block; flex: none; background: #d9ccb0; }
 .cameo-face { border-radius: 50%; box-shadow: 0 0 0 2px var(--print), 0 1px 4px 2px #0004; }
 
+.lit { opacity: 1; stroke: var(--thread); stroke-width: 2.2; }
+.lit[data-feature="jaw"], .lit[data-feature="nose"] { stroke-width: 3.4; }
+
 .turning-leaf {
   position: absolute;
   inset: 10px 10px 10px 57%;
@@ -132,6 +147,7 @@ dialog.chooser { width: min(66rem, 96vw); max-width: none; background: var(--pap
 }
 
 @media (max-width: 900px) {
+  .notes [role="tablist"] { margin-inline: 0.8rem; }
   .sheet { flex: none; overflow: visible; padding: 0.8rem; }
   .sheet-footer { position: sticky; bottom: 0; padding: 0.6rem 0.8rem; background: var(--paper); }
   .desk { height: auto; padding: 0 0.3rem 1rem; }

@@ -1,6 +1,9 @@
 import widgets/dialog
+import widgets/tabs
+import ./looking { Notes }
 import ./reading
 import ./story/names { surname }
+import ./views/closer { Closer }
 import ./views/photo_page { PhotoPage }
 import ./views/planner { NextYears }
 import ./views/years { Years }
@@ -13,7 +16,9 @@ fn start_over() {
     decline: "Keep this one",
     is_destructive: true,
   )
-  if is_sure { reading.start_new_album() }
+  if not is_sure { return }
+  reading.start_new_album()
+  looking.show(:plan)
 }
 
 view Page() {
@@ -35,9 +40,27 @@ view Page() {
       <section class="leaf photos" aria-label="Photographs" key={reading.number}>
         <PhotoPage number={reading.number}/>
       </section>
-      <section class="leaf notes" aria-label="Notes"><NextYears/></section>
+      <section class="leaf notes" aria-label="Notes"><NotesPage/></section>
       if reading.turn_page.running { <div class="turning-leaf"></div> }
     </main>
     <dialog.ConfirmDialog/>
   </div>
+}
+
+view NotesPage() {
+  <tabs.Tabs
+    id="notes"
+    aria-label="Notes"
+    items={Notes.all}
+    selected={looking.notes}
+    on.select={looking.show(value)}
+  >
+    view label(it) { {it.label} }
+  </tabs.Tabs>
+  <tabs.Panel id="notes">
+    match looking.notes {
+      :plan => <NextYears/>
+      :closer => <Closer/>
+    }
+  </tabs.Panel>
 }

@@ -1,6 +1,6 @@
 // A drawing is a list of marks, painted in order. Each becomes one SVG path.
 import ../rules/feature { Feature }
-import ./color { Color, ink }
+import ./color { Color, ink, rgb }
 
 pub data Mark {
   path: Text,
@@ -24,6 +24,11 @@ pub fn shape(path: Str, fill: Color) -> Mark { Mark { path, fill, stroke: ink } 
 pub fn wash(path: Str, fill: Color, opacity: F64 = 1.0) -> Mark { Mark { path, fill, opacity } }
 
 pub fn Mark.showing(self, shown: Feature) -> Mark { Mark { ..self, feature: shown } }
+
+pub fn Mark.faded(self) -> Mark {
+  haze = rgb(0xb9bda4)
+  Mark { ..self, fill: @fill?.mixed(haze, 0.6), stroke: @stroke?.mixed(haze, 0.6) }
+}
 
 pub fn Mark.placed(self, x: F64, y: F64, scale: F64 = 1.0) -> Mark {
   @transformed("translate({at((x, y))}) scale({scale.to_fixed(2)})")

@@ -1,13 +1,13 @@
 // Expressions, the pursuits that bring them out, and the lines that they leave.
 import json { Json }
 
-pub table Expression | label: Str       | lines: Str {
-  grin               | "grin"           | "laugh lines"
-  smirk              | "smirk"          | "crooked dimple"
-  frown              | "frown"          | "knitted brow"
-  grimace            | "grimace"        | "wrinkled nose"
-  squint             | "squint"         | "crow’s feet"
-  wonder             | "look of wonder" | "lined forehead"
+pub table Expression | label: Str {
+  grin               | "grin"
+  smirk              | "smirk"
+  frown              | "frown"
+  grimace            | "grimace"
+  squint             | "squint"
+  wonder             | "look of wonder"
 }
 
 pub type Hours = Int where 1 <= it <= 24

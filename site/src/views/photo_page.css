@@ -1,6 +1,7 @@
 header { display: flex; gap: 1.2rem; align-items: center; margin-bottom: 1rem; }
 h2 { margin: 0; color: inherit; font-size: 2.6rem; font-style: italic; font-weight: normal; line-height: 1; }
 header p { margin: 0; font-style: italic; line-height: 1.3; }
+header strong { display: block; color: var(--gold); font-weight: normal; }
 
 .prints {
   container-type: inline-size;

@@ -12,7 +12,12 @@ pub view PhotoPage(number: Size) {
 
   <header id="page-top">
     <h2>{@year}</h2>
-    if is_reunion(number) { <p>"A reunion under the lindens."</p> }
+    if is_reunion(number) {
+      <p>
+        "A reunion under the lindens."
+        <strong>"Touch any nose, jaw, brow or crease to follow it back."</strong>
+      </p>
+    }
   </header>
   <div class="prints">
     if is_reunion(number) {

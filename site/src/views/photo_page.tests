@@ -32,10 +32,10 @@ test "someone's last photograph says so, and they're in no later one" {
 // The captions, the notes, and every stroke of Leopold.
 fn appearance(tab: BrowserTab) -> List<Text> {
   var seen = tab.texts(css(".photos .name")) + notes(tab)
-  for i in 1..=tab.count(css(".photos [data-name=Leopold] > path")) {
+  for i in 1..=tab.count(css(".photos [data-name=Leopold] .figure > path")) {
     for name in ["d", "fill", "opacity"] {
       seen.push(
-        tab.attribute(css(".photos [data-name=Leopold] > path:nth-of-type({i})"), name)
+        tab.attribute(css(".photos [data-name=Leopold] .figure > path:nth-of-type({i})"), name)
           else panic("no {name}")
       )
     }

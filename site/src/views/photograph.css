@@ -43,4 +43,7 @@ figcaption { margin-top: 0.7rem; color: inherit; font-size: 1rem; font-style: it
 figcaption strong { color: var(--gold); font-weight: normal; }
 
 .names { display: flex; flex-wrap: wrap; gap: 0 0.85rem; align-items: baseline; justify-content: center; margin: 0; }
+.name { width: auto; font: inherit; cursor: pointer; }
+.name:hover { text-decoration: underline; }
+.name:focus-visible { outline-color: var(--gold); }
 .names small { color: var(--gold); }

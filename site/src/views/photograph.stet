@@ -1,12 +1,13 @@
 // The group photographs that are mounted on the left-hand page.
 import ../drawing/backdrops { backdrop, garden }
 import ../drawing/color { Film }
-import ../drawing/figure { figure }
 import ../drawing/marks { at }
 import ../drawing/posing { Group, Spot, pose }
 import ../drawing/sitter { Sitter }
+import ../looking
 import ../rules/page { Home }
 import ./picture { Marks }
+import ./touchable { Touchable }
 
 // A household at its `home`, or with no home, the whole family at a reunion.
 pub view Photograph(sitters: [Sitter], year: Int, home: Home? = none) {
@@ -22,7 +23,7 @@ pub view Photograph(sitters: [Sitter], year: Int, home: Home? = none) {
     <div class="print">
       <svg viewBox="0 0 {@group.width} {@group.height}" role="img" aria-label="{@title}, {year}">
         <Marks marks={@scenery} film={@film}/>
-        for spot in @group.spots() key spot.who.id { <Posed spot={spot} film={@film}/> }
+        for spot in @group.spots() key spot.who.id { <Posed spot={spot}/> }
       </svg>
     </div>
     <figcaption>
@@ -32,12 +33,12 @@ pub view Photograph(sitters: [Sitter], year: Int, home: Home? = none) {
   </figure>
 }
 
-view Posed(spot: Spot, film: Film) {
+view Posed(spot: Spot) {
   <g
     transform="translate({at((spot.x, spot.y))}) scale({spot.scale.to_fixed(2)})"
     data-name={spot.who.name()}
   >
-    <Marks marks={figure(spot.who)} film={film}/>
+    <Touchable who={spot.who}/>
   </g>
 }
 
@@ -46,7 +47,9 @@ view Names(group: Group) {
     <p class="names">
       if group.rows.size > 1 { <small>{row_name(depth, group.rows.size)}</small> }
       for spot in row key spot.who.id {
-        <span class="name">"{spot.who.name()}, {spot.who.portrait.age}"</span>
+        <button class="plain name" on.click={looking.touch(spot.who.id, none)}>
+          "{spot.who.name()}, {spot.who.portrait.age}"
+        </button>
       }
     </p>
   }

@@ -53,7 +53,7 @@ view Planner() {
     }
     for index, home in Home.all key home {
       <section class="home" id="home-{home.name}">
-        <h3>{home.label}</h3>
+        <h3 class="ruled">{home.label}</h3>
         if reading.plan.has_children_alone(reading.book, home) {
           <p class="alert danger" role="alert">
             "Children can’t live alone. Move an adult in, or move them out."

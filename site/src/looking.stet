@@ -1,0 +1,51 @@
+// Which notes are open on the right-hand page, and whose face is being studied.
+import ./drawing/sitter { Sitter, sitter_on }
+import ./reading
+import ./rules/feature { Feature }
+import ./rules/person { Id }
+import ./story/story { is_reunion }
+import ./story/trail { Step, has_feature, sharers, trail }
+
+pub table Notes | label: Str {
+  plan          | "Next five years"
+  closer        | "Look closer"
+}
+
+pub var notes = Notes.plan
+
+// A touch is kept while the pages turn, and applies to any page of that album that it fits.
+data Touch { seed: u32, person: Id, feature: Feature? }
+var touched: Touch? = none
+
+pub data Following { feature: Feature, steps: List<Step>, sharers: List<Id> }
+
+pub live subject: Sitter? = {
+  if @touched is some(it) and it.seed == reading.tale.seed {
+    sitter_on(reading.book, reading.number, it.person)
+  } else {
+    none
+  }
+}
+
+pub live following = follow(@subject, @touched?.feature)
+
+fn follow(someone: Sitter?, wanted: Feature?) -> Following? {
+  (who, followed) = (try someone, try wanted)
+  if not is_reunion(reading.number) or not has_feature(who.portrait, followed) { return none }
+  Following {
+    feature: followed,
+    steps: trail(reading.book, reading.number, who.id, followed),
+    sharers: sharers(reading.book, reading.number, who.id, followed),
+  }
+}
+
+pub fn touch(id: Id, wanted: Feature?) {
+  @touched = Touch { seed: reading.tale.seed, person: id, feature: wanted }
+  @notes = :closer
+  Window.scroll_into_view("close-up")
+}
+
+pub fn show(wanted: Notes) {
+  @notes = wanted
+  if wanted != :closer { @touched = none }
+}

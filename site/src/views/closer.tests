@@ -1,0 +1,93 @@
+import test_tabs { BrowserTab, css, open_tab }
+import ../steps { take_up, turn_to }
+
+with test_tabs
+
+fn lit_faces(tab: BrowserTab) -> Text {
+  family = ["Leopold", "Bertha", "Mabel", "Rosa", "Mina", "Felix", "Julius", "Bea"]
+  family.filter(name => tab.count(css(".photos [data-name={name}] .lit")) > 0).join(" ")
+}
+
+test "a nose is followed to the father who gave it, and lit on those who have it from him" {
+  tab = open_tab("/")
+  tab.click(css(".photos [data-name=Mabel] [data-touch=nose]"))
+  expect tab.texts(css(".thread strong")) == ["Mabel at 33, in 1920", "Leopold at 35, in 1890"]
+  expect tab.texts(css(".thread p")) == [
+    "Has the hawk nose of her father, Leopold.",
+    "Brought the hawk nose into the family. The album goes no further back.",
+  ]
+
+  // Felix has a hawk nose too, but not Leopold's.
+  expect lit_faces(tab) == "Leopold Mabel Rosa"
+  expect tab.count(css(".lit")) == tab.count(css(".lit[data-feature=nose]"))
+  expect tab.texts(css(".others")) == ["In this photograph, the same thread also reaches Rosa."]
+  tab.click("Next five years")
+  expect lit_faces(tab) == ""
+}
+
+test "an adopted child's bones lead out of the album, and her smirk to the father who raises her" {
+  tab = open_tab("/")
+  tab.click(css(".photos .name", text: "Bea, 3"))
+  tab.click("button nose")
+  expect tab.texts(css(".thread p"))
+    == ["Was adopted, and has the button nose of a birth parent who isn’t in this album."]
+  tab.click("smirk, 3 years")
+  expect tab.texts(css(".thread p")) == [
+    "Copied it from Felix, growing up at the attic flat.",
+    "It began here, with years of writing satire.",
+  ]
+}
+
+test "pointing at each part of a face follows that part" {
+  // The places are measured from between Bertha's eyes. The last is an old laugh line.
+  (x, y, title) = each(
+    (3.0, 18.0, "nose"),
+    (-20.0, -22.0, "brows"),
+    (0.0, 58.0, "jaw"),
+    (0.0, 42.0, "look of wonder"),
+    (-22.0, 32.0, "grin"),
+  )
+  tab = open_tab("/")
+  tab.click(css(".photos .name", text: "Bertha, 58"))
+  tab.point_at(css("#close-up svg"), x, y)
+  tab.pointer_down()
+  tab.pointer_up()
+  expect tab.is_visible("Following Bertha’s {title}")
+}
+
+test "a close-up counts the years in each expression, and what was seen in childhood" {
+  tab = open_tab("/")
+  tab.click(css(".photos .name", text: "Bertha, 58"))
+  expect tab.texts(css(".features button"))[3..] == ["grin, 23 years", "look of wonder, 20 years"]
+
+  // Mina had 3 years of baking at 5 hours, 12 of stargazing at 4, and 15 of conducting at 3. Her
+  // grown sisters added 5 years of clowning at 2 hours, and 2 of baking.
+  tab.click(css(".photos .name", text: "Mina, 23"))
+  expect tab.texts(css(".shares span")) == ["wonder 38%", "grimace 35%", "grin 27%"]
+  expect tab.texts(css(".lifetime button")) == ["3", "8", "13", "18", "23"]
+  tab.click("Mina at 8, in 1905")
+  expect tab.texts(css(".shares span")) == ["grimace 41%", "wonder 34%", "grin 25%"]
+}
+
+test "a trail is dropped on a page that isn't a reunion, or lacks the feature or the person" {
+  tab = open_tab("/")
+  tab.click(css(".photos .name", text: "Mina, 23"))
+  tab.click("look of wonder, 20 years")
+  expect tab.count(css(".thread li")) == 2
+  tab.click("1915")
+  expect tab.count(css(".thread li")) == 0 and tab.is_disabled("round jaw")
+  tab.click("1905")
+  expect tab.count(css(".thread li")) == 0 and tab.is_enabled("grimace, 8 years")
+  tab.click("1890")
+  expect tab.is_visible("Touch a face in the photograph")
+}
+
+test "two who came by the same expression separately aren't linked" {
+  tab = open_tab("/")
+  take_up(tab, "Mina", "boxing")
+  for year in [1925, 1930, 1935] { turn_to(tab, year) }
+  tab.click(css(".photos .name", text: "Mina, 38"))
+  tab.click("grimace, 15 years")
+  expect tab.texts(css(".thread p")) == ["It began here, with years of boxing."]
+  expect lit_faces(tab) == "Mina"
+}

@@ -1,0 +1,33 @@
+// A feature's trail, as portraits strung on a red thread.
+import ../drawing/sitter { Sitter, sitter_on }
+import ../looking { Following }
+import ../reading
+import ../story/kin { names_of }
+import ./picture { Cameo }
+
+pub view Thread(who: Sitter, following: Following) {
+  live others = following.sharers.filter(id => not following.steps.any(step => step.person == id))
+  live title = match following.feature {
+    :bone(bone) => bone.name
+    :habit(worn) => worn.label
+  }
+
+  <h3 class="ruled">"Following {who.name()}’s {@title}"</h3>
+  <ol class="thread" key={(who.id, following.feature)}>
+    for i, step in following.steps {
+      then = sitter_on(reading.book, step.page, step.person) else continue
+      <li style.animation-delay="{i * 160}ms" data-name={then.name()}>
+        <Cameo who={then} lit={following.feature}/>
+        <div>
+          <strong>"{then.name()} at {then.portrait.age}, in {then.year()}"</strong>
+          <p>{step.note}</p>
+        </div>
+      </li>
+    }
+  </ol>
+  if not @others.is_empty() {
+    <p class="aside others">
+      "In this photograph, the same thread also reaches {names_of(reading.book, @others)}."
+    </p>
+  }
+}

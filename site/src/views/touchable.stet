@@ -1,0 +1,38 @@
+import ../drawing/color { Film }
+import ../drawing/figure { figure }
+import ../drawing/sitter { Sitter }
+import ../looking
+import ../reading
+import ../rules/feature { Feature }
+import ../story/story { is_reunion }
+import ./picture { Marks }
+
+// A figure inside an <svg>, which can be touched. At a reunion, so can each of its features. The
+// keyboard reaches the same things by the names and the buttons beside the picture.
+pub view Touchable(who: Sitter) {
+  live drawn = figure(who)
+  live shares_it = looking.following?.sharers.has(who.id)
+
+  <g class="figure" on.click={looking.touch(who.id, Feature.habit(who.portrait.expression))}>
+    if @shares_it == false {
+      <Marks marks={@drawn.map(it => it.faded())} film={Film.of_year(who.year())}/>
+    } else {
+      <Marks marks={@drawn} film={Film.of_year(who.year())} lit={looking.following?.feature}/>
+    }
+  </g>
+  if is_reunion(reading.number) {
+    // A line is too thin to hit, so each has a wider, clear one over it.
+    for i, mark in @drawn key i {
+      shown = mark.feature else continue
+      <path
+        class="target"
+        class.solid={shown is :bone(:nose | :brows)}
+        class.followed={@shares_it == true and looking.following?.feature == shown}
+        d={mark.path}
+        transform={mark.transform}
+        data-touch={shown.word()}
+        on.click={looking.touch(who.id, shown)}
+      />
+    }
+  }
+}
