@@ -1,10 +1,7 @@
-/* --units is the drawing's own width, so faces are the same size in every household's print. */
-.photograph {
-  width: min(100%, calc(var(--units) * 0.112cqw + 18px));
-  min-width: min(100%, calc(var(--units) * 0.62px + 18px));
-  margin: 0;
-}
-.photograph.reunion { width: min(100%, calc(var(--units) * 1.15px)); }
+/* --units is the drawing's own width, which keeps a small household's print from being blown up. */
+.photograph { width: min(100%, calc(var(--units) * 0.72px)); margin: 0 auto; padding: 0.4rem 0 0.7rem; break-inside: avoid; }
+.photograph.large, .photograph:only-child { column-span: all; }
+.photograph:only-child { width: min(100%, calc(var(--units) * 1.15px)); }
 
 .print {
   position: relative;
@@ -14,7 +11,7 @@
   rotate: -1.1deg;
 }
 .photograph:nth-child(even) .print { rotate: 1.3deg; }
-.reunion .print { rotate: -0.5deg; }
+.photograph:only-child .print { rotate: -0.5deg; }
 
 /* The lens darkens the edges. */
 .print::before {

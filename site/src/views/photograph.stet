@@ -19,7 +19,7 @@ pub view Photograph(sitters: [Sitter], year: Int, home: Home? = none) {
     none => garden(@group.width, @group.height)
   }
 
-  <figure class="photograph" class.reunion={home is none} style.--units="{@group.width}">
+  <figure class="photograph" class.large={sitters.size > 7} style.--units="{@group.width}">
     <div class="print">
       <svg viewBox="0 0 {@group.width} {@group.height}" role="img" aria-label="{@title}, {year}">
         <Marks marks={@scenery} film={@film}/>
