@@ -1,9 +1,11 @@
 import widgets/dialog
 import widgets/tabs
+import widgets/toasts
 import ./looking { Notes }
 import ./reading
 import ./story/names { surname }
 import ./views/closer { Closer }
+import ./views/collection { Collection }
 import ./views/photo_page { PhotoPage }
 import ./views/planner { NextYears }
 import ./views/years { Years }
@@ -44,6 +46,7 @@ view Page() {
       if reading.turn_page.running { <div class="turning-leaf"></div> }
     </main>
     <dialog.ConfirmDialog/>
+    <toasts.ToastList/>
   </div>
 }
 
@@ -61,6 +64,7 @@ view NotesPage() {
     match looking.notes {
       :plan => <NextYears/>
       :closer => <Closer/>
+      :finds => <Collection/>
     }
   </tabs.Panel>
 }

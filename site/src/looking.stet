@@ -1,14 +1,17 @@
 // Which notes are open on the right-hand page, and whose face is being studied.
+import widgets/toasts
 import ./drawing/sitter { Sitter, sitter_on }
 import ./reading
 import ./rules/feature { Feature }
 import ./rules/person { Id }
+import ./story/finds { sightings }
 import ./story/story { is_reunion }
 import ./story/trail { Step, has_feature, sharers, trail }
 
 pub table Notes | label: Str {
   plan          | "Next five years"
   closer        | "Look closer"
+  finds         | "Things to find"
 }
 
 pub var notes = Notes.plan
@@ -43,6 +46,13 @@ pub fn touch(id: Id, wanted: Feature?) {
   @touched = Touch { seed: reading.tale.seed, person: id, feature: wanted }
   @notes = :closer
   Window.scroll_into_view("close-up")
+
+  followed = @following?.feature else return
+  for sighting in sightings(reading.book, reading.number, id, followed) {
+    if reading.record(sighting) {
+      toasts.show("Found: {sighting.find.title}. {sighting.find.hint}", kind: :success)
+    }
+  }
 }
 
 pub fn show(wanted: Notes) {

@@ -3,6 +3,7 @@ import storage
 import ./rules/habits { Pursuit }
 import ./rules/page { Home }
 import ./rules/person { Id }
+import ./story/finds { Sighting }
 import ./story/outlook { outlook }
 import ./story/plan { Hope }
 import ./story/story { Story }
@@ -36,6 +37,8 @@ pub fn take_up(id: Id, pursuit: Pursuit) { @saved.change(it => it.plan.take_up(i
 pub fn hope_for(id: Id, hope: Hope) { @saved.change(it => it.plan.hope_for(it.album, id, hope)) }
 
 pub fn give_up_hope(id: Id) { @saved.change(it => it.plan.give_up_hope(id)) }
+
+pub fn record(sighting: Sighting) -> Bool { @saved.change(it => it.record(sighting)) }
 
 // A turn can't be taken back, so a second press does nothing while the leaf is still in the air.
 pub action turn_page() {

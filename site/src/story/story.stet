@@ -2,6 +2,7 @@
 import json { Json }
 import ../rules/album { Album }
 import ../rules/page { Home }
+import ./finds { Sighting }
 import ./opening { opening_pages }
 import ./plan { Plan }
 import ./suggestions { suggested_plan }
@@ -11,7 +12,7 @@ import ./turning { turned }
 pub const page_count = 28
 pub const pages_between_reunions = 3
 
-pub data Story { seed: u32, album: Album, plan: Plan }
+pub data Story { seed: u32, album: Album, plan: Plan, found: List<Sighting> = [] }
 Story is Json
 
 pub fn Story.new(seed: u32) -> Story {
@@ -29,6 +30,7 @@ pub fn read_saved(text: Str) -> Story? {
     return none
   }
 
+  if tale.found.any(it => it.page >= tale.album.pages.size) { return none }
   if tale.plan.fits(tale.album) { tale } else { none }
 }
 
@@ -40,6 +42,13 @@ pub fn Story.is_over(self) -> Bool { @album.pages.size >= page_count or @plan.ch
 
 pub fn Story.can_turn(self) -> Bool {
   not @is_over() and not Home.all.any(home => @plan.has_children_alone(@album, home))
+}
+
+// Only the first sighting of each find is kept. Returns whether this was it.
+pub fn Story.record(edit self, sighting: Sighting) -> Bool {
+  if @found.any(it => it.find == sighting.find) { return false }
+  @found.push(sighting)
+  true
 }
 
 pub fn Story.turn_page(edit self) {

@@ -40,19 +40,18 @@ test "an adopted child's bones lead out of the album, and her smirk to the fathe
 
 test "pointing at each part of a face follows that part" {
   // The places are measured from between Bertha's eyes. The last is an old laugh line.
-  (x, y, title) = each(
-    (3.0, 18.0, "nose"),
-    (-20.0, -22.0, "brows"),
-    (0.0, 58.0, "jaw"),
-    (0.0, 42.0, "look of wonder"),
+  places = [
+    (3.0, 18.0, "nose"), (-20.0, -22.0, "brows"), (0.0, 58.0, "jaw"), (0.0, 42.0, "look of wonder"),
     (-22.0, 32.0, "grin"),
-  )
+  ]
   tab = open_tab("/")
   tab.click(css(".photos .name", text: "Bertha, 58"))
-  tab.point_at(css("#close-up svg"), x, y)
-  tab.pointer_down()
-  tab.pointer_up()
-  expect tab.is_visible("Following Bertha’s {title}")
+  for (x, y, title) in places {
+    tab.point_at(css("#close-up svg"), x, y)
+    tab.pointer_down()
+    tab.pointer_up()
+    expect tab.is_visible("Following Bertha’s {title}")
+  }
 }
 
 test "a close-up counts the years in each expression, and what was seen in childhood" {

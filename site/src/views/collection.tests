@@ -1,0 +1,33 @@
+import test_tabs { css, open_tab }
+import ../steps { move, turn_to }
+
+with test_tabs
+
+test "the old conductor's grimace is found on his adopted granddaughter, once, and is kept" {
+  tab = open_tab("/")
+  move(tab, "Leopold", "the attic flat")
+  for year in [1925, 1930, 1935] { turn_to(tab, year) }
+  tab.click(css(".photos .name", text: "Bea, 18"))
+  tab.click("grimace, 15 years")
+  tab.click("grimace, 15 years")
+  expect tab.count(css(".toast")) == 1 and tab.has_text(css(".toast"), "The conductor’s grimace")
+
+  tab.reload()
+  tab.click("1890")
+  tab.click("Things to find")
+  expect tab.is_visible("1 of 7 found")
+  tab.click("See it again on Bea, in 1935")
+  expect tab.texts(css(".thread strong")) == ["Bea at 18, in 1935", "Leopold at 80, in 1935"]
+}
+
+test "nothing is found between reunions" {
+  tab = open_tab("/")
+  move(tab, "Bea", "Linden Street")
+  turn_to(tab, 1925)
+  tab.click(css(".photos [data-name=Bea] [data-feature=nose]"))
+
+  // Her aunt and her grandmother are home for 11 hours a day, against Leopold's 8.
+  expect tab.is_disabled("look of wonder, 8 years")
+  tab.click("Things to find")
+  expect tab.is_visible("0 of 7 found")
+}
