@@ -1,4 +1,5 @@
 import test_tabs { css, open_tab }
+import ./steps { turn_to }
 
 with test_tabs
 
@@ -13,4 +14,12 @@ test "the pages can be turned back to 1890, but not past the latest" {
   expect tab.texts(css(".photos .name")) == ["Mabel, 3", "Leopold, 35", "Bertha, 28"]
   tab.click("Later page")
   expect tab.texts(css(".photos h2")) == ["1895"]
+}
+
+test "an album can be played to its last page, where the family face is drawn" {
+  set_time_limit(5m)
+  tab = open_tab("/")
+  for year in 1925..=2025 by 5 { turn_to(tab, year) }
+  expect tab.is_visible("The Amory face") and tab.has_text(css(".ending"), "and 135 years.")
+  expect tab.count(css(".sheet-footer")) == 0 and tab.count(css(".locket [data-feature=nose]")) == 1
 }

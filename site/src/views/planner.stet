@@ -5,31 +5,20 @@ import ../reading
 import ../rules/page { Home, year_of }
 import ../story/plan { most_living }
 import ../story/story { pages_between_reunions }
+import ./ending { Ending }
+import ./lived { AlreadyLived }
 import ./resident { Resident }
 
 pub view NextYears() {
   if reading.number < reading.latest {
-    <AlreadyLived/>
+    <AlreadyLived number={reading.number}/>
   } else if reading.tale.is_over() {
-    <div class="sheet"><h2>"The album is finished"</h2></div>
+    <Ending/>
   } else {
     // A menu or a dialog that's open doesn't outlast the page that it was about.
     <Planner key={(reading.tale.seed, reading.latest)}/>
     <TurnBar/>
   }
-}
-
-view AlreadyLived() {
-  <div class="sheet">
-    <h2>"These years are already lived"</h2>
-    <p class="aside">"Once a photograph is in the album, it never changes."</p>
-  </div>
-  <footer class="sheet-footer">
-    <p></p>
-    <button class="primary" on.click={reading.open(reading.latest)}>
-      "Return to {year_of(reading.latest)}"
-    </button>
-  </footer>
 }
 
 view Planner() {

@@ -40,6 +40,11 @@ test "an earlier page can't be planned again" {
   turn_to(tab, 1925)
   tab.click("1920")
   expect tab.count(css(".resident")) == 0
+  expect tab.texts(css("#lived-flat li"))[..3] == [
+    "Mabel was clowning with a grin",
+    "Felix was writing satire with a smirk",
+    "Bea was growing up with a smirk",
+  ]
   tab.click("Return to 1925")
   expect tab.count(css(".resident")) == 10
 }

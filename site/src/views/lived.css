@@ -1,0 +1,2 @@
+ul { margin: 0; padding: 0; list-style: none; }
+footer { justify-content: end; }
