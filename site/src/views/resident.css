@@ -6,5 +6,7 @@
 .name { white-space: nowrap; }
 .relation { flex: 1; font-size: 0.85rem; }
 
-.forecast { margin: 0; font-size: 0.95rem; }
+.moving { color: var(--primary); font-size: 0.85rem; }
+
+.forecast { margin: 0.15rem 0 0; font-size: 0.95rem; }
 .pursuit { background: var(--print); font-size: inherit; }

@@ -27,6 +27,9 @@ pub view Resident(choice: Choice) {
         <span class="aside relation">{relation(reading.book, who.id)}</span>
         <MoveMenu who={who} home={choice.home}/>
       </div>
+      if choice.home != who.portrait.home {
+        <p class="aside moving">"Moving here from {who.portrait.home.phrase}"</p>
+      }
       if who.portrait.age >= childhood_years {
         <Occupation who={who} pursuit={choice.pursuit}/>
         <Hopes who={who} hope={choice.hope}/>
@@ -72,10 +75,16 @@ view ComingExpression(id: Id) {
 }
 
 view MoveMenu(who: Sitter, home: Home) {
-  <menus.Menu class="ghost small" aria-label="Move {who.name()} to another home">
+  // The row is drawn afresh in its new home, so the focus has to be sent after it.
+  fn move_to(other: Home) {
+    reading.move(who.id, other)
+    Window.focus("move-{who.id}")
+  }
+
+  <menus.Menu id="move-{who.id}" class="ghost small" aria-label="Move {who.name()} to another home">
     view label() { "Move" }
     for other in Home.all {
-      <menus.RadioItem checked={other == home} on.click={reading.move(who.id, other)}>
+      <menus.RadioItem checked={other == home} on.click={move_to(other)}>
         "To {other.phrase}"
       </menus.RadioItem>
     }

@@ -40,3 +40,19 @@ test "closing the pursuits without choosing changes nothing" {
   tab.press("escape")
   expect tab.count(css("dialog")) == 0 and tab.is_visible("Mina: growing orchids")
 }
+
+test "someone who is moved keeps the focus, and is marked as moving until they're moved back" {
+  tab = open_tab("/")
+  move(tab, "Mina", "the hill farm")
+  expect tab.is_focused("Move Mina to another home")
+  expect tab.texts(css(".moving")) == ["Moving here from Linden Street"]
+  move(tab, "Mina", "Linden Street")
+  expect tab.count(css(".moving")) == 0
+}
+
+test "a drag inside a row's dialog doesn't move the row" {
+  tab = open_tab("/")
+  tab.click("Mina: growing orchids")
+  tab.drag(css("dialog h2"), css("[data-pursuit=orchids]"))
+  expect tab.count(css(".moving")) == 0 and tab.count(css("dialog")) == 1
+}
