@@ -89,6 +89,7 @@ svg { stroke-linecap: round; stroke-linejoin: round; }
 
 /* Each expression has an ink of its own. */
 .tone { color: var(--tone); font-weight: bold; }
+p > .tone { white-space: nowrap; }
 .tone-grin { --tone: #8a5a00; }
 .tone-smirk { --tone: #7a3f8f; }
 .tone-frown { --tone: #45506b; }
@@ -98,7 +99,7 @@ svg { stroke-linecap: round; stroke-linejoin: round; }
 
 /* A dialog that offers a choice of portraits. */
 dialog.chooser { width: min(66rem, 96vw); max-width: none; background: var(--paper); color: var(--ink); cursor: auto; }
-.chooser header { display: flex; gap: 1rem; align-items: baseline; justify-content: space-between; }
+.chooser header { display: flex; flex-wrap: nowrap; gap: 1rem; align-items: baseline; justify-content: space-between; }
 .chooser .cards { display: grid; grid-template-columns: repeat(auto-fit, minmax(min(8rem, 24vw), 1fr)); gap: 0.7rem; margin-top: 0.8rem; }
 .chooser .cards button {
   display: flex;
@@ -125,6 +126,8 @@ dialog.chooser { width: min(66rem, 96vw); max-width: none; background: var(--pap
 
 .lit { opacity: 1; stroke: var(--thread); stroke-width: 2.2; }
 .lit[data-feature="jaw"], .lit[data-feature="nose"] { stroke-width: 3.4; }
+
+.toast { border-color: var(--gold); background: var(--print); color: var(--ink); }
 
 .turning-leaf {
   position: absolute;

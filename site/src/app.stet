@@ -51,6 +51,8 @@ view Page() {
 }
 
 view NotesPage() {
+  live is_at_end = reading.tale.is_over() and reading.number == reading.latest
+
   <tabs.Tabs
     id="notes"
     aria-label="Notes"
@@ -58,7 +60,9 @@ view NotesPage() {
     selected={looking.notes}
     on.select={looking.show(value)}
   >
-    view label(it) { {it.label} }
+    view label(it) {
+      if it == :plan and @is_at_end { "The end" } else { {it.label} }
+    }
   </tabs.Tabs>
   <tabs.Panel id="notes">
     match looking.notes {

@@ -23,3 +23,23 @@ test "an album can be played to its last page, where the family face is drawn" {
   expect tab.is_visible("The Amory face") and tab.has_text(css(".ending"), "and 135 years.")
   expect tab.count(css(".sheet-footer")) == 0 and tab.count(css(".locket [data-feature=nose]")) == 1
 }
+
+test "every part fits a phone" {
+  tab = open_tab("/")
+  tab.resize(360, 740)
+  for target in [
+    "1915",
+    "1920",
+    css(".photos .name", text: "Bertha, 58"),
+    "button nose",
+    "Things to find",
+  ] {
+    tab.click(target)
+    expect not tab.overflows_horizontally(css("html"))
+  }
+}
+
+test "clicking about at random breaks nothing" {
+  set_time_limit(5m)
+  open_tab("/").run_random_steps(120)
+}

@@ -52,7 +52,7 @@ fn spot(who: Sitter, place: F64, depth: Int) -> Spot {
 
 // The children go in front, and then the old. The oldest of each row is in its middle.
 fn rows_of(sitters: [Sitter]) -> List<List<Sitter>> {
-  count = if sitters.size <= 3 { 1 } else if sitters.size <= 12 { 2 } else { 3 }
+  count = if sitters.size <= 4 { 1 } else if sitters.size <= 12 { 2 } else { 3 }
   queue = sitters.sorted_by(it => (it.portrait.age >= childhood_years, -it.portrait.age))
   var rows = List<List<Sitter>>()
   for i in reverse 0..count {

@@ -84,7 +84,7 @@ view SuitorDialog(who: Sitter, hope: Hope?, on.close) {
       <button class="ghost" on.click={on.close()}>"Close"</button>
     </header>
     <p class="aside">
-      "A woman and a man can have a baby, who takes each bone from one of them. Any couple can adopt."
+      "A woman of up to 42 and a man can have a baby, who takes each bone from one of them. Anyone from 21 to 50 can adopt."
     </p>
     <div class="cards">
       for i, suitor in @candidates key i {
