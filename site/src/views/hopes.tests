@@ -12,6 +12,7 @@ test "the chosen suitor moves in, five years older" {
   press(tab, "Mina", "Find a partner")
   offered = tab.texts(css(".suitor strong"))
   (name, some(age)) = offered[4].cut_text(", ") else panic("a suitor has an age")
+  pursuit = tab.texts(css(".suitor .tone"))[4]
   tab.click(css(".suitor:nth-child(5)"))
 
   // The same six are offered again, with the choice marked.
@@ -23,6 +24,7 @@ test "the chosen suitor moves in, five years older" {
   turn_to(tab, 1925)
   expect residents(tab, "house").has("{name}, {(age.to_int() else 0) + 5}")
   expect tab.texts(css("[data-name={name}] .relation")) == ["Mina’s partner"]
+  expect tab.is_visible("{name}: {pursuit}")
 }
 
 test "hopes that are given up bring nobody" {

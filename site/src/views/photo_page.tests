@@ -45,6 +45,7 @@ fn appearance(tab: BrowserTab) -> List<Text> {
 }
 
 test "an earlier page looks the same after later years have been lived" {
+  set_time_limit(2m)
   tab = open_tab("/")
   at_first = appearance(tab)
   expect at_first.size > 100
@@ -55,4 +56,15 @@ test "an earlier page looks the same after later years have been lived" {
   tab.reload()
   tab.click("1920")
   expect appearance(tab) == at_first
+}
+
+test "a caption names each row, and its people from left to right" {
+  tab = open_tab("/")
+  expect tab.texts(css(".names small")) == ["Back", "Front"]
+  noses = tab.texts(css(".photos .name")).map(
+    caption => tab.bounding_box(css(".photos [data-name={caption.cut(',').0}] [data-feature=nose]"))
+  )
+  expect noses.size == 8
+  for i in [1, 2, 3, 5, 6, 7] { expect noses[i - 1].x < noses[i].x }
+  for i in 0..4 { expect noses[i].y + 50.0 < noses[i + 4].y }
 }
