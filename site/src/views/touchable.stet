@@ -13,7 +13,11 @@ pub view Touchable(who: Sitter) {
   live drawn = figure(who)
   live shares_it = looking.following?.sharers.has(who.id)
 
-  <g class="figure" on.click={looking.touch(who.id, Feature.habit(who.portrait.expression))}>
+  <g
+    class="figure"
+    role="presentation"
+    on.click={looking.touch(who.id, Feature.habit(who.portrait.expression))}
+  >
     if @shares_it == false {
       <Marks marks={@drawn.map(it => it.faded())} film={Film.of_year(who.year())}/>
     } else {
@@ -26,6 +30,7 @@ pub view Touchable(who: Sitter) {
       shown = mark.feature else continue
       <path
         class="target"
+        role="presentation"
         class.solid={shown is :bone(:nose | :brows)}
         class.followed={@shares_it == true and looking.following?.feature == shown}
         d={mark.path}
