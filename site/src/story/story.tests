@@ -77,10 +77,27 @@ test "every album opens at a reunion of eight, with an adopted grandchild" (seed
   expect book.pages[6].children.map(it => book.person(it.person).is_adopted()) == [true]
 }
 
-test "a family that's left to itself reaches 2025, and repeats no name" {
-  book = played(u32(each(0..20)), []).album
-  expect book.pages.last()?.year == 2025
-  expect Set.of(book.family.people.map(it => it.profile.name)).size == book.family.people.size
+// The seeds below 500 whose families die out when they're left to themselves.
+const dying_out: List<Int> = [84, 175, 223, 256, 292, 339, 417, 418, 497]
+
+test "of 500 families that are left to themselves, nine die out and the rest reach 2025" {
+  set_time_limit(5m)
+  ended_early = List
+    .filled_by(500, seed => seed)
+    .filter(seed => played(u32(seed), []).album.pages.last()?.year != 2025)
+  expect ended_early == dying_out
+}
+
+test "a family only dies out when the last of them has lived to be old" {
+  book = played(u32(each(dying_out)), []).album
+  last = book.pages[book.pages.size - 1].portraits()
+  expect not last.is_empty()
+  expect last.all(it => it.age >= max(70, book.person(it.person).profile.lifespan))
+}
+
+test "a family that's left to itself repeats no name" {
+  people = played(u32(each(0..20)), []).album.family.people
+  expect Set.of(people.map(it => it.profile.name)).size == people.size
 }
 
 test "a family that has no more children ends early, and no page can be added" {
