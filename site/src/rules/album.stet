@@ -5,7 +5,7 @@ import ./family { Family }
 import ./page { Home, Page, year_of }
 import ./person { Arrival, Birth, Id, Person, Profile }
 import ./sitting { Stay, has_true_age, is_still_child, next_page }
-import ./upbringing { copies_most_seen }
+import ./upbringing { has_copied }
 
 pub type Album { pub readonly family: Family, pub readonly pages: List<Page> }
   // The pages are five years apart, and everyone's age agrees with the page's year.
@@ -16,15 +16,16 @@ pub type Album { pub readonly family: Family, pub readonly pages: List<Page> }
   claim every it in @pages {
     every child in it.children { has_true_age(child, @family, it.year) }
   }
-  // On each page that's added, a child wears the expression that they've seen most.
-  claim every method {
-    every number in old @pages.size..@pages.size {
-      every child in @pages[number].children {
-        copies_most_seen(@pages[..number], @pages[number].adults, child)
-      }
-    }
+  // A child wears the expression that they've seen most.
+  // allow(slow-guard): An album has at most 28 pages, of at most 18 people each.
+  claim every number, it in @pages {
+    every child in it.children { has_copied(@pages[..number], it.adults, child) }
   }
-  // No child escapes that rule by being counted among the adults.
+  // Each child is young enough to be copying, and has an adult at home to copy.
+  claim every it in @pages {
+    every child in it.children { child.age < 20 and it.has_adult_at(child.home) }
+  }
+  // No child escapes those rules by being counted among the adults.
   claim every it in @pages {
     every adult in it.adults { adult.portrait.age >= 20 }
   }
@@ -62,19 +63,20 @@ pub fn Album.add_page(edit self, stays: [Stay]) {
   claim if fails { identical(self, old self) } else { @pages.size == old @pages.size + 1 }
 
   check_stays(@family, stays, @next_year())
-  @pages.push(next_page(@family, @pages, stays))
+  sheet = next_page(@family, @pages, stays)
+  for child in sheet.children {
+    if not sheet.adults.any(it => it.portrait.home == child.home) {
+      fail Refusal.children_alone(child.home)
+    }
+  }
+
+  @pages.push(sheet)
 }
 
 fn check_stays(relatives: Family, stays: [Stay], year: Int) {
-  var homes_with_adults = Set<Home>()
   for stay in stays {
     member = relatives.people.get(stay.person) else fail Refusal.not_born(stay.person)
     if member.profile.born >= year { fail Refusal.not_born(stay.person) }
     if stays.count(it => it.person == stay.person) > 1 { fail Refusal.in_two_places(stay.person) }
-    if not is_still_child(year - member.profile.born) { homes_with_adults.add(stay.home) }
-  }
-
-  for stay in stays {
-    if not homes_with_adults.has(stay.home) { fail Refusal.children_alone(stay.home) }
   }
 }

@@ -33,3 +33,7 @@ pub fn Page.child(self, id: Id) -> Portrait? { @children.first_where(child => ch
 pub fn Page.portrait(self, id: Id) -> Portrait? {
   if @adult(id) is some(adult) { adult.portrait } else { @child(id) }
 }
+
+pub spec fn Page.has_adult_at(self, home: Home) -> Bool {
+  any adult in @adults { adult.portrait.home == home }
+}

@@ -28,6 +28,7 @@ pub fn next_page(relatives: Family, earlier: [Page], stays: [Stay]) -> Page {
   claim every child in result.children { has_true_age(child, relatives, result.year) }
   claim every child in result.children { copies_most_seen(earlier, result.adults, child) }
   claim every adult in result.adults { adult.portrait.age >= 20 }
+  claim every child in result.children { child.age < 20 }
   claim result.adults.size + result.children.size == stays.size
 
   year = year_of(earlier.size)

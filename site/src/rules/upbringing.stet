@@ -9,7 +9,8 @@ const days_a_year = 365
 fn years_as_child(age: Int) -> Int {
   claim result == [1, 2, 3, 4, 5].count(ago => 0 <= age - ago < 15)
 
-  age.clamp(0, childhood_years) - (age - years_a_page).clamp(0, childhood_years)
+  if age <= 0 { return 0 }
+  min(age, childhood_years) - (age - years_a_page).clamp(0, childhood_years)
 }
 
 // The hours for which a child in `home` saw this adult wear `expression`, over the five years that
@@ -41,10 +42,50 @@ pub fn hours_seen(pages: [Page], id: Id, expression: Expression) -> Int {
   pages.sum(page => hours_on_page(page, id, expression))
 }
 
+// Tests the rule below. A saved album is tested by this, so no numbers may make it overflow.
+pub fn has_copied(earlier: [Page], adults: [Adult], child: Portrait) -> Bool {
+  claim result == copies_most_seen(earlier, adults, child)
+  claim never panics
+
+  copied = exposure(earlier, adults, child, child.expression)
+  Expression.all.all(other => exposure(earlier, adults, child, other) <= copied)
+}
+
+// The hours seen, counting one day for each year, which keeps any album's total within an i128.
+fn exposure(earlier: [Page], adults: [Adult], child: Portrait, expression: Expression) -> i128 {
+  claim result * 365
+    == seen(earlier, child.person, expression) + shown(adults, child.home, child.age, expression)
+  claim never panics
+
+  var total = exposure_at_home(adults, child, expression)
+  for number, it in earlier {
+    invariant 0 <= total <= (number + 1) * (120 << 56)
+
+    if it.child(child.person) is some(was) { total += exposure_at_home(it.adults, was, expression) }
+  }
+
+  total
+}
+
+fn exposure_at_home(adults: [Adult], child: Portrait, expression: Expression) -> i128 {
+  claim result * 365 == shown(adults, child.home, child.age, expression)
+  claim 0 <= result <= 120 * adults.size
+  claim never panics
+
+  var total: i128 = 0
+  for i, adult in adults {
+    invariant 0 <= total <= 120 * i
+
+    total += hours_from(adult, child.home, child.age, expression) / days_a_year
+  }
+
+  total
+}
+
 // The rule, stated apart from the code above. A child wears the expression that they've seen most,
 // on the earlier pages and from the adults of their own page together.
 pub spec fn copies_most_seen(earlier: [Page], adults: [Adult], child: Portrait) -> Bool {
-  every other: Expression {
+  every other in Expression.all {
     seen(earlier, child.person, other) + shown(adults, child.home, child.age, other)
       <= seen(earlier, child.person, child.expression)
         + shown(adults, child.home, child.age, child.expression)

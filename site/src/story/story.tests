@@ -119,3 +119,28 @@ test "a saved story reads back, unless its plan is for other people" {
   expect read_saved(json.encode(Story { seed: 0, album: Album(), plan: Plan { choices: [] } }))
     is none
 }
+
+// Whether the first album's save is still read once this text in it has been replaced.
+fn is_read_with(text: Str, replacement: Str) -> Bool {
+  saved = json.encode(Story(22))
+  expect saved.contains(text) and read_saved(saved) is not none
+  read_saved(saved.replace(text, replacement)) is not none
+}
+
+test "a save is refused if a child wears what they didn't see most, or lives alone" {
+  bea = `"person":6,"age":3,"home":"flat","expression":"smirk"`
+
+  // Nobody squints, and she sees less of Mabel's grin than of Felix's smirk.
+  expect not is_read_with(bea, bea.replace("smirk", "squint"))
+  expect not is_read_with(bea, bea.replace("smirk", "grin"))
+
+  // Nobody else lives at the farm, and nobody smirks at the cottage.
+  expect not is_read_with(bea, bea.replace("flat", "farm"))
+  expect not is_read_with(bea, bea.replace("flat", "cottage"))
+}
+
+test "any story that can be played reads back" (seed: u32, whims: [(u8, Whim); 8]) {
+  set_time_limit(5m)
+  tale = played(seed, whims)
+  expect read_saved(json.encode(tale)) == tale
+}
