@@ -4,7 +4,7 @@ import ./bones { Bones }
 import ./family { Family }
 import ./page { Home, Page, year_of }
 import ./person { Arrival, Birth, Id, Person, Profile }
-import ./sitting { Stay, has_true_age, is_still_child, next_page }
+import ./sitting { Stay, are_distinct, has_true_age, is_portrayed, is_still_child, next_page }
 import ./upbringing { has_copied }
 
 pub type Album { pub readonly family: Family, pub readonly pages: List<Page> }
@@ -16,6 +16,9 @@ pub type Album { pub readonly family: Family, pub readonly pages: List<Page> }
   claim every it in @pages {
     every child in it.children { has_true_age(child, @family, it.year) }
   }
+  // Nobody is in two places at once.
+  // allow(slow-guard): A page has at most 18 people.
+  claim every it in @pages { it.shows_nobody_twice() }
   // A child wears the expression that they've seen most.
   // allow(slow-guard): An album has at most 28 pages, of at most 18 people each.
   claim every number, it in @pages {
@@ -61,6 +64,12 @@ pub fn Album.add_baby(edit self, profile: Profile, birth: Birth) -> Id {
 
 pub fn Album.add_page(edit self, stays: [Stay]) {
   claim if fails { identical(self, old self) } else { @pages.size == old @pages.size + 1 }
+  claim identical(@family, old @family)
+  claim if succeeds {
+    added = @pages[@pages.size - 1]
+    added.adults.size + added.children.size == stays.size
+      and every stay in stays { is_portrayed(added, stay) }
+  }
 
   check_stays(@family, stays, @next_year())
   sheet = next_page(@family, @pages, stays)
@@ -74,9 +83,11 @@ pub fn Album.add_page(edit self, stays: [Stay]) {
 }
 
 fn check_stays(relatives: Family, stays: [Stay], year: Int) {
-  for stay in stays {
+  claim if succeeds { are_distinct(stays) }
+
+  for i, stay in stays {
     member = relatives.people.get(stay.person) else fail Refusal.not_born(stay.person)
     if member.profile.born >= year { fail Refusal.not_born(stay.person) }
-    if stays.count(it => it.person == stay.person) > 1 { fail Refusal.in_two_places(stay.person) }
+    if stays[..i].any(it => it.person == stay.person) { fail Refusal.in_two_places(stay.person) }
   }
 }

@@ -46,3 +46,12 @@ test "a saved album reads back, unless an age or a nose was tampered with" {
   expect json.try_decode<Album>(saved.replace(`"age":23`, `"age":24`)) is none
   expect json.try_decode<Album>(saved.replace(`"nose":"father"`, `"nose":"mother"`)) is none
 }
+
+test "a saved album is refused if someone is on a page twice" {
+  saved = json.encode(conductors_album())
+
+  // The last page has no children, so no other rule is broken by seeing Mina twice.
+  sailor = `{"portrait":{"person":3,"age":23,"home":"cottage","expression":"squint",`
+    + `"lines":{"years":[0,0,0,15,5,0]}},"pursuit":"sailing"}`
+  expect json.try_decode<Album>(saved.replace(sailor, "{sailor},{sailor}")) is none
+}

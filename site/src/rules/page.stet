@@ -25,13 +25,47 @@ pub fn year_of(page_number: Size) -> Int { first_year + years_a_page * page_numb
 pub fn Page.portraits(self) -> List<Portrait> { @adults.map(adult => adult.portrait) + @children }
 
 pub fn Page.adult(self, id: Id) -> Adult? {
+  claim if result is some(found) {
+    found.portrait.person == id and @adults.has(found)
+  } else {
+    every adult in @adults { adult.portrait.person != id }
+  }
+
   @adults.first_where(adult => adult.portrait.person == id)
 }
 
-pub fn Page.child(self, id: Id) -> Portrait? { @children.first_where(child => child.person == id) }
+pub fn Page.child(self, id: Id) -> Portrait? {
+  claim if result is some(found) {
+    found.person == id and @children.has(found)
+  } else {
+    every child in @children { child.person != id }
+  }
+
+  @children.first_where(child => child.person == id)
+}
 
 pub fn Page.portrait(self, id: Id) -> Portrait? {
+  claim (result is not none) == @shows(id)
+  claim if result is some(found) { found == @adult(id)?.portrait or found == @child(id) }
+
   if @adult(id) is some(adult) { adult.portrait } else { @child(id) }
+}
+
+pub spec fn Page.shows(self, id: Id) -> Bool {
+  (any adult in @adults { adult.portrait.person == id })
+    or (any child in @children { child.person == id })
+}
+
+pub spec fn Page.shows_nobody_twice(self) -> Bool {
+  (every later, adult in @adults {
+    every i in 0..later { @adults[i].portrait.person != adult.portrait.person }
+  })
+    and (every later, child in @children {
+      every i in 0..later { @children[i].person != child.person }
+    })
+    and (every adult in @adults {
+      every child in @children { child.person != adult.portrait.person }
+    })
 }
 
 pub spec fn Page.has_adult_at(self, home: Home) -> Bool {

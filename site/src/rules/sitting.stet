@@ -17,6 +17,21 @@ pub fn has_true_age(portrait: Portrait, relatives: Family, year: Int) -> Bool {
   portrait.age > 0 and i128(member.profile.born) + portrait.age == year
 }
 
+// Whether the page has this person in this home and, if they're an adult, at this pursuit.
+pub spec fn is_portrayed(sheet: Page, stay: Stay) -> Bool {
+  (any adult in sheet.adults {
+    adult.portrait.person == stay.person
+      and adult.portrait.home == stay.home
+      and adult.pursuit == stay.pursuit
+  }) or (any child in sheet.children { child.person == stay.person and child.home == stay.home })
+}
+
+pub spec fn are_distinct(stays: [Stay]) -> Bool {
+  every later, stay in stays {
+    every i in 0..later { stays[i].person != stay.person }
+  }
+}
+
 pub fn next_page(relatives: Family, earlier: [Page], stays: [Stay]) -> Page {
   require every stay in stays {
     stay.person < relatives.people.size
@@ -30,6 +45,18 @@ pub fn next_page(relatives: Family, earlier: [Page], stays: [Stay]) -> Page {
   claim every adult in result.adults { adult.portrait.age >= 20 }
   claim every child in result.children { child.age < 20 }
   claim result.adults.size + result.children.size == stays.size
+
+  // Everyone is portrayed where and how they stayed, and nobody else is.
+  claim every stay in stays { is_portrayed(result, stay) }
+  claim every adult in result.adults {
+    any stay in stays { stay.person == adult.portrait.person }
+  }
+
+  claim every child in result.children {
+    any stay in stays { stay.person == child.person }
+  }
+
+  claim if are_distinct(stays) { result.shows_nobody_twice() }
 
   year = year_of(earlier.size)
   adults = stays
@@ -57,6 +84,7 @@ pub fn portray_adult(before: Portrait?, stay: Stay, age: Int) -> Adult {
   claim result.portrait.person == stay.person
     and result.portrait.home == stay.home
     and result.portrait.age == age
+    and result.pursuit == stay.pursuit
   claim if stay.pursuit.expression is some(expression) { result.portrait.expression == expression }
 
   // Lines never fade, and only those of the expression that was worn get deeper.

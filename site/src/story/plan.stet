@@ -79,11 +79,24 @@ pub fn Plan.fits(self, book: Album) -> Bool {
     })
 }
 
+// Whether two plans are for the same people, and differ in nobody's choice but that of `id`.
+pub spec fn changes_only(was: Plan, now: Plan, id: Id) -> Bool {
+  now.choices.size == was.choices.size and every i, it in was.choices {
+    now.choices[i].person == it.person and (it.person == id or now.choices[i] == it)
+  }
+}
+
 pub fn Plan.move(edit self, id: Id, home: Home) {
+  claim changes_only(old self, self, id)
+  claim if (old self).choice(id) is some(was) { @choice(id) == Choice { ..was, home } }
+
   if edit @choice(id) is some(choice) { choice.home = home }
 }
 
 pub fn Plan.take_up(edit self, id: Id, pursuit: Pursuit) {
+  claim changes_only(old self, self, id)
+  claim if (old self).choice(id) is some(was) { @choice(id) == Choice { ..was, pursuit } }
+
   if edit @choice(id) is some(choice) { choice.pursuit = pursuit }
 }
 

@@ -54,6 +54,9 @@ pub fn Story.record(edit self, sighting: Sighting) -> Bool {
 pub fn Story.turn_page(edit self) {
   claim album.continues(old @album, @album)
 
+  // The page that's added is the one that the plan leads to.
+  claim if succeeds and old @can_turn() { @album == turned(@seed, old @album, old @plan) }
+
   if not @can_turn() { return }
   @album = turned(@seed, @album, @plan)
   @plan = suggested_plan(@seed, @album)

@@ -3,7 +3,7 @@ import random { Rng }
 import ../rules/album { Album }
 import ../rules/page { years_a_page }
 import ../rules/person { Id, Sex }
-import ../rules/sitting { Stay }
+import ../rules/sitting { Stay, is_portrayed }
 import ./casting { Stranger, baby, pick, stranger }
 import ./plan { Choice, Hope, Plan, age_now }
 
@@ -45,14 +45,25 @@ fn names_taken(book: Album, next: Plan) -> List<Text> {
   taken
 }
 
+pub spec fn chosen_stay(choice: Choice) -> Stay {
+  Stay { person: choice.person, home: choice.home, pursuit: choice.pursuit }
+}
+
 // The album with one more page. It fails if the plan leaves children alone.
 pub fn turned(seed: u32, book: Album, next: Plan) -> Album {
   claim if succeeds {
     album.continues(book, result) and result.pages.size == book.pages.size + 1
   }
 
+  // Everyone is photographed in the home and at the pursuit that were chosen for them.
+  claim if succeeds {
+    every it in next.choices { is_portrayed(result.pages[book.pages.size], chosen_stay(it)) }
+  }
+
   var later = copy book, stays = List<Stay>()
-  for choice in next.choices {
+  for done, choice in next.choices {
+    invariant every it in next.choices[..done] { stays.has(chosen_stay(it)) }
+
     stays.push(Stay { person: choice.person, home: choice.home, pursuit: choice.pursuit })
     hope = choice.hope else continue
     var dice = dice_for(seed, book, choice.person, :child)
