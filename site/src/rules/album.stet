@@ -4,7 +4,10 @@ import ./bones { Bones }
 import ./family { Family }
 import ./page { Home, Page, year_of }
 import ./person { Arrival, Birth, Id, Person, Profile }
-import ./sitting { Stay, are_distinct, has_true_age, is_portrayed, is_still_child, next_page }
+import ./sitting {
+  Stay, are_distinct, has_childs_lines, has_left, has_true_age, has_true_lines, is_portrayed,
+  is_still_child, last_portrait, next_page,
+}
 import ./upbringing { has_copied }
 
 pub type Album { pub readonly family: Family, pub readonly pages: List<Page> }
@@ -32,6 +35,23 @@ pub type Album { pub readonly family: Family, pub readonly pages: List<Page> }
   claim every it in @pages {
     every adult in it.adults { adult.portrait.age >= 20 }
   }
+  // An adult wears the expression of their pursuit, and their lines carry on from the page before.
+  claim every number, it in @pages {
+    every adult in it.adults {
+      adult.looks_the_part()
+        and has_true_lines(last_portrait(@pages[..number], adult.portrait.person), adult.portrait)
+    }
+  }
+  claim every it in @pages {
+    every child in it.children { has_childs_lines(child) }
+  }
+  // Nobody misses a page and comes back, so the page before has their last portrait, if any does.
+  claim every number, it in @pages {
+    every adult in it.adults { not has_left(@pages[..number], adult.portrait.person) }
+  }
+  claim every number, it in @pages {
+    every child in it.children { not has_left(@pages[..number], child.person) }
+  }
   // Earlier photographs never change, and nor do the people in them.
   claim every method { continues(old self, self) }
 
@@ -44,7 +64,7 @@ pub spec fn continues(was: Album, now: Album) -> Bool {
     and now.family.people[..was.family.people.size] == was.family.people
 }
 
-pub type Refusal = not_born(Id) | in_two_places(Id) | children_alone(Home)
+pub type Refusal = not_born(Id) | gone(Id) | in_two_places(Id) | children_alone(Home)
 
 pub fn Album.new() -> Album { Album { family: Family(), pages: [] } }
 
@@ -71,7 +91,7 @@ pub fn Album.add_page(edit self, stays: [Stay]) {
       and every stay in stays { is_portrayed(added, stay) }
   }
 
-  check_stays(@family, stays, @next_year())
+  check_stays(@family, @pages, stays)
   sheet = next_page(@family, @pages, stays)
   for child in sheet.children {
     if not sheet.adults.any(it => it.portrait.home == child.home) {
@@ -82,12 +102,16 @@ pub fn Album.add_page(edit self, stays: [Stay]) {
   @pages.push(sheet)
 }
 
-fn check_stays(relatives: Family, stays: [Stay], year: Int) {
+fn check_stays(relatives: Family, earlier: [Page], stays: [Stay]) {
   claim if succeeds { are_distinct(stays) }
+  claim if succeeds {
+    every stay in stays { not has_left(earlier, stay.person) }
+  }
 
   for i, stay in stays {
     member = relatives.people.get(stay.person) else fail Refusal.not_born(stay.person)
-    if member.profile.born >= year { fail Refusal.not_born(stay.person) }
+    if member.profile.born >= year_of(earlier.size) { fail Refusal.not_born(stay.person) }
+    if has_left(earlier, stay.person) { fail Refusal.gone(stay.person) }
     if stays[..i].any(it => it.person == stay.person) { fail Refusal.in_two_places(stay.person) }
   }
 }

@@ -1,6 +1,6 @@
 import json
 import ./habits { Expression }
-import ./samples { anton, clara, conductors_album, mina, profile, soft, stay }
+import ./samples { anton, clara, conductors_album, ilse, mina, profile, soft, stay }
 
 fn expressions_of(id: Id) -> List<Expression> {
   conductors_album().pages.filter_map(it => it.portrait(id)?.expression)
@@ -54,4 +54,20 @@ test "a saved album is refused if someone is on a page twice" {
   sailor = `{"portrait":{"person":3,"age":23,"home":"cottage","expression":"squint",`
     + `"lines":{"years":[0,0,0,15,5,0]}},"pursuit":"sailing"}`
   expect json.try_decode<Album>(saved.replace(sailor, "{sailor},{sailor}")) is none
+}
+
+test "someone who has missed a page can't come back with a newcomer's lines" {
+  var book = conductors_album()
+  expect book.add_page([stay(ilse, :house, :judging)]) fails Refusal.gone(1)
+}
+
+test "a saved album is refused if lines or a pursuit were tampered with" {
+  saved = json.encode(conductors_album())
+  for (text, replacement) in [
+    (`[0,0,0,15,5,0]`, `[0,0,0,10,5,0]`),  // Mina's grimace fades when she goes to sea.
+    (`[0,0,0,8,0,0]`, `[3,0,0,8,0,0]`),    // She keeps lines from a grin that she dropped.
+    (`"sailing"`, `"baking"`),             // She bakes with a squint.
+  ] {
+    expect json.try_decode<Album>(saved.replace(text, replacement)) is none
+  }
 }

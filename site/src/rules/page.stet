@@ -17,6 +17,10 @@ pub data Portrait { key person: Id, age: Int, home: Home, expression: Expression
 
 pub data Adult { portrait: Portrait, pursuit: Pursuit }
 
+pub spec fn Adult.looks_the_part(self) -> Bool {
+  @pursuit.expression is none or @pursuit.expression == @portrait.expression
+}
+
 // `children` are those who spent any part of the five years in childhood.
 pub data Page { year: Int, adults: List<Adult>, children: List<Portrait> }
 

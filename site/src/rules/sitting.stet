@@ -17,6 +17,26 @@ pub fn has_true_age(portrait: Portrait, relatives: Family, year: Int) -> Bool {
   portrait.age > 0 and i128(member.profile.born) + portrait.age == year
 }
 
+// Whether an adult's lines are those of their portrait `before`, with five more years of the
+// expression that they wear now. A newcomer has worn theirs since they were 15.
+pub spec fn has_true_lines(before: Portrait?, now: Portrait) -> Bool {
+  every expression in Expression.all {
+    now.lines.years_of(expression) == match before {
+      some(was) =>
+        was.lines.years_of(expression) + (if expression == now.expression { 5 } else { 0 })
+      none => if expression == now.expression { now.age - 15 } else { 0 }
+    }
+  }
+}
+
+// Whether all of a child's years, up to 15, count toward the expression that they wear.
+pub spec fn has_childs_lines(child: Portrait) -> Bool {
+  every expression in Expression.all {
+    child.lines.years_of(expression)
+      == if expression == child.expression { min(child.age, 15) } else { 0 }
+  }
+}
+
 // Whether the page has this person in this home and, if they're an adult, at this pursuit.
 pub spec fn is_portrayed(sheet: Page, stay: Stay) -> Bool {
   (any adult in sheet.adults {
@@ -45,6 +65,14 @@ pub fn next_page(relatives: Family, earlier: [Page], stays: [Stay]) -> Page {
   claim every adult in result.adults { adult.portrait.age >= 20 }
   claim every child in result.children { child.age < 20 }
   claim result.adults.size + result.children.size == stays.size
+
+  // An adult's lines carry on from their own portrait on the page before.
+  claim every adult in result.adults {
+    has_true_lines(last_portrait(earlier, adult.portrait.person), adult.portrait)
+  }
+
+  claim every child in result.children { has_childs_lines(child) }
+  claim every adult in result.adults { adult.looks_the_part() }
 
   // Everyone is portrayed where and how they stayed, and nobody else is.
   claim every stay in stays { is_portrayed(result, stay) }
@@ -77,7 +105,23 @@ pub fn next_page(relatives: Family, earlier: [Page], stays: [Stay]) -> Page {
   Page { year, adults, children }
 }
 
-fn last_portrait(earlier: [Page], id: Id) -> Portrait? { (try earlier.last()).portrait(id) }
+// Their portrait on the last of these pages, if they're on it.
+pub fn last_portrait(earlier: [Page], id: Id) -> Portrait? {
+  claim if earlier.is_empty() {
+    result is none
+  } else {
+    result == earlier[earlier.size - 1].portrait(id)
+  }
+
+  (try earlier.last()).portrait(id)
+}
+
+// Whether someone is on one of these pages, but not on the last.
+pub fn has_left(earlier: [Page], id: Id) -> Bool {
+  claim result == ((any it in earlier { it.shows(id) }) and not earlier[earlier.size - 1].shows(id))
+
+  last_portrait(earlier, id) is none and earlier.any(it => it.portrait(id) is not none)
+}
 
 // `before` is their portrait of five years ago, which a newcomer doesn't have.
 pub fn portray_adult(before: Portrait?, stay: Stay, age: Int) -> Adult {
@@ -93,6 +137,15 @@ pub fn portray_adult(before: Portrait?, stay: Stay, age: Int) -> Adult {
       result.portrait.lines.years_of(expression)
         == was.lines.years_of(expression)
           + (if expression == result.portrait.expression { 5 } else { 0 })
+    }
+  }
+
+  claim has_true_lines(before, result.portrait)
+
+  // Someone who takes it easy wears their deepest habit.
+  claim if stay.pursuit == :ease and before is some(was) {
+    every other: Expression {
+      was.lines.years_of(other) <= was.lines.years_of(result.portrait.expression)
     }
   }
 
