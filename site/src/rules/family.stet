@@ -1,7 +1,7 @@
 // Everyone who has ever been in the family, and how bones pass between them.
 import json { Json }
 import ./bones { Bone, Bones }
-import ./person { Arrival, Birth, Id, Person, Profile }
+import ./person { Arrival, Birth, Id, Person, Profile, can_have_baby }
 
 pub type Family { pub readonly people: List<Person> }
   claim every id, member in @people { member.id == id }
@@ -11,6 +11,12 @@ pub type Family { pub readonly people: List<Person> }
       birth.mother < id
         and birth.father < id
         and every bone in Bone.all { member.bones.shares(@people[birth.giver(bone)].bones, bone) }
+    }
+  }
+  // Their birth parents are two people, a woman and a man, who are each other's partners.
+  claim every member in @people {
+    if member.origin is :born(birth) {
+      birth.mother != birth.father and can_have_baby(@people[birth.mother], @people[birth.father])
     }
   }
 
@@ -34,8 +40,10 @@ pub fn Family.welcome(edit self, profile: Profile, features: Bones, arrival: Arr
 
 pub fn Family.add_baby(edit self, profile: Profile, birth: Birth) -> Id {
   require birth.mother < @people.size and birth.father < @people.size
+  require can_have_baby(@people[birth.mother], @people[birth.father])
   claim result == old @people.size and @people.size == result + 1
   claim @people[..result] == old @people and @people[result].origin == :born(birth)
+  claim @people[result].profile == profile
 
   id = @people.size
   inherited = Bones {

@@ -30,6 +30,8 @@ pub type Side = mother | father
 pub data Birth { mother: Id, father: Id, nose: Side, jaw: Side, brows: Side }
 
 pub fn Birth.giver(self, bone: Bone) -> Id {
+  claim result == @mother or result == @father
+
   side = match bone {
     :nose => @nose
     :jaw => @jaw
@@ -47,6 +49,15 @@ pub data Person { key id: Id, profile: Profile, bones: Bones, origin: Origin }
 
 pub fn Person.has_birth_parent(self, parent: Id) -> Bool {
   @origin is :born(birth) and (parent == birth.mother or parent == birth.father)
+}
+
+// Whether one of the two joined the family as the other's partner.
+pub fn Person.is_partner_of(self, other: Person) -> Bool {
+  @origin == :arrived(:partner_of(other.id)) or other.origin == :arrived(:partner_of(@id))
+}
+
+pub fn can_have_baby(mother: Person, father: Person) -> Bool {
+  mother.profile.sex == :female and father.profile.sex == :male and mother.is_partner_of(father)
 }
 
 pub fn Person.is_adopted(self) -> Bool { @origin is :arrived(:adopted_by(_)) }

@@ -13,6 +13,8 @@ pub fn profile(name: Str, born: Int) -> Profile {
   Profile { name, sex: :female, born, lifespan: 80, skin: 20, hair: :brown, taste: 0 }
 }
 
+pub fn man(name: Str, born: Int) -> Profile { Profile { ..profile(name, born), sex: :male } }
+
 pub fn stay(id: Id, home: Home, pursuit: Pursuit) -> Stay { Stay { person: id, home, pursuit } }
 
 pub const anton = 0
@@ -24,7 +26,7 @@ pub const mina = 3
 // with Clara and the rest with Anton, once he has retired. The last page is 1930.
 pub fn conductors_album() -> Album {
   var book = Album()
-  _ = book.welcome(profile("Anton", 1850), sharp, :founder)
+  _ = book.welcome(man("Anton", 1850), sharp, :founder)
   _ = book.welcome(profile("Ilse", 1860), soft, :partner_of(anton))
   birth = Birth { mother: ilse, father: anton, nose: :father, jaw: :mother, brows: :mother }
   _ = book.add_baby(profile("Clara", 1887), birth)

@@ -18,6 +18,9 @@ pub fn any_work(edit dice: Rng) -> Pursuit {
 }
 
 pub fn stranger(edit dice: Rng, sex: Sex, born: Int, taken: [Text]) -> Stranger {
+  claim result.profile.sex == sex and result.profile.born == born
+  claim result.profile.lifespan >= 70
+
   Stranger {
     profile: Profile {
       name: first_name(edit dice, sex, born, taken),
@@ -45,6 +48,8 @@ pub fn baby(
   born: Int,
   taken: [Text],
 ) -> (Profile, Birth) {
+  claim result.0.born == born and result.1.mother == mother.id and result.1.father == father.id
+
   sex = pick(edit dice, Sex.all)
   share = 3 + dice.below(5)
   profile = Profile {

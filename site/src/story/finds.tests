@@ -1,5 +1,5 @@
 import ../rules/person { Birth }
-import ../rules/samples { clara, conductors_album, mina, profile, sharp, soft, stay }
+import ../rules/samples { clara, conductors_album, man, mina, profile, sharp, soft, stay }
 
 fn found(book: Album, id: Id, followed: Feature) -> List<Find> {
   sightings(book, book.pages.size - 1, id, followed).map(it => it.find)
@@ -10,7 +10,7 @@ fn bakers(generations: Int) -> Album {
   var book = Album()
   var mother = book.welcome(profile("First", 1860), sharp, :founder)
   for _ in 1..generations {
-    father = book.welcome(profile("Father", 1860), soft, :partner_of(mother))
+    father = book.welcome(man("Father", 1860), soft, :partner_of(mother))
     birth = Birth { mother, father, nose: :mother, jaw: :father, brows: :mother }
     child = book.add_baby(profile("Child", book.next_year() - 1), birth)
     for _ in 0..4 {

@@ -14,8 +14,7 @@ pub fn survivors(book: Album) -> List<Portrait> {
 }
 
 pub fn are_partners(book: Album, one: Id, other: Id) -> Bool {
-  book.person(one).origin == :arrived(:partner_of(other))
-    or book.person(other).origin == :arrived(:partner_of(one))
+  book.person(one).is_partner_of(book.person(other))
 }
 
 pub fn names_of(book: Album, ids: [Id]) -> Text {

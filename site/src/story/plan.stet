@@ -43,6 +43,12 @@ pub fn Plan.headcount(self) -> Int { @choices.size + @choices.count(it => it.hop
 pub fn Plan.is_full(self) -> Bool { @headcount() >= most_living }
 
 pub fn Plan.partner(self, book: Album, id: Id) -> Id? {
+  claim if result is some(other) {
+    are_partners(book, id, other) and any it in @choices { it.person == other }
+  } else {
+    every it in @choices { not are_partners(book, id, it.person) }
+  }
+
   @choices.first_where(it => are_partners(book, id, it.person))?.person
 }
 

@@ -144,3 +144,8 @@ test "any story that can be played reads back" (seed: u32, whims: [(u8, Whim); 8
   tale = played(seed, whims)
   expect read_saved(json.encode(tale)) == tale
 }
+
+test "a save is refused if one person is both of a baby's birth parents" {
+  mabel = `"mother":1,"father":0,"nose":"father","jaw":"father","brows":"father"`
+  expect not is_read_with(mabel, mabel.replace(`"mother":1`, `"mother":0`))
+}

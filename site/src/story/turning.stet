@@ -2,7 +2,7 @@
 import random { Rng }
 import ../rules/album { Album }
 import ../rules/page { years_a_page }
-import ../rules/person { Id, Sex }
+import ../rules/person { Id, Person, Sex }
 import ../rules/sitting { Stay, is_portrayed }
 import ./casting { Stranger, baby, pick, stranger }
 import ./plan { Choice, Hope, Plan, age_now }
@@ -49,6 +49,34 @@ pub spec fn chosen_stay(choice: Choice) -> Stay {
   Stay { person: choice.person, home: choice.home, pursuit: choice.pursuit }
 }
 
+pub spec fn first_stay(newcomer: Id, choice: Choice) -> Stay {
+  pursuit = if choice.hope is some(:partner(suitor)) { suitor.pursuit } else { :ease }
+  Stay { person: newcomer, home: choice.home, pursuit }
+}
+
+// Whether a newcomer is who this choice hoped for. A baby is born to whoever planned it and to
+// their living partner, and an adopted child has no birth parent in the family.
+pub spec fn is_hoped_for(newcomer: Person, choice: Choice, partner: Id?, year: Int) -> Bool {
+  is_newborn = year - 5 < newcomer.profile.born < year
+  match choice.hope {
+    some(:baby) => is_newborn
+      and newcomer.origin is :born(birth)
+      and birth.mother == choice.person
+      and partner == birth.father
+    some(:adoption) => is_newborn
+      and newcomer.origin is :arrived(:adopted_by(parents))
+      and if partner is some(other) {
+        parents == [choice.person, other]
+      } else {
+        parents == [choice.person]
+      }
+    some(:partner(suitor)) => newcomer.origin == :arrived(:partner_of(choice.person))
+      and newcomer.profile == suitor.profile
+      and newcomer.bones == suitor.bones
+    none => false
+  }
+}
+
 // The album with one more page. It fails if the plan leaves children alone.
 pub fn turned(seed: u32, book: Album, next: Plan) -> Album {
   claim if succeeds {
@@ -60,28 +88,70 @@ pub fn turned(seed: u32, book: Album, next: Plan) -> Album {
     every it in next.choices { is_portrayed(result.pages[book.pages.size], chosen_stay(it)) }
   }
 
+  // Each hope brings the one who was hoped for to that home, and nobody else joins the family.
+  spec hopeful = next.choices.filter(it => it.hope is not none)
+  spec known = book.family.people.size
+  claim if succeeds { result.family.people.size == known + hopeful.size }
+  claim if succeeds {
+    every i, it in hopeful {
+      is_hoped_for(
+        result.family.people[known + i],
+        it,
+        next.partner(book, it.person),
+        1890 + 5 * book.pages.size,
+      )
+    }
+  }
+
+  claim if succeeds {
+    every i, it in hopeful {
+      is_portrayed(result.pages[book.pages.size], first_stay(known + i, it))
+    }
+  }
+
+  claim if succeeds {
+    added = result.pages[book.pages.size]
+    added.adults.size + added.children.size == next.choices.size + hopeful.size
+  }
+
   var later = copy book, stays = List<Stay>()
+  spec var granted: [Choice] = []
   for done, choice in next.choices {
     invariant every it in next.choices[..done] { stays.has(chosen_stay(it)) }
+    invariant granted == next.choices[..done].filter(it => it.hope is not none)
+    invariant later.family.people.size == known + granted.size and stays.size == done + granted.size
+    invariant every i, it in granted { stays.has(first_stay(known + i, it)) }
+    invariant every i, it in granted {
+      is_hoped_for(
+        later.family.people[known + i],
+        it,
+        next.partner(book, it.person),
+        1890 + 5 * book.pages.size,
+      )
+    }
 
     stays.push(Stay { person: choice.person, home: choice.home, pursuit: choice.pursuit })
     hope = choice.hope else continue
     var dice = dice_for(seed, book, choice.person, :child)
-    newcomer = fulfill(edit later, edit dice, next, choice.person, hope)
+    newcomer = fulfill(edit later, edit dice, next, choice, next.partner(book, choice.person))
     pursuit = if hope is :partner(suitor) { suitor.pursuit } else { :ease }
     stays.push(Stay { person: newcomer, home: choice.home, pursuit })
+    spec granted = granted + [choice]
   }
 
   later.add_page(stays)
   later
 }
 
-// Adds the person that `id` hoped for to the family.
-fn fulfill(edit book: Album, edit dice: Rng, next: Plan, id: Id, hope: Hope) -> Id {
+// Adds the person that this choice hoped for to the family.
+fn fulfill(edit book: Album, edit dice: Rng, next: Plan, choice: Choice, partner: Id?) -> Id {
   claim album.continues(old book, book) and book.pages.size == old book.pages.size
+  claim result == old book.family.people.size and book.family.people.size == result + 1
+  claim is_hoped_for(book.family.people[result], choice, partner, 1890 + 5 * book.pages.size)
 
+  id = choice.person
+  hope = choice.hope else panic("only a hope is fulfilled")
   born = book.next_year() - 1 - dice.below(years_a_page - 1)
-  partner = next.partner(book, id)
   match hope {
     :partner(suitor) => book.welcome(suitor.profile, suitor.bones, :partner_of(id))
     :baby => {
