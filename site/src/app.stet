@@ -10,6 +10,10 @@ import ./views/photo_page { PhotoPage }
 import ./views/planner { NextYears }
 import ./views/years { Years }
 
+// The album is only ever added to, unless the reader has agreed to start another.
+claim never uses Storage.set except [reading.apply, reading.start_new_album]
+claim before reading.start_new_album() { dialog.confirm returned true }
+
 fn start_over() {
   is_sure = await dialog.confirm(
     "Start another album?",

@@ -6,7 +6,7 @@ import ./rules/person { Id }
 import ./story/finds { Sighting }
 import ./story/outlook { outlook }
 import ./story/plan { Hope }
-import ./story/story { Story }
+import ./story/story { Change, Story }
 
 // Everyone's first album is of the same family. Later ones are drawn at random.
 const first_seed = 22
@@ -30,21 +30,30 @@ pub fn open(wanted: Size) {
 
 pub fn leaf(pages: Int) { open(max(0, @number + pages)) }
 
-pub fn move(id: Id, home: Home) { @saved.change(it => it.plan.move(id, home)) }
+// Every change to the story goes through here, as the claims in app.stet require. A handler only
+// gets to name a change, so it has no way to put in another album.
+fn apply(change: Change) { @saved.change(it => it.apply(change)) }
 
-pub fn take_up(id: Id, pursuit: Pursuit) { @saved.change(it => it.plan.take_up(id, pursuit)) }
+pub fn move(id: Id, home: Home) { apply(:move(id, home)) }
 
-pub fn hope_for(id: Id, hope: Hope) { @saved.change(it => it.plan.hope_for(it.album, id, hope)) }
+pub fn take_up(id: Id, pursuit: Pursuit) { apply(:take_up(id, pursuit)) }
 
-pub fn give_up_hope(id: Id) { @saved.change(it => it.plan.give_up_hope(id)) }
+pub fn hope_for(id: Id, hope: Hope) { apply(:hope_for(id, hope)) }
 
-pub fn record(sighting: Sighting) -> Bool { @saved.change(it => it.record(sighting)) }
+pub fn give_up_hope(id: Id) { apply(:give_up_hope(id)) }
+
+// Returns whether this was the first sighting of its find.
+pub fn record(sighting: Sighting) -> Bool {
+  is_first = not @tale.has_found(sighting.find)
+  apply(:record(sighting))
+  is_first
+}
 
 // A turn can't be taken back, so a second press does nothing while the leaf is still in the air.
 pub action turn_page() {
   skip if running
 
-  @saved.change(it => it.turn_page())
+  apply(:turn_page)
   @earlier_page = none
   Window.scroll_into_view("page-top")
   await sleep(700ms)

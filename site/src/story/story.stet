@@ -1,10 +1,12 @@
 // One family's album so far, and the plan for its next page.
 import json { Json }
 import ../rules/album { Album }
+import ../rules/habits { Pursuit }
 import ../rules/page { Home }
-import ./finds { Sighting }
+import ../rules/person { Id }
+import ./finds { Find, Sighting }
 import ./opening { opening_pages }
-import ./plan { Plan }
+import ./plan { Hope, Plan }
 import ./suggestions { suggested_plan }
 import ./turning { turned }
 
@@ -12,8 +14,25 @@ import ./turning { turned }
 pub const page_count = 28
 pub const pages_between_reunions = 3
 
-pub data Story { seed: u32, album: Album, plan: Plan, found: List<Sighting> = [] }
-Story is Json
+pub type Story {
+  pub readonly seed: u32,
+  pub readonly album: Album,
+  pub plan: Plan,
+  pub readonly found: List<Sighting> = [],
+}
+  // A story keeps its album, and only ever adds to it.
+  claim every method { album.continues(old @album, @album) }
+
+pub Story is Json
+
+// All that a reader can do to a story.
+pub type Change =
+  | move(Id, Home)
+  | take_up(Id, Pursuit)
+  | hope_for(Id, Hope)
+  | give_up_hope(Id)
+  | record(Sighting)
+  | turn_page
 
 pub fn Story.new(seed: u32) -> Story {
   book = opening_pages(seed) catch _ { panic("the opening leaves no child alone") }
@@ -44,16 +63,23 @@ pub fn Story.can_turn(self) -> Bool {
   not @is_over() and not Home.all.any(home => @plan.has_children_alone(@album, home))
 }
 
-// Only the first sighting of each find is kept. Returns whether this was it.
-pub fn Story.record(edit self, sighting: Sighting) -> Bool {
-  if @found.any(it => it.find == sighting.find) { return false }
-  @found.push(sighting)
-  true
+pub fn Story.has_found(self, find: Find) -> Bool { @found.any(it => it.find == find) }
+
+pub fn Story.apply(edit self, change: Change) {
+  claim change is :turn_page or identical(@album, old @album)
+
+  match change {
+    :move(id, home) => @plan.move(id, home)
+    :take_up(id, pursuit) => @plan.take_up(id, pursuit)
+    :hope_for(id, hope) => @plan.hope_for(@album, id, hope)
+    :give_up_hope(id) => @plan.give_up_hope(id)
+    // Only the first sighting of each find is kept.
+    :record(sighting) => if not @has_found(sighting.find) { @found.push(sighting) }
+    :turn_page => @turn_page()
+  }
 }
 
 pub fn Story.turn_page(edit self) {
-  claim album.continues(old @album, @album)
-
   // The page that's added is the one that the plan leads to.
   claim if succeeds and old @can_turn() { @album == turned(@seed, old @album, old @plan) }
 
