@@ -107,3 +107,52 @@ spec fn shown(adults: [Adult], home: Home, age: Int, expression: Expression) -> 
     if is_seen { years * 365 * adult.pursuit.hours } else { 0 }
   })
 }
+
+// Whether someone was a child on this page, in the home of an adult who wore the expression.
+pub spec fn was_shown(sheet: Page, id: Id, expression: Expression) -> Bool {
+  sheet.child(id) is some(child) and is_shown(sheet.adults, child.home, child.age, expression)
+}
+
+pub spec fn is_shown(adults: [Adult], home: Home, age: Int, expression: Expression) -> Bool {
+  0 < age < 20 and any adult in adults {
+    adult.portrait.home == home and adult.portrait.expression == expression
+  }
+}
+
+// A child who has an adult at home never wears an expression that nobody has shown them.
+pub proof fn copies_what_was_shown(earlier: [Page], sheet: Page, child: Portrait) {
+  require copies_most_seen(earlier, sheet.adults, child)
+  require 0 < child.age < 20 and sheet.has_adult_at(child.home)
+  claim is_shown(sheet.adults, child.home, child.age, child.expression)
+    or any it in earlier { was_shown(it, child.person, child.expression) }
+
+  if sheet.adults.first_where(it => it.portrait.home == child.home) is some(adult) {
+    shown_counts(sheet.adults, child.home, child.age, adult.portrait.expression)
+    seen_counts(earlier, child.person, adult.portrait.expression)
+    shown_counts(sheet.adults, child.home, child.age, child.expression)
+    seen_counts(earlier, child.person, child.expression)
+  }
+}
+
+proof fn shown_counts(adults: [Adult], home: Home, age: Int, expression: Expression) {
+  claim shown(adults, home, age, expression) >= 0
+  claim (shown(adults, home, age, expression) > 0) == is_shown(adults, home, age, expression)
+
+  if adults.size > 0 {
+    shown_counts(adults[..adults.size - 1], home, age, expression)
+  }
+}
+
+proof fn seen_counts(pages: [Page], id: Id, expression: Expression) {
+  claim seen(pages, id, expression) >= 0
+  claim if seen(pages, id, expression) > 0 {
+    any it in pages { was_shown(it, id, expression) }
+  }
+
+  if pages.last() is some(last) {
+    seen_counts(pages[..pages.size - 1], id, expression)
+    if last.child(id) is some(child) {
+      shown_counts(last.adults, child.home, child.age, expression)
+    }
+  }
+}
