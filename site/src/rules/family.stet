@@ -65,6 +65,10 @@ pub fn Family.bone_trail(self, start: Id, bone: Bone) -> List<Id> {
   }
 
   claim every i in 1..result.size { @people[result[i - 1]].has_birth_parent(result[i]) }
+  claim every i in 1..result.size {
+    @people[result[i - 1]].origin is :born(birth) and result[i] == birth.giver(bone)
+  }
+
   claim @people[result[result.size - 1]].origin is :arrived(_)
 
   // An adopted child is never told that a bone came from anyone in the family.

@@ -26,7 +26,13 @@ pub data Page { year: Int, adults: List<Adult>, children: List<Portrait> }
 
 pub fn year_of(page_number: Size) -> Int { first_year + years_a_page * page_number }
 
-pub fn Page.portraits(self) -> List<Portrait> { @adults.map(adult => adult.portrait) + @children }
+pub fn Page.portraits(self) -> List<Portrait> {
+  claim every it in result { @shows(it.person) }
+  claim every adult in @adults { result.has(adult.portrait) }
+  claim every child in @children { result.has(child) }
+
+  @adults.map(adult => adult.portrait) + @children
+}
 
 pub fn Page.adult(self, id: Id) -> Adult? {
   claim if result is some(found) {

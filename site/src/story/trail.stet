@@ -5,7 +5,7 @@ import ../rules/feature { Feature }
 import ../rules/habits { Expression, Pursuit }
 import ../rules/page { Page, Portrait }
 import ../rules/person { Id }
-import ../rules/teachers { Lesson, lessons }
+import ../rules/teachers { Lesson, childhood_expression, every_child_copies, lessons, was_taught }
 
 // `page` is the page whose portrait of them to show.
 pub data Step { key person: Id, page: Size, note: Text }
@@ -14,8 +14,60 @@ pub fn has_feature(portrait: Portrait, followed: Feature) -> Bool {
   if followed is :habit(expression) { portrait.lines.years_of(expression) > 0 } else { true }
 }
 
+// Whether each step goes to the birth parent who gave the bone, as far back as the album goes.
+spec fn follows_births(book: Album, steps: [Step], bone: Bone) -> Bool {
+  people = book.family.people
+  (every step in steps { step.person < people.size }) and every i, step in steps {
+    member = people[step.person]
+    member.bones.shares(people[steps[0].person].bones, bone) and match member.origin {
+      :born(birth) => i + 1 < steps.size
+        and member.has_birth_parent(steps[i + 1].person)
+        and steps[i + 1].person == birth.giver(bone)
+      :arrived(_) => i + 1 == steps.size
+    }
+  }
+}
+
+// Whether each step goes to an adult who, on the page that's shown, wore the expression in the home
+// where the one before was a child.
+spec fn follows_homes(book: Album, steps: [Step], expression: Expression) -> Bool {
+  (every i in 2..steps.size { steps[i].page < steps[i - 1].page }) and every i in 1..steps.size {
+    lesson = Lesson { learner: steps[i - 1].person, teacher: steps[i].person, page: steps[i].page }
+    was_taught(book.pages, lesson, expression)
+  }
+}
+
+// Whether the last step is to someone whose childhood hadn't left them with the expression.
+spec fn reaches_first_wearer(book: Album, steps: [Step], expression: Expression) -> Bool {
+  last = steps.last() else return false
+  end = if steps.size == 1 { last.page + 1 } else { last.page }
+  end <= book.pages.size and childhood_expression(book.pages[..end], last.person) != expression
+}
+
 // The steps from `start`, who has the feature on page `number`, back to the first who had it.
 pub fn trail(book: Album, number: Size, start: Id, followed: Feature) -> List<Step> {
+  require number < book.pages.size
+  claim result.size > 0 and result[0].person == start
+
+  // Each step has a photograph to show, and none is from a later page.
+  claim every step in result { step.page <= number }
+  claim if book.pages[number].shows(start) {
+    every step in result { book.pages[step.page].shows(step.person) }
+  }
+
+  // Inherited features trace only to birth parents, so an adopted child's lead to nobody.
+  claim if followed is :bone(bone) { follows_births(book, result, bone) }
+  claim if followed is :bone(_) and book.person(start).is_adopted() { result.size == 1 }
+
+  // Learned expressions trace only to people who shared a home, and a child's always leads to one.
+  claim if followed is :habit(worn) {
+    follows_homes(book, result, worn) and reaches_first_wearer(book, result, worn)
+  }
+
+  claim if book.pages[number].child(start) is some(child) and followed == :habit(child.expression) {
+    result.size > 1
+  }
+
   pages = book.pages[..number + 1]
   match followed {
     :bone(bone) => {
@@ -32,17 +84,55 @@ pub fn trail(book: Album, number: Size, start: Id, followed: Feature) -> List<St
 
 // Everyone on the page whose feature goes back to the same person as that of `start` does.
 pub fn sharers(book: Album, number: Size, start: Id, followed: Feature) -> List<Id> {
-  source = trail(book, number, start, followed).last()?.person
+  require number < book.pages.size
+  claim every id in result {
+    any it in book.pages[number].portraits() { it.person == id and has_feature(it, followed) }
+  }
+
+  claim every id in result {
+    source(book, number, id, followed) == source(book, number, start, followed)
+  }
+
+  claim every it in book.pages[number].portraits() {
+    if has_feature(it, followed)
+        and source(book, number, it.person, followed) == source(book, number, start, followed) {
+      result.has(it.person)
+    }
+  }
+
+  // A bone is never lit on someone whose own has another shape.
+  claim if followed is :bone(bone) {
+    every id in result { book.person(id).bones.shares(book.person(start).bones, bone) }
+  }
+
+  // Nor is it lit on two who were both born outside the family, however alike they look.
+  claim if followed is :bone(_) and book.person(start).origin is :arrived(_) {
+    every id in result { id == start or book.person(id).origin is :born(_) }
+  }
+
+  first = source(book, number, start, followed)
   book.pages[number].portraits()
-    .filter(
-      it => has_feature(it, followed)
-        and trail(book, number, it.person, followed).last()?.person == source
-    )
+    .filter(it => has_feature(it, followed) and source(book, number, it.person, followed) == first)
     .map(it => it.person)
+}
+
+// The person at whom a trail ends.
+fn source(book: Album, number: Size, id: Id, followed: Feature) -> Id {
+  require number < book.pages.size
+  claim trail(book, number, id, followed).last()?.person == result
+  claim if followed is :bone(bone) {
+    book.person(result).bones.shares(book.person(id).bones, bone)
+      and (result == id or book.person(id).origin is :born(_))
+  }
+
+  steps = trail(book, number, id, followed)
+  steps[steps.size - 1].person
 }
 
 // A likeness is easiest to see between two people of the same age.
 fn page_nearest(pages: [Page], id: Id, age: Int) -> Size {
+  claim result < pages.size and pages[result].shows(id)
+
   var gaps = List<(Int, Size)>()
   for number, it in pages {
     if it.portrait(id) is some(portrait) { gaps.push(((portrait.age - age).abs(), number)) }
@@ -67,14 +157,34 @@ fn inheritance(book: Album, id: Id, bone: Bone) -> Text {
 }
 
 fn habit_trail(book: Album, number: Size, start: Id, expression: Expression) -> List<Step> {
+  require number < book.pages.size
+  claim result.size > 0 and result[0].person == start and result[0].page == number
+  claim every step in result { step.page <= number }
+  claim follows_homes(book, result, expression)
+  claim reaches_first_wearer(book, result, expression)
+
+  pages = book.pages[..number + 1]
+  taught = lessons(pages, start, expression)
   var steps = List<Step>(), id = start, shown = number
-  for lesson in lessons(book.pages[..number + 1], start, expression) {
+  for done, lesson in taught {
+    invariant steps.size == done
+    invariant id == if done == 0 { start } else { taught[done - 1].teacher }
+    invariant shown == if done == 0 { number } else { taught[done - 1].page }
+    invariant every i, step in steps {
+      step.person == taught[i].learner
+        and step.page == if i == 0 { number } else { taught[i - 1].page }
+    }
+
     steps.push(Step { person: id, page: shown, note: copying(book, lesson) })
     id = lesson.teacher
     shown = lesson.page
   }
 
-  cause = first_cause(book.pages, id, expression)?.label else "nobody knows what"
+  spec end = if taught.is_empty() { number + 1 } else { shown }
+  proof every_child_copies(book, end, id, expression)
+  prove pages[..end] == book.pages[..end]
+  prove childhood_expression(book.pages[..end], id) != expression
+  cause = first_cause(pages, id, expression)?.label else "nobody knows what"
   steps.push(Step { person: id, page: shown, note: "It began here, with years of {cause}." })
   steps
 }
