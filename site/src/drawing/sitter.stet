@@ -10,6 +10,20 @@ pub data Sitter { key id: Id, person: Person, portrait: Portrait, pursuit: Pursu
 
 // Everyone on a page, with the oldest first.
 pub fn sitters_on(book: Album, number: Int) -> List<Sitter> {
+  require 0 <= number < book.pages.size
+  claim result.size == book.pages[number].adults.size + book.pages[number].children.size
+
+  // Each is drawn from their own bones and their own portrait on that page.
+  claim every it in result {
+    it.portrait.person == it.id
+      and book.family.people.get(it.id) == it.person
+      and book.pages[number].portraits().has(it.portrait)
+  }
+
+  claim every it in result {
+    it.person.profile.born + it.portrait.age == 1890 + 5 * number
+  }
+
   sheet = book.pages[number]
   sheet.portraits().sorted_by(it => -it.age).map(portrait => Sitter {
     id: portrait.person,

@@ -1,4 +1,5 @@
 import ../rules/samples { anton, clara, conductors_album, ilse, mina }
+import ./news { news }
 import ./story { Story }
 
 test "a trail names the home that was shared, and the pursuit that began it" {
@@ -40,4 +41,30 @@ test "in a whole album, every feature of every face leads through portraits that
       }
     }
   }
+}
+
+// A page's notes, and where each feature of each face on it leads.
+fn told_on(book: Album, number: Size) -> (List<Text>, List<(List<Step>, List<Id>)>) {
+  features = Bone.all.map(it => Feature.bone(it)) + Expression.all.map(it => Feature.habit(it))
+  var threads = List<(List<Step>, List<Id>)>()
+  for portrait in book.pages[number].portraits() {
+    for followed in features.filter(it => has_feature(portrait, it)) {
+      id = portrait.person
+      threads.push((trail(book, number, id, followed), sharers(book, number, id, followed)))
+    }
+  }
+
+  (news(book, number), threads)
+}
+
+test "every page has the same notes and trails at the album's end as when it was new" {
+  set_time_limit(5m)
+  var tale = Story(u32(each(0..5)))
+  var told = List.filled_by(tale.album.pages.size, number => told_on(tale.album, number))
+  while not tale.is_over() {
+    tale.turn_page()
+    told.push(told_on(tale.album, tale.album.pages.size - 1))
+  }
+
+  for number, it in told { expect told_on(tale.album, number) == it }
 }
