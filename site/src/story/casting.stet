@@ -11,6 +11,10 @@ const longest_life = 88
 
 pub data Stranger { profile: Profile, bones: Bones, pursuit: Pursuit }
 
+pub fn has_likely_lifespan(profile: Profile) -> Bool {
+  shortest_life <= profile.lifespan <= longest_life
+}
+
 pub fn pick<T: Copy>(edit dice: Rng, items: [T]) -> T { items[dice.below(items.size)] }
 
 pub fn any_work(edit dice: Rng) -> Pursuit {

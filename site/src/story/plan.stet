@@ -9,6 +9,9 @@ import ./kin { are_partners, survivors }
 // This is as many as fit in a reunion photograph.
 pub const most_living = 18
 
+pub const youngest_suitor = 18
+pub const oldest_suitor = 64
+
 pub type Hope = partner(Stranger) | baby | adoption
 
 pub data Choice { key person: Id, home: Home, pursuit: Pursuit, hope: Hope? = none }
@@ -108,6 +111,9 @@ pub fn Plan.take_up(edit self, id: Id, pursuit: Pursuit) {
 
 // Does nothing if the hope isn't allowed, or would add to a family that's full.
 pub fn Plan.hope_for(edit self, book: Album, id: Id, hope: Hope) {
+  claim changes_only(old self, self, id)
+  claim if old @headcount() <= 18 { @headcount() <= 18 }
+
   has_room = not @is_full()
   if not @allows(book, id, hope) { return }
   if edit @choice(id) is some(choice) and (has_room or choice.hope is not none) {

@@ -2,11 +2,12 @@
 import json { Json }
 import ../rules/album { Album }
 import ../rules/habits { Pursuit }
-import ../rules/page { Home }
+import ../rules/page { Home, years_a_page }
 import ../rules/person { Id }
+import ./casting { has_likely_lifespan }
 import ./finds { Find, Sighting }
 import ./opening { opening_pages }
-import ./plan { Hope, Plan }
+import ./plan { Choice, Hope, Plan, most_living, oldest_suitor, youngest_suitor }
 import ./suggestions { suggested_plan }
 import ./turning { turned }
 
@@ -39,7 +40,8 @@ pub fn Story.new(seed: u32) -> Story {
   Story { seed, album: book, plan: suggested_plan(seed, book) }
 }
 
-// Gives none for text that isn't a story, or whose plan isn't one for its album.
+// Gives none for text that isn't a story, breaks one of its limits, or has a plan that isn't one
+// for its album. The album's own claims are tested as it's decoded.
 pub fn read_saved(text: Str) -> Story? {
   tale = try json.try_decode<Story>(text)
   people = tale.album.family.people
@@ -49,8 +51,32 @@ pub fn read_saved(text: Str) -> Story? {
     return none
   }
 
+  if not people.all(it => has_likely_lifespan(it.profile)) { return none }
+  if tale.album.pages.any(it => it.portraits().size > most_living) { return none }
+  if not are_parents_photographed(tale.album) { return none }
+  if tale.plan.headcount() > most_living { return none }
+  if tale.plan.choices.any(it => has_unlikely_suitor(tale.album, it)) { return none }
   if tale.found.any(it => it.page >= tale.album.pages.size) { return none }
   if tale.plan.fits(tale.album) { tale } else { none }
+}
+
+// A bone's trail needs a photograph of each parent, from no later than their child's.
+fn are_parents_photographed(book: Album) -> Bool {
+  var photographed = Set<Id>()
+  for sheet in book.pages {
+    ids = sheet.portraits().map(it => it.person)
+    for id in ids { photographed.add(id) }
+    if ids.any(id => book.person(id).parents().any(it => not photographed.has(it))) { return false }
+  }
+
+  true
+}
+
+fn has_unlikely_suitor(book: Album, choice: Choice) -> Bool {
+  some(:partner(suitor)) = choice.hope else return false
+  now = book.next_year() - years_a_page
+  not (now - oldest_suitor <= suitor.profile.born <= now - youngest_suitor
+    and has_likely_lifespan(suitor.profile))
 }
 
 pub fn is_reunion(page_number: Int) -> Bool {

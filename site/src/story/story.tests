@@ -1,7 +1,7 @@
 import ../rules/habits { Expression, Pursuit }
-import ../rules/person { Id }
+import ../rules/person { Birth }
+import ../rules/samples { man, profile, sharp, soft, stay }
 import ../rules/teachers { lessons }
-import ./plan { most_living }
 import ./turning { suitors }
 
 type Whim = move(Home) | take_up(Pursuit) | court(u8) | baby | adopt | give_up
@@ -148,4 +148,52 @@ test "any story that can be played reads back" (seed: u32, whims: [(u8, Whim); 8
 test "a save is refused if one person is both of a baby's birth parents" {
   mabel = `"mother":1,"father":0,"nose":"father","jaw":"father","brows":"father"`
   expect not is_read_with(mabel, mabel.replace(`"mother":1`, `"mother":0`))
+}
+
+test "a save is refused if someone would die before 70" {
+  expect is_read_with(`"born":1887,"lifespan":86`, `"born":1887,"lifespan":70`)
+  expect not is_read_with(`"born":1887,"lifespan":86`, `"born":1887,"lifespan":69`)
+}
+
+test "a save is refused if the suitor in its plan is a child, or not yet born" {
+  (born, is_read) = each((1856, true), (1902, true), (1855, false), (1903, false), (1930, false))
+  var tale = Story(22)
+  var suitor = suitors(22, tale.album, tale.plan, 4)[0]
+  suitor.profile.born = born
+  tale.apply(:hope_for(4, :partner(suitor)))
+  expect (read_saved(json.encode(tale)) is not none) == is_read
+}
+
+test "a save is refused if its plan would bring a nineteenth person" {
+  var tale = Story(22)
+  while not tale.plan.is_full() {
+    tale.turn_page()
+    for choice in copy tale.plan.choices { tale.apply(:hope_for(choice.person, :adoption)) }
+  }
+
+  expect read_saved(json.encode(tale)) == tale
+  place = tale.plan.choices.find_where(
+    it => it.hope is none and tale.plan.allows(tale.album, it.person, :adoption)
+  ) else panic("someone was turned away")
+  tale.plan.choices[place].hope = :adoption
+  expect read_saved(json.encode(tale)) is none
+}
+
+test "a save is refused if a bone would lead to a parent who has no photograph" {
+  var book = Album()
+  mother = book.welcome(profile("Ada", 1860), sharp, :founder)
+  father = book.welcome(man("Ben", 1860), soft, :partner_of(mother))
+  child = book.add_baby(profile("Cora", 1887), Birth {
+    mother,
+    father,
+    nose: :father,
+    jaw: :mother,
+    brows: :mother,
+  })
+
+  is_father_there = each(true, false)
+  sitters: List<Id> = if is_father_there { [mother, father, child] } else { [mother, child] }
+  book.add_page(sitters.map(id => stay(id, :house, :baking)))
+  tale = Story { seed: 0, album: book, plan: Plan.unchanged(book) }
+  expect (read_saved(json.encode(tale)) is not none) == is_father_there
 }

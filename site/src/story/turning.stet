@@ -5,7 +5,7 @@ import ../rules/page { years_a_page }
 import ../rules/person { Id, Person, Sex }
 import ../rules/sitting { Stay, is_portrayed }
 import ./casting { Stranger, baby, pick, stranger }
-import ./plan { Choice, Hope, Plan, age_now }
+import ./plan { Choice, Hope, Plan, age_now, oldest_suitor, youngest_suitor }
 
 pub type Occasion = suitors | child | suggestion
 
@@ -26,7 +26,7 @@ pub fn suitors(seed: u32, book: Album, next: Plan, id: Id) -> List<Stranger> {
   var found = List<Stranger>()
   for sex in Sex.all {
     for _ in 0..3 {
-      age = (age_now(book, id) - 4 + dice.below(9)).clamp(18, 64)
+      age = (age_now(book, id) - 4 + dice.below(9)).clamp(youngest_suitor, oldest_suitor)
       suitor = stranger(edit dice, sex, book.next_year() - years_a_page - age, taken)
       taken.push(suitor.profile.name)
       found.push(suitor)
