@@ -71,3 +71,21 @@ test "a saved album is refused if lines or a pursuit were tampered with" {
     expect json.try_decode<Album>(saved.replace(text, replacement)) is none
   }
 }
+
+test "in a tie a child keeps their expression, or else takes the first in the table" {
+  var book = conductors_album()
+  pip = book.welcome(profile("Pip", 1930), soft, :adopted_by([mina]))
+
+  // Each of these pursuits leaves six hours a day at home.
+  book.add_page([stay(clara, :flat, :satire), stay(mina, :farm, :clocks), stay(pip, :farm, :ease)])
+  quin = book.welcome(profile("Quin", 1936), soft, :adopted_by([mina]))
+  rex = book.welcome(profile("Rex", 1905), soft, :partner_of(mina))
+  book.add_page([
+    stay(clara, :flat, :satire),
+    stay(pip, :flat, :ease),
+    stay(mina, :farm, :clocks),
+    stay(rex, :farm, :satire),
+    stay(quin, :farm, :ease),
+  ])
+  expect book.pages[10].children.map(it => it.expression) == [:squint, :smirk]
+}

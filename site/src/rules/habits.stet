@@ -59,6 +59,8 @@ pub fn Lines.marks(self) -> List<Expression> {
 pub fn strongest(current: Expression, score: pure fn(Expression) -> Int) -> Expression {
   claim every other: Expression { score(other) <= score(result) }
   claim result == current or score(result) > score(current)
+  claim result == current
+    or every other: Expression { Int(other) >= Int(result) or score(other) < score(result) }
 
   var best = current
   for expression in Expression.all {

@@ -36,12 +36,19 @@ fn played(seed: u32, whims: [(u8, Whim)]) -> Story {
 }
 
 // A slow model, which goes through a childhood one calendar year at a time.
-fn daily_hours_seen(book: Album, id: Id, until: Int, expression: Expression) -> Int {
+fn daily_hours_seen(
+  book: Album,
+  id: Id,
+  until: Int,
+  expression: Expression,
+  only: Id? = none,
+) -> Int {
   born = book.person(id).profile.born
   var total = 0
   for year in born..min(born + 15, until) {
     ending = book.pages[max(0, (year - 1885) / 5)]
     for adult in ending.adults {
+      if only is some(teacher) and adult.portrait.person != teacher { continue }
       if adult.portrait.home == ending.portrait(id)?.home
           and adult.portrait.expression == expression {
         total += adult.pursuit.hours
@@ -52,7 +59,7 @@ fn daily_hours_seen(book: Album, id: Id, until: Int, expression: Expression) -> 
   total
 }
 
-test "in any whole album, each child copies what they saw most, and has a teacher for it" (
+test "in any whole album, each child copies what they saw most, from whoever showed it most" (
   seed: u32,
   whims: [(u8, Whim); 8],
 ) {
@@ -66,7 +73,20 @@ test "in any whole album, each child copies what they saw most, and has a teache
         and Expression.all.all(
           other => daily_hours_seen(book, child.person, it.year, other) <= copied
         )
-      expect not lessons(book.pages[..number + 1], child.person, child.expression).is_empty()
+
+      // A tie goes to the expression that they had, or else to the first in the README's order.
+      tied = [Expression.grin, :smirk, :frown, :grimace, :squint, :wonder].filter(
+        other => daily_hours_seen(book, child.person, it.year, other) == copied
+      )
+      had = book.pages.get(number - 1)?.portrait(child.person)?.expression
+      expect child.expression == (tied.first_where(other => other == had) else tied[0])
+
+      taught = lessons(book.pages[..number + 1], child.person, child.expression)
+      expect not taught.is_empty()
+      hours = book.family.people.map(
+        adult => daily_hours_seen(book, child.person, it.year, child.expression, only: adult.id)
+      )
+      expect hours[taught[0].teacher] == hours.max()
     }
   }
 }
