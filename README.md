@@ -22,14 +22,23 @@ The album is saved in the browser. Everyone's first is of the Amorys, and "Start
 
 | Rule | Proved | Only tested |
 |-|-|-|
-| Inherited features trace only to birth parents. | Whoever is born into the family has each bone of a birth parent. A bone's trail goes from child to birth parent at every step, keeps the same shape, and ends only at someone whose birth parents aren't in the album. An adopted child's leads to nobody. | That the birth parents on record are the couple who planned the baby. Which parent is followed when both have the same shape. |
-| Learned expressions trace only to people who shared a home. | At every step of an expression's trail, the two lived in one home on the same page, as child and adult, while the adult wore it. Nobody passes it on before they've learned it. | That a child's expression always has a trail, and that it names the adult who was seen most. |
-| A child copies the expression seen most during childhood. | On every page that's added, everyone under 20 wears an expression that they've seen for at least as many hours as any other. | How a tie is settled. The percentages and forecasts. |
-| Earlier photographs never change. | No operation on an album, including turning its page, changes a page or a person that's already in it. | That an old page is drawn the same later, and after a reload. |
-| Everyone's age agrees with the page's year. | Pages are five years apart from 1890, and each portrait's age is its page's year less the year of birth. | The ages in the captions. |
-| Repeated expressions crease a face. | Given an adult's last portrait, the next has five more years of the expression that was worn, and the same of every other. | Finding that last portrait, and drawing the creases. |
+| Inherited features trace only to birth parents. | When a page is turned, each baby is born to whoever planned it and to their living partner, and nobody joins who wasn't planned. Whoever is born into the family has each bone of a birth parent. The trail that the page is given goes to the birth parent who gave the bone at every step, keeps the same shape, and ends only at someone whose birth parents aren't in the album. An adopted child's leads to nobody. A bone is only lit on faces that have its shape. | The words of each step, and that an ancestor is shown at the nearest age. |
+| Learned expressions trace only to people who shared a home. | At every step of the trail that the page is given, the two lived in one home on the page that's shown, as child and adult, while the adult wore it. A child's expression always leads to someone. Each lesson is earlier than the one that it led to, and the trail ends only at someone who didn't leave childhood with that expression. | That it names the adult who was seen most. The words of each step. |
+| A child copies the expression seen most during childhood. | On every page of any album, everyone under 20 lives with an adult, and wears an expression that they've seen for at least as many hours as any other. | How a child's tie is settled. The percentages and forecasts. |
+| Earlier photographs never change. | Nothing that can be done to a story changes a page or a person that's already in its album. The only other way for the page to save is to start another album, and it does that only after the reader has said yes in a dialog. | That an old page has the same figures, notes and trails at the album's end. In the browser, that every page has the same writing then, and that three pages keep every stroke after later turns or a reload. |
+| Everyone's age agrees with the page's year. | Pages are five years apart from 1890, and the age of each portrait, and of each sitter who is drawn from one, is its page's year less the year of birth. | The ages in the captions, on every page of the first album. |
+| Repeated expressions crease a face. | An adult's portrait has the lines of their own last one, with five more years of the expression that they wear, which is their pursuit's if it has one. A newcomer has worn theirs since 15. A child's lines are all of the expression that they wear. | Drawing the creases. |
+| The reader chooses homes and pursuits. | A move or a new pursuit changes that person's choice and nobody else's. A turn portrays everyone in the plan just once, in the chosen home and, if they're an adult, at the chosen pursuit. A newcomer is in the home of whoever hoped for them. | That the controls ask for the right change, that a plan has everyone who is alive, and that a fair plan's turn succeeds. |
+| The limits below. | A hope never takes a plan past 18 people. | The ages for each hope, that no page has over 18, and that a family only dies out of old age. |
 
-The proofs are about calls that return, and none is about what a view draws. Page tests read back the captions, notes, forecasts, trails and lit features. A saved album is checked for the rules on bones and ages when it's read, but not for the one on copying, so editing a save by hand can break that.
+For either kind of feature, it's also proved that the faces to light are just those on the page that have it and whose trails end at the same person, and that each step of a trail has a photograph from no later than the open page.
+
+**Where the proofs stop.** They're about calls that return, so a panic isn't ruled out. None is about what a view draws, or about the page and person that it asks for. Page tests read back the captions, notes, forecasts, trails and lit features. The two claims about saving, in app.stet, rest on Stet's experimental model of a page. They let off `apply` and `start_new_album` in reading.stet, so only tests would notice if `apply` did more than call `Story.apply`. They don't say what the dialog asks.
+
+**Checked at run time.**
+
+- That a baby's birth parents are a woman and a man is checked whenever one is added.
+- A save is checked as it's read, and one that fails gives a fresh album and a notice. It has to keep the rules above on bones, ages, copying and lines, have each baby born to a couple, have nobody on a page twice or back after missing one, keep to 18 people and lives of 70 to 88, and have a plan that's allowed. An edit by hand that keeps all of those, such as a new name, isn't noticed.
 
 ## What the brief left open
 
@@ -39,6 +48,7 @@ The proofs are about calls that return, and none is about what a view draws. Pag
 - The whole of a childhood counts toward the expression that it ends with, so one that a child dropped leaves no lines. Age alone draws none.
 - Children can't live without an adult. A baby starts in the home of whoever had or adopted it, and adoption is at birth, from outside the family.
 - A single person of 18 to 69 can find a partner, a woman of 18 to 42 whose partner is a man can have a baby, and anyone of 21 to 50 can adopt. At most 18 people are alive at once, and nobody dies before 70.
+- A family can die out before 2025, and its album then ends early. Left to themselves, nine of the first 500 do.
 
 ## The code
 
