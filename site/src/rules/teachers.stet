@@ -107,8 +107,6 @@ fn main_lesson(pages: [Page], end: Size, learner: Id, expression: Expression) ->
 
   var hours_by_teacher = Map<Id, Int>(), most = 0, best: Lesson? = none
   for number in 0..end {
-    invariant (best is none)
-      == every it in 0..number { not was_shown(pages[it], learner, expression) }
     invariant if best is none { most == 0 and hours_by_teacher.size == 0 }
 
     child = pages[number].child(learner) else continue
@@ -117,7 +115,6 @@ fn main_lesson(pages: [Page], end: Size, learner: Id, expression: Expression) ->
       invariant (best is none)
         == (had_none
           and not is_shown(pages[number].adults[..done], child.home, child.age, expression))
-      invariant if best is none { most == 0 and hours_by_teacher.size == 0 }
 
       hours = hours_from(adult, child.home, child.age, expression)
       if hours == 0 { continue }

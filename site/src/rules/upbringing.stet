@@ -129,7 +129,6 @@ pub proof fn copies_what_was_shown(earlier: [Page], sheet: Page, child: Portrait
   if sheet.adults.first_where(it => it.portrait.home == child.home) is some(adult) {
     shown_counts(sheet.adults, child.home, child.age, adult.portrait.expression)
     seen_counts(earlier, child.person, adult.portrait.expression)
-    shown_counts(sheet.adults, child.home, child.age, child.expression)
     seen_counts(earlier, child.person, child.expression)
   }
 }
@@ -149,10 +148,5 @@ proof fn seen_counts(pages: [Page], id: Id, expression: Expression) {
     any it in pages { was_shown(it, id, expression) }
   }
 
-  if pages.last() is some(last) {
-    seen_counts(pages[..pages.size - 1], id, expression)
-    if last.child(id) is some(child) {
-      shown_counts(last.adults, child.home, child.age, expression)
-    }
-  }
+  if pages.last() is some(last) { seen_counts(pages[..pages.size - 1], id, expression) }
 }

@@ -170,6 +170,8 @@ fn habit_trail(book: Album, number: Size, start: Id, expression: Expression) -> 
     invariant steps.size == done
     invariant id == if done == 0 { start } else { taught[done - 1].teacher }
     invariant shown == if done == 0 { number } else { taught[done - 1].page }
+
+    // Each step is a lesson's learner, on the page where they passed the expression on.
     invariant every i, step in steps {
       step.person == taught[i].learner
         and step.page == if i == 0 { number } else { taught[i - 1].page }

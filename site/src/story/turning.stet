@@ -121,6 +121,8 @@ pub fn turned(seed: u32, book: Album, next: Plan) -> Album {
     invariant granted == next.choices[..done].filter(it => it.hope is not none)
     invariant later.family.people.size == known + granted.size and stays.size == done + granted.size
     invariant every i, it in granted { stays.has(first_stay(known + i, it)) }
+
+    // The newcomers join the family in the order of the hopes that brought them.
     invariant every i, it in granted {
       is_hoped_for(
         later.family.people[known + i],
