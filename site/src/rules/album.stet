@@ -6,7 +6,7 @@ import ./page { Home, Page, year_of }
 import ./person { Arrival, Birth, Id, Person, Profile }
 import ./sitting {
   Stay, are_distinct, has_childs_lines, has_left, has_true_age, has_true_lines, is_portrayed,
-  is_still_child, last_portrait, next_page,
+  last_portrait, next_page,
 }
 import ./upbringing { has_copied }
 
