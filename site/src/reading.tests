@@ -28,3 +28,31 @@ test "turning to 1925 doesn't live the years to 1930 if another tab got there fi
   turn_to(tab, 1925)
   expect tab.texts(css(".photos h2")) == ["1925"]
 }
+
+type Press = move | pursuit | suitor | adoption | give_up | find | turn
+
+test "whatever is pressed in a tab that's behind, it catches up and the save stays as it was" {
+  set_time_limit(5m)
+  var further_on = Story(first_seed)
+  further_on.turn_page()
+  newer = if each(true, false) { further_on } else { Story(5) }
+  tab = open_tab("/")
+  save_elsewhere(tab, newer)
+
+  match each(Press.all) {
+    :move => steps.move(tab, "Mina", "the hill farm")
+    :pursuit => steps.take_up(tab, "Leopold", "sailing")
+    :suitor => {
+      tab.click("Find a partner")
+      tab.click(css(".suitor:first-child"))
+    }
+    :adoption => tab.click(css("[data-name=Mina] .hopes button", text: "Adopt"))
+    :give_up => tab.click("Will have a baby")
+    :find => tab.click(css(".photos [data-name=Mabel] [data-touch=nose]"))
+    :turn => turn_to(tab, 1925)
+  }
+
+  is_unchanged = tab.stored(:local, "story") == json.encode(newer)
+  expect is_unchanged and tab.count(css(".toast")) == 0
+  expect tab.texts(css(".photos .name")) == open_tab("/").texts(css(".photos .name"))
+}

@@ -21,6 +21,8 @@ pub type Story {
   pub plan: Plan,
   pub readonly found: List<Sighting> = [],
 }
+  // Each find was made on a page of this album.
+  claim every it in @found { it.page < @album.pages.size }
   // A story keeps its album, and only ever adds to it.
   claim every method { album.continues(old @album, @album) }
 
