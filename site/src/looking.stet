@@ -48,10 +48,8 @@ pub fn touch(id: Id, wanted: Feature?) {
   Window.scroll_into_view("close-up")
 
   followed = @following?.feature else return
-  for sighting in sightings(reading.book, reading.number, id, followed) {
-    if reading.record(sighting) {
-      toasts.show("Found: {sighting.find.title}. {sighting.find.hint}", kind: :success)
-    }
+  for sighting in reading.record(sightings(reading.book, reading.number, id, followed)) {
+    toasts.show("Found: {sighting.find.title}. {sighting.find.hint}", kind: :success)
   }
 }
 

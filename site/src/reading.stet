@@ -32,7 +32,10 @@ pub fn leaf(pages: Int) { open(max(0, @number + pages)) }
 
 // Every change to the story goes through here, as the claims in app.stet require. A handler only
 // gets to name a change, so it has no way to put in another album.
-fn apply(change: Change) { @saved.change(it => it.apply(change)) }
+fn apply(change: Change) {
+  seen = @tale.stage()
+  @saved.change(it => it.apply(change, seen))
+}
 
 pub fn move(id: Id, home: Home) { apply(:move(id, home)) }
 
@@ -42,11 +45,11 @@ pub fn hope_for(id: Id, hope: Hope) { apply(:hope_for(id, hope)) }
 
 pub fn give_up_hope(id: Id) { apply(:give_up_hope(id)) }
 
-// Returns whether this was the first sighting of its find.
-pub fn record(sighting: Sighting) -> Bool {
-  is_first = not @tale.has_found(sighting.find)
-  apply(:record(sighting))
-  is_first
+// Returns the sightings that were kept, as the first of their finds.
+pub fn record(sightings: [Sighting]) -> List<Sighting> {
+  firsts = sightings.filter(it => not @tale.has_found(it.find))
+  if not firsts.is_empty() { apply(:record(firsts)) }
+  firsts.filter(it => @tale.found.has(it))
 }
 
 // A turn can't be taken back, so a second press does nothing while the leaf is still in the air.

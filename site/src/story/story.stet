@@ -34,8 +34,11 @@ pub type Change =
   | take_up(Id, Pursuit)
   | hope_for(Id, Hope)
   | give_up_hope(Id)
-  | record(Sighting)
+  | record(List<Sighting>)
   | turn_page
+
+// Which family a story is about, and how far it has got.
+pub type Stage { seed: u32, pages: Size }
 
 pub fn Story.new(seed: u32) -> Story {
   book = opening_pages(seed) catch _ { panic("the opening leaves no child alone") }
@@ -43,7 +46,7 @@ pub fn Story.new(seed: u32) -> Story {
 }
 
 // Gives none for text that isn't a story, breaks one of its limits, or has a plan that isn't one
-// for its album. The album's own claims are tested as it's decoded.
+// for its album. The claims of its types are tested as it's decoded.
 pub fn read_saved(text: Str) -> Story? {
   tale = try json.try_decode<Story>(text)
   people = tale.album.family.people
@@ -58,7 +61,6 @@ pub fn read_saved(text: Str) -> Story? {
   if not are_parents_photographed(tale.album) { return none }
   if tale.plan.headcount() > most_living { return none }
   if tale.plan.choices.any(it => has_unlikely_suitor(tale.album, it)) { return none }
-  if tale.found.any(it => it.page >= tale.album.pages.size) { return none }
   if tale.plan.fits(tale.album) { tale } else { none }
 }
 
@@ -93,17 +95,32 @@ pub fn Story.can_turn(self) -> Bool {
 
 pub fn Story.has_found(self, find: Find) -> Bool { @found.any(it => it.find == find) }
 
-pub fn Story.apply(edit self, change: Change) {
+pub fn Story.stage(self) -> Stage { Stage { seed: @seed, pages: @album.pages.size } }
+
+// `seen` is the stage that the reader had before them. Another tab may have moved on from it.
+pub fn Story.apply(edit self, change: Change, seen: Stage) {
   claim change is :turn_page or identical(@album, old @album)
 
+  // A change that was meant for other years, or for another family, does nothing.
+  spec is_current = seen.seed == old @seed and seen.pages == old @album.pages.size
+  claim is_current or identical(self, old self)
+
+  if seen != @stage() { return }
   match change {
     :move(id, home) => @plan.move(id, home)
     :take_up(id, pursuit) => @plan.take_up(id, pursuit)
     :hope_for(id, hope) => @plan.hope_for(@album, id, hope)
     :give_up_hope(id) => @plan.give_up_hope(id)
-    // Only the first sighting of each find is kept.
-    :record(sighting) => if not @has_found(sighting.find) { @found.push(sighting) }
+    :record(sightings) => @record(sightings)
     :turn_page => @turn_page()
+  }
+}
+
+// Only the first sighting of each find is kept.
+fn Story.record(edit self, sightings: [Sighting]) {
+  for it in sightings {
+    if it.page >= @album.pages.size { panic("a find is made on a page that the reader has seen") }
+    if not @has_found(it.find) { @found.push(it) }
   }
 }
 

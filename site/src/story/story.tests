@@ -180,7 +180,7 @@ test "a save is refused if the suitor in its plan is a child, or not yet born" {
   var tale = Story(22)
   var suitor = suitors(22, tale.album, tale.plan, 4)[0]
   suitor.profile.born = born
-  tale.apply(:hope_for(4, :partner(suitor)))
+  tale.apply(:hope_for(4, :partner(suitor)), tale.stage())
   expect (read_saved(json.encode(tale)) is not none) == is_read
 }
 
@@ -188,7 +188,9 @@ test "a save is refused if its plan would bring a nineteenth person" {
   var tale = Story(22)
   while not tale.plan.is_full() {
     tale.turn_page()
-    for choice in copy tale.plan.choices { tale.apply(:hope_for(choice.person, :adoption)) }
+    for choice in copy tale.plan.choices {
+      tale.apply(:hope_for(choice.person, :adoption), tale.stage())
+    }
   }
 
   expect read_saved(json.encode(tale)) == tale
