@@ -38,8 +38,15 @@ test "an adopted child's bones lead out of the album, and her smirk to the fathe
   ]
 }
 
+// `x` and `y` are measured from between the eyes.
+fn touch_close_up(tab: BrowserTab, x: F64, y: F64) {
+  tab.point_at(css("#close-up svg"), x, y)
+  tab.pointer_down()
+  tab.pointer_up()
+}
+
 test "pointing at each part of a face follows that part" {
-  // The places are measured from between Bertha's eyes. The last is an old laugh line.
+  // The last place is an old laugh line.
   places = [
     (3.0, 18.0, "nose"), (-20.0, -22.0, "brows"), (0.0, 58.0, "jaw"), (0.0, 42.0, "look of wonder"),
     (-22.0, 32.0, "grin"),
@@ -47,11 +54,19 @@ test "pointing at each part of a face follows that part" {
   tab = open_tab("/")
   tab.click(css(".photos .name", text: "Bertha, 58"))
   for (x, y, title) in places {
-    tab.point_at(css("#close-up svg"), x, y)
-    tab.pointer_down()
-    tab.pointer_up()
+    touch_close_up(tab, x, y)
     expect tab.is_visible("Following Bertha’s {title}")
   }
+}
+
+test "a laugh line can be followed when it runs beside a grimace's crease" {
+  set_time_limit(2m)
+  tab = open_tab("/")
+  take_up(tab, "Leopold", "baking")
+  for year in [1925, 1930, 1935] { turn_to(tab, year) }
+  tab.click(css(".photos .name", text: "Leopold, 80"))
+  touch_close_up(tab, 22.25, 30.25)
+  expect tab.texts(css(".features [aria-pressed=true]")) == ["grin, 15 years"]
 }
 
 test "a close-up counts the years in each expression, and what was seen in childhood" {
