@@ -1,4 +1,9 @@
+import json
 import test_tabs { BrowserTab, css, open_tab }
+import ../drawing/creases { creases }
+import ../rules/album { Album }
+import ../rules/habits { Pursuit }
+import ../rules/samples { man, sharp, stay }
 import ../steps { take_up, turn_to }
 
 with test_tabs
@@ -67,6 +72,38 @@ test "a laugh line can be followed when it runs beside a grimace's crease" {
   tab.click(css(".photos .name", text: "Leopold, 80"))
   touch_close_up(tab, 22.25, 30.25)
   expect tab.texts(css(".features [aria-pressed=true]")) == ["grin, 15 years"]
+}
+
+test "on a face with lines of all six expressions, each crease can be followed by touching it" {
+  set_time_limit(5m)
+  works: List<Pursuit> = [:baking, :cards, :judging, :boxing, :clocks, :stars]
+  lifes_work = each(works)
+  var book = Album()
+  anton = book.welcome(man("Anton", 1839), sharp, :founder)
+  for pursuit in [lifes_work] + works { book.add_page([stay(anton, :house, pursuit)]) }
+
+  tab = open_tab("/")
+  saved = `{"seed":0,"plan":{"choices":[]},"album":` + json.encode(book) + `}`
+  tab.store(:local, "story", saved)
+  tab.click("Anton, 81")
+
+  // His life's work has left all four of its creases, and the others one each.
+  drawn = creases(book.pages[6].adults[0].portrait)
+  expect drawn.size == 4 + 5
+  for crease in drawn {
+    some(:habit(worn)) = crease.feature else panic("a crease shows an expression")
+
+    // A stroke may start under another line, so each of the crease's strokes is tried.
+    var followed = List<Text>()
+    for stroke in crease.path[1..].split('M') {
+      [x, y, ..] =
+        stroke.words().list().filter_map(it => it.to_float()) else panic("it has a start")
+      touch_close_up(tab, x, y)
+      followed.push(tab.texts(css(".ruled"))[0])
+    }
+
+    expect followed.has("Following Anton’s {worn.label}")
+  }
 }
 
 test "a close-up counts the years in each expression, and what was seen in childhood" {
