@@ -15,7 +15,7 @@ test "a find in an album that has been replaced doesn't cost the reader their ne
   save_elsewhere(tab, Story(5))
 
   // Mabel is the spitting image of her father.
-  tab.click(css(".photos [data-name=Mabel] [data-touch=nose]"))
+  tab.click(css(".photos [data-name=Mabel] .narrow[data-touch=nose]"))
   tab.reload()
   expect tab.texts(role(:alert)) == [] and tab.has_text(css(".masthead"), "The Lindqvist album")
 }
@@ -48,7 +48,7 @@ test "whatever is pressed in a tab that's behind, it catches up and the save sta
     }
     :adoption => tab.click(css("[data-name=Mina] .hopes button", text: "Adopt"))
     :give_up => tab.click("Will have a baby")
-    :find => tab.click(css(".photos [data-name=Mabel] [data-touch=nose]"))
+    :find => tab.click(css(".photos [data-name=Mabel] .narrow[data-touch=nose]"))
     :turn => turn_to(tab, 1925)
   }
 

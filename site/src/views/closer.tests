@@ -15,7 +15,7 @@ fn lit_faces(tab: BrowserTab) -> Text {
 
 test "a nose is followed to the father who gave it, and lit on those who have it from him" {
   tab = open_tab("/")
-  tab.click(css(".photos [data-name=Mabel] [data-touch=nose]"))
+  tab.click(css(".photos [data-name=Mabel] .narrow[data-touch=nose]"))
   expect tab.texts(css(".thread strong")) == ["Mabel at 33, in 1920", "Leopold at 35, in 1890"]
   expect tab.texts(css(".thread p")) == [
     "Has the hawk nose of her father, Leopold.",

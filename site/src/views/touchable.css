@@ -2,6 +2,7 @@
 
 .target { fill: none; stroke: transparent; stroke-width: 7; pointer-events: stroke; }
 .target[data-touch="jaw"] { stroke-width: 17; }
+.target.narrow { stroke-width: 1.6; }
 .solid { pointer-events: all; }
 
 @media (hover: hover) {

@@ -1,9 +1,11 @@
 import ../drawing/color { Film }
 import ../drawing/figure { figure }
+import ../drawing/marks { Mark }
 import ../drawing/sitter { Sitter }
 import ../looking
 import ../reading
 import ../rules/feature { Feature }
+import ../rules/person { Id }
 import ../story/story { is_reunion }
 import ./picture { Marks }
 
@@ -26,18 +28,28 @@ pub view Touchable(who: Sitter) {
   </g>
   if is_reunion(reading.number) {
     // A line is too thin to hit, so each has a wider, clear one over it.
-    for i, mark in @drawn key i {
-      shown = mark.feature else continue
-      <path
-        class="target"
-        role="presentation"
-        class.solid={shown is :bone(:nose | :brows)}
-        class.followed={@shares_it == true and looking.following?.feature == shown}
-        d={mark.path}
-        transform={mark.transform}
-        data-touch={shown.word()}
-        on.click={looking.touch(who.id, shown)}
-      />
-    }
+    <Targets id={who.id} marks={@drawn}/>
+
+    // Those overlap, so a touch that's right on a line is taken by a narrow one above them all.
+    <Targets id={who.id} marks={@drawn} is_narrow={true}/>
+  }
+}
+
+view Targets(id: Id, marks: [Mark], is_narrow: Bool = false) {
+  live lit = if looking.following is some(it) and it.sharers.has(id) { some(it.feature) } else { none }
+
+  for i, mark in marks key i {
+    shown = mark.feature else continue
+    <path
+      class="target"
+      role="presentation"
+      class.narrow={is_narrow}
+      class.solid={shown is :bone(:nose | :brows)}
+      class.followed={@lit == shown}
+      d={mark.path}
+      transform={mark.transform}
+      data-touch={shown.word()}
+      on.click={looking.touch(id, shown)}
+    />
   }
 }
