@@ -27,6 +27,20 @@ test "the chosen suitor moves in, five years older" {
   expect tab.is_visible("{name}: {pursuit}")
 }
 
+test "a chosen suitor keeps their name when someone else picks a partner too" {
+  tab = open_tab("/")
+  for year in 1925..=1940 by 5 { turn_to(tab, year) }
+  tab.click(css("[data-name=Bea] .hopes button:first-child"))
+  chosen = tab.texts(css(".suitor strong"))[2]
+  tab.click(css(".suitor:nth-child(3)"))
+  press(tab, "Mina", "Find a partner")
+  tab.click(css(".suitor:nth-child(2)"))
+
+  press(tab, "Bea", "Will settle down with Vera")
+  expect tab.texts(css(".suitor strong"))[2] == chosen
+  expect tab.texts(css(".suitor[aria-pressed=true] strong")) == [chosen]
+}
+
 test "hopes that are given up bring nobody" {
   tab = open_tab("/")
   press(tab, "Mina", "Find a partner")
