@@ -1,5 +1,6 @@
 import ../rules/album { Refusal }
 import ../rules/samples { clara, conductors_album, mina }
+import ./story { Story }
 
 // Mina, who is 23, settles down with the suitor at this place in the list.
 fn after_wedding(place: Int) -> Album {
@@ -43,4 +44,28 @@ test "someone with a partner can't take another" {
   suitor = Hope.partner(suitors(1, book, next, clara)[0])
   expect next.allows(book, clara, suitor) and not next.allows(book, mina, suitor)
   expect not next.allows(book, 4, suitor)
+}
+
+test "whoever else courts, a chosen suitor is still offered, and no name is offered twice" (
+  seed: u32,
+  picks: [(u8, u8); 6],
+) {
+  set_time_limit(5m)
+  var tale = Story(seed)
+  for _ in 0..seed % 12 { tale.turn_page() }
+  book = tale.album
+  var next = copy tale.plan
+  singles = next.choices.map(it => it.person).filter(id => next.can_court(book, id))
+  if singles.is_empty() { return }
+
+  for (place, which) in picks {
+    id = singles[Int(place) % singles.size]
+    next.hope_for(book, id, :partner(suitors(seed, book, next, id)[which % 6]))
+  }
+
+  for id in singles {
+    offered = suitors(seed, book, next, id)
+    expect Set.of(offered.map(it => it.profile.name)).size == 6
+    if next.choice(id)?.hope is some(:partner(chosen)) { expect offered.has(chosen) }
+  }
 }
