@@ -11,6 +11,10 @@ const longest_life = 88
 
 pub data Stranger { profile: Profile, bones: Bones, pursuit: Pursuit }
 
+pub fn Stranger.is_same_but_for_name(self, other: Stranger) -> Bool {
+  self == Stranger { ..other, profile: Profile { ..other.profile, name: @profile.name } }
+}
+
 pub fn has_likely_lifespan(profile: Profile) -> Bool {
   shortest_life <= profile.lifespan <= longest_life
 }

@@ -17,17 +17,19 @@ pub fn dice_for(seed: u32, book: Album, id: Id, occasion: Occasion) -> Rng {
 
 // Three women and three men of about the same age as `id`.
 pub fn suitors(seed: u32, book: Album, next: Plan, id: Id) -> List<Stranger> {
-  // A suitor who has been chosen already mustn't find that their own name is taken.
-  var others = copy next
-  others.give_up_hope(id)
-
   var dice = dice_for(seed, book, id, :suitors)
-  var taken = names_taken(book, others)
+  var taken = names_taken(book, next)
   var found = List<Stranger>()
   for sex in Sex.all {
     for _ in 0..3 {
       age = (age_now(book, id) - 4 + dice.below(9)).clamp(youngest_suitor, oldest_suitor)
-      suitor = stranger(edit dice, sex, book.next_year() - years_a_page - age, taken)
+      var suitor = stranger(edit dice, sex, book.next_year() - years_a_page - age, taken)
+
+      // Which names are free depends on the rest of the plan, but whoever is chosen keeps theirs.
+      if next.choice(id)?.hope is some(:partner(chosen)) and chosen.is_same_but_for_name(suitor) {
+        suitor = chosen
+      }
+
       taken.push(suitor.profile.name)
       found.push(suitor)
     }
