@@ -31,3 +31,15 @@ test "nothing is found between reunions" {
   tab.click("Things to find")
   expect tab.is_visible("0 of 7 found")
 }
+
+test "the grimace is found when its trail is reached by turning to the reunion" {
+  set_time_limit(2m)
+  tab = open_tab("/")
+  move(tab, "Leopold", "the attic flat")
+  for year in 1925..=1940 by 5 { turn_to(tab, year) }
+  tab.click(css(".photos [data-name=Desmond] [data-feature=nose]"))
+  tab.click("1935")
+  expect tab.texts(css(".thread strong")) == ["Desmond at 11, in 1935", "Leopold at 80, in 1935"]
+  tab.click("Things to find")
+  expect tab.texts(css(".sheet h2")) == ["1 of 7 found"]
+}
