@@ -1,5 +1,7 @@
+import json
 import test_tabs { css, open_tab }
 import ../steps { move, turn_to }
+import ../story/story { Story }
 
 with test_tabs
 
@@ -42,4 +44,27 @@ test "the grimace is found when its trail is reached by turning to the reunion" 
   expect tab.texts(css(".thread strong")) == ["Desmond at 11, in 1935", "Leopold at 80, in 1935"]
   tab.click("Things to find")
   expect tab.texts(css(".sheet h2")) == ["1 of 7 found"]
+}
+
+test "a trail counts by whichever control its page is reached, and is announced once" {
+  set_time_limit(2m)
+  var tale = Story(22)
+  tale.plan.move(0, :flat)
+  for _ in 0..4 { tale.turn_page() }
+  tab = open_tab("/")
+  tab.store(:local, "story", json.encode(tale))
+
+  (year, control) = each(
+    ("1930", "Later page"),
+    ("1940", "Earlier page"),
+    ("1925", "1935"),
+    ("1925", "Desmond at 11, in 1935"),
+  )
+  tab.click(year)
+  tab.click(css(".photos [data-name=Desmond] [data-feature=nose]"))
+  for target in [control, year, control] { tab.click(target) }
+  expect tab.count(css(".toast")) == 1
+  tab.reload()
+  tab.click("Things to find")
+  expect tab.is_visible("See it again on Desmond, in 1935")
 }
