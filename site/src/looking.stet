@@ -46,9 +46,16 @@ pub fn touch(id: Id, wanted: Feature?) {
   @touched = Touch { seed: reading.tale.seed, person: id, feature: wanted }
   @notes = :closer
   Window.scroll_into_view("close-up")
+}
 
+// A trail counts however it came to be shown, by a touch or by turning to a reunion. A tab that was
+// behind tries again once it has caught up.
+task keep_finds {
+  restart on @following, reading.latest
+
+  who = @subject else return
   followed = @following?.feature else return
-  for sighting in reading.record(sightings(reading.book, reading.number, id, followed)) {
+  for sighting in reading.record(sightings(reading.book, reading.number, who.id, followed)) {
     toasts.show("Found: {sighting.find.title}. {sighting.find.hint}", kind: :success)
   }
 }
