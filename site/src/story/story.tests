@@ -219,3 +219,21 @@ test "a save is refused if a bone would lead to a parent who has no photograph" 
   tale = Story { seed: 0, album: book, plan: Plan.unchanged(book) }
   expect (read_saved(json.encode(tale)) is not none) == is_father_there
 }
+
+test "a save is refused if Mina vanishes at 23" {
+  var tale = Story(22)
+  tale.plan.choices.retain(it => tale.album.name(it.person) != "Mina")
+  tale.turn_page()
+  expect read_saved(json.encode(tale)) is none
+}
+
+test "a save is refused if a page has nobody on it, or someone who would be dead" {
+  // Ada's last photograph is the first in which she's 80 or more.
+  (age, is_there, is_read) =
+    each((84, true, true), (84, false, false), (85, true, false), (Int.max_value(), true, false))
+  var book = Album()
+  ada = book.welcome(profile("Ada", 1890 - age), sharp, :founder)
+  book.add_page([stay(ada, :house, :baking)].filter(_ => is_there))
+  tale = Story { seed: 0, album: book, plan: Plan.unchanged(book) }
+  expect (read_saved(json.encode(tale)) is not none) == is_read
+}
