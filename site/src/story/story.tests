@@ -237,3 +237,23 @@ test "a save is refused if a page has nobody on it, or someone who would be dead
   tale = Story { seed: 0, album: book, plan: Plan.unchanged(book) }
   expect (read_saved(json.encode(tale)) is not none) == is_read
 }
+
+test "a save with another lifespan is read only if that life fits the photographs" (
+  seed: u32,
+  place: u8,
+  years: u8,
+) {
+  set_time_limit(5m)
+  tale = played(seed, [])
+  member = tale.album.person(Int(place) % tale.album.family.people.size)
+  lifespan = 70 + Int(years) % 19
+  (name, sex, born) = (member.profile.name, member.profile.sex.name, member.profile.born)
+  field = "\"{name}\",\"sex\":\"{sex}\",\"born\":{born},\"lifespan\":"
+  saved = json.encode(tale).replace("{field}{member.profile.lifespan}", "{field}{lifespan}")
+
+  // The dead reach their lifespan in just one photograph, and the living in none.
+  reached =
+    tale.album.pages.count(it => it.portrait(member.id) is some(seen) and seen.age >= lifespan)
+  is_alive = tale.plan.choice(member.id) is not none
+  expect (read_saved(saved) is not none) == (reached == if is_alive { 0 } else { 1 })
+}
