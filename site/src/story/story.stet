@@ -6,6 +6,7 @@ import ../rules/page { Home, years_a_page }
 import ../rules/person { Id }
 import ./casting { has_likely_lifespan }
 import ./finds { Find, Sighting }
+import ./kin { is_last_portrait }
 import ./opening { opening_pages }
 import ./plan { Choice, Hope, Plan, most_living, oldest_suitor, youngest_suitor }
 import ./suggestions { suggested_plan }
@@ -57,11 +58,25 @@ pub fn read_saved(text: Str) -> Story? {
   }
 
   if not people.all(it => has_likely_lifespan(it.profile)) { return none }
-  if tale.album.pages.any(it => it.portraits().size > most_living) { return none }
+  if not tale.album.pages.all(it => 1 <= it.portraits().size <= most_living) { return none }
+  if not are_lives_whole(tale.album) { return none }
   if not are_parents_photographed(tale.album) { return none }
   if tale.plan.headcount() > most_living { return none }
   if tale.plan.choices.any(it => has_unlikely_suitor(tale.album, it)) { return none }
   if tale.plan.fits(tale.album) { tale } else { none }
+}
+
+// Everyone stays in the album until their last photograph, and is in none after it.
+fn are_lives_whole(book: Album) -> Bool {
+  for number, sheet in book.pages {
+    for it in sheet.portraits() {
+      if it.age >= book.person(it.person).profile.lifespan + years_a_page { return false }
+      is_leaving = book.pages.get(number + 1) is some(next) and next.portrait(it.person) is none
+      if is_leaving and not is_last_portrait(book, it) { return false }
+    }
+  }
+
+  true
 }
 
 // A bone's trail needs a photograph of each parent, from no later than their child's.
