@@ -19,8 +19,25 @@ pub data Choice { key person: Id, home: Home, pursuit: Pursuit, hope: Hope? = no
 // There's one choice for each survivor.
 pub data Plan { choices: List<Choice> }
 
+// Whether a plan is for just those on the latest page who have yet to reach their lifespan.
+pub spec fn is_for_the_living(next: Plan, book: Album) -> Bool {
+  latest = book.pages.last() else return next.choices.is_empty()
+  (every it in latest.portraits() {
+    if it.age < book.person(it.person).profile.lifespan {
+      any choice in next.choices { choice.person == it.person }
+    }
+  })
+    and every choice in next.choices {
+      any it in latest.portraits() {
+        it.person == choice.person and it.age < book.person(it.person).profile.lifespan
+      }
+    }
+}
+
 // The plan in which everyone goes on as they are.
 pub fn Plan.unchanged(book: Album) -> Plan {
+  claim is_for_the_living(result, book)
+
   latest = book.pages.last() else return Plan { choices: [] }
   choices = survivors(book).map(it => Choice {
     person: it.person,

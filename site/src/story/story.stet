@@ -8,7 +8,9 @@ import ./casting { has_likely_lifespan }
 import ./finds { Find, Sighting }
 import ./kin { is_last_portrait }
 import ./opening { opening_pages }
-import ./plan { Choice, Hope, Plan, most_living, oldest_suitor, youngest_suitor }
+import ./plan {
+  Choice, Hope, Plan, changes_only, is_for_the_living, most_living, oldest_suitor, youngest_suitor,
+}
 import ./suggestions { suggested_plan }
 import ./turning { turned }
 
@@ -42,6 +44,8 @@ pub type Change =
 pub type Stage { seed: u32, pages: Size }
 
 pub fn Story.new(seed: u32) -> Story {
+  claim is_for_the_living(result.plan, result.album)
+
   book = opening_pages(seed) catch _ { panic("the opening leaves no child alone") }
   Story { seed, album: book, plan: suggested_plan(seed, book) }
 }
@@ -120,6 +124,21 @@ pub fn Story.apply(edit self, change: Change, seen: Stage) {
   spec is_current = seen.seed == old @seed and seen.pages == old @album.pages.size
   claim is_current or identical(self, old self)
 
+  // Any other does what it says, to the person that it names and nobody else.
+  claim if is_current {
+    match change {
+      :move(id, home) => changes_only(old @plan, @plan, id)
+        and if (old @plan).choice(id) is some(was) { @plan.choice(id) == Choice { ..was, home } }
+      :take_up(id, pursuit) => changes_only(old @plan, @plan, id)
+        and if (old @plan).choice(id) is some(was) { @plan.choice(id) == Choice { ..was, pursuit } }
+      :hope_for(id, _) | :give_up_hope(id) => changes_only(old @plan, @plan, id)
+      :record(_) => identical(@plan, old @plan)
+      :turn_page => if succeeds and old @can_turn() {
+        @album == turned(@seed, old @album, old @plan) and is_for_the_living(@plan, @album)
+      }
+    }
+  }
+
   if seen != @stage() { return }
   match change {
     :move(id, home) => @plan.move(id, home)
@@ -142,6 +161,10 @@ fn Story.record(edit self, sightings: [Sighting]) {
 pub fn Story.turn_page(edit self) {
   // The page that's added is the one that the plan leads to.
   claim if succeeds and old @can_turn() { @album == turned(@seed, old @album, old @plan) }
+  claim old @can_turn() or identical(self, old self)
+
+  // Nobody is left out of the next five years, and nobody who has died is planned for.
+  claim if succeeds and old @can_turn() { is_for_the_living(@plan, @album) }
 
   if not @can_turn() { return }
   @album = turned(@seed, @album, @plan)

@@ -6,7 +6,7 @@ import ../rules/page { Home, Portrait, childhood_years, years_a_page }
 import ../rules/person { Id }
 import ./casting { any_work, pick }
 import ./kin { survivors }
-import ./plan { Plan, age_now, is_child }
+import ./plan { Plan, age_now, is_child, is_for_the_living }
 import ./turning { dice_for, suitors }
 
 const retirement_age = 65
@@ -15,6 +15,8 @@ const retirement_age = 65
 const comfortable_size = 14
 
 pub fn suggested_plan(seed: u32, book: Album) -> Plan {
+  claim is_for_the_living(result, book)
+
   var next = Plan.unchanged(book)
   for portrait in survivors(book) {
     var dice = dice_for(seed, book, portrait.person, :suggestion)

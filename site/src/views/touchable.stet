@@ -36,7 +36,11 @@ pub view Touchable(who: Sitter) {
 }
 
 view Targets(id: Id, marks: [Mark], is_narrow: Bool = false) {
-  live lit = if looking.following is some(it) and it.sharers.has(id) { some(it.feature) } else { none }
+  live lit = if looking.following is some(it) and it.sharers.has(id) {
+    some(it.feature)
+  } else {
+    none
+  }
 
   for i, mark in marks key i {
     shown = mark.feature else continue
