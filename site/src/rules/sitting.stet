@@ -3,7 +3,7 @@ import ./family { Family }
 import ./habits { Expression, Lines, Pursuit, strongest }
 import ./page { Adult, Home, Page, Portrait, childhood_years, year_of, years_a_page }
 import ./person { Id }
-import ./upbringing { copies_most_seen, hours_at_home, hours_seen }
+import ./upbringing { copies_most_seen, hours_at_home, hours_seen, settles_ties }
 
 // Where someone spends five years, and how. A child's pursuit is ignored.
 pub data Stay { key person: Id, home: Home, pursuit: Pursuit }
@@ -62,6 +62,10 @@ pub fn next_page(relatives: Family, earlier: [Page], stays: [Stay]) -> Page {
   claim every adult in result.adults { has_true_age(adult.portrait, relatives, result.year) }
   claim every child in result.children { has_true_age(child, relatives, result.year) }
   claim every child in result.children { copies_most_seen(earlier, result.adults, child) }
+  claim every child in result.children {
+    settles_ties(earlier, result.adults, child, last_portrait(earlier, child.person)?.expression)
+  }
+
   claim every adult in result.adults { adult.portrait.age >= 20 }
   claim every child in result.children { child.age < 20 }
   claim result.adults.size + result.children.size == stays.size
@@ -170,6 +174,7 @@ fn deepest_habit(before: Portrait?) -> Expression {
 fn portray_child(earlier: [Page], adults: [Adult], stay: Stay, age: Int) -> Portrait {
   claim result.person == stay.person and result.home == stay.home and result.age == age
   claim copies_most_seen(earlier, adults, result)
+  claim settles_ties(earlier, adults, result, last_portrait(earlier, stay.person)?.expression)
 
   worn = last_portrait(earlier, stay.person)?.expression else Expression.grin
   expression = strongest(

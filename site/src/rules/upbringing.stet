@@ -92,6 +92,23 @@ pub spec fn copies_most_seen(earlier: [Page], adults: [Adult], child: Portrait) 
   }
 }
 
+// A child only drops the expression that they `had` for one that they've seen more of. Between two
+// new ones that they've seen equally, they take the first in the table.
+pub spec fn settles_ties(
+  earlier: [Page],
+  adults: [Adult],
+  child: Portrait,
+  had: Expression?,
+) -> Bool {
+  had == child.expression or every other: Expression {
+    if had == other or Int(other) < Int(child.expression) {
+      seen(earlier, child.person, other) + shown(adults, child.home, child.age, other)
+        < seen(earlier, child.person, child.expression)
+          + shown(adults, child.home, child.age, child.expression)
+    }
+  }
+}
+
 spec fn seen(pages: [Page], id: Id, expression: Expression) -> Int {
   pages.sum(it => if it.child(id) is some(child) {
     shown(it.adults, child.home, child.age, expression)
