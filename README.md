@@ -9,14 +9,21 @@ It's written in Stet, whose pages are experimental. It has been tried only in Ch
     stet test --thorough --scripts   # some tests need Chromium
     stet release                     # writes the site to site/dist
 
+## Questions for the owner
+
+1. **Should an expression that a child drops leave lines?** It leaves none, and the whole childhood counts toward the last one. So someone who grins at 3, 8 and 13 can show "frown, 15 years" at 18, with a frown's crease and no laugh line. About 7% of children change on that last page. The alternative is to count each expression's own years, and give the dropped ones trails too.
+2. **Should the page ask before it replaces a save that it can't read?** It shows a notice, and the reader's next choice or find saves the fresh album. The old text is kept in the browser's storage as `story.unread`, but the page can't bring it back.
+3. **Should a couple have to share a home to have a baby?** They don't have to, and the baby lives with its mother.
+4. **Should the ages for a baby or an adoption apply at the birth, and to both parents?** They apply to whoever plans it, at the start of the five years. So a mother can be 46, and a partner of any age becomes an adoptive parent.
+
 ## How to use it
 
 - **Plan the next five years** on the right-hand page. Choose what each adult does, drag people between the four homes, and decide who finds a partner, has a baby or adopts. The family fills in its own ideas first, so you can also just turn the page. A turn can't be undone.
 - **Touch a face** to see how it has aged, and which expressions it grew up with.
 - **At a reunion,** every fifteen years, touch a nose, a jaw, a brow, a mouth or a crease to follow it back. By keyboard, use the names under the photograph, and then the buttons beside the close-up.
-- **There are seven things to find.** To start with, try moving the old conductor in with his adopted grandchild.
+- **There are seven things to find.** One counts as soon as its trail is shown. To start with, try moving the old conductor in with his adopted grandchild.
 
-The album is saved in the browser. Everyone's first is of the Amorys, and "Start another album" replaces it with a random family.
+The album is saved in the browser. Everyone's first is of the Amorys, and "Start another album" replaces it with a random family. Tabs share the album. If one has missed a turn or a new album, the first choice that's made in it is dropped, and it catches up.
 
 ## The rules, and how each is checked
 
@@ -24,21 +31,21 @@ The album is saved in the browser. Everyone's first is of the Amorys, and "Start
 |-|-|-|
 | Inherited features trace only to birth parents. | When a page is turned, each baby is born to whoever planned it and to their living partner, and nobody joins who wasn't planned. Whoever is born into the family has each bone of a birth parent. The trail that the page is given goes to the birth parent who gave the bone at every step, keeps the same shape, and ends only at someone whose birth parents aren't in the album. An adopted child's leads to nobody. A bone is only lit on faces that have its shape. | The words of each step, and that an ancestor is shown at the nearest age. |
 | Learned expressions trace only to people who shared a home. | At every step of the trail that the page is given, the two lived in one home on the page that's shown, as child and adult, while the adult wore it. A child's expression always leads to someone. Each lesson is earlier than the one that it led to, and the trail ends only at someone who didn't leave childhood with that expression. | That it names the adult who was seen most. The words of each step. |
-| A child copies the expression seen most during childhood. | On every page of any album, everyone under 20 lives with an adult, and wears an expression that they've seen for at least as many hours as any other. | How a child's tie is settled. The percentages and forecasts. |
-| Earlier photographs never change. | Nothing that can be done to a story changes a page or a person that's already in its album. The only other way for the page to save is to start another album, and it does that only after the reader has said yes in a dialog. | That an old page has the same figures, notes and trails at the album's end. In the browser, that every page has the same writing then, and that three pages keep every stroke after later turns or a reload. |
+| A child copies the expression seen most during childhood. | On every page of any album, everyone under 20 lives with an adult, and wears an expression that they've seen for at least as many hours as any other. The portraits that are made for a new page settle ties as described below. | The percentages and forecasts. |
+| Earlier photographs never change. | Nothing that can be done to a story changes a page or a person that's already in its album. The only other way for the page to save is to start another album, and it does that only after the reader has said yes in a dialog. None of that protects a save that can't be read. | That an old page has the same figures, notes and trails at the album's end. In the browser, that every page has the same writing then, and that three pages keep every stroke after later turns or a reload. |
 | Everyone's age agrees with the page's year. | Pages are five years apart from 1890, and the age of each portrait, and of each sitter who is drawn from one, is its page's year less the year of birth. | The ages in the captions, on every page of the first album. |
 | Repeated expressions crease a face. | An adult's portrait has the lines of their own last one, with five more years of the expression that they wear, which is their pursuit's if it has one. A newcomer has worn theirs since 15. A child's lines are all of the expression that they wear. | Drawing the creases. |
-| The reader chooses homes and pursuits. | A move or a new pursuit changes that person's choice and nobody else's. A turn portrays everyone in the plan just once, in the chosen home and, if they're an adult, at the chosen pursuit. A newcomer is in the home of whoever hoped for them. | That the controls ask for the right change, that a plan has everyone who is alive, and that a fair plan's turn succeeds. |
+| The reader chooses homes and pursuits. | A move or a new pursuit changes that person's choice and nobody else's. A turn portrays everyone in the plan just once, in the chosen home and, if they're an adult, at the chosen pursuit. A newcomer is in the home of whoever hoped for them. Each plan that the reader is given has everyone who is alive, and nobody else. A change that was meant for other years or another family does nothing. | That the controls ask for the right change, and for the years that they show. That a fair plan's turn succeeds, and that a chosen suitor stays the same. |
 | The limits below. | A hope never takes a plan past 18 people. | The ages for each hope, that no page has over 18, and that a family only dies out of old age. |
 
-For either kind of feature, it's also proved that the faces to light are just those on the page that have it and whose trails end at the same person, and that each step of a trail has a photograph from no later than the open page.
+For either kind of feature, it's also proved that the faces to light are just those on the page that have it and whose trails end at the same person, and that each step of a trail has a photograph from no later than the open page. Which faces count as having an expression is only tested.
 
-**Where the proofs stop.** They're about calls that return, so a panic isn't ruled out. None is about what a view draws, or about the page and person that it asks for. Page tests read back the captions, notes, forecasts, trails and lit features. The two claims about saving, in app.stet, rest on Stet's experimental model of a page. They let off `apply` and `start_new_album` in reading.stet, so only tests would notice if `apply` did more than call `Story.apply`. They don't say what the dialog asks.
+**Where the proofs stop.** They're about calls that return, so a panic isn't ruled out. None is about what a view draws, or about the page and person that it asks for. Page tests read back the captions, notes, forecasts, trails and lit features, and touch each of the 24 creases. That every story which can be played reads back from its save is tested, and not proved. The two claims about saving, in app.stet, rest on Stet's experimental model of a page. They let off `apply` and `start_new_album` in reading.stet, so only tests would notice if `apply` did more than call `Story.apply`. They don't say what the dialog asks.
 
 **Checked at run time.**
 
 - That a baby's birth parents are a woman and a man is checked whenever one is added.
-- A save is checked as it's read, and one that fails gives a fresh album and a notice. It has to keep the rules above on bones, ages, copying and lines, have each baby born to a couple, have nobody on a page twice or back after missing one, keep to 18 people and lives of 70 to 88, and have a plan that's allowed. An edit by hand that keeps all of those, such as a new name, isn't noticed.
+- A save is checked as it's read, and one that fails gives a fresh album and a notice. It has to keep the rules above on bones, ages, copying and lines, have each baby born to a couple, have nobody on a page twice or back after missing one, have 1 to 18 people on each page, show each of them until their lifespan and no longer, and have a plan that's allowed. An edit by hand that keeps all of those, such as a new name or a find that wasn't earned, isn't noticed.
 
 ## What the brief left open
 
@@ -47,7 +54,8 @@ For either kind of feature, it's also proved that the faces to light are just th
 - Someone chooses a pursuit from the first page on which they're 15 or more. An adult wears their pursuit's expression, or their deepest habit if they're taking it easy.
 - The whole of a childhood counts toward the expression that it ends with, so one that a child dropped leaves no lines. Age alone draws none.
 - Children can't live without an adult. A baby starts in the home of whoever had or adopted it, and adoption is at birth, from outside the family.
-- A single person of 18 to 69 can find a partner, a woman of 18 to 42 whose partner is a man can have a baby, and anyone of 21 to 50 can adopt. At most 18 people are alive at once, and nobody dies before 70.
+- A single person of 18 to 69 can find a partner, a woman of 18 to 42 whose partner is a man can have a baby, and anyone of 21 to 50 can adopt. At most 18 people are alive at once.
+- Everyone has a lifespan of 70 to 88, and dies after the first photograph in which they've reached it. So nobody dies before 70, or lives past 92.
 - A family can die out before 2025, and its album then ends early. Left to themselves, nine of the first 500 do.
 
 ## The code
