@@ -35,7 +35,7 @@ The album is saved in the browser. Everyone's first is of the Amorys, and "Start
 | Earlier photographs never change. | Nothing that can be done to a story changes a page or a person that's already in its album. The only other way for the page to save is to start another album, and it does that only after the reader has said yes in a dialog. None of that protects a save that can't be read. | That an old page has the same figures, notes and trails at the album's end. In the browser, that every page has the same writing then, and that three pages keep every stroke after later turns or a reload. |
 | Everyone's age agrees with the page's year. | Pages are five years apart from 1890, and the age of each portrait, and of each sitter who is drawn from one, is its page's year less the year of birth. | The ages in the captions, on every page of the first album. |
 | Repeated expressions crease a face. | An adult's portrait has the lines of their own last one, with five more years of the expression that they wear, which is their pursuit's if it has one. A newcomer has worn theirs since 15. A child's lines are all of the expression that they wear. | Drawing the creases. |
-| The reader chooses homes and pursuits. | A move or a new pursuit changes that person's choice and nobody else's. A turn portrays everyone in the plan just once, in the chosen home and, if they're an adult, at the chosen pursuit. A newcomer is in the home of whoever hoped for them. Each plan that the reader is given has everyone who is alive, and nobody else. A change that was meant for other years or another family does nothing. | That the controls ask for the right change, and for the years that they show. That a fair plan's turn succeeds, and that a chosen suitor stays the same. |
+| The reader chooses homes and pursuits. | A move or a new pursuit changes that person's choice and nobody else's. A turn portrays everyone in the plan just once, in the chosen home and, if they're an adult, at the chosen pursuit. A newcomer is in the home of whoever hoped for them. Each new plan has everyone who is alive, and nobody else. A change that was meant for other years or another family does nothing. | That the controls ask for the right change, and for the years that they show. That an allowed hope is taken up, that a fair plan's turn succeeds, and that a chosen suitor stays the same. |
 | The limits below. | A hope never takes a plan past 18 people. | The ages for each hope, that no page has over 18, and that a family only dies out of old age. |
 
 For either kind of feature, it's also proved that the faces to light are just those on the page that have it and whose trails end at the same person, and that each step of a trail has a photograph from no later than the open page. Which faces count as having an expression is only tested.

@@ -124,7 +124,7 @@ pub fn Story.apply(edit self, change: Change, seen: Stage) {
   spec is_current = seen.seed == old @seed and seen.pages == old @album.pages.size
   claim is_current or identical(self, old self)
 
-  // Any other does what it says, to the person that it names and nobody else.
+  // Otherwise a move, a pursuit or a turn takes effect, and no choice changes another person's.
   claim if is_current {
     match change {
       :move(id, home) => changes_only(old @plan, @plan, id)
@@ -132,6 +132,7 @@ pub fn Story.apply(edit self, change: Change, seen: Stage) {
       :take_up(id, pursuit) => changes_only(old @plan, @plan, id)
         and if (old @plan).choice(id) is some(was) { @plan.choice(id) == Choice { ..was, pursuit } }
       :hope_for(id, _) | :give_up_hope(id) => changes_only(old @plan, @plan, id)
+        and if old @plan.headcount() <= 18 { @plan.headcount() <= 18 }
       :record(_) => identical(@plan, old @plan)
       :turn_page => if succeeds and old @can_turn() {
         @album == turned(@seed, old @album, old @plan) and is_for_the_living(@plan, @album)
