@@ -9,13 +9,6 @@ It's written in Stet, whose pages are experimental. It has been tried only in Ch
     stet test --thorough --scripts   # some tests need Chromium
     stet release                     # writes the site to site/dist
 
-## Questions for the owner
-
-1. **Should an expression that a child drops leave lines?** It leaves none, and the whole childhood counts toward the last one. So someone who grins at 3, 8 and 13 can show "frown, 15 years" at 18, with a frown's crease and no laugh line. About 7% of children change on that last page. The alternative is to count each expression's own years, and give the dropped ones trails too.
-2. **Should the page ask before it replaces a save that it can't read?** It shows a notice, and the reader's next choice or find saves the fresh album. The old text is kept in the browser's storage as `story.unread`, but the page can't bring it back.
-3. **Should a couple have to share a home to have a baby?** They don't have to, and the baby lives with its mother.
-4. **Should the ages for a baby or an adoption apply at the birth, and to both parents?** They apply to whoever plans it, at the start of the five years. So a mother can be 46, and a partner of any age becomes an adoptive parent.
-
 ## How to use it
 
 - **Plan the next five years** on the right-hand page. Choose what each adult does, drag people between the four homes, and decide who finds a partner, has a baby or adopts. The family fills in its own ideas first, so you can also just turn the page. A turn can't be undone.
@@ -51,8 +44,10 @@ For either kind of feature, it's also proved that the faces to light are just th
 
 - Childhood is the first fifteen years. A child sees only the adults of their home, and each for as many hours a day as that adult's pursuit leaves: one for a sailor, and eight for someone who's taking it easy. A grown brother or sister counts as an adult.
 - In a tie, a child keeps the expression that they have. If that isn't among the tied ones, the order is grin, smirk, frown, grimace, squint, wonder.
-- Someone chooses a pursuit from the first page on which they're 15 or more. An adult wears their pursuit's expression, or their deepest habit if they're taking it easy.
-- The whole of a childhood counts toward the expression that it ends with, so one that a child dropped leaves no lines. Age alone draws none.
+- Someone chooses a pursuit from the first page on which they're 15 or more. An adult wears their pursuit's expression, or their deepest habit if they're taking it easy, even one that they dropped as a child.
+- Each childhood photograph adds years to the expression that's worn in it: those since the previous photograph, or since birth, up to the age of 15. One that a child drops keeps its years, and counts like any other. Creases are drawn from 15, and age alone draws none.
+- An expression's trail goes on from anyone who wore it in any childhood photograph. It goes to the adult whom they saw wear it most, up to their last such photograph, and shows that adult on the last page of those years where they saw it. In a tie, it's the adult who reached those hours first.
+- An album that was saved when a child's years all counted toward their latest expression keeps those lines. Its new pages add to them by today's rule, and all of its trails follow today's rules.
 - Children can't live without an adult. A baby starts in the home of whoever had or adopted it, and adoption is at birth, from outside the family.
 - A single person of 18 to 69 can find a partner, a woman of 18 to 42 whose partner is a man can have a baby, and anyone of 21 to 50 can adopt. At most 18 people are alive at once.
 - Everyone has a lifespan of 70 to 88, and dies after the first photograph in which they've reached it. So nobody dies before 70, or lives past 92.
