@@ -21,28 +21,33 @@ pub spec fn was_taught(pages: [Page], lesson: Lesson, expression: Expression) ->
   }
 }
 
-// Whether someone's last expression as a child, on the pages before `end`, is this one, and an
-// adult at home had shown it to them.
+// Whether someone is a child on this page, and wears the expression.
+pub fn wears_as_child(sheet: Page, id: Id, expression: Expression) -> Bool {
+  sheet.child(id)?.expression == expression
+}
+
+// Whether someone wore the expression as a child on a page before `end`, and an adult at home had
+// shown it to them by the last such page.
 pub spec fn did_copy(pages: [Page], end: Size, id: Id, expression: Expression) -> Bool {
   end <= pages.size
-    and childhood_expression(pages[..end], id) == expression
-    and any number in 0..end { was_shown(pages[number], id, expression) }
+    and last_worn_as_child(pages[..end], id, expression) is some(last)
+    and any number in 0..=last { was_shown(pages[number], id, expression) }
 }
 
 // In an album, every expression of childhood was copied from somebody, and so has its lessons.
 pub proof fn every_child_copies(book: Album, end: Size, id: Id, expression: Expression) {
   require end <= book.pages.size
   claim did_copy(book.pages, end, id, expression)
-    == (childhood_expression(book.pages[..end], id) == expression)
+    == any number in 0..end { wears_as_child(book.pages[number], id, expression) }
 
-  if book.pages[..end].find_last_where(it => it.child(id) is not none) is some(number)
+  if last_worn_as_child(book.pages[..end], id, expression) is some(number)
       and book.pages[number].child(id) is some(child) {
     copies_what_was_shown(book.pages[..number], book.pages[number], child)
   }
 }
 
-// The lessons that brought an expression to `start`, with the latest first. There are none if it
-// isn't the expression of their childhood.
+// The lessons that brought an expression to `start`, with the latest first. There are none if they
+// never wore it as a child.
 pub fn lessons(pages: [Page], start: Id, expression: Expression) -> List<Lesson> {
   claim every lesson in result { was_taught(pages, lesson, expression) }
   claim if result.size > 0 { result[0].learner == start }
@@ -57,14 +62,21 @@ pub fn lessons(pages: [Page], start: Id, expression: Expression) -> List<Lesson>
     not did_copy(pages, first.page, first.teacher, expression)
   }
 
+  // Each learner wore it as a child, and no lesson is from after they had dropped it for good.
+  claim every lesson in result {
+    any number in lesson.page..pages.size {
+      wears_as_child(pages[number], lesson.learner, expression)
+    }
+  }
+
   claim every i in 1..result.size {
-    childhood_expression(pages[..result[i - 1].page], result[i].learner) == expression
+    last_worn_as_child(pages[..result[i - 1].page], result[i].learner, expression) is not none
   }
 
   claim terminates
 
   var found = List<Lesson>(), learner = start, end: Size = pages.size
-  while childhood_expression(pages[..end], learner) == expression {
+  while last_worn_as_child(pages[..end], learner, expression) is some(last) {
     invariant found.is_empty() or found[found.size - 1].page == end
     invariant if found.is_empty() {
       end == pages.size and learner == start
@@ -72,7 +84,7 @@ pub fn lessons(pages: [Page], start: Id, expression: Expression) -> List<Lesson>
       did_copy(pages, pages.size, start, expression)
     }
 
-    lesson = main_lesson(pages, end, learner, expression) else break
+    lesson = main_lesson(pages, last + 1, learner, expression) else break
     found.push(lesson)
     learner = lesson.teacher
     end = lesson.page
@@ -81,18 +93,9 @@ pub fn lessons(pages: [Page], start: Id, expression: Expression) -> List<Lesson>
   found
 }
 
-// The expression in their last portrait as a child.
-pub fn childhood_expression(pages: [Page], id: Id) -> Expression? {
-  claim (result is none) == every it in pages { it.child(id) is none }
-  claim every number, it in pages {
-    if it.child(id) is some(child)
-        and every later in number + 1..pages.size { pages[later].child(id) is none } {
-      result == child.expression
-    }
-  }
-
-  number = try pages.find_last_where(it => it.child(id) is not none)
-  pages[number].child(id)?.expression
+// The number of the last of these pages on which they wear the expression as a child.
+fn last_worn_as_child(pages: [Page], id: Id, expression: Expression) -> Size? {
+  try pages.find_last_where(it => wears_as_child(it, id, expression))
 }
 
 // The lesson from whoever the learner saw wear the expression most, on the pages before `end`.

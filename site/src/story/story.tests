@@ -91,6 +91,36 @@ test "in any whole album, each child copies what they saw most, from whoever sho
   }
 }
 
+test "in any whole album, each expression of a childhood leads to whoever had shown it most" (
+  seed: u32,
+  whims: [(u8, Whim); 8],
+) {
+  set_time_limit(5m)
+  book = played(seed, whims).album
+  for member in book.family.people {
+    for worn in Expression.all {
+      taught = lessons(book.pages, member.id, worn)
+      last = book.pages.last_where(it => it.child(member.id)?.expression == worn) else {
+        expect taught.is_empty()
+        continue
+      }
+
+      // In a tie, it's the first to have reached those hours, on the page where they did.
+      var most = 0, expected: (Id, Int)? = none
+      for number, it in book.pages.filter(it => it.year <= last.year) {
+        for id in it.adults.map(adult => adult.portrait.person) {
+          hours = daily_hours_seen(book, member.id, it.year, worn, only: id)
+          if hours > most { (most, expected) = (hours, some((id, number))) }
+        }
+      }
+
+      expect expected is some((teacher, number))
+        and taught[0].teacher == teacher
+        and taught[0].page == number
+    }
+  }
+}
+
 test "every album opens at a reunion of eight, with an adopted grandchild" (seed: u32) {
   book = Story(seed).album
   expect book.pages.size == 7 and is_reunion(6) and book.pages[6].portraits().size == 8

@@ -5,7 +5,7 @@ import ../rules/feature { Feature }
 import ../rules/habits { Expression, Pursuit }
 import ../rules/page { Page, Portrait }
 import ../rules/person { Id }
-import ../rules/teachers { Lesson, childhood_expression, every_child_copies, lessons, was_taught }
+import ../rules/teachers { Lesson, every_child_copies, lessons, was_taught }
 
 // `page` is the page whose portrait of them to show.
 pub data Step { key person: Id, page: Size, note: Text }
@@ -37,11 +37,16 @@ spec fn follows_homes(book: Album, steps: [Step], expression: Expression) -> Boo
   }
 }
 
-// Whether the last step is to someone whose childhood hadn't left them with the expression.
+// Whether someone wears the expression in any childhood photograph before page `end`.
+spec fn wore_as_child(book: Album, end: Int, id: Id, expression: Expression) -> Bool {
+  any number in 0..end { book.pages[number].child(id)?.expression == expression }
+}
+
+// Whether the last step is to someone who never wore the expression as a child.
 spec fn reaches_first_wearer(book: Album, steps: [Step], expression: Expression) -> Bool {
   last = steps.last() else return false
   end = if steps.size == 1 { last.page + 1 } else { last.page }
-  end <= book.pages.size and childhood_expression(book.pages[..end], last.person) != expression
+  end <= book.pages.size and not wore_as_child(book, end, last.person, expression)
 }
 
 // The steps from `start`, who has the feature on page `number`, back to the first who had it.
@@ -59,12 +64,13 @@ pub fn trail(book: Album, number: Size, start: Id, followed: Feature) -> List<St
   claim if followed is :bone(bone) { follows_births(book, result, bone) }
   claim if followed is :bone(_) and book.person(start).is_adopted() { result.size == 1 }
 
-  // Learned expressions trace only to people who shared a home, and a child's always leads to one.
+  // Learned expressions trace only to people who shared a home.
   claim if followed is :habit(worn) {
     follows_homes(book, result, worn) and reaches_first_wearer(book, result, worn)
   }
 
-  claim if book.pages[number].child(start) is some(child) and followed == :habit(child.expression) {
+  // One that was worn as a child always leads to somebody, even if it was dropped.
+  claim if followed is :habit(worn) and wore_as_child(book, number + 1, start, worn) {
     result.size > 1
   }
 
@@ -185,7 +191,7 @@ fn habit_trail(book: Album, number: Size, start: Id, expression: Expression) -> 
   spec end = if taught.is_empty() { number + 1 } else { shown }
   proof every_child_copies(book, end, id, expression)
   prove pages[..end] == book.pages[..end]
-  prove childhood_expression(book.pages[..end], id) != expression
+  prove not wore_as_child(book, end, id, expression)
   cause = first_cause(pages, id, expression)?.label else "nobody knows what"
   steps.push(Step { person: id, page: shown, note: "It began here, with years of {cause}." })
   steps

@@ -135,10 +135,10 @@ test "a trail is dropped on a page that isn't a reunion, or lacks the feature or
 
 test "two who came by the same expression separately aren't linked" {
   tab = open_tab("/")
-  take_up(tab, "Mina", "boxing")
+  take_up(tab, "Julius", "boxing")
   for year in [1925, 1930, 1935] { turn_to(tab, year) }
-  tab.click(css(".photos .name", text: "Mina, 38"))
+  tab.click(css(".photos .name", text: "Julius, 42"))
   tab.click("grimace, 15 years")
   expect tab.texts(css(".thread p")) == ["It began here, with years of boxing."]
-  expect lit_faces(tab) == "Mina"
+  expect lit_faces(tab) == "Julius"
 }
