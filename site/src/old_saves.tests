@@ -2,6 +2,7 @@
 // expression. Today's code can't make them again. Both are the Amorys in 1930.
 import json
 import test_tabs { BrowserTab, css, open_tab, role }
+import ./steps { look_at, marks_on, turn_to, worn_in }
 import ./story/story { read_saved }
 
 with test_tabs
@@ -30,4 +31,36 @@ test "an old save opens with its plan and its finds" {
   expect tab.is_visible("Julius: sailing")
   tab.click("Things to find")
   expect tab.is_visible("See it again on Mabel, in 1920")
+}
+
+test "an old save keeps its lines after a new page and a reload" {
+  set_time_limit(2m)
+  tab = open_saved(bea_with_mina)
+  turn_to(tab, 1935)
+  if each(false, true) { tab.reload() }
+  expect tab.texts(role(:alert)) == []
+
+  look_at(tab, "Bea, 18")
+  expect worn_in(tab) == ["grimace, 15 years"] and marks_on(tab, "Bea", "smirk") == 0
+  tab.click("1930")
+  expect worn_in(tab) == ["grimace, 13 years"]
+  tab.click("1920")
+  look_at(tab, "Mina, 23")
+  expect worn_in(tab) == ["look of wonder, 20 years"]
+  expect ["wonder", "grimace", "grin"].map(it => marks_on(tab, "Mina", it)) == [3, 0, 0]
+}
+
+test "a new page adds to an old save's lines by today's rule" {
+  tab = open_saved(bea_with_leopold)
+  turn_to(tab, 1935)
+  look_at(tab, "Bea, 18")
+  expect worn_in(tab) == ["smirk, 13 years", "grimace, 2 years"]
+}
+
+test "an old save reads back after every turn to its end" {
+  var tale = read_saved(each(bea_with_mina, bea_with_leopold)) else panic("it opens")
+  while not tale.is_over() {
+    tale.turn_page()
+    expect read_saved(json.encode(tale)) == tale
+  }
 }

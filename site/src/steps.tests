@@ -27,3 +27,9 @@ pub fn marks_on(tab: BrowserTab, name: Str, feature: Str) -> Int {
 }
 
 pub fn residents(tab: BrowserTab, home: Str) -> List<Text> { tab.texts(css("#home-{home} .name")) }
+
+// `caption` is as it's written under the photograph, such as "Bea, 18".
+pub fn look_at(tab: BrowserTab, caption: Str) { tab.click(css(".photos .name", text: caption)) }
+
+// The expressions that the close-up lists, which come after its three bones.
+pub fn worn_in(tab: BrowserTab) -> List<Text> { tab.texts(css(".features button"))[3..] }

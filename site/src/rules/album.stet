@@ -5,8 +5,8 @@ import ./family { Family }
 import ./page { Home, Page, year_of }
 import ./person { Arrival, Birth, Id, Person, Profile }
 import ./sitting {
-  Stay, are_distinct, has_childs_lines, has_left, has_true_age, has_true_lines, is_portrayed,
-  last_portrait, next_page,
+  Stay, adds_to_childrens_lines, are_distinct, has_left, has_old_style_lines, has_true_age,
+  has_true_lines, is_portrayed, keeps_every_year, last_portrait, next_page,
 }
 import ./upbringing { has_copied }
 
@@ -42,8 +42,11 @@ pub type Album { pub readonly family: Family, pub readonly pages: List<Page> }
         and has_true_lines(last_portrait(@pages[..number], adult.portrait.person), adult.portrait)
     }
   }
-  claim every it in @pages {
-    every child in it.children { has_childs_lines(child) }
+  // A child's lines carry on too, though an album may begin with pages in the old style.
+  // allow(slow-guard): An album has at most 28 pages, of at most 18 people each.
+  claim every number, it in @pages {
+    adds_to_childrens_lines(@pages[..number], it)
+      or every earlier in 0..=number { has_old_style_lines(@pages[earlier]) }
   }
   // Nobody misses a page and comes back, so the page before has their last portrait, if any does.
   claim every number, it in @pages {
@@ -89,6 +92,15 @@ pub fn Album.add_page(edit self, stays: [Stay]) {
     added = @pages[@pages.size - 1]
     added.adults.size + added.children.size == stays.size
       and every stay in stays { is_portrayed(added, stay) }
+  }
+
+  // A new page is never in the old style. Nobody loses a year on it, or gains one that they don't
+  // wear.
+  claim if succeeds { adds_to_childrens_lines(old @pages, @pages[@pages.size - 1]) }
+  claim if succeeds {
+    every it in @pages[@pages.size - 1].portraits() {
+      keeps_every_year(last_portrait(old @pages, it.person), it)
+    }
   }
 
   check_stays(@family, @pages, stays)

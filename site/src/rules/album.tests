@@ -20,12 +20,14 @@ test "a child who moves takes up a new expression once they've seen more of it" 
   expect expressions_of(mina) == [:grin, :grimace, :grimace, :grimace, :squint]
 }
 
-test "lines count the years, and a child's dropped expression leaves none" {
+test "lines count the years, even of an expression that a child dropped" {
   last = conductors_album().pages[8]
   expect last.portrait(anton)?.lines.years_of(:grimace) == 80 - 15
   expect last.portrait(clara)?.lines.years_of(:grin) == 15 + 5
   expect last.portrait(clara)?.lines.years_of(:smirk) == 20
-  expect last.portrait(mina)?.lines.marks() == some([:grimace, :squint])
+  expect last.portrait(mina)?.lines.marks() == some([:grimace, :squint, :grin])
+  expect last.portrait(mina)?.lines.years_of(:grin) == 3
+  expect last.portrait(mina)?.lines.years_of(:grimace) == 5 + 5 + 2
 }
 
 test "a page is refused if a child is alone, or someone is on it twice or not yet born" {
@@ -52,7 +54,7 @@ test "a saved album is refused if someone is on a page twice" {
 
   // The last page has no children, so no other rule is broken by seeing Mina twice.
   sailor = `{"portrait":{"person":3,"age":23,"home":"cottage","expression":"squint",`
-    + `"lines":{"years":[0,0,0,15,5,0]}},"pursuit":"sailing"}`
+    + `"lines":{"years":[3,0,0,12,5,0]}},"pursuit":"sailing"}`
   expect json.try_decode<Album>(saved.replace(sailor, "{sailor},{sailor}")) is none
 }
 
@@ -64,12 +66,20 @@ test "someone who has missed a page can't come back with a newcomer's lines" {
 test "a saved album is refused if lines or a pursuit were tampered with" {
   saved = json.encode(conductors_album())
   for (text, replacement) in [
-    (`[0,0,0,15,5,0]`, `[0,0,0,10,5,0]`),  // Mina's grimace fades when she goes to sea.
-    (`[0,0,0,8,0,0]`, `[3,0,0,8,0,0]`),    // She keeps lines from a grin that she dropped.
+    (`[3,0,0,12,5,0]`, `[3,0,0,10,5,0]`),  // Mina's grimace fades when she goes to sea.
+    (`[3,0,0,5,0,0]`, `[3,0,0,8,0,0]`),    // Her first three years count twice.
+    (`[3,0,0,12,`, `[0,0,0,15,`),          // A page in the old style follows one in the new.
     (`"sailing"`, `"baking"`),             // She bakes with a squint.
   ] {
     expect json.try_decode<Album>(saved.replace(text, replacement)) is none
   }
+}
+
+test "a saved album is refused, with no panic, if a child's years or age are out of all range" {
+  huge = each(Int.min_value(), Int.max_value())
+  (text, replacement) =
+    each((`[3,0,0,0,0,0]`, "[{huge},0,0,0,0,0]"), (`"age":8,`, "\"age\":{huge},"))
+  expect json.try_decode<Album>(json.encode(conductors_album()).replace(text, replacement)) is none
 }
 
 test "in a tie a child keeps their expression, or else takes the first in the table" {

@@ -29,11 +29,45 @@ pub spec fn has_true_lines(before: Portrait?, now: Portrait) -> Bool {
   }
 }
 
-// Whether all of a child's years, up to 15, count toward the expression that they wear.
-pub spec fn has_childs_lines(child: Portrait) -> Bool {
+// Whether a child's lines are those of their portrait `before`, with more years of the expression
+// that they wear now: those since that portrait, or since birth, up to the age of 15.
+pub spec fn has_childs_lines(before: Portrait?, now: Portrait) -> Bool {
+  years = min(now.age, 15) - min(before?.age else 0, 15)
   every expression in Expression.all {
-    child.lines.years_of(expression)
-      == if expression == child.expression { min(child.age, 15) } else { 0 }
+    now.lines.years_of(expression)
+      == (before?.lines.years_of(expression) else 0)
+        + (if expression == now.expression { years } else { 0 })
+  }
+}
+
+// Whether each child's lines on a page carry on from the `earlier` pages.
+pub spec fn adds_to_childrens_lines(earlier: [Page], sheet: Page) -> Bool {
+  every child in sheet.children {
+    has_childs_lines(last_portrait(earlier, child.person), child)
+  }
+}
+
+// Whether all of each child's years, up to 15, count toward the expression that they wear. No page
+// is made this way now, but saved albums still have them.
+pub spec fn has_old_style_lines(sheet: Page) -> Bool {
+  every child in sheet.children {
+    every expression in Expression.all {
+      child.lines.years_of(expression)
+        == if expression == child.expression { min(child.age, 15) } else { 0 }
+    }
+  }
+}
+
+// Whether someone has lost no year of any expression, and gained none but of the one that they
+// wear.
+pub spec fn keeps_every_year(before: Portrait?, now: Portrait) -> Bool {
+  every expression in Expression.all {
+    had = before?.lines.years_of(expression) else 0
+    if expression == now.expression {
+      now.lines.years_of(expression) >= had
+    } else {
+      now.lines.years_of(expression) == had
+    }
   }
 }
 
@@ -70,12 +104,12 @@ pub fn next_page(relatives: Family, earlier: [Page], stays: [Stay]) -> Page {
   claim every child in result.children { child.age < 20 }
   claim result.adults.size + result.children.size == stays.size
 
-  // An adult's lines carry on from their own portrait on the page before.
+  // Everyone's lines carry on from their own portrait on the page before.
   claim every adult in result.adults {
     has_true_lines(last_portrait(earlier, adult.portrait.person), adult.portrait)
   }
 
-  claim every child in result.children { has_childs_lines(child) }
+  claim adds_to_childrens_lines(earlier, result)
   claim every adult in result.adults { adult.looks_the_part() }
 
   // Everyone is portrayed where and how they stayed, and nobody else is.
@@ -175,15 +209,16 @@ fn portray_child(earlier: [Page], adults: [Adult], stay: Stay, age: Int) -> Port
   claim result.person == stay.person and result.home == stay.home and result.age == age
   claim copies_most_seen(earlier, adults, result)
   claim settles_ties(earlier, adults, result, last_portrait(earlier, stay.person)?.expression)
+  claim has_childs_lines(last_portrait(earlier, stay.person), result)
 
-  worn = last_portrait(earlier, stay.person)?.expression else Expression.grin
+  before = last_portrait(earlier, stay.person)
+  worn = before?.expression else Expression.grin
   expression = strongest(
     worn,
     it => hours_seen(earlier, stay.person, it) + hours_at_home(adults, stay.home, age, it),
   )
 
-  // A child's face keeps nothing of an expression that they've dropped, so the whole of their
-  // childhood counts toward the one that they end up with.
-  lines = Lines().deepened(expression, min(age, childhood_years))
+  years = min(age, childhood_years) - min(before?.age else 0, childhood_years)
+  lines = (before?.lines else Lines()).deepened(expression, years)
   Portrait { person: stay.person, age, home: stay.home, expression, lines }
 }

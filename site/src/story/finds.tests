@@ -40,10 +40,10 @@ test "a sister counts as the village, but a grandfather doesn't" {
   expect found(book, pip, :habit(:grimace)) == [:conductors_grimace, :village, :never_met]
 }
 
-test "a face is well used at its fourth expression" {
+test "a face is well used at its fourth expression, counting the grin that Mina dropped" {
   var book = conductors_album()
+  expect found(book, mina, :habit(:squint)).is_empty()
   book.add_page([stay(mina, :farm, :judging)])
-  expect found(book, mina, :habit(:frown)).is_empty()
-  book.add_page([stay(mina, :farm, :cards)])
   expect found(book, mina, :habit(:frown)) == [:well_used]
+  expect found(book, mina, :habit(:grin)) == [:well_used]
 }

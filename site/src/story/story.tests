@@ -121,6 +121,26 @@ test "in any whole album, each expression of a childhood leads to whoever had sh
   }
 }
 
+test "in any whole album, each year of a childhood goes to the next photograph's expression" (
+  seed: u32,
+  whims: [(u8, Whim); 8],
+) {
+  set_time_limit(5m)
+  book = played(seed, whims).album
+  for it in book.pages {
+    for child in it.children {
+      born = book.person(child.person).profile.born
+      years = List.filled_by(min(child.age, 15), age => {
+        book.pages.first_where(next => next.year > born + age)?.child(child.person)?.expression
+      })
+
+      for worn in Expression.all {
+        expect child.lines.years_of(worn) == years.count(expression => expression == worn)
+      }
+    }
+  }
+}
+
 test "every album opens at a reunion of eight, with an adopted grandchild" (seed: u32) {
   book = Story(seed).album
   expect book.pages.size == 7 and is_reunion(6) and book.pages[6].portraits().size == 8

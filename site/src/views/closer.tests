@@ -4,12 +4,14 @@ import ../drawing/creases { creases }
 import ../rules/album { Album }
 import ../rules/habits { Pursuit }
 import ../rules/samples { man, sharp, stay }
-import ../steps { take_up, turn_to }
+import ../steps { look_at, marks_on, move, take_up, turn_to, worn_in }
 
 with test_tabs
 
 fn lit_faces(tab: BrowserTab) -> Text {
-  family = ["Leopold", "Bertha", "Mabel", "Rosa", "Mina", "Felix", "Julius", "Bea"]
+  family = [
+    "Leopold", "Bertha", "Mabel", "Rosa", "Mina", "Felix", "Julius", "Bea", "Desmond", "Ernest",
+  ]
   family.filter(name => tab.count(css(".photos [data-name={name}] .lit")) > 0).join(" ")
 }
 
@@ -109,7 +111,7 @@ test "on a face with lines of all six expressions, each crease can be followed b
 test "a close-up counts the years in each expression, and what was seen in childhood" {
   tab = open_tab("/")
   tab.click(css(".photos .name", text: "Bertha, 58"))
-  expect tab.texts(css(".features button"))[3..] == ["grin, 23 years", "look of wonder, 20 years"]
+  expect worn_in(tab) == ["grin, 23 years", "look of wonder, 20 years"]
 
   // Mina had 3 years of baking at 5 hours, 12 of stargazing at 4, and 15 of conducting at 3. Her
   // grown sisters added 5 years of clowning at 2 hours, and 2 of baking.
@@ -123,12 +125,12 @@ test "a close-up counts the years in each expression, and what was seen in child
 test "a trail is dropped on a page that isn't a reunion, or lacks the feature or the person" {
   tab = open_tab("/")
   tab.click(css(".photos .name", text: "Mina, 23"))
-  tab.click("look of wonder, 20 years")
+  tab.click("look of wonder, 12 years")
   expect tab.count(css(".thread li")) == 2
   tab.click("1915")
   expect tab.count(css(".thread li")) == 0 and tab.is_disabled("round jaw")
   tab.click("1905")
-  expect tab.count(css(".thread li")) == 0 and tab.is_enabled("grimace, 8 years")
+  expect tab.count(css(".thread li")) == 0 and tab.is_enabled("grimace, 5 years")
   tab.click("1890")
   expect tab.is_visible("Touch a face in the photograph")
 }
@@ -141,4 +143,33 @@ test "two who came by the same expression separately aren't linked" {
   tab.click("grimace, 15 years")
   expect tab.texts(css(".thread p")) == ["It began here, with years of boxing."]
   expect lit_faces(tab) == "Julius"
+}
+
+test "the expressions that Mina dropped are listed, and lit" {
+  tab = open_tab("/")
+  look_at(tab, "Mina, 23")
+  expect worn_in(tab) == ["look of wonder, 12 years", "grimace, 5 years", "grin, 3 years"]
+  tab.click("grimace, 5 years")
+  expect lit_faces(tab) == "Leopold Mina"
+}
+
+test "a dropped smirk leaves a crease to touch, and comes back when Bea takes it easy" {
+  set_time_limit(2m)
+  tab = open_tab("/")
+  turn_to(tab, 1925)
+  for name in ["Bea", "Leopold"] { move(tab, name, "the hill farm") }
+  for year in [1930, 1935] { turn_to(tab, year) }
+
+  // Each has a crease, and the grimace has her mouth too.
+  expect marks_on(tab, "Bea", "smirk") == 1 and marks_on(tab, "Bea", "grimace") == 2
+  tab.click(css(".photos [data-name=Bea] .narrow[data-touch=smirk]"))
+  expect worn_in(tab) == ["smirk, 13 years", "grimace, 2 years"]
+  expect lit_faces(tab) == "Felix Bea Desmond"
+
+  tab.click("Next five years")
+  take_up(tab, "Bea", "ease")
+  turn_to(tab, 1940)
+  look_at(tab, "Bea, 23")
+  expect worn_in(tab) == ["smirk, 18 years", "grimace, 2 years"]
+  expect marks_on(tab, "Bea", "smirk") == 3 and marks_on(tab, "Bea", "grimace") == 1
 }

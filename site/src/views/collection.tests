@@ -10,8 +10,8 @@ test "the old conductor's grimace is found on his adopted granddaughter, once, a
   move(tab, "Leopold", "the attic flat")
   for year in [1925, 1930, 1935] { turn_to(tab, year) }
   tab.click(css(".photos .name", text: "Bea, 18"))
-  tab.click("grimace, 15 years")
-  tab.click("grimace, 15 years")
+  tab.click("grimace, 7 years")
+  tab.click("grimace, 7 years")
   expect tab.count(css(".toast")) == 1 and tab.has_text(css(".toast"), "The conductor’s grimace")
 
   tab.reload()
@@ -29,7 +29,7 @@ test "nothing is found between reunions" {
   tab.click(css(".photos [data-name=Bea] [data-feature=nose]"))
 
   // Her aunt and her grandmother are home for 11 hours a day, against Leopold's 8.
-  expect tab.is_disabled("look of wonder, 8 years")
+  expect tab.is_disabled("look of wonder, 5 years")
   tab.click("Things to find")
   expect tab.is_visible("0 of 7 found")
 }
