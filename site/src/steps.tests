@@ -33,3 +33,9 @@ pub fn look_at(tab: BrowserTab, caption: Str) { tab.click(css(".photos .name", t
 
 // The expressions that the close-up lists, which come after its three bones.
 pub fn worn_in(tab: BrowserTab) -> List<Text> { tab.texts(css(".features button"))[3..] }
+
+// Each picture of the trail that's shown, with its words.
+pub fn thread(tab: BrowserTab) -> List<Text> {
+  (pictures, notes) = (tab.texts(css(".thread strong")), tab.texts(css(".thread p")))
+  List.filled_by(pictures.size, i => "{pictures[i]}. {notes[i]}")
+}

@@ -4,7 +4,7 @@ import ../drawing/creases { creases }
 import ../rules/album { Album }
 import ../rules/habits { Pursuit }
 import ../rules/samples { man, sharp, stay }
-import ../steps { look_at, marks_on, move, take_up, turn_to, worn_in }
+import ../steps { look_at, marks_on, move, take_up, thread, turn_to, worn_in }
 
 with test_tabs
 
@@ -172,4 +172,20 @@ test "a dropped smirk leaves a crease to touch, and comes back when Bea takes it
   look_at(tab, "Bea, 23")
   expect worn_in(tab) == ["smirk, 18 years", "grimace, 2 years"]
   expect marks_on(tab, "Bea", "smirk") == 3 and marks_on(tab, "Bea", "grimace") == 1
+}
+
+test "a habit is said to begin under the first photograph that has it" {
+  tab = open_tab("/")
+  look_at(tab, "Julius, 27")
+  tab.click("frown, 12 years")
+  expect thread(tab) == ["Julius at 27, in 1920. It began here, with years of keeping accounts."]
+  look_at(tab, "Bertha, 58")
+  tab.click("grin, 23 years")
+  expect thread(tab) == [
+    "Bertha at 58, in 1920. Copied it from nobody in this album.",
+    "Bertha at 28, in 1890. It began here, with years of baking bread.",
+  ]
+
+  // She didn't catch it from herself, so it didn't take a village.
+  expect tab.count(css(".toast")) == 0
 }
