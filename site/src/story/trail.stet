@@ -49,6 +49,18 @@ spec fn reaches_first_wearer(book: Album, steps: [Step], expression: Expression)
   end <= book.pages.size and not wore_as_child(book, end, last.person, expression)
 }
 
+// Whether someone wears the expression in any photograph before page `end`.
+spec fn wore(book: Album, end: Int, id: Id, expression: Expression) -> Bool {
+  any number in 0..end { book.pages[number].portrait(id)?.expression == expression }
+}
+
+// Whether the last step shows the first photograph in which its person wears the expression.
+spec fn closes_where_it_began(book: Album, steps: [Step], expression: Expression) -> Bool {
+  last = steps.last() else return false
+  book.pages[last.page].portrait(last.person)?.expression == expression
+    and not wore(book, last.page, last.person, expression)
+}
+
 // The steps from `start`, who has the feature on page `number`, back to the first who had it.
 pub fn trail(book: Album, number: Size, start: Id, followed: Feature) -> List<Step> {
   require number < book.pages.size
@@ -72,6 +84,10 @@ pub fn trail(book: Album, number: Size, start: Id, followed: Feature) -> List<St
   // One that was worn as a child always leads to somebody, even if it was dropped.
   claim if followed is :habit(worn) and wore_as_child(book, number + 1, start, worn) {
     result.size > 1
+  }
+
+  claim if followed is :habit(worn) and wore(book, number + 1, start, worn) {
+    closes_where_it_began(book, result, worn)
   }
 
   pages = book.pages[..number + 1]

@@ -43,6 +43,30 @@ test "in a whole album, every feature of every face leads through portraits that
   }
 }
 
+test "in any album, a habit is only said to begin where it was first worn, by that page's pursuit" (
+  seed: u32,
+) {
+  set_time_limit(5m)
+  var tale = Story(seed)
+  for _ in 0..seed % 22 { tale.turn_page() }
+  pages = tale.album.pages
+
+  for portrait in pages[pages.size - 1].portraits() {
+    for worn in portrait.lines.marks() {
+      steps = trail(tale.album, pages.size - 1, portrait.person, :habit(worn))
+      last = steps[steps.size - 1]
+      expect pages.find_where(it => it.portrait(last.person)?.expression == worn) == last.page
+      expect pages[last.page].adult(last.person) is some(adult)
+        and last.note == "It began here, with years of {adult.pursuit.label}."
+      for step in steps[..steps.size - 1] {
+        expect step.note.starts_with("Copied it from ")
+        expect (step.note == "Copied it from nobody in this album.") == (step.person == last.person)
+        expect step.person != last.person or step.page > last.page
+      }
+    }
+  }
+}
+
 // A page's notes, and where each feature of each face on it leads.
 fn told_on(book: Album, number: Size) -> (List<Text>, List<(List<Step>, List<Id>)>) {
   features = Bone.all.map(it => Feature.bone(it)) + Expression.all.map(it => Feature.habit(it))
