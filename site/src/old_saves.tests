@@ -2,7 +2,7 @@
 // expression. Today's code can't make them again. Both are the Amorys in 1930.
 import json
 import test_tabs { BrowserTab, css, open_tab, role }
-import ./steps { look_at, marks_on, turn_to, worn_in }
+import ./steps { look_at, marks_on, thread, turn_to, worn_in }
 import ./story/story { read_saved }
 
 with test_tabs
@@ -33,7 +33,7 @@ test "an old save opens with its plan and its finds" {
   expect tab.is_visible("See it again on Mabel, in 1920")
 }
 
-test "an old save keeps its lines after a new page and a reload" {
+test "an old save keeps its lines, and has today's trails, after a new page and a reload" {
   set_time_limit(2m)
   tab = open_saved(bea_with_mina)
   turn_to(tab, 1935)
@@ -42,6 +42,14 @@ test "an old save keeps its lines after a new page and a reload" {
 
   look_at(tab, "Bea, 18")
   expect worn_in(tab) == ["grimace, 15 years"] and marks_on(tab, "Bea", "smirk") == 0
+  tab.click("grimace, 15 years")
+  expect thread(tab) == [
+    "Bea at 18, in 1935. Copied it from Mina, growing up at the hill farm.",
+    "Mina at 38, in 1935. Copied it from Leopold, growing up at Linden Street.",
+    "Leopold at 50, in 1905. Copied it from nobody in this album.",
+    "Leopold at 35, in 1890. It began here, with years of conducting.",
+  ]
+
   tab.click("1930")
   expect worn_in(tab) == ["grimace, 13 years"]
   tab.click("1920")

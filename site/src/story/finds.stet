@@ -19,7 +19,9 @@ pub data Sighting { key find: Find, person: Id, page: Size, feature: Feature }
 
 // What's found by following this feature back from this page.
 pub fn sightings(book: Album, number: Size, start: Id, followed: Feature) -> List<Sighting> {
-  line = trail(book, number, start, followed).map(it => it.person)
+  // A second picture of the same person isn't a handing down.
+  var line = trail(book, number, start, followed).map(it => it.person)
+  line.dedup()
   Find.all
     .filter(find => is_sighted(find, book, number, followed, line))
     .map(find => Sighting { find, person: start, page: number, feature: followed })

@@ -8,7 +8,7 @@ import ../rules/person { Id }
 import ../rules/teachers { Lesson, every_child_copies, lessons, was_taught }
 
 // `page` is the page whose portrait of them to show.
-pub data Step { key person: Id, page: Size, note: Text }
+pub data Step { person: Id, page: Size, note: Text }
 
 pub fn has_feature(portrait: Portrait, followed: Feature) -> Bool {
   if followed is :habit(expression) { portrait.lines.years_of(expression) > 0 } else { true }
@@ -26,6 +26,12 @@ spec fn follows_births(book: Album, steps: [Step], bone: Bone) -> Bool {
       :arrived(_) => i + 1 == steps.size
     }
   }
+}
+
+// A trail without its last person's second picture, which isn't a handing down.
+spec fn one_each(steps: [Step]) -> [Step] {
+  is_repeated = steps.size > 1 and steps[steps.size - 1].person == steps[steps.size - 2].person
+  if is_repeated { steps[..steps.size - 1] } else { steps }
 }
 
 // Whether each step goes to an adult who, on the page that's shown, wore the expression in the home
@@ -78,12 +84,13 @@ pub fn trail(book: Album, number: Size, start: Id, followed: Feature) -> List<St
 
   // Learned expressions trace only to people who shared a home.
   claim if followed is :habit(worn) {
-    follows_homes(book, result, worn) and reaches_first_wearer(book, result, worn)
+    follows_homes(book, one_each(result), worn)
+      and reaches_first_wearer(book, one_each(result), worn)
   }
 
   // One that was worn as a child always leads to somebody, even if it was dropped.
   claim if followed is :habit(worn) and wore_as_child(book, number + 1, start, worn) {
-    result.size > 1
+    one_each(result).size > 1
   }
 
   claim if followed is :habit(worn) and wore(book, number + 1, start, worn) {
@@ -182,8 +189,11 @@ fn habit_trail(book: Album, number: Size, start: Id, expression: Expression) -> 
   require number < book.pages.size
   claim result.size > 0 and result[0].person == start and result[0].page == number
   claim every step in result { step.page <= number }
-  claim follows_homes(book, result, expression)
-  claim reaches_first_wearer(book, result, expression)
+  claim follows_homes(book, one_each(result), expression)
+  claim reaches_first_wearer(book, one_each(result), expression)
+  claim if wore(book, number + 1, start, expression) {
+    closes_where_it_began(book, result, expression)
+  }
 
   pages = book.pages[..number + 1]
   taught = lessons(pages, start, expression)
@@ -208,6 +218,12 @@ fn habit_trail(book: Album, number: Size, start: Id, expression: Expression) -> 
   proof every_child_copies(book, end, id, expression)
   prove pages[..end] == book.pages[..end]
   prove not wore_as_child(book, end, id, expression)
+
+  if pages[..shown].find_where(it => it.portrait(id)?.expression == expression) is some(first) {
+    steps.push(Step { person: id, page: shown, note: "Copied it from nobody in this album." })
+    shown = first
+  }
+
   cause = first_cause(pages, id, expression)?.label else "nobody knows what"
   steps.push(Step { person: id, page: shown, note: "It began here, with years of {cause}." })
   steps

@@ -5,7 +5,8 @@ import ./story { Story }
 test "a trail names the home that was shared, and the pursuit that began it" {
   expect trail(conductors_album(), 8, mina, :habit(:grimace)) == [
     Step { person: mina, page: 8, note: "Copied it from Anton, growing up at the hill farm." },
-    Step { person: anton, page: 7, note: "It began here, with years of conducting." },
+    Step { person: anton, page: 7, note: "Copied it from nobody in this album." },
+    Step { person: anton, page: 0, note: "It began here, with years of conducting." },
   ]
 }
 

@@ -41,6 +41,7 @@ test "an adopted child's bones lead out of the album, and her smirk to the fathe
   tab.click("smirk, 3 years")
   expect tab.texts(css(".thread p")) == [
     "Copied it from Felix, growing up at the attic flat.",
+    "Copied it from nobody in this album.",
     "It began here, with years of writing satire.",
   ]
 }
@@ -126,7 +127,7 @@ test "a trail is dropped on a page that isn't a reunion, or lacks the feature or
   tab = open_tab("/")
   tab.click(css(".photos .name", text: "Mina, 23"))
   tab.click("look of wonder, 12 years")
-  expect tab.count(css(".thread li")) == 2
+  expect tab.count(css(".thread li")) == 3
   tab.click("1915")
   expect tab.count(css(".thread li")) == 0 and tab.is_disabled("round jaw")
   tab.click("1905")
@@ -141,16 +142,22 @@ test "two who came by the same expression separately aren't linked" {
   for year in [1925, 1930, 1935] { turn_to(tab, year) }
   tab.click(css(".photos .name", text: "Julius, 42"))
   tab.click("grimace, 15 years")
-  expect tab.texts(css(".thread p")) == ["It began here, with years of boxing."]
+  expect tab.texts(css(".thread p"))
+    == ["Copied it from nobody in this album.", "It began here, with years of boxing."]
   expect lit_faces(tab) == "Julius"
 }
 
-test "the expressions that Mina dropped are listed, and lit" {
+test "the expressions that Mina dropped are listed, lit and followed" {
   tab = open_tab("/")
   look_at(tab, "Mina, 23")
   expect worn_in(tab) == ["look of wonder, 12 years", "grimace, 5 years", "grin, 3 years"]
   tab.click("grimace, 5 years")
   expect lit_faces(tab) == "Leopold Mina"
+  expect thread(tab) == [
+    "Mina at 23, in 1920. Copied it from Leopold, growing up at Linden Street.",
+    "Leopold at 50, in 1905. Copied it from nobody in this album.",
+    "Leopold at 35, in 1890. It began here, with years of conducting.",
+  ]
 }
 
 test "a dropped smirk leaves a crease to touch, and comes back when Bea takes it easy" {
@@ -165,6 +172,11 @@ test "a dropped smirk leaves a crease to touch, and comes back when Bea takes it
   tab.click(css(".photos [data-name=Bea] .narrow[data-touch=smirk]"))
   expect worn_in(tab) == ["smirk, 13 years", "grimace, 2 years"]
   expect lit_faces(tab) == "Felix Bea Desmond"
+  expect thread(tab) == [
+    "Bea at 18, in 1935. Copied it from Felix, growing up at the attic flat.",
+    "Felix at 37, in 1925. Copied it from nobody in this album.",
+    "Felix at 27, in 1915. It began here, with years of writing satire.",
+  ]
 
   tab.click("Next five years")
   take_up(tab, "Bea", "ease")

@@ -1,6 +1,6 @@
 import json
 import test_tabs { css, open_tab }
-import ../steps { move, turn_to }
+import ../steps { look_at, move, take_up, thread, turn_to, worn_in }
 import ../story/story { Story }
 
 with test_tabs
@@ -19,7 +19,8 @@ test "the old conductor's grimace is found on his adopted granddaughter, once, a
   tab.click("Things to find")
   expect tab.is_visible("1 of 7 found")
   tab.click("See it again on Bea, in 1935")
-  expect tab.texts(css(".thread strong")) == ["Bea at 18, in 1935", "Leopold at 80, in 1935"]
+  expect tab.texts(css(".thread strong"))
+    == ["Bea at 18, in 1935", "Leopold at 80, in 1935", "Leopold at 35, in 1890"]
 }
 
 test "nothing is found between reunions" {
@@ -41,7 +42,8 @@ test "the grimace is found when its trail is reached by turning to the reunion" 
   for year in 1925..=1940 by 5 { turn_to(tab, year) }
   tab.click(css(".photos [data-name=Desmond] [data-feature=nose]"))
   tab.click("1935")
-  expect tab.texts(css(".thread strong")) == ["Desmond at 11, in 1935", "Leopold at 80, in 1935"]
+  expect tab.texts(css(".thread strong"))
+    == ["Desmond at 11, in 1935", "Leopold at 80, in 1935", "Leopold at 35, in 1890"]
   tab.click("Things to find")
   expect tab.texts(css(".sheet h2")) == ["1 of 7 found"]
 }
@@ -67,4 +69,27 @@ test "a trail counts by whichever control its page is reached, and is announced 
   tab.reload()
   tab.click("Things to find")
   expect tab.is_visible("See it again on Desmond, in 1935")
+}
+
+test "the grimace is found through Mina, who dropped it, but four pictures make no heirloom" {
+  set_time_limit(2m)
+  tab = open_tab("/")
+  for name in ["Bea", "Mina"] { move(tab, name, "the hill farm") }
+  take_up(tab, "Mina", "boxing")
+  for year in [1925, 1930, 1935] { turn_to(tab, year) }
+  look_at(tab, "Bea, 18")
+  expect worn_in(tab) == ["grimace, 12 years", "smirk, 3 years"]
+  tab.click("grimace, 12 years")
+  expect thread(tab) == [
+    "Bea at 18, in 1935. Copied it from Mina, growing up at the hill farm.",
+    "Mina at 38, in 1935. Copied it from Leopold, growing up at Linden Street.",
+    "Leopold at 50, in 1905. Copied it from nobody in this album.",
+    "Leopold at 35, in 1890. It began here, with years of conducting.",
+  ]
+
+  tab.click("Things to find")
+  expect tab.is_visible("2 of 7 found")
+  for find in ["conductors_grimace", "village"] {
+    expect tab.count(css("[data-find={find}] button")) == 1
+  }
 }

@@ -14,7 +14,7 @@ pub view Thread(who: Sitter, following: Following) {
 
   <h3 class="ruled">"Following {who.name()}’s {@title}"</h3>
   <ol class="thread" key={(who.id, following.feature)}>
-    for i, step in following.steps {
+    for i, step in following.steps key (i, step.person) {
       then = sitter_on(reading.book, step.page, step.person) else continue
       <li style.animation-delay="{i * 160}ms" data-name={then.name()}>
         <Cameo who={then} lit={following.feature}/>
