@@ -201,3 +201,23 @@ test "a habit is said to begin under the first photograph that has it" {
   // She didn't catch it from herself, so it didn't take a village.
   expect tab.count(css(".toast")) == 0
 }
+
+// Bea at 18, after ten years with Leopold at Linden Street and two with him at the hill farm.
+fn bea_after_a_late_move() -> BrowserTab {
+  tab = open_tab("/")
+  move(tab, "Bea", "Linden Street")
+  move(tab, "Mina", "the hill farm")
+  for year in [1925, 1930] { turn_to(tab, year) }
+  for name in ["Bea", "Leopold"] { move(tab, name, "the hill farm") }
+  turn_to(tab, 1935)
+  look_at(tab, "Bea, 18")
+  tab
+}
+
+test "a late move doesn't change where Bea is said to have grown up" {
+  set_time_limit(2m)
+  tab = bea_after_a_late_move()
+  tab.click("grimace, 12 years")
+  expect thread(tab)[0]
+    == "Bea at 18, in 1935. Copied it from Leopold, growing up at Linden Street."
+}
