@@ -1,4 +1,5 @@
-import ../rules/samples { anton, clara, conductors_album, ilse, mina }
+import ../rules/page { Home }
+import ../rules/samples { anton, clara, conductors_album, ilse, mina, profile, soft, stay }
 import ./news { news }
 import ./story { Story }
 
@@ -66,6 +67,53 @@ test "in any album, a habit is only said to begin where it was first worn, by th
       }
     }
   }
+}
+
+test "in every childhood with one grinning adult, the home that's named saw most of the grin" {
+  set_time_limit(5m)
+  born = each(1885, 1887)
+  spells = [(Home.house, Pursuit.baking)] + List.filled_by(
+    3,
+    _ => (each(Home.house, :flat, :farm), each(Pursuit.baking, :clowning, :clocks)),
+  )
+
+  var book = Album()
+  ada = book.welcome(profile("Ada", 1860), soft, :founder)
+  pip = book.welcome(profile("Pip", born), soft, :adopted_by([ada]))
+  for (home, pursuit) in spells {
+    book.add_page([stay(ada, home, pursuit), stay(pip, home, :ease)])
+  }
+
+  // A slow model, which has an entry for each daily hour of each calendar year that counts.
+  last =
+    book.pages.last_where(it => it.child(pip)?.expression == :grin) else panic("Pip grins at first")
+  var seen = List<Home>()
+  for year in born..min(born + 15, last.year) {
+    (home, pursuit) = spells[(year - 1885) / 5]
+    if pursuit.expression == :grin { seen.grow_by(pursuit.hours, home) }
+  }
+
+  most = Home.all.map(home => seen.count(it => it == home)).max()
+  expect seen.last_where(home => seen.count(it => it == home) == most) is some(named)
+    and trail(book, 3, pip, :habit(:grin))[0].note
+      == "Copied it from Ada, growing up at {named.phrase}."
+}
+
+test "another adult's hours don't count toward the home that's named" {
+  var book = conductors_album()
+  pip = book.welcome(profile("Pip", 1931), soft, :adopted_by([mina]))
+
+  // Mina's years of baking come to 20 and 25. Clara's clowning would add 8 to the first.
+  for home in [Home.flat, :farm] {
+    book.add_page([
+      stay(clara, :flat, :clowning),
+      stay(mina, home, :baking),
+      stay(pip, home, :ease),
+    ])
+  }
+
+  expect trail(book, 10, pip, :habit(:grin))[0].note
+    == "Copied it from Mina, growing up at the hill farm."
 }
 
 // A page's notes, and where each feature of each face on it leads.
