@@ -47,7 +47,8 @@ For either kind of feature, it's also proved that the faces to light are just th
 - Someone chooses a pursuit from the first page on which they're 15 or more. An adult wears their pursuit's expression, or their deepest habit if they're taking it easy, even one that they dropped as a child.
 - Each childhood photograph adds years to the expression that's worn in it: those since the previous photograph, or since birth, up to the age of 15. One that a child drops keeps its years, and counts like any other. Creases are drawn from 15, and age alone draws none.
 - An expression's trail goes on from anyone who wore it in any childhood photograph. It goes to the adult whom they saw wear it most, up to their last such photograph, and shows that adult on the last page of those years where they saw it. In a tie, it's the adult who reached those hours on the earlier page, or else came first in that page's plan.
-- It closes on the first photograph in which its last person wears the expression. If that's a second picture of them, it counts toward no find.
+- "Growing up at" names the home where the child saw that adult wear it for the most hours in those years, or in a tie, where they saw it last.
+- The trail closes on the first photograph in which its last person wears the expression. If that's a second picture of them, it counts toward no find.
 - An album that was saved when a child's years all counted toward their latest expression keeps those lines. Its new pages add to them by today's rule, and all of its trails follow today's rules.
 - Children can't live without an adult. A baby starts in the home of whoever had or adopted it, and adoption is at birth, from outside the family.
 - A single person of 18 to 69 can find a partner, a woman of 18 to 42 whose partner is a man can have a baby, and anyone of 21 to 50 can adopt. At most 18 people are alive at once.

@@ -1,7 +1,7 @@
 // Follows a learned expression back through the people who taught it.
 import ./album { Album }
 import ./habits { Expression }
-import ./page { Page }
+import ./page { Home, Page }
 import ./person { Id }
 import ./upbringing { copies_what_was_shown, hours_from, is_shown, was_shown }
 
@@ -132,4 +132,19 @@ fn main_lesson(pages: [Page], end: Size, learner: Id, expression: Expression) ->
   }
 
   best
+}
+
+// The home where the learner saw the teacher wear the expression for the most hours. In a tie, it's
+// the one where they saw it last.
+pub fn main_home(pages: [Page], lesson: Lesson, expression: Expression) -> Home {
+  Home.all.max_by(home => {
+    hours = pages[..lesson.page + 1].map(it => hours_taught(it, lesson, expression, home))
+    (hours.sum(), hours.find_last_where(it => it > 0) else -1)
+  }) else panic("there's always a home")
+}
+
+fn hours_taught(sheet: Page, lesson: Lesson, expression: Expression, home: Home) -> Int {
+  child = sheet.child(lesson.learner) else return 0
+  adult = sheet.adult(lesson.teacher) else return 0
+  if child.home == home { hours_from(adult, home, child.age, expression) } else { 0 }
 }

@@ -5,7 +5,7 @@ import ../rules/feature { Feature }
 import ../rules/habits { Expression, Pursuit }
 import ../rules/page { Page, Portrait }
 import ../rules/person { Id }
-import ../rules/teachers { Lesson, every_child_copies, lessons, was_taught }
+import ../rules/teachers { Lesson, every_child_copies, lessons, main_home, was_taught }
 
 // `page` is the page whose portrait of them to show.
 pub data Step { person: Id, page: Size, note: Text }
@@ -209,7 +209,7 @@ fn habit_trail(book: Album, number: Size, start: Id, expression: Expression) -> 
         and step.page == if i == 0 { number } else { taught[i - 1].page }
     }
 
-    steps.push(Step { person: id, page: shown, note: copying(book, lesson) })
+    steps.push(Step { person: id, page: shown, note: copying(book, lesson, expression) })
     id = lesson.teacher
     shown = lesson.page
   }
@@ -229,9 +229,9 @@ fn habit_trail(book: Album, number: Size, start: Id, expression: Expression) -> 
   steps
 }
 
-fn copying(book: Album, lesson: Lesson) -> Text {
-  child = book.pages[lesson.page].child(lesson.learner) else panic("a lesson is given to a child")
-  "Copied it from {book.name(lesson.teacher)}, growing up at {child.home.phrase}."
+fn copying(book: Album, lesson: Lesson, expression: Expression) -> Text {
+  home = main_home(book.pages, lesson, expression)
+  "Copied it from {book.name(lesson.teacher)}, growing up at {home.phrase}."
 }
 
 // The pursuit in which someone first wore an expression as an adult.
