@@ -221,3 +221,9 @@ test "a late move doesn't change where Bea is said to have grown up" {
   expect thread(tab)[0]
     == "Bea at 18, in 1935. Copied it from Leopold, growing up at Linden Street."
 }
+
+test "a close-up's shares total 100" {
+  set_time_limit(2m)
+  expect bea_after_a_late_move().texts(css(".shares span"))
+    == ["grimace 55%", "wonder 31%", "smirk 10%", "grin 4%"]
+}

@@ -56,3 +56,11 @@ test "a drag inside a row's dialog doesn't move the row" {
   tab.drag(css("dialog h2"), css("[data-pursuit=orchids]"))
   expect tab.count(css(".moving")) == 0 and tab.count(css("dialog")) == 1
 }
+
+test "a forecast's shares total 100" {
+  tab = open_tab("/")
+  move(tab, "Leopold", "the attic flat")
+  turn_to(tab, 1925)
+  expect shares_of(tab, "Bea") == ["grimace 44%", "smirk 42%", "grin 14%"]
+  expect shares_of(tab, "Desmond") == ["grimace 50%", "smirk 38%", "grin 12%"]
+}
