@@ -18,6 +18,8 @@ pub data Share { key expression: Expression, percent: Int }
 
 // How a childhood divides among the expressions that were seen in it, with the largest first.
 pub fn shares_seen(pages: [Page], id: Id) -> List<Share> {
+  claim result.is_empty() or result.sum(it => it.percent) == 100
+
   hours = Expression.all.map(it => (it, hours_seen(pages, id, it))).filter(it => it.1 > 0)
   total = hours.sum(it => it.1)
   hours
