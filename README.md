@@ -44,6 +44,7 @@ For either kind of feature, it's also proved that the faces to light are just th
 
 - Childhood is the first fifteen years. A child sees only the adults of their home, and each for as many hours a day as that adult's pursuit leaves: one for a sailor, and eight for someone who's taking it easy. A grown brother or sister counts as an adult.
 - In a tie, a child keeps the expression that they have. If that isn't among the tied ones, the order is grin, smirk, frown, grimace, squint, wonder.
+- A childhood's shares are listed by hours seen, and then in that order. Each is rounded down, and the spare points go to the largest remainders. Between equal ones, the larger share comes first, then the expression that the child copies (for an adult, the one that they left childhood with), and then that order.
 - Someone chooses a pursuit from the first page on which they're 15 or more. An adult wears their pursuit's expression, or their deepest habit if they're taking it easy, even one that they dropped as a child.
 - Each childhood photograph adds years to the expression that's worn in it: those since the previous photograph, or since birth, up to the age of 15. One that a child drops keeps its years, and counts like any other. Creases are drawn from 15, and age alone draws none.
 - An expression's trail goes on from anyone who wore it in any childhood photograph. It goes to the adult whom they saw wear it most, up to their last such photograph, and shows that adult on the last page of those years where they saw it. In a tie, it's the adult who reached those hours on the earlier page, or else came first in that page's plan.

@@ -18,11 +18,39 @@ pub data Share { key expression: Expression, percent: Int }
 
 // How a childhood divides among the expressions that were seen in it, with the largest first.
 pub fn shares_seen(pages: [Page], id: Id) -> List<Share> {
+  claim result.is_empty() == not any it in Expression.all { hours_seen(pages, id, it) > 0 }
   claim result.is_empty() or result.sum(it => it.percent) == 100
 
-  hours = Expression.all.map(it => (it, hours_seen(pages, id, it))).filter(it => it.1 > 0)
-  total = hours.sum(it => it.1)
-  hours
+  hours = Expression.all
+    .map(it => (it, hours_seen(pages, id, it)))
+    .filter(it => it.1 > 0)
     .sorted_by(it => -it.1)
-    .map(((expression, seen)) => Share { expression, percent: (seen * 100 + total / 2) / total })
+  if hours.is_empty() { return [] }
+  total = hours.sum(it => it.1)
+  prove every it in hours { it.1 > 0 }
+  prove total > 0
+  var shares = List<Share>()
+  for done, (expression, seen) in hours {
+    invariant shares.sum(it => it.percent) * total <= hours[..done].sum(it => it.1) * 100
+
+    shares.push(Share { expression, percent: seen * 100 / total })
+  }
+
+  // The spare points go to the largest remainders. Between equal ones, the larger share comes
+  // first, then the expression that's copied, and then the first in the table.
+  copied = pages.filter_map(it => it.child(id)).last()?.expression
+  places = List.filled_by(hours.size, i => i).sorted_by(i => {
+    (expression, seen) = hours[i]
+    (-(seen * 100 % total), -seen, expression != copied, Int(expression))
+  })
+
+  spare = 100 - shares.sum(it => it.percent)
+  prove spare >= 0
+  for i in 0..spare {
+    invariant shares.sum(it => it.percent) == 100 - spare + i
+
+    shares[places[i]].percent += 1
+  }
+
+  shares
 }
