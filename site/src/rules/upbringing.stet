@@ -146,6 +146,8 @@ pub proof fn copies_what_was_shown(earlier: [Page], sheet: Page, child: Portrait
   if sheet.adults.first_where(it => it.portrait.home == child.home) is some(adult) {
     shown_counts(sheet.adults, child.home, child.age, adult.portrait.expression)
     seen_counts(earlier, child.person, adult.portrait.expression)
+
+    // They've seen at least as much of their own expression, so somebody has shown it to them.
     seen_counts(earlier, child.person, child.expression)
   }
 }

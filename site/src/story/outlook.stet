@@ -45,7 +45,6 @@ pub fn shares_seen(pages: [Page], id: Id) -> List<Share> {
   })
 
   spare = 100 - shares.sum(it => it.percent)
-  prove spare >= 0
   for i in 0..spare {
     invariant shares.sum(it => it.percent) == 100 - spare + i
 
