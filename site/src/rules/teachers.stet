@@ -22,7 +22,7 @@ pub spec fn was_taught(pages: [Page], lesson: Lesson, expression: Expression) ->
 }
 
 // Whether someone is a child on this page, and wears the expression.
-pub fn wears_as_child(sheet: Page, id: Id, expression: Expression) -> Bool {
+fn wears_as_child(sheet: Page, id: Id, expression: Expression) -> Bool {
   sheet.child(id)?.expression == expression
 }
 
@@ -95,6 +95,12 @@ pub fn lessons(pages: [Page], start: Id, expression: Expression) -> List<Lesson>
 
 // The number of the last of these pages on which they wear the expression as a child.
 fn last_worn_as_child(pages: [Page], id: Id, expression: Expression) -> Size? {
+  claim (result is none) == every it in pages { not wears_as_child(it, id, expression) }
+  claim if result is some(last) {
+    wears_as_child(pages[last], id, expression)
+      and every later in last + 1..pages.size { not wears_as_child(pages[later], id, expression) }
+  }
+
   try pages.find_last_where(it => wears_as_child(it, id, expression))
 }
 
