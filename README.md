@@ -23,11 +23,11 @@ The album is saved in the browser. Everyone's first is of the Amorys, and "Start
 | Rule | Proved | Only tested |
 |-|-|-|
 | Inherited features trace only to birth parents. | When a page is turned, each baby is born to whoever planned it and to their living partner, and nobody joins who wasn't planned. Whoever is born into the family has each bone of a birth parent. The trail that the page is given goes to the birth parent who gave the bone at every step, keeps the same shape, and ends only at someone whose birth parents aren't in the album. An adopted child's leads to nobody. A bone is only lit on faces that have its shape. | The words of each step, and that an ancestor is shown at the nearest age. |
-| Learned expressions trace only to people who shared a home. | At every step of the trail that the page is given, the two lived in one home on the page that's shown, as child and adult, while the adult wore it. A child's expression always leads to someone. Each lesson is earlier than the one that it led to, and the trail ends only at someone who didn't leave childhood with that expression. | That it names the adult who was seen most. The words of each step. |
-| A child copies the expression seen most during childhood. | On every page of any album, everyone under 20 lives with an adult, and wears an expression that they've seen for at least as many hours as any other. The portraits that are made for a new page settle ties as described below. | The percentages and forecasts. |
-| Earlier photographs never change. | Nothing that can be done to a story changes a page or a person that's already in its album. The only other way for the page to save is to start another album, and it does that only after the reader has said yes in a dialog. None of that protects a save that can't be read. | That an old page has the same figures, notes and trails at the album's end. In the browser, that every page has the same writing then, and that three pages keep every stroke after later turns or a reload. |
+| Learned expressions trace only to people who shared a home. | At every handing down in the trail that the page is given, the two lived in one home on the page that's shown, as child and adult, while the adult wore it. An expression that was worn in any childhood photograph leads to someone, even if it was dropped. Each lesson is earlier than the one that it led to. The trail ends only at someone who never wore it as a child, and closes on the first photograph in which they wear it. | That it names the adult who was seen most in the years that count, and how a tie and that adult's picture are settled. The words of each step, and the home that they name. That a second picture counts toward no find. |
+| A child copies the expression seen most during childhood. | On every page of any album, everyone under 20 lives with an adult, and wears an expression that they've seen for at least as many hours as any other. The portraits that are made for a new page settle ties as described below. Anyone who has seen an expression as a child has shares, and they total 100. | The size of each share, which ones get the spare points, and the forecasts. |
+| Earlier photographs never change. | Nothing that can be done to a story changes a page or a person that's already in its album. The only other way for the page to save is to start another album, and it does that only after the reader has said yes in a dialog. None of that protects a save that can't be read. | That an old page has the same figures, notes and trails at the album's end. In the browser, that every page has the same writing then, and that three pages keep every stroke after later turns or a reload. That two real saves with old-style lines are read with nothing changed. |
 | Everyone's age agrees with the page's year. | Pages are five years apart from 1890, and the age of each portrait, and of each sitter who is drawn from one, is its page's year less the year of birth. | The ages in the captions, on every page of the first album. |
-| Repeated expressions crease a face. | An adult's portrait has the lines of their own last one, with five more years of the expression that they wear, which is their pursuit's if it has one. A newcomer has worn theirs since 15. A child's lines are all of the expression that they wear. | Drawing the creases. |
+| Repeated expressions crease a face. | An adult's portrait has the lines of their own last one, with five more years of the expression that they wear, which is their pursuit's if it has one. A newcomer has worn theirs since 15. On a new page, a child's portrait has the lines of their last one too, with the years since then, up to 15, added to the expression that they wear. Nobody on a new page loses a year of any expression, or gains one of an expression that they aren't wearing. | Drawing the creases. |
 | The reader chooses homes and pursuits. | A move or a new pursuit changes that person's choice and nobody else's. A turn portrays everyone in the plan just once, in the chosen home and, if they're an adult, at the chosen pursuit. A newcomer is in the home of whoever hoped for them. Each new plan has everyone who is alive, and nobody else. A change that was meant for other years or another family does nothing. | That the controls ask for the right change, and for the years that they show. That an allowed hope is taken up, that a fair plan's turn succeeds, and that a chosen suitor stays the same. |
 | The limits below. | A hope never takes a plan past 18 people. | The ages for each hope, that no page has over 18, and that a family only dies out of old age. |
 
@@ -38,7 +38,7 @@ For either kind of feature, it's also proved that the faces to light are just th
 **Checked at run time.**
 
 - That a baby's birth parents are a woman and a man is checked whenever one is added.
-- A save is checked as it's read, and one that fails gives a fresh album and a notice. It has to keep the rules above on bones, ages, copying and lines, have each baby born to a couple, have nobody on a page twice or back after missing one, have 1 to 18 people on each page, show each of them until their lifespan and no longer, and have a plan that's allowed. An edit by hand that keeps all of those, such as a new name or a find that wasn't earned, isn't noticed.
+- A save is checked as it's read, and one that fails gives a fresh album and a notice. The next choice or find replaces it, without asking. It has to keep the rules above on bones, ages, copying and lines (though it may begin with any number of pages that have old-style lines), have each baby born to a couple, have nobody on a page twice or back after missing one, have 1 to 18 people on each page, show each of them until their lifespan and no longer, and have a plan that's allowed. An edit by hand that keeps all of those, such as a new name or a find that wasn't earned, isn't noticed.
 
 ## What the brief left open
 
@@ -50,9 +50,9 @@ For either kind of feature, it's also proved that the faces to light are just th
 - An expression's trail goes on from anyone who wore it in any childhood photograph. It goes to the adult whom they saw wear it most, up to their last such photograph, and shows that adult on the last page of those years where they saw it. In a tie, it's the adult who reached those hours on the earlier page, or else came first in that page's plan.
 - "Growing up at" names the home where the child saw that adult wear it for the most hours in those years, or in a tie, where they saw it last.
 - The trail closes on the first photograph in which its last person wears the expression. If that's a second picture of them, it counts toward no find.
-- An album that was saved when a child's years all counted toward their latest expression keeps those lines. Its new pages add to them by today's rule, and all of its trails follow today's rules.
+- An album that was saved when a child's years all counted toward their latest expression keeps those old-style lines. Its new pages add to them by today's rule, and all of its trails follow today's rules.
 - Children can't live without an adult. A baby starts in the home of whoever had or adopted it, and adoption is at birth, from outside the family.
-- A single person of 18 to 69 can find a partner, a woman of 18 to 42 whose partner is a man can have a baby, and anyone of 21 to 50 can adopt. At most 18 people are alive at once.
+- A single person of 18 to 69 can find a partner, a woman of 18 to 42 whose partner is a man can have a baby, and anyone of 21 to 50 can adopt. Those ages are of whoever plans it, at the start of the five years, and a couple needn't share a home. At most 18 people are alive at once.
 - Everyone has a lifespan of 70 to 88, and dies after the first photograph in which they've reached it. So nobody dies before 70, or lives past 92.
 - A family can die out before 2025, and its album then ends early. Left to themselves, nine of the first 500 do.
 
@@ -67,6 +67,7 @@ It's all in site/src.
 | drawing/ | Plain functions from a portrait to a list of strokes. |
 | reading.stet, looking.stet | The page's state. |
 | app.stet, views/ | The markup. |
+| old_saves/ | Two saves with old-style lines, for old_saves.tests. |
 
 Of Stet's own parts it uses the look, icons, dialog, menus, tabs, toasts and extra/sortable. These were left:
 
