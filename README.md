@@ -14,9 +14,10 @@ It's written in Stet, whose pages are experimental. It has been tried only in Ch
 - **Plan the next five years** on the right-hand page. Choose what each adult does, drag people between the four homes, and decide who finds a partner, has a baby or adopts. The family fills in its own ideas first, so you can also just turn the page. A turn can't be undone.
 - **Touch a face** to see how it has aged, and which expressions it grew up with.
 - **At a reunion,** every fifteen years, touch a nose, a jaw, a brow, a mouth or a crease to follow it back. By keyboard, use the names under the photograph, and then the buttons beside the close-up.
+- **Open the family tree** to see everyone up to the open page, and choose someone for a close-up. At a reunion, follow any of their features forward, to everyone whom it has reached. "See where it went", under a trail, does the same.
 - **There are seven things to find.** One counts as soon as its trail is shown. To start with, try moving the old conductor in with his adopted grandchild.
 
-The album is saved in the browser. Everyone's first is of the Amorys, and "Start another album" replaces it with a random family. Tabs share the album. If one has missed a turn or a new album, the first choice that's made in it is dropped, and it catches up.
+The album is saved in the browser. Everyone's first is of the Amorys, and "Start another album" replaces it with a random family. Tabs share the album. If one has missed a turn or a new album, the first choice that's made in it is dropped, and it catches up and says so. Turning the page is a choice, and following a feature isn't.
 
 ## The rules, and how each is checked
 
@@ -40,6 +41,15 @@ For either kind of feature, it's also proved that the faces to light are just th
 - That a baby's birth parents are a woman and a man is checked whenever one is added.
 - A save is checked as it's read, and one that fails gives a fresh album and a notice. The next choice or find replaces it, without asking. It has to keep the rules above on bones, ages, copying and lines (though it may begin with any number of pages that have old-style lines), have each baby born to a couple, have nobody on a page twice or back after missing one, have 1 to 18 people on each page, show each of them until their lifespan and no longer, and have a plan that's allowed. An edit by hand that keeps all of those, such as a new name or a find that wasn't earned, isn't noticed.
 
+## The family tree
+
+- A page's tree has everyone who was photographed up to that page, in their latest portrait. It shows nothing from a later page, and never changes as the album grows. A year of death is given from the page of the last photograph on.
+- Each generation has a row, and a partner is in the row of whoever they joined. Children hang below their own parents, eldest to the left, on a solid line for a birth and a dashed one for an adoption. People who were born in the same year go by name.
+- "Raised by" names every adult whom someone saw at home in childhood, up to the open page, with the most hours first, and then the eldest.
+- At a reunion, a feature is traced to its first person by the rules for trails. Everyone whose portrait in the tree has it, and whose own trail ends at that person, is lit. Forward and back agree: one person had it from another just when that's the first handing down in their own trail.
+- The person and feature stay chosen when the year changes or the tree is closed. Choosing a person lets go of the feature, and starting another album clears both.
+- Nothing in the tree counts toward a find, or changes the save. Nor does a trail in "Look closer" count while the tree covers it.
+
 ## What the brief left open
 
 - Childhood is the first fifteen years. A child sees only the adults of their home, and each for as many hours a day as that adult's pursuit leaves: one for a sailor, and eight for someone who's taking it easy. A grown brother or sister counts as an adult.
@@ -52,6 +62,7 @@ For either kind of feature, it's also proved that the faces to light are just th
 - The trail closes on the first photograph in which its last person wears the expression. If that's a second picture of them, it counts toward no find.
 - An album that was saved when a child's years all counted toward their latest expression keeps those old-style lines. Its new pages add to them by today's rule, and all of its trails follow today's rules.
 - Children can't live without an adult. A baby starts in the home of whoever had or adopted it, and adoption is at birth, from outside the family.
+- A planned baby or adoption has a forecast in the row of whoever plans it, which is what their first photograph then shows.
 - A single person of 18 to 69 can find a partner, a woman of 18 to 42 whose partner is a man can have a baby, and anyone of 21 to 50 can adopt. Those ages are of whoever plans it, at the start of the five years, and a couple needn't share a home. At most 18 people are alive at once.
 - Everyone has a lifespan of 70 to 88, and dies after the first photograph in which they've reached it. So nobody dies before 70, or lives past 92.
 - A family can die out before 2025, and its album then ends early. Left to themselves, nine of the first 500 do.
