@@ -1,5 +1,6 @@
 // The story that's being told, and the page at which its album lies open.
 import storage
+import widgets/toasts
 import ./rules/habits { Pursuit }
 import ./rules/page { Home }
 import ./rules/person { Id }
@@ -34,7 +35,19 @@ pub fn leaf(pages: Int) { open(max(0, @number + pages)) }
 // gets to name a change, so it has no way to put in another album.
 fn apply(change: Change) {
   seen = @tale.stage()
-  @saved.change(it => it.apply(change, seen))
+  was_behind = @saved.change(it => {
+    newest = it.stage()
+    it.apply(change, seen)
+    newest != seen
+  })
+
+  // A find comes of following a feature, which isn't a choice.
+  if was_behind and change is not :record(_) {
+    toasts.show(
+      "The album had moved on in another tab, so that choice wasn’t made.",
+      kind: :warning,
+    )
+  }
 }
 
 pub fn move(id: Id, home: Home) { apply(:move(id, home)) }

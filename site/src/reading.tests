@@ -1,9 +1,11 @@
 // A tab that's frozen, or in the back/forward cache, doesn't hear what another tab saves.
 import json
 import test_tabs { BrowserTab, css, open_tab, role }
-import ./steps { turn_to }
+import ./steps { residents, turn_to }
 
 with test_tabs
+
+const moved_on = "The album had moved on in another tab, so that choice wasn’t made."
 
 fn save_elsewhere(tab: BrowserTab, newer: Story) {
   tab.store(:local, "story", json.encode(newer), is_heard: false)
@@ -29,6 +31,28 @@ test "turning to 1925 doesn't live the years to 1930 if another tab got there fi
   expect tab.texts(css(".photos h2")) == ["1925"]
 }
 
+test "a tab that has missed a turn says that a move wasn't made, and makes the next one" {
+  tab = open_tab("/")
+  var newer = Story(first_seed)
+  newer.turn_page()
+  save_elsewhere(tab, newer)
+  steps.move(tab, "Leopold", "the hill farm")
+  expect tab.texts(css(".photos h2")) == ["1925"] and residents(tab, "house").has("Leopold, 70")
+  expect tab.is_visible(moved_on)
+
+  steps.move(tab, "Leopold", "the hill farm")
+  expect residents(tab, "farm") == ["Leopold, 70"] and tab.count(css(".toast")) == 1
+}
+
+test "a tab that has only missed a move makes its own choice, and says nothing" {
+  tab = open_tab("/")
+  var newer = Story(first_seed)
+  newer.plan.move(1, :farm)
+  save_elsewhere(tab, newer)
+  steps.move(tab, "Leopold", "the hill farm")
+  expect residents(tab, "farm") == ["Leopold, 65", "Bertha, 58"] and tab.count(css(".toast")) == 0
+}
+
 type Press = move | pursuit | suitor | adoption | give_up | find | turn
 
 test "whatever is pressed in a tab that's behind, it catches up and the save stays as it was" {
@@ -39,7 +63,8 @@ test "whatever is pressed in a tab that's behind, it catches up and the save sta
   tab = open_tab("/")
   save_elsewhere(tab, newer)
 
-  match each(Press.all) {
+  press = each(Press.all)
+  match press {
     :move => steps.move(tab, "Mina", "the hill farm")
     :pursuit => steps.take_up(tab, "Leopold", "sailing")
     :suitor => {
@@ -53,6 +78,8 @@ test "whatever is pressed in a tab that's behind, it catches up and the save sta
   }
 
   is_unchanged = tab.stored(:local, "story") == json.encode(newer)
-  expect is_unchanged and tab.count(css(".toast")) == 0
+  notices = if press == :find { 0 } else { 1 }
+  expect is_unchanged and tab.count(css(".toast")) == notices
+  expect tab.count(css(".toast"), showing: moved_on) == notices
   expect tab.texts(css(".photos .name")) == open_tab("/").texts(css(".photos .name"))
 }
