@@ -21,6 +21,11 @@ pub fn take_up(tab: BrowserTab, name: Str, pursuit: Str) {
   tab.click(css("[data-pursuit={pursuit}]"))
 }
 
+// Presses one of the hopes in someone's row, such as "Adopt".
+pub fn hope(tab: BrowserTab, name: Str, label: Str) {
+  tab.click(css("[data-name={name}] .hopes button", text: label))
+}
+
 // How many marks show this feature on someone's face, in the photographs of the open page.
 pub fn marks_on(tab: BrowserTab, name: Str, feature: Str) -> Int {
   tab.count(css(".photos [data-name={name}] [data-feature={feature}]"))

@@ -1,7 +1,7 @@
 // What a plan will do to people's faces, for showing before the page is turned.
 import ../rules/album { Album }
 import ../rules/habits { Expression }
-import ../rules/page { Page }
+import ../rules/page { Page, Portrait }
 import ../rules/person { Id }
 import ../rules/upbringing { hours_seen }
 import ./plan { Plan }
@@ -12,6 +12,15 @@ import ./turning { turned }
 pub fn outlook(tale: Story) -> Album {
   housed = tale.plan.choices.filter(it => not tale.plan.has_children_alone(tale.album, it.home))
   turned(tale.seed, tale.album, Plan { choices: housed }) catch _ { panic("no child is alone now") }
+}
+
+// The first portrait of the child that `planner` is to have or adopt, on the last page of `future`.
+// Of a child's parents, whoever planned it comes first.
+pub fn expected_baby(book: Album, future: Album, planner: Id) -> Portrait? {
+  (try future.pages.last()).children.first_where(
+    it => it.person >= book.family.people.size
+      and future.person(it.person).parents().first() == planner
+  )
 }
 
 pub data Share { key expression: Expression, percent: Int }

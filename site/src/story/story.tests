@@ -2,6 +2,7 @@ import ../rules/habits { Expression, Pursuit }
 import ../rules/person { Birth }
 import ../rules/samples { man, profile, sharp, soft, stay }
 import ../rules/teachers { lessons }
+import ./outlook { expected_baby, outlook, shares_seen }
 import ./turning { suitors }
 
 type Whim = move(Home) | take_up(Pursuit) | court(u8) | baby | adopt | give_up
@@ -138,6 +139,33 @@ test "in any whole album, each year of a childhood goes to the next photograph's
         expect child.lines.years_of(worn) == years.count(expression => expression == worn)
       }
     }
+  }
+}
+
+test "in any album, a baby's forecast is what their first photograph then shows" (
+  seed: u32,
+  whims: [(u8, Whim); 8],
+) {
+  set_time_limit(5m)
+  var tale = Story(seed)
+  for _ in 0..seed % 10 { tale.turn_page() }
+  for (place, whim) in whims { indulge(edit tale, place, whim) }
+  if not tale.can_turn() { return }
+  var later = copy tale
+  later.turn_page()
+
+  // The newcomers join the family in the order of the hopes that brought them.
+  future = outlook(tale)
+  var newcomer = tale.album.family.people.size
+  for choice in tale.plan.choices {
+    forecast = expected_baby(tale.album, future, choice.person)
+    expect (forecast is not none) == (choice.hope is some(:baby | :adoption))
+    if forecast is some(baby) {
+      expect later.album.pages.last()?.child(newcomer) == baby
+      expect shares_seen(future.pages, baby.person) == shares_seen(later.album.pages, newcomer)
+    }
+
+    if choice.hope is not none { newcomer += 1 }
   }
 }
 

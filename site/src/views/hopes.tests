@@ -1,22 +1,18 @@
-import test_tabs { BrowserTab, css, open_tab }
-import ../steps { residents, turn_to }
+import test_tabs { css, open_tab }
+import ../steps { hope, residents, turn_to }
 
 with test_tabs
 
-fn press(tab: BrowserTab, name: Str, label: Str) {
-  tab.click(css("[data-name={name}] .hopes button", text: label))
-}
-
 test "the chosen suitor moves in, five years older" {
   tab = open_tab("/")
-  press(tab, "Mina", "Find a partner")
+  hope(tab, "Mina", "Find a partner")
   offered = tab.texts(css(".suitor strong"))
   (name, some(age)) = offered[4].cut_text(", ") else panic("a suitor has an age")
   pursuit = tab.texts(css(".suitor .tone"))[4]
   tab.click(css(".suitor:nth-child(5)"))
 
   // The same six are offered again, with the choice marked.
-  press(tab, "Mina", "Will settle down with {name}")
+  hope(tab, "Mina", "Will settle down with {name}")
   expect tab.texts(css(".suitor strong")) == offered
   expect tab.texts(css(".suitor[aria-pressed=true] strong")) == [offered[4]]
   tab.click("Close")
@@ -33,30 +29,30 @@ test "a chosen suitor keeps their name when someone else picks a partner too" {
   tab.click(css("[data-name=Bea] .hopes button:first-child"))
   chosen = tab.texts(css(".suitor strong"))[2]
   tab.click(css(".suitor:nth-child(3)"))
-  press(tab, "Mina", "Find a partner")
+  hope(tab, "Mina", "Find a partner")
   tab.click(css(".suitor:nth-child(2)"))
 
-  press(tab, "Bea", "Will settle down with Vera")
+  hope(tab, "Bea", "Will settle down with Vera")
   expect tab.texts(css(".suitor strong"))[2] == chosen
   expect tab.texts(css(".suitor[aria-pressed=true] strong")) == [chosen]
 }
 
 test "hopes that are given up bring nobody" {
   tab = open_tab("/")
-  press(tab, "Mina", "Find a partner")
+  hope(tab, "Mina", "Find a partner")
   tab.click(css(".suitor:first-child"))
   tab.click(css("[data-name=Mina] .hopes [aria-pressed=true]"))
   tab.click("Stay single")
-  press(tab, "Mabel", "Will adopt")
-  press(tab, "Rosa", "Will have a baby")
+  hope(tab, "Mabel", "Will adopt")
+  hope(tab, "Rosa", "Will have a baby")
   turn_to(tab, 1925)
   expect tab.count(css(".resident")) == 8
 }
 
 test "one hope replaces another" {
   tab = open_tab("/")
-  press(tab, "Mabel", "Have a baby")
-  press(tab, "Rosa", "Adopt")
+  hope(tab, "Mabel", "Have a baby")
+  hope(tab, "Rosa", "Adopt")
   turn_to(tab, 1925)
   expect tab.count(css(".resident")) == 10
   expect tab.texts(css("#home-flat .relation"))[3] is "son of Mabel and Felix"
@@ -66,11 +62,11 @@ test "one hope replaces another" {
 
 test "the family stops growing at eighteen, and the page says why" {
   tab = open_tab("/")
-  for name in ["Mina", "Felix", "Julius"] { press(tab, name, "Adopt") }
+  for name in ["Mina", "Felix", "Julius"] { hope(tab, name, "Adopt") }
   turn_to(tab, 1925)
   for name in ["Mabel", "Rosa", "Mina", "Felix", "Julius"] {
     if tab.count(css("[data-name={name}] .hopes [aria-pressed=true]")) == 0 {
-      press(tab, name, "Adopt")
+      hope(tab, name, "Adopt")
     }
   }
 

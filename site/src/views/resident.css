@@ -9,4 +9,5 @@
 .moving { color: var(--primary); font-size: 0.85rem; }
 
 .forecast { margin: 0.15rem 0 0; font-size: 0.95rem; }
+.baby { margin-top: 0.4rem; }
 .pursuit { background: var(--print); font-size: inherit; }

@@ -7,7 +7,7 @@ import ../rules/habits { Pursuit }
 import ../rules/page { Home, childhood_years, years_a_page }
 import ../rules/person { Id }
 import ../story/kin { relation }
-import ../story/outlook { shares_seen }
+import ../story/outlook { expected_baby, shares_seen }
 import ../story/plan { Choice }
 import ./hopes { Hopes }
 import ./picture { Cameo }
@@ -33,6 +33,7 @@ pub view Resident(choice: Choice) {
       if who.portrait.age >= childhood_years {
         <Occupation who={who} pursuit={choice.pursuit}/>
         <Hopes who={who} hope={choice.hope}/>
+        <Baby planner={who.id}/>
       } else if not reading.plan.has_children_alone(reading.book, choice.home) {
         <Childhood who={who}/>
       }
@@ -66,6 +67,15 @@ view Childhood(who: Sitter) {
     <ComingExpression id={who.id}/> ", having seen:"
   </p>
   <UpbringingBar shares={shares_seen(reading.future.pages, who.id)}/>
+}
+
+view Baby(planner: Id) {
+  baby = expected_baby(reading.book, reading.future, planner) else return
+
+  <p class="forecast baby">
+    "The baby will be copying a " <ComingExpression id={baby.person}/> ", having seen:"
+  </p>
+  <UpbringingBar shares={shares_seen(reading.future.pages, baby.person)}/>
 }
 
 view ComingExpression(id: Id) {

@@ -1,5 +1,5 @@
 import test_tabs { BrowserTab, css, open_tab }
-import ../steps { marks_on, move, take_up, turn_to }
+import ../steps { hope, marks_on, move, take_up, turn_to }
 
 with test_tabs
 
@@ -63,4 +63,44 @@ test "a forecast's shares total 100" {
   turn_to(tab, 1925)
   expect shares_of(tab, "Bea") == ["grimace 44%", "smirk 42%", "grin 14%"]
   expect shares_of(tab, "Desmond") == ["grimace 50%", "smirk 38%", "grin 12%"]
+}
+
+fn baby_of(tab: BrowserTab, name: Str) -> List<Text> {
+  tab.texts(css(".resident[data-name={name}] .baby")) + shares_of(tab, name)
+}
+
+test "a planned baby or adoption has a forecast, in the row of whoever plans it" {
+  tab = open_tab("/")
+  expect baby_of(tab, "Mabel")
+    == ["The baby will be copying a smirk, having seen:", "smirk 75%", "grin 25%"]
+  expect baby_of(tab, "Rosa")
+    == ["The baby will be copying a grin, having seen:", "grin 56%", "frown 44%"]
+  expect tab.count(css(".baby")) == 2
+
+  hope(tab, "Mina", "Adopt")
+  expect baby_of(tab, "Mina")
+    == ["The baby will be copying a look of wonder, having seen:", "wonder 58%", "grimace 42%"]
+  turn_to(tab, 1925)
+  name =
+    tab.attribute(css("#home-house li:last-child .resident"), "data-name") else panic("it has one")
+  tab.click(css(".photos [data-name={name}] .figure"))
+  expect tab.texts(css(".shares span")) == ["wonder 58%", "grimace 42%"]
+  expect marks_on(tab, name, "wonder") == 1
+}
+
+test "a baby's forecast follows the plan" {
+  tab = open_tab("/")
+  take_up(tab, "Julius", "clocks")
+  expect baby_of(tab, "Rosa")
+    == ["The baby will be copying a squint, having seen:", "squint 55%", "grin 45%"]
+
+  // Each of a couple has a forecast of their own, even while Bea is left alone.
+  move(tab, "Julius", "the hill farm")
+  hope(tab, "Julius", "Adopt")
+  for name in ["Mabel", "Felix"] { move(tab, name, "Linden Street") }
+  expect tab.is_disabled("Turn to 1925")
+  expect shares_of(tab, "Rosa") == ["grin 100%"] and shares_of(tab, "Julius") == ["squint 100%"]
+
+  hope(tab, "Rosa", "Will have a baby")
+  expect baby_of(tab, "Rosa") == [] and shares_of(tab, "Julius") == ["squint 100%"]
 }
