@@ -77,6 +77,25 @@ pub fn Album.name(self, id: Id) -> Str { @family.name(id) }
 
 pub fn Album.next_year(self) -> Int { year_of(@pages.size) }
 
+// The album as it was when page `number` was its latest.
+pub fn Album.as_of(self, number: Size) -> Album {
+  require number < @pages.size
+  claim result.pages == @pages[..number + 1] and continues(result, self)
+
+  pages = @pages[..number + 1]
+  Album { family: @family.first(joined_by(pages)), pages }
+}
+
+// How many people had joined the family by the last of these pages.
+fn joined_by(pages: [Page]) -> Size {
+  var count: Size = 0
+  for sheet in pages {
+    for it in sheet.portraits() { count = max(count, it.person + 1) }
+  }
+
+  count
+}
+
 pub fn Album.welcome(edit self, profile: Profile, features: Bones, arrival: Arrival) -> Id {
   @family.welcome(profile, features, arrival)
 }

@@ -24,6 +24,14 @@ pub Family is Json
 
 pub fn Family.new() -> Family { Family { people: [] } }
 
+// The family as it was when it had only this many people.
+pub fn Family.first(self, count: Size) -> Family {
+  require count <= @people.size
+  claim result.people == @people[..count]
+
+  Family { people: @people[..count] }
+}
+
 pub fn Family.name(self, id: Id) -> Str { @people[id].profile.name }
 
 pub fn Family.age(self, id: Id, year: Int) -> Int { year - @people[id].profile.born }

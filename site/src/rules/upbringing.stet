@@ -42,6 +42,15 @@ pub fn hours_seen(pages: [Page], id: Id, expression: Expression) -> Int {
   pages.sum(page => hours_on_page(page, id, expression))
 }
 
+// The hours for which someone saw one adult at home as a child, over all of these pages.
+pub fn hours_with(pages: [Page], id: Id, elder: Id) -> Int {
+  pages.sum(page => {
+    child = page.child(id) else return 0
+    adult = page.adult(elder) else return 0
+    hours_from(adult, child.home, child.age, adult.portrait.expression)
+  })
+}
+
 // Tests the rule below. A saved album is tested by this, so no numbers may make it overflow.
 pub fn has_copied(earlier: [Page], adults: [Adult], child: Portrait) -> Bool {
   claim result == copies_most_seen(earlier, adults, child)

@@ -5,7 +5,7 @@ import ../rules/teachers { lessons }
 import ./outlook { expected_baby, outlook, shares_seen }
 import ./turning { suitors }
 
-type Whim = move(Home) | take_up(Pursuit) | court(u8) | baby | adopt | give_up
+pub type Whim = move(Home) | take_up(Pursuit) | court(u8) | baby | adopt | give_up
 
 fn indulge(edit tale: Story, place: u8, whim: Whim) {
   id = tale.plan.choices[Int(place) % tale.plan.choices.size].person
@@ -23,7 +23,7 @@ fn indulge(edit tale: Story, place: u8, whim: Whim) {
 }
 
 // Plays to the end, with the same whims on every page unless they'd leave children alone.
-fn played(seed: u32, whims: [(u8, Whim)]) -> Story {
+pub fn played(seed: u32, whims: [(u8, Whim)]) -> Story {
   var tale = Story(seed)
   while not tale.is_over() {
     expect tale.can_turn()
@@ -37,7 +37,7 @@ fn played(seed: u32, whims: [(u8, Whim)]) -> Story {
 }
 
 // A slow model, which goes through a childhood one calendar year at a time.
-fn daily_hours_seen(
+pub fn daily_hours_seen(
   book: Album,
   id: Id,
   until: Int,

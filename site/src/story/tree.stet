@@ -1,0 +1,35 @@
+// Who is in the family tree, and what it says of them. For the tree of an earlier page, give these
+// the album as of that page.
+import ../rules/album { Album }
+import ../rules/page { Portrait }
+import ../rules/person { Id }
+import ../rules/upbringing { hours_with }
+import ./kin { is_last_portrait }
+
+// `page` is the number of the last page that shows them, and `portrait` is from there.
+pub data Relative { key id: Id, page: Size, portrait: Portrait }
+
+// Everyone who has been photographed, living or dead, with the eldest first.
+pub fn relatives(book: Album) -> List<Relative> {
+  book.family.people
+    .filter_map(it => relative(book, it.id))
+    .sorted_by(it => (book.person(it.id).profile.born, book.name(it.id)))
+}
+
+fn relative(book: Album, id: Id) -> Relative? {
+  page = try book.pages.find_last_where(it => it.portrait(id) is not none)
+  Relative { id, page, portrait: try book.pages[page].portrait(id) }
+}
+
+pub fn dates(book: Album, portrait: Portrait) -> Text {
+  born = book.person(portrait.person).profile.born
+  if is_last_portrait(book, portrait) { "{born}–{born + portrait.age}" } else { "born {born}" }
+}
+
+// The adults whom someone saw at home in childhood, with the most hours first, and then the eldest.
+pub fn raisers(book: Album, id: Id) -> List<Id> {
+  relatives(book)
+    .map(it => it.id)
+    .filter(elder => hours_with(book.pages, id, elder) > 0)
+    .sorted_by(elder => -hours_with(book.pages, id, elder))
+}
