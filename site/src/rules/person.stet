@@ -56,6 +56,11 @@ pub fn Person.is_partner_of(self, other: Person) -> Bool {
   @origin == :arrived(:partner_of(other.id)) or other.origin == :arrived(:partner_of(@id))
 }
 
+// Whose partner they joined the family as, if anyone's.
+pub fn Person.joined(self) -> Id? {
+  if @origin is :arrived(:partner_of(partner)) { partner } else { none }
+}
+
 pub fn can_have_baby(mother: Person, father: Person) -> Bool {
   mother.profile.sex == :female and father.profile.sex == :male and mother.is_partner_of(father)
 }
