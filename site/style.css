@@ -35,6 +35,10 @@ svg { stroke-linecap: round; stroke-linejoin: round; }
 .masthead h1 { margin: 0; color: var(--gold); font-size: 1.75rem; font-weight: normal; letter-spacing: 0.01em; }
 .masthead p { flex: 1; margin: 0; font-style: italic; }
 .masthead button { width: auto; color: inherit; font-size: 0.9rem; text-decoration: underline; cursor: pointer; }
+#tree-button { padding: 0 0.8rem; border: 1px solid; border-radius: 1rem; color: var(--gold); text-decoration: none; }
+#tree-button[aria-expanded="true"] { border-color: var(--gold); background: var(--gold); color: var(--ink); }
+#tree-button:focus-visible { outline-color: var(--gold); }
+#tree-button svg { margin-right: 0.35rem; vertical-align: -0.15em; }
 
 .book {
   position: relative;

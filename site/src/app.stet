@@ -1,11 +1,14 @@
+import icons { Icon }
 import widgets/dialog
 import widgets/tabs
 import widgets/toasts
 import ./looking { Notes }
 import ./reading
 import ./story/names { surname }
+import ./tracing
 import ./views/closer { Closer }
 import ./views/collection { Collection }
+import ./views/family_tree { FamilyTree }
 import ./views/photo_page { PhotoPage }
 import ./views/planner { NextYears }
 import ./views/years { Years }
@@ -34,6 +37,14 @@ view Page() {
       <p>
         "The {surname(reading.tale.seed)} album. Bones are inherited, but expressions are caught at home."
       </p>
+      <button
+        id="tree-button"
+        class="plain"
+        aria-expanded={tracing.is_open}
+        on.click={if tracing.is_open { tracing.close() } else { tracing.open() }}
+      >
+        <Icon name={icons.network}/> "Family tree"
+      </button>
       <button class="plain" on.click={await start_over()}>"Start another album"</button>
     </header>
     if reading.was_unreadable {
@@ -43,11 +54,15 @@ view Page() {
     }
     <Years/>
     <main class="book">
-      <section class="leaf photos" aria-label="Photographs" key={reading.number}>
-        <PhotoPage number={reading.number}/>
-      </section>
-      <section class="leaf notes" aria-label="Notes"><NotesPage/></section>
-      if reading.turn_page.running { <div class="turning-leaf"></div> }
+      if tracing.is_open {
+        <FamilyTree/>
+      } else {
+        <section class="leaf photos" aria-label="Photographs" key={reading.number}>
+          <PhotoPage number={reading.number}/>
+        </section>
+        <section class="leaf notes" aria-label="Notes"><NotesPage/></section>
+        if reading.turn_page.running { <div class="turning-leaf"></div> }
+      }
     </main>
     <dialog.ConfirmDialog/>
     <toasts.ToastList/>

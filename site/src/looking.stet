@@ -7,6 +7,7 @@ import ./rules/person { Id }
 import ./story/finds { sightings }
 import ./story/story { is_reunion }
 import ./story/trail { Step, has_feature, sharers, trail }
+import ./tracing
 
 pub table Notes | label: Str {
   plan          | "Next five years"
@@ -49,8 +50,9 @@ pub fn touch(id: Id, wanted: Feature?) {
 }
 
 // A trail counts however it came to be shown, by a touch or by turning to a reunion. A tab that was
-// behind tries again once it has caught up.
+// behind tries again once it has caught up. No trail is shown while the tree is open.
 task keep_finds {
+  run while not tracing.is_open
   restart on @following, reading.latest
 
   who = @subject else return

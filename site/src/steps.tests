@@ -4,7 +4,10 @@
 // the stars. Their daughters are Mabel (born 1887), Rosa (1891) and Mina (1897). Mabel, a clown,
 // and Felix, a satirist, have adopted Bea (1917). Rosa, a baker, lives with Julius, who keeps
 // accounts.
-import test_tabs { BrowserTab, css, wait }
+import json
+import test_tabs { BrowserTab, css, open_tab, wait }
+import ./story/plan { Hope }
+import ./story/story { Story }
 
 pub fn turn_to(tab: BrowserTab, year: Int) {
   tab.click("Turn to {year}")
@@ -43,4 +46,36 @@ pub fn worn_in(tab: BrowserTab) -> List<Text> { tab.texts(css(".features button"
 pub fn thread(tab: BrowserTab) -> List<Text> {
   (pictures, notes) = (tab.texts(css(".thread strong")), tab.texts(css(".thread p")))
   List.filled_by(pictures.size, i => "{pictures[i]}. {notes[i]}")
+}
+
+// Opens the page on an album that has been played elsewhere.
+pub fn open_story(tale: Story) -> BrowserTab {
+  tab = open_tab("/")
+  tab.store(:local, "story", json.encode(tale))
+  tab
+}
+
+// The first album, left to itself until this year.
+pub fn amorys_in(year: Int) -> Story {
+  var tale = Story(22)
+  while tale.album.next_year() <= year { tale.turn_page() }
+  tale
+}
+
+// The first album in 2025, if everyone has a baby or adopts whenever that's allowed.
+pub fn crowded_amorys() -> Story {
+  var tale = Story(22)
+  while not tale.is_over() {
+    for choice in copy tale.plan.choices {
+      for wish in [Hope.baby, :adoption] {
+        if tale.plan.choice(choice.person)?.hope is none {
+          tale.apply(:hope_for(choice.person, wish), tale.stage())
+        }
+      }
+    }
+
+    tale.turn_page()
+  }
+
+  tale
 }

@@ -1,0 +1,26 @@
+import ../rules/samples { profile, soft }
+import ./branches { lay_out }
+
+test "of a parent's bar and a couple's, the one that passes the other's stem ducks under it" {
+  var book = Album()
+  ada = book.welcome(profile("Ada", 1860), soft, :founder)
+  bea = book.welcome(profile("Bea", 1861), soft, :partner_of(ada))
+  alone = each(1, 3)
+  for i in 0..4 {
+    parents: List<Id> = if i < alone { [ada] } else if i == 3 { [bea, ada] } else { [ada, bea] }
+    _ = book.welcome(profile("Pip", 1882 + i), soft, :adopted_by(parents))
+  }
+
+  paths = ties(book, lay_out(book, [0, 1, 2, 3, 4, 5])).map(it => it.path)
+  expect paths[0] == "M 196 33 H 236 M 196 37 H 236"
+  if alone == 1 {
+    expect paths[1..] == [
+      "M 168 110 V 120 H 48 V 152",
+      "M 216 37 V 129 H 144 V 152",
+      "M 216 37 V 129 H 240 V 152",
+      "M 216 37 V 129 H 336 V 152",
+    ]
+  } else {
+    expect paths[3..] == ["M 168 110 V 129 H 240 V 152", "M 216 37 V 120 H 336 V 152"]
+  }
+}

@@ -1,0 +1,19 @@
+#tree { display: flex; flex-direction: column; grid-column: 1 / -1; min-height: 0; outline: none; background: var(--paper); color: var(--ink); }
+
+header { display: flex; flex-wrap: wrap; gap: 0.2rem 1.4rem; align-items: center; padding: 0.5rem 1.2rem; border-bottom: 1px solid var(--rule); }
+h2 { margin: 0; font-size: 1.45rem; font-weight: normal; }
+header button { border: 1px solid #a8946f; background: var(--print); }
+
+.key { display: flex; flex: 1; flex-wrap: wrap; gap: 0 0.9rem; justify-content: end; margin: 0; padding: 0; font-size: 0.85rem; list-style: none; }
+.key li { display: flex; gap: 0.35rem; align-items: center; margin: 0; }
+.sample { width: 1.4rem; border-top: 2px solid var(--faint-ink); }
+.sample-partners { border-top: 5px double var(--faint-ink); }
+.sample-adoption { border-top-style: dashed; }
+
+@media (max-width: 900px) {
+  /* That leaves room for the years above it. */
+  #tree { height: calc(100dvh - 3.5rem); min-height: 30rem; }
+  header { justify-content: space-between; padding-inline: 0.6rem; }
+  h2 { font-size: 1.2rem; }
+  .key { flex-basis: 100%; order: 1; justify-content: start; }
+}

@@ -1,0 +1,39 @@
+.frame { display: flex; flex: 1; min-height: 9rem; overflow: auto; container-type: size; scroll-padding: 1rem; }
+
+/* --unit is one of the layout's lengths. A small family grows to fill the frame, and a large one
+   scrolls in it, so that its names never get too small to read. */
+.drawing {
+  --fitting: min((100cqw - 2rem) / var(--width), (100cqh - 1rem) / var(--height));
+  --unit: clamp(0.875rem / 16, var(--fitting), 1.4rem / 16);
+  position: relative;
+  flex: none;
+  box-sizing: content-box;
+  width: calc(var(--width) * var(--unit));
+  height: calc(var(--height) * var(--unit));
+  margin: auto;
+  border: solid transparent;
+  border-width: 1rem 0.5rem 0;
+  font-size: calc(16 * var(--unit));
+}
+
+svg { position: absolute; width: 100%; height: 100%; overflow: visible; fill: none; }
+.tie { stroke: var(--faint-ink); stroke-width: 1.5; stroke-linecap: butt; }
+.tie-adoption { stroke-dasharray: 5 4; }
+
+.member {
+  position: absolute;
+  top: calc(var(--y) * var(--unit));
+  left: calc((var(--x) - 44) * var(--unit));
+  display: flex;
+  flex-direction: column;
+  gap: 0;
+  align-items: center;
+  width: calc(88 * var(--unit));
+  padding: 0;
+  font: inherit;
+  line-height: 1.1;
+  white-space: nowrap;
+}
+.member :global(.cameo) { width: calc(56 * var(--unit)); height: calc(70 * var(--unit)); margin-bottom: 0.25em; }
+.member strong { max-width: 100%; overflow: clip visible; text-overflow: ellipsis; }
+.dates { color: var(--faint-ink); font-size: 0.9em; font-style: italic; }

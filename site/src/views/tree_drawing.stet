@@ -1,0 +1,52 @@
+// The people of the family tree, and the lines between them.
+import ../drawing/branches { Place, column_width, lay_out, row_height }
+import ../drawing/sitter { sitter_on }
+import ../drawing/ties { ties }
+import ../story/kin { names_of }
+import ../story/tree { Relative, dates, relatives }
+import ../tracing
+import ./picture { Cameo }
+
+pub view TreeDrawing() {
+  live everyone = relatives(tracing.book)
+  live places = lay_out(tracing.book, @everyone.map(it => it.id))
+  live width = (@places.map(it => it.x).max() else 0) + column_width / 2
+  live height = ((@places.last()?.row else 0) + 1) * row_height
+
+  <div class="frame">
+    <div class="drawing" style.--width="{@width}" style.--height="{@height}">
+      <svg viewBox="0 0 {@width} {@height}" aria-hidden="true">
+        for tie in ties(tracing.book, @places) {
+          <path
+            class="tie tie-{tie.bond.name}"
+            d={tie.path}
+            data-from={names_of(tracing.book, tie.from)}
+            data-to={tracing.book.name(tie.id)}
+          />
+        }
+      </svg>
+      for place in @places {
+        member = @everyone.first_where(it => it.id == place.id) else continue
+        <Member member={member} place={place}/>
+      }
+    </div>
+  </div>
+}
+
+view Member(member: Relative, place: Place) {
+  live sitter = sitter_on(tracing.book, member.page, member.id)
+
+  who = @sitter else return
+
+  <div
+    class="member"
+    style.--x="{place.x}"
+    style.--y="{place.row * row_height}"
+    data-name={who.name()}
+    data-row="{place.row}"
+  >
+    <Cameo who={who}/>
+    <strong>{who.name()}</strong>
+    <span class="dates">{dates(tracing.book, who.portrait)}</span>
+  </div>
+}
