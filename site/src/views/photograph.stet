@@ -34,11 +34,18 @@ pub view Photograph(sitters: [Sitter], year: Int, home: Home? = none) {
 }
 
 view Posed(spot: Spot) {
+  live is_faded = looking.following?.sharers.has(spot.who.id) == false
+
   <g
     transform="translate({at((spot.x, spot.y))}) scale({spot.scale.to_fixed(2)})"
     data-name={spot.who.name()}
   >
-    <Touchable who={spot.who}/>
+    <Touchable
+      who={spot.who}
+      lit={if @is_faded { none } else { looking.following?.feature }}
+      is_faded={@is_faded}
+      on.touch={looking.touch(spot.who.id, value)}
+    />
   </g>
 }
 
