@@ -1,10 +1,30 @@
 // Whether the family tree is open, and what's being followed through it.
+import ./drawing/sitter { Sitter, sitter_on }
 import ./reading
+import ./rules/feature { Feature }
+import ./rules/person { Id }
+import ./story/tree { relative }
 
 pub var is_open = false
 
 // This is all that the tree is drawn from, so it can show nothing from a later page.
 pub live book = reading.book.as_of(reading.number)
+
+// This is kept while the pages turn, and applies to any page of that album that it fits.
+data Pick { seed: u32, person: Id, feature: Feature? }
+var picked: Pick? = none
+
+pub live subject: Sitter? = {
+  if @picked is some(it) and it.seed == reading.tale.seed and relative(@book, it.person) is some(who) {
+    sitter_on(@book, who.page, who.id)
+  } else {
+    none
+  }
+}
+
+pub fn choose(id: Id, wanted: Feature?) {
+  @picked = Pick { seed: reading.tale.seed, person: id, feature: wanted }
+}
 
 pub fn open() {
   @is_open = true

@@ -16,7 +16,7 @@ pub fn relatives(book: Album) -> List<Relative> {
     .sorted_by(it => (book.person(it.id).profile.born, book.name(it.id)))
 }
 
-fn relative(book: Album, id: Id) -> Relative? {
+pub fn relative(book: Album, id: Id) -> Relative? {
   page = try book.pages.find_last_where(it => it.portrait(id) is not none)
   Relative { id, page, portrait: try book.pages[page].portrait(id) }
 }

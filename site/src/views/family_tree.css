@@ -10,10 +10,16 @@ header button { border: 1px solid #a8946f; background: var(--print); }
 .sample-partners { border-top: 5px double var(--faint-ink); }
 .sample-adoption { border-top-style: dashed; }
 
+.spread { display: flex; flex: 1; min-height: 0; }
+#chosen { flex: none; width: 25rem; overflow-y: auto; padding: 1rem; border-left: 1px solid var(--rule); outline-offset: -2px; }
+.raised { margin: 0.6rem 0 0; line-height: 1.3; }
+
 @media (max-width: 900px) {
   /* That leaves room for the years above it. */
   #tree { height: calc(100dvh - 3.5rem); min-height: 30rem; }
   header { justify-content: space-between; padding-inline: 0.6rem; }
   h2 { font-size: 1.2rem; }
   .key { flex-basis: 100%; order: 1; justify-content: start; }
+  .spread { flex-direction: column; }
+  #chosen { width: auto; max-height: 50%; padding: 0.7rem; border-top: 1px solid var(--rule); border-left: 0; }
 }

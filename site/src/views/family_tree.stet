@@ -1,8 +1,12 @@
 // The family tree, which lies across both pages of the album.
+import ../drawing/sitter { Sitter }
 import ../drawing/ties { Bond }
 import ../reading
 import ../rules/page { year_of }
+import ../story/kin { names_of }
+import ../story/tree { raisers }
 import ../tracing
+import ./close_up { CloseUp }
 import ./tree_drawing { TreeDrawing }
 
 pub view FamilyTree() {
@@ -16,6 +20,21 @@ pub view FamilyTree() {
       </ul>
       <button class="small" on.click={tracing.close()}>"Close the tree"</button>
     </header>
-    <TreeDrawing/>
+    <div class="spread">
+      <TreeDrawing/>
+      if tracing.subject is some(who) { <Chosen who={who} key={who.id}/> }
+    </div>
+  </section>
+}
+
+view Chosen(who: Sitter) {
+  live raised_by = raisers(tracing.book, who.id)
+
+  <section id="chosen" class="sheet" aria-label="{who.name()}’s close-up" tabindex="-1">
+    <CloseUp who={who} followed={none} on.touch={tracing.choose(who.id, value)}>
+      if not @raised_by.is_empty() {
+        <p class="raised">"Raised by {names_of(tracing.book, @raised_by)}."</p>
+      }
+    </CloseUp>
   </section>
 }

@@ -1,4 +1,4 @@
-import test_tabs { BrowserTab, css, open_tab }
+import test_tabs { BoundingBox, BrowserTab, css, open_tab }
 import ../steps { amorys_in, crowded_amorys, hope, open_story, turn_to }
 
 with test_tabs
@@ -15,6 +15,13 @@ fn tie(tab: BrowserTab, name: Str, bond: Str) -> Text? {
   tab.attribute(css(".tie-{bond}[data-to={name}]"), "data-from")
 }
 
+fn choose(tab: BrowserTab, name: Str) { tab.click(css(".member[data-name={name}]")) }
+
+fn raised(tab: BrowserTab, name: Str) -> List<Text> {
+  choose(tab, name)
+  tab.texts(css(".raised"))
+}
+
 fn dates_of(tab: BrowserTab, name: Str) -> Text {
   tab.texts(css(".member[data-name={name}] .dates")).join("")
 }
@@ -29,6 +36,10 @@ test "the tree of 1920 has eight people in three rows, and that of 1890 has thre
   expect tie(tab, "Mina", "birth") == "Bertha and Leopold"
   expect tie(tab, "Bea", "adoption") == "Mabel and Felix" and tab.count(css(".tie")) == 7
   expect tab.texts(css(".key li"))[..3] == ["Partners", "Birth", "Adoption"]
+
+  expect raised(tab, "Mina") == ["Raised by Bertha, Leopold, Mabel and Rosa."]
+  expect raised(tab, "Bea") == ["Raised by Felix and Mabel."] and raised(tab, "Felix") == []
+  expect tab.texts(css("#close-up h2")) == ["Felix, 32"] and tab.is_visible("The family in 1920")
   tab.click("1890")
   expect rows(tab) == ["Leopold Bertha", "Mabel"]
 }
@@ -38,16 +49,26 @@ test "the dead stay in the tree, with a year of death from their last photograph
   tab.click("Family tree")
   expect tab.count(css(".member")) == 14 and rows(tab).size == 4
   expect dates_of(tab, "Leopold") == "1855–1940" and dates_of(tab, "Bertha") == "1862–1950"
+  choose(tab, "Leopold")
+  expect tab.texts(css("#close-up h2")) == ["Leopold, 85"] and tab.is_visible("The family in 1950")
   tab.click("1940")
   expect dates_of(tab, "Leopold") == "1855–1940" and dates_of(tab, "Bertha") == "born 1862"
   tab.click("1935")
   expect dates_of(tab, "Leopold") == "born 1855"
+    and tab.texts(css("#close-up h2")) == ["Leopold, 80"]
 }
 
 test "the tree of 2025 has 27 people in six rows" {
   tab = open_story(amorys_in(2025))
   tab.click("Family tree")
   expect tab.count(css(".member")) == 27 and rows(tab).size == 6
+  expect raised(tab, "Willa") == ["Raised by Yvonne, Desmond, Frieda and Sidney."]
+
+  // She stays chosen through a year that she isn't in.
+  tab.click("1995")
+  expect tab.count(css("#close-up")) == 0
+  tab.click("2000")
+  expect tab.texts(css("#close-up h2")) == ["Willa, 1"]
 }
 
 test "a child who was adopted by one person still hangs from them alone once they have a partner" {
@@ -55,12 +76,16 @@ test "a child who was adopted by one person still hangs from them alone once the
   tab = open_tab("/")
   hope(tab, "Mina", "Adopt")
   turn_to(tab, 1925)
+  tab.click("Family tree")
+  baby = tab.attribute(css(".tie-adoption[data-from=Mina]"), "data-to") else panic("it has a name")
+  expect raised(tab, baby) == ["Raised by Leopold, Mina and Bertha."]
+  tab.click("Close the tree")
   hope(tab, "Mina", "Find a partner")
   tab.click(css(".suitor:last-child"))
   turn_to(tab, 1930)
   tab.click("Family tree")
   expect tab.count(css(".tie-partners[data-from=Mina]")) == 1
-  expect tab.count(css(".tie-adoption[data-from=Mina]")) == 1
+  expect tie(tab, baby, "adoption") == "Mina"
 }
 
 test "the tree stays open until it's closed, and the focus goes there and back" {
@@ -87,4 +112,36 @@ test "no portraits or names overlap in a crowded tree, on a desk or a phone" {
   for i, box in boxes {
     expect box.height >= 13.0 and not boxes[..i].any(other => other.overlaps(box))
   }
+}
+
+fn is_inside(inner: BoundingBox, outer: BoundingBox) -> Bool {
+  outer.x <= inner.x
+    and inner.x + inner.width <= outer.x + outer.width
+    and outer.y <= inner.y
+    and inner.y + inner.height <= outer.y + outer.height
+}
+
+test "everyone in a crowded tree can be reached, seen and chosen by keyboard alone" {
+  set_time_limit(10m)
+  tab = open_story(crowded_amorys())
+  width = each(1400, 390)
+  tab.resize(width, 800)
+  window = BoundingBox { x: 0.0, y: 0.0, width: F64(width), height: 800.0 }
+  tab.press_in("Family tree", "enter")
+  tab.press("tab")
+  names = tab.texts(css(".member strong"))
+  expect names.size == 37
+
+  for name in names {
+    tab.press("tab")
+    tab.press("enter")
+    expect tab.texts(css("#close-up h2"))[0].starts_with("{name}, ")
+    seen = tab.bounding_box(css(".member[data-name={name}]"))
+    expect is_inside(seen, tab.bounding_box(css(".frame"))) and is_inside(seen, window)
+    expect tab.bounding_box(css("#close-up h2")).overlaps(window)
+    tab.press("tab")
+  }
+
+  tab.press_in("To the close-up", "enter")
+  expect tab.is_focused(css("#chosen"))
 }

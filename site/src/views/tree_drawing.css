@@ -1,4 +1,4 @@
-.frame { display: flex; flex: 1; min-height: 9rem; overflow: auto; container-type: size; scroll-padding: 1rem; }
+.frame { display: flex; flex: 1; min-width: 0; min-height: 9rem; overflow: auto; container-type: size; }
 
 /* --unit is one of the layout's lengths. A small family grows to fill the frame, and a large one
    scrolls in it, so that its names never get too small to read. */
@@ -20,20 +20,33 @@ svg { position: absolute; width: 100%; height: 100%; overflow: visible; fill: no
 .tie { stroke: var(--faint-ink); stroke-width: 1.5; stroke-linecap: butt; }
 .tie-adoption { stroke-dasharray: 5 4; }
 
-.member {
+.place {
   position: absolute;
   top: calc(var(--y) * var(--unit));
   left: calc((var(--x) - 44) * var(--unit));
+  width: calc(88 * var(--unit));
+}
+
+.member {
   display: flex;
   flex-direction: column;
   gap: 0;
   align-items: center;
-  width: calc(88 * var(--unit));
+  width: 100%;
   padding: 0;
+  background: none;
   font: inherit;
   line-height: 1.1;
   white-space: nowrap;
+  cursor: pointer;
+  scroll-margin: 1rem 7rem;
 }
 .member :global(.cameo) { width: calc(56 * var(--unit)); height: calc(70 * var(--unit)); margin-bottom: 0.25em; }
 .member strong { max-width: 100%; overflow: clip visible; text-overflow: ellipsis; }
 .dates { color: var(--faint-ink); font-size: 0.9em; font-style: italic; }
+
+.member:hover strong { text-decoration: underline; }
+.member[aria-pressed="true"] strong { padding: 0 0.4em; border-radius: 0.6em; background: var(--ink); color: var(--print); }
+
+.skip { position: absolute; z-index: 1; top: 100%; left: 50%; translate: -50%; background: var(--print); white-space: nowrap; }
+.skip:not(:focus) { opacity: 0; pointer-events: none; }

@@ -13,6 +13,14 @@ pub view TreeDrawing() {
   live width = (@places.map(it => it.x).max() else 0) + column_width / 2
   live height = ((@places.last()?.row else 0) + 1) * row_height
 
+  // A large tree scrolls, so it opens at whoever is chosen, or else at its top.
+  task keep_in_view {
+    restart on tracing.subject?.id, @width
+
+    id = tracing.subject?.id else @places.first()?.id else return
+    Window.scroll_into_view("member-{id}")
+  }
+
   <div class="frame">
     <div class="drawing" style.--width="{@width}" style.--height="{@height}">
       <svg viewBox="0 0 {@width} {@height}" aria-hidden="true">
@@ -35,18 +43,26 @@ pub view TreeDrawing() {
 
 view Member(member: Relative, place: Place) {
   live sitter = sitter_on(tracing.book, member.page, member.id)
+  live is_chosen = tracing.subject?.id == member.id
 
   who = @sitter else return
 
-  <div
-    class="member"
-    style.--x="{place.x}"
-    style.--y="{place.row * row_height}"
-    data-name={who.name()}
-    data-row="{place.row}"
-  >
-    <Cameo who={who}/>
-    <strong>{who.name()}</strong>
-    <span class="dates">{dates(tracing.book, who.portrait)}</span>
+  <div class="place" style.--x="{place.x}" style.--y="{place.row * row_height}">
+    <button
+      id="member-{who.id}"
+      class="plain member"
+      aria-pressed={@is_chosen}
+      data-name={who.name()}
+      data-row="{place.row}"
+      on.click={tracing.choose(who.id, none)}
+    >
+      <Cameo who={who}/>
+      <strong>{who.name()}</strong>
+      <span class="dates">{dates(tracing.book, who.portrait)}</span>
+    </button>
+    // The close-up comes after everyone in the tree, which is a long way by keyboard.
+    if @is_chosen {
+      <button class="small skip" on.click={Window.focus("chosen")}>"To the close-up"</button>
+    }
   </div>
 }
