@@ -10,3 +10,10 @@ pub fn Feature.word(self) -> Str {
     :habit(it) => it.name
   }
 }
+
+pub fn Feature.label(self) -> Str {
+  match self {
+    :bone(it) => it.name
+    :habit(it) => it.label
+  }
+}

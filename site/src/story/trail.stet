@@ -146,7 +146,7 @@ pub fn sharers(book: Album, number: Size, start: Id, followed: Feature) -> List<
 }
 
 // The person at whom a trail ends.
-fn source(book: Album, number: Size, id: Id, followed: Feature) -> Id {
+pub fn source(book: Album, number: Size, id: Id, followed: Feature) -> Id {
   require number < book.pages.size
   claim trail(book, number, id, followed).last()?.person == result
   claim if followed is :bone(bone) {
@@ -156,6 +156,14 @@ fn source(book: Album, number: Size, id: Id, followed: Feature) -> Id {
 
   steps = trail(book, number, id, followed)
   steps[steps.size - 1].person
+}
+
+// Whoever someone had a feature from, which is the first handing down in their trail.
+pub fn giver(book: Album, number: Size, id: Id, followed: Feature) -> Id? {
+  require number < book.pages.size
+
+  next = (try trail(book, number, id, followed).get(1)).person
+  if next == id { none } else { next }
 }
 
 // A likeness is easiest to see between two people of the same age.
@@ -175,9 +183,9 @@ fn inheritance(book: Album, id: Id, bone: Bone) -> Text {
   (sex, shape) = (member.profile.sex, member.bones.describe(bone))
   match member.origin {
     :born(birth) => {
-      giver = birth.giver(bone)
-      parent = if giver == birth.mother { "mother" } else { "father" }
-      "Has the {shape} of {sex.their} {parent}, {book.name(giver)}."
+      from = birth.giver(bone)
+      parent = if from == birth.mother { "mother" } else { "father" }
+      "Has the {shape} of {sex.their} {parent}, {book.name(from)}."
     }
     :arrived(:adopted_by(_)) =>
       "Was adopted, and has the {shape} of a birth parent who isn’t in this album."

@@ -7,12 +7,8 @@ import ./picture { Cameo }
 
 pub view Thread(who: Sitter, following: Following) {
   live others = following.sharers.filter(id => not following.steps.any(step => step.person == id))
-  live title = match following.feature {
-    :bone(bone) => bone.name
-    :habit(worn) => worn.label
-  }
 
-  <h3 class="ruled">"Following {who.name()}’s {@title}"</h3>
+  <h3 class="ruled">"Following {who.name()}’s {following.feature.label()}"</h3>
   <ol class="thread" key={(who.id, following.feature)}>
     for i, step in following.steps key (i, step.person) {
       then = sitter_on(reading.book, step.page, step.person) else continue
