@@ -2,7 +2,7 @@
 // expression. Today's code can't make them again. Both are the Amorys in 1930.
 import json
 import test_tabs { BrowserTab, css, open_tab, role }
-import ./steps { look_at, marks_on, thread, turn_to, worn_in }
+import ./steps { follow_forward, lit_in_tree, look_at, marks_on, reached, thread, turn_to, worn_in }
 import ./story/story { read_saved }
 
 with test_tabs
@@ -71,4 +71,16 @@ test "an old save reads back after every turn to its end" {
     tale.turn_page()
     expect read_saved(json.encode(tale)) == tale
   }
+}
+
+test "an old save has a tree, in which old-style lines don't show a dropped expression" {
+  tab = open_saved(bea_with_mina)
+  tab.click("Family tree")
+  expect tab.count(css(".member")) == 10
+  tab.click("1920")
+  follow_forward(tab, "Mina", "wonder")
+  expect reached(tab) == ["Bertha’s look of wonder has reached 1 other.", "Mina, from Bertha"]
+  follow_forward(tab, "Leopold", "grimace")
+  expect not lit_in_tree(tab).contains("Mina") and lit_in_tree(tab).contains("Leopold")
+  expect tab.stored(:local, "story") == bea_with_mina
 }

@@ -79,3 +79,22 @@ pub fn crowded_amorys() -> Story {
 
   tale
 }
+
+// Chooses someone in the family tree.
+pub fn choose_in_tree(tab: BrowserTab, name: Str) { tab.click(css(".member[data-name={name}]")) }
+
+pub fn raised(tab: BrowserTab, name: Str) -> List<Text> {
+  choose_in_tree(tab, name)
+  tab.texts(css(".raised"))
+}
+
+pub fn follow_forward(tab: BrowserTab, name: Str, feature: Str) {
+  choose_in_tree(tab, name)
+  tab.click(css(".features button", showing: feature))
+}
+
+// What the tree says of the feature that's followed.
+pub fn reached(tab: BrowserTab) -> List<Text> { tab.texts(css("#reach h3, #reach li")) }
+
+// Those who are lit in the tree, in reading order.
+pub fn lit_in_tree(tab: BrowserTab) -> Text { tab.texts(css(".member.reached strong")).join(" ") }

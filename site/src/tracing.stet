@@ -3,6 +3,9 @@ import ./drawing/sitter { Sitter, sitter_on }
 import ./reading
 import ./rules/feature { Feature }
 import ./rules/person { Id }
+import ./story/reach { Reach, reach }
+import ./story/story { is_reunion }
+import ./story/trail { has_feature }
 import ./story/tree { relative }
 
 pub var is_open = false
@@ -15,11 +18,21 @@ data Pick { seed: u32, person: Id, feature: Feature? }
 var picked: Pick? = none
 
 pub live subject: Sitter? = {
-  if @picked is some(it) and it.seed == reading.tale.seed and relative(@book, it.person) is some(who) {
+  if @picked is some(it)
+      and it.seed == reading.tale.seed
+      and relative(@book, it.person) is some(who) {
     sitter_on(@book, who.page, who.id)
   } else {
     none
   }
+}
+
+pub live following = follow(@subject, @picked?.feature)
+
+fn follow(someone: Sitter?, wanted: Feature?) -> Reach? {
+  (who, followed) = (try someone, try wanted)
+  if not is_reunion(reading.number) or not has_feature(who.portrait, followed) { return none }
+  reach(@book, who.id, followed)
 }
 
 pub fn choose(id: Id, wanted: Feature?) {

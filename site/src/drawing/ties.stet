@@ -57,3 +57,22 @@ fn passes_another_stem(book: Album, places: [Place], child: Place) -> Bool {
   ends = stems.filter(it => it.0 == own).map(it => it.1)
   stems.any(((stem, _)) => stem != own and ends.any(x => min(x, own) <= stem <= max(x, own)))
 }
+
+// A thread is a curve, which no family line is, and it meets a place to one side of them.
+pub fn thread(places: [Place], from: Id, to: Id) -> Text? {
+  (start, end) =
+    (try places.first_where(it => it.id == from), try places.first_where(it => it.id == to))
+  (leaving, outward) = thread_end(start, end)
+  (arriving, inward) = thread_end(end, start)
+  "M {leaving} C {outward} {inward} {arriving}"
+}
+
+// Where a thread meets a place on its way to the `other`, and the point that it heads for.
+fn thread_end(place: Place, other: Place) -> (Text, Text) {
+  side = if other.x < place.x { -1 } else { 1 }
+  across = (other.x - place.x).abs()
+  (lean, pull) = (max(8, across / 5), min(36, 14 + across / 6))
+  (x, top) = (place.x + side * 14, place.row * row_height)
+  (y, away) = if other.row > place.row { (top + below_dates, pull) } else { (top - 2, -pull) }
+  ("{x} {y}", "{x + side * lean} {y + away}")
+}

@@ -24,3 +24,15 @@ test "of a parent's bar and a couple's, the one that passes the other's stem duc
     expect paths[3..] == ["M 168 110 V 129 H 240 V 152", "M 216 37 V 120 H 336 V 152"]
   }
 }
+
+test "a thread leaves the side of each place that faces the other" {
+  places = [
+    Place { id: 0, row: 0, x: 48 },
+    Place { id: 1, row: 1, x: 48 },
+    Place { id: 2, row: 1, x: 348 },
+  ]
+
+  expect thread(places, 0, 1) == "M 62 110 C 70 124 70 136 62 150"
+  expect thread(places, 2, 1) == "M 334 150 C 274 114 122 114 62 150"
+  expect thread(places, 2, 0) == "M 334 150 C 274 114 122 146 62 110"
+}

@@ -9,17 +9,23 @@ header button { border: 1px solid #a8946f; background: var(--print); }
 .sample { width: 1.4rem; border-top: 2px solid var(--faint-ink); }
 .sample-partners { border-top: 5px double var(--faint-ink); }
 .sample-adoption { border-top-style: dashed; }
+.sample-thread { height: 0.6rem; margin-top: 0.3rem; border-top: 3px solid var(--thread); border-radius: 50% 50% 0 0 / 100% 100% 0 0; }
 
 .spread { display: flex; flex: 1; min-height: 0; }
 #chosen { flex: none; width: 25rem; overflow-y: auto; padding: 1rem; border-left: 1px solid var(--rule); outline-offset: -2px; }
+#chosen :global(#close-up) { grid-template-columns: min(11vw + 3rem, 9.5rem) 1fr; }
 .raised { margin: 0.6rem 0 0; line-height: 1.3; }
+#reach-title { scroll-margin-bottom: 4rem; }
+#reach ul { columns: 9rem; margin: 0; padding: 0; list-style: none; }
+#reach li { margin: 0; }
 
 @media (max-width: 900px) {
   /* That leaves room for the years above it. */
   #tree { height: calc(100dvh - 3.5rem); min-height: 30rem; }
   header { justify-content: space-between; padding-inline: 0.6rem; }
   h2 { font-size: 1.2rem; }
-  .key { flex-basis: 100%; order: 1; justify-content: start; }
+  header p, .key { flex-basis: 100%; order: 1; justify-content: start; font-size: 0.8rem; }
+  .key { column-gap: 0.6rem; }
   .spread { flex-direction: column; }
   #chosen { width: auto; max-height: 50%; padding: 0.7rem; border-top: 1px solid var(--rule); border-left: 0; }
 }

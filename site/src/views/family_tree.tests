@@ -1,5 +1,5 @@
 import test_tabs { BoundingBox, BrowserTab, css, open_tab }
-import ../steps { amorys_in, crowded_amorys, hope, open_story, turn_to }
+import ../steps { amorys_in, choose_in_tree, crowded_amorys, hope, open_story, raised, turn_to }
 
 with test_tabs
 
@@ -15,13 +15,6 @@ fn tie(tab: BrowserTab, name: Str, bond: Str) -> Text? {
   tab.attribute(css(".tie-{bond}[data-to={name}]"), "data-from")
 }
 
-fn choose(tab: BrowserTab, name: Str) { tab.click(css(".member[data-name={name}]")) }
-
-fn raised(tab: BrowserTab, name: Str) -> List<Text> {
-  choose(tab, name)
-  tab.texts(css(".raised"))
-}
-
 fn dates_of(tab: BrowserTab, name: Str) -> Text {
   tab.texts(css(".member[data-name={name}] .dates")).join("")
 }
@@ -35,7 +28,7 @@ test "the tree of 1920 has eight people in three rows, and that of 1890 has thre
   expect tie(tab, "Felix", "partners") == "Mabel" and tie(tab, "Julius", "partners") == "Rosa"
   expect tie(tab, "Mina", "birth") == "Bertha and Leopold"
   expect tie(tab, "Bea", "adoption") == "Mabel and Felix" and tab.count(css(".tie")) == 7
-  expect tab.texts(css(".key li"))[..3] == ["Partners", "Birth", "Adoption"]
+  expect tab.texts(css(".key li")) == ["Partners", "Birth", "Adoption", "Handed down"]
 
   expect raised(tab, "Mina") == ["Raised by Bertha, Leopold, Mabel and Rosa."]
   expect raised(tab, "Bea") == ["Raised by Felix and Mabel."] and raised(tab, "Felix") == []
@@ -49,7 +42,7 @@ test "the dead stay in the tree, with a year of death from their last photograph
   tab.click("Family tree")
   expect tab.count(css(".member")) == 14 and rows(tab).size == 4
   expect dates_of(tab, "Leopold") == "1855–1940" and dates_of(tab, "Bertha") == "1862–1950"
-  choose(tab, "Leopold")
+  choose_in_tree(tab, "Leopold")
   expect tab.texts(css("#close-up h2")) == ["Leopold, 85"] and tab.is_visible("The family in 1950")
   tab.click("1940")
   expect dates_of(tab, "Leopold") == "1855–1940" and dates_of(tab, "Bertha") == "born 1862"

@@ -24,3 +24,5 @@ li p { margin: 0; line-height: 1.3; }
 @media (prefers-reduced-motion: reduce) {
   li { animation: none; }
 }
+
+button { margin-top: 0.4rem; border: 1px solid #a8946f; background: var(--print); }

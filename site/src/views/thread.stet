@@ -3,10 +3,16 @@ import ../drawing/sitter { Sitter, sitter_on }
 import ../looking { Following }
 import ../reading
 import ../story/kin { names_of }
+import ../tracing
 import ./picture { Cameo }
 
 pub view Thread(who: Sitter, following: Following) {
   live others = following.sharers.filter(id => not following.steps.any(step => step.person == id))
+
+  fn see_where_it_went() {
+    tracing.choose(who.id, following.feature)
+    tracing.open()
+  }
 
   <h3 class="ruled">"Following {who.name()}’s {following.feature.label()}"</h3>
   <ol class="thread" key={(who.id, following.feature)}>
@@ -26,4 +32,5 @@ pub view Thread(who: Sitter, following: Following) {
       "In this photograph, the same thread also reaches {names_of(reading.book, @others)}."
     </p>
   }
+  <button class="small" on.click={see_where_it_went()}>"See where it went"</button>
 }

@@ -19,6 +19,8 @@
 svg { position: absolute; width: 100%; height: 100%; overflow: visible; fill: none; }
 .tie { stroke: var(--faint-ink); stroke-width: 1.5; stroke-linecap: butt; }
 .tie-adoption { stroke-dasharray: 5 4; }
+.red-thread { stroke: var(--thread); stroke-width: 2.6; }
+.arrow { fill: var(--thread); }
 
 .place {
   position: absolute;
@@ -41,12 +43,19 @@ svg { position: absolute; width: 100%; height: 100%; overflow: visible; fill: no
   cursor: pointer;
   scroll-margin: 1rem 7rem;
 }
-.member :global(.cameo) { width: calc(56 * var(--unit)); height: calc(70 * var(--unit)); margin-bottom: 0.25em; }
+.member :global(.cameo) { width: calc(56 * var(--unit)); height: calc(70 * var(--unit)); margin-bottom: 0.33em; }
 .member strong { max-width: 100%; overflow: clip visible; text-overflow: ellipsis; }
 .dates { color: var(--faint-ink); font-size: 0.9em; font-style: italic; }
 
+/* A thread can pass behind a name. */
+.member strong, .dates { border-radius: 0.6em; background: var(--paper); }
+
+.reached :global(.cameo) { box-shadow: 0 0 0 2px var(--print), 0 0 0 4px var(--thread); }
+.faded :global(.cameo) { opacity: 0.35; filter: grayscale(0.7); }
+.faded strong { color: var(--faint-ink); font-weight: normal; }
+
 .member:hover strong { text-decoration: underline; }
-.member[aria-pressed="true"] strong { padding: 0 0.4em; border-radius: 0.6em; background: var(--ink); color: var(--print); }
+.member[aria-pressed="true"] strong { padding: 0 0.3em; background: var(--ink); color: var(--print); }
 
 .skip { position: absolute; z-index: 1; top: 100%; left: 50%; translate: -50%; background: var(--print); white-space: nowrap; }
 .skip:not(:focus) { opacity: 0; pointer-events: none; }

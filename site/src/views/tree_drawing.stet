@@ -1,7 +1,7 @@
 // The people of the family tree, and the lines between them.
 import ../drawing/branches { Place, column_width, lay_out, row_height }
 import ../drawing/sitter { sitter_on }
-import ../drawing/ties { ties }
+import ../drawing/ties { thread, ties }
 import ../story/kin { names_of }
 import ../story/tree { Relative, dates, relatives }
 import ../tracing
@@ -32,6 +32,7 @@ pub view TreeDrawing() {
             data-to={tracing.book.name(tie.id)}
           />
         }
+        <Threads places={@places}/>
       </svg>
       for place in @places {
         member = @everyone.first_where(it => it.id == place.id) else continue
@@ -41,9 +42,34 @@ pub view TreeDrawing() {
   </div>
 }
 
+view Threads(places: [Place]) {
+  <marker
+    id="arrow"
+    viewBox="0 0 6 6"
+    refX="4.5"
+    refY="3"
+    markerWidth="4.5"
+    markerHeight="4.5"
+    orient="auto"
+  >
+    <path class="arrow" d="M 0 0 L 6 3 L 0 6 Z"/>
+  </marker>
+  for handing in tracing.following?.handings else [] {
+    path = thread(places, handing.from, handing.to) else continue
+    <path
+      class="red-thread"
+      d={path}
+      marker-end="url(#arrow)"
+      data-from={tracing.book.name(handing.from)}
+      data-to={tracing.book.name(handing.to)}
+    />
+  }
+}
+
 view Member(member: Relative, place: Place) {
   live sitter = sitter_on(tracing.book, member.page, member.id)
   live is_chosen = tracing.subject?.id == member.id
+  live is_lit = tracing.following?.lights(member.id)
 
   who = @sitter else return
 
@@ -51,12 +77,14 @@ view Member(member: Relative, place: Place) {
     <button
       id="member-{who.id}"
       class="plain member"
+      class.reached={@is_lit == true}
+      class.faded={@is_lit == false}
       aria-pressed={@is_chosen}
       data-name={who.name()}
       data-row="{place.row}"
       on.click={tracing.choose(who.id, none)}
     >
-      <Cameo who={who}/>
+      <Cameo who={who} lit={if @is_lit == true { tracing.following?.feature } else { none }}/>
       <strong>{who.name()}</strong>
       <span class="dates">{dates(tracing.book, who.portrait)}</span>
     </button>

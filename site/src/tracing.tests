@@ -1,0 +1,177 @@
+import test_tabs { BrowserTab, css, open_tab }
+import ./steps {
+  amorys_in, choose_in_tree, follow_forward, lit_in_tree, look_at, move, open_story, raised,
+  reached, take_up, turn_to,
+}
+
+with test_tabs
+
+const open_a_reunion = "To follow a feature, open a reunion, one of the years edged in gold."
+
+// The words, the threads and the fading all have to tell the same story.
+fn expect_reach(tab: BrowserTab, summary: Str, handings: [(Str, Str)], lit: Str) {
+  expect reached(tab) == [summary] + handings.map(((to, from)) => "{to}, from {from}")
+  expect tab.count(css(".red-thread")) == handings.size
+  for (to, from) in handings {
+    expect tab.count(css(".red-thread[data-from={from}][data-to={to}]")) == 1
+  }
+
+  expect lit_in_tree(tab) == lit and tab.count(css(".faded .lit")) == 0
+  expect tab.count(css(".faded")) == tab.count(css(".member")) - handings.size - 1
+}
+
+fn is_nothing_lit(tab: BrowserTab) -> Bool {
+  reached(tab) == [] and tab.count(css(".reached, .faded, .lit, .red-thread")) == 0
+}
+
+test "in 1920, a feature lights those who had it from its first person, however long the album is" {
+  set_time_limit(2m)
+  tab = open_story(amorys_in(each(1920, 2025)))
+  tab.click("Family tree")
+  tab.click("1920")
+  expect is_nothing_lit(tab)
+
+  // Felix has a hawk nose too.
+  follow_forward(tab, "Rosa", "nose")
+  expect_reach(
+    tab,
+    "Leopold’s nose has reached 2 others.",
+    [("Mabel", "Leopold"), ("Rosa", "Leopold")],
+    "Leopold Mabel Rosa",
+  )
+  expect tab.count(css(".member .lit[data-feature=nose]")) == 3
+  follow_forward(tab, "Mina", "grimace")
+  expect_reach(tab, "Leopold’s grimace has reached 1 other.", [("Mina", "Leopold")], "Leopold Mina")
+  choose_in_tree(tab, "Bea")
+  expect is_nothing_lit(tab)
+  tab.click(css("#close-up .narrow[data-touch=nose]"))
+  expect_reach(tab, "Bea’s nose has reached nobody else.", [], "Bea")
+}
+
+test "a thread crosses branches, and following it finds nothing and saves nothing" {
+  set_time_limit(2m)
+  tab = open_tab("/")
+  for name in ["Bea", "Mina"] { move(tab, name, "the hill farm") }
+  take_up(tab, "Mina", "boxing")
+  for year in [1925, 1930, 1935] { turn_to(tab, year) }
+  saved = tab.stored(:local, "story")
+
+  tab.click("Family tree")
+  follow_forward(tab, "Leopold", "grimace")
+  expect_reach(
+    tab,
+    "Leopold’s grimace has reached 2 others.",
+    [("Mina", "Leopold"), ("Bea", "Mina")],
+    "Leopold Mina Bea",
+  )
+  expect raised(tab, "Bea") == ["Raised by Mina, Felix and Mabel."]
+  expect tab.attribute(css(".tie-adoption[data-to=Bea]"), "data-from") == "Mabel and Felix"
+  follow_forward(tab, "Bea", "smirk")
+  expect_reach(
+    tab,
+    "Felix’s smirk has reached 2 others.",
+    [("Bea", "Felix"), ("Desmond", "Felix")],
+    "Felix Bea Desmond",
+  )
+
+  // In a photograph, this would be the conductor's grimace.
+  follow_forward(tab, "Bea", "grimace")
+  tab.click("Close the tree")
+  tab.click("Things to find")
+  expect tab.is_visible("0 of 7 found") and tab.stored(:local, "story") == saved
+}
+
+test "a trail that the tree covers doesn't count toward a find until it's shown" {
+  set_time_limit(2m)
+
+  // Mina's grimace is no find in 1920, but by 1935 she has the lines of a fourth expression.
+  var tale = amorys_in(1930)
+  tale.plan.take_up(4, :sailing)
+  tale.turn_page()
+  tab = open_story(tale)
+  saved = tab.stored(:local, "story")
+  tab.click("1920")
+  look_at(tab, "Mina, 23")
+  tab.click("grimace, 5 years")
+  tab.click("See where it went")
+  tab.click("1935")
+  expect tab.stored(:local, "story") == saved and tab.count(css(".toast")) == 0
+  tab.click("Close the tree")
+  expect tab.has_text(css(".toast"), "A well-used face")
+}
+
+test "a trail leads to the tree, where the dead can be followed too, at any reunion" {
+  set_time_limit(2m)
+  tab = open_story(amorys_in(1950))
+  tab.click(css(".photos [data-name=Ernest] .narrow[data-touch=nose]"))
+  tab.click("See where it went")
+  expect tab.texts(css("#close-up h2")) == ["Ernest, 28"] and tab.is_focused(css("#tree"))
+  expect_reach(
+    tab,
+    "Leopold’s nose has reached 3 others.",
+    [("Mabel", "Leopold"), ("Rosa", "Leopold"), ("Ernest", "Rosa")],
+    "Leopold Mabel Rosa Ernest",
+  )
+
+  // Desmond has a grimace of his own.
+  follow_forward(tab, "Desmond", "grimace")
+  expect lit_in_tree(tab) == "Desmond"
+  follow_forward(tab, "Leopold", "grimace")
+  expect lit_in_tree(tab) == "Leopold Mina" and not tab.is_visible(open_a_reunion)
+  tab.click("1940")
+  expect is_nothing_lit(tab) and tab.is_visible(open_a_reunion) and tab.is_disabled("hawk nose")
+  tab.click("1935")
+  expect lit_in_tree(tab) == "Leopold Mina"
+}
+
+test "in 2025, a grin has gone from one branch to another" {
+  set_time_limit(2m)
+  tab = open_story(amorys_in(2025))
+  tab.click("Family tree")
+  follow_forward(tab, "Esme", "grin")
+  expect_reach(
+    tab,
+    "Sylvia’s grin has reached 5 others.",
+    [
+      ("Kenji", "Sylvia"), ("Joel", "Sylvia"), ("Bodhi", "Joel"), ("Esme", "Joel"),
+      ("Cleo", "Joel"),
+    ],
+    "Sylvia Joel Kenji Bodhi Esme Cleo",
+  )
+  expect tab.attribute(css(".tie-birth[data-to=Joel]"), "data-from") == "Nora and Peter"
+  follow_forward(tab, "Bertha", "wonder")
+  expect_reach(
+    tab,
+    "Bertha’s look of wonder has reached 2 others.",
+    [("Mina", "Bertha"), ("Tomas", "Mina")],
+    "Bertha Mina Tomas",
+  )
+}
+
+test "a feature lights nothing at a reunion from before it was worn" {
+  tab = open_tab("/")
+  tab.click("Family tree")
+  follow_forward(tab, "Mina", "wonder")
+  tab.click("1905")
+  expect is_nothing_lit(tab) and tab.texts(css("#close-up h2")) == ["Mina, 8"]
+  tab.click("1920")
+  expect lit_in_tree(tab) == "Bertha Mina"
+}
+
+test "a feature can be followed by keyboard" {
+  tab = open_tab("/")
+  tab.press_in("Family tree", "enter")
+  for key in ["tab", "tab", "enter", "tab", "enter", "tab", "space"] { tab.press(key) }
+  expect reached(tab)[0] == "Leopold’s nose has reached 2 others." and tab.is_focused("hawk nose")
+}
+
+test "starting another album, here or in another tab, clears the person and the feature" {
+  set_time_limit(2m)
+  tab = open_story(amorys_in(1950))
+  tab.click("Family tree")
+  follow_forward(tab, "Leopold", "nose")
+  starter = if each(true, false) { tab } else { open_tab("/") }
+  starter.click("Start another album")
+  starter.click("Start again")
+  expect tab.count(css(".member")) == 8 and tab.count(css("#close-up")) == 0 and is_nothing_lit(tab)
+}
