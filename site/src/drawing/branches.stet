@@ -75,13 +75,24 @@ fn beside(left: [Place], right: [Place]) -> List<Place> {
   claim if are_apart(left) and are_apart(right) { are_apart(result) }
 
   var distance = 0
-  for one in left {
-    for other in right {
+  for done, one in left {
+    invariant every it in left[..done] { is_cleared(it, right, distance) }
+
+    for checked, other in right {
+      invariant every it in left[..done] { is_cleared(it, right, distance) }
+      invariant is_cleared(one, right[..checked], distance)
+
       if one.row == other.row { distance = max(distance, one.x + column_width - other.x) }
     }
   }
 
   left + shifted(right, distance)
+}
+
+spec fn is_cleared(place: Place, others: [Place], distance: Int) -> Bool {
+  every it in others {
+    it.row != place.row or it.x + distance >= place.x + column_width
+  }
 }
 
 fn shifted(places: [Place], distance: Int) -> List<Place> {

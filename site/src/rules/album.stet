@@ -86,6 +86,12 @@ pub fn Album.as_of(self, number: Size) -> Album {
   Album { family: @family.first(joined_by(pages)), pages }
 }
 
+// However an album grows, it's the same as of each page that it already had.
+pub proof fn past_never_changes(was: Album, now: Album, number: Size) {
+  require continues(was, now) and number < was.pages.size
+  claim identical(was.as_of(number), now.as_of(number))
+}
+
 // How many people had joined the family by the last of these pages.
 fn joined_by(pages: [Page]) -> Size {
   var count: Size = 0

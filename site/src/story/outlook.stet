@@ -4,12 +4,14 @@ import ../rules/habits { Expression }
 import ../rules/page { Page, Portrait }
 import ../rules/person { Id }
 import ../rules/upbringing { hours_seen }
-import ./plan { Plan }
+import ./plan { Choice, Plan }
 import ./story { Story }
 import ./turning { turned }
 
 // The album as it will be, but without any children who are still to be found a home.
 pub fn outlook(tale: Story) -> Album {
+  claim if tale.can_turn() { result == turned(tale.seed, tale.album, tale.plan) }
+
   housed = tale.plan.choices.filter(it => not tale.plan.has_children_alone(tale.album, it.home))
   turned(tale.seed, tale.album, Plan { choices: housed }) catch _ { panic("no child is alone now") }
 }
@@ -21,6 +23,25 @@ pub fn expected_baby(book: Album, future: Album, planner: Id) -> Portrait? {
     it => it.person >= book.family.people.size
       and future.person(it.person).parents().first() == planner
   )
+}
+
+// A baby's forecast is what their first photograph then shows.
+pub proof fn forecasts_come_true(tale: Story, later: Album, choice: Choice) {
+  require tale.can_turn() and later == turned(tale.seed, tale.album, tale.plan)
+  require tale.plan.choices.has(choice) and choice.hope is some(:baby | :adoption)
+  claim if outlook(tale) returns future {
+    expected_baby(tale.album, future, choice.person) is some(baby)
+      and later.pages[tale.album.pages.size].children.has(baby)
+      and baby.person >= tale.album.family.people.size
+      and later.person(baby.person).parents().first() == choice.person
+  }
+
+  hopeful = tale.plan.choices.filter(it => it.hope is not none)
+  if hopeful.find(choice) is some(i) {
+    id = tale.album.family.people.size + i
+    prove later.person(id).parents().first() == choice.person
+    prove any it in later.pages[tale.album.pages.size].children { it.person == id }
+  }
 }
 
 pub data Share { key expression: Expression, percent: Int }

@@ -13,6 +13,25 @@ pub data Reach { feature: Feature, first: Id, handings: List<Handing> }
 // Where the feature of `start` has gone, as of the album's latest page.
 pub fn reach(book: Album, start: Id, followed: Feature) -> Reach {
   require book.pages.size > 0
+  spec latest = book.pages.size - 1
+  claim result.feature == followed and result.first == source(book, latest, start, followed)
+
+  // Forward and back agree.
+  claim every it in result.handings {
+    giver(book, latest, it.to, followed) == it.from
+      and source(book, latest, it.to, followed) == result.first
+      and any member in relatives(book) {
+        member.id == it.to and has_feature(member.portrait, followed)
+      }
+  }
+
+  claim every it in relatives(book) {
+    if has_feature(it.portrait, followed)
+        and source(book, latest, it.id, followed) == result.first
+        and giver(book, latest, it.id, followed) is some(from) {
+      result.handings.has(Handing { to: it.id, from })
+    }
+  }
 
   number = book.pages.size - 1
   first = source(book, number, start, followed)

@@ -93,6 +93,11 @@ pub fn trail(book: Album, number: Size, start: Id, followed: Feature) -> List<St
     one_each(result).size > 1
   }
 
+  claim if followed is :habit(worn) {
+    one_each(result).get(1)?.person
+      == lessons(book.pages[..number + 1], start, worn).first()?.teacher
+  }
+
   claim if followed is :habit(worn) and wore(book, number + 1, start, worn) {
     closes_where_it_began(book, result, worn)
   }
@@ -161,9 +166,36 @@ pub fn source(book: Album, number: Size, id: Id, followed: Feature) -> Id {
 // Whoever someone had a feature from, which is the first handing down in their trail.
 pub fn giver(book: Album, number: Size, id: Id, followed: Feature) -> Id? {
   require number < book.pages.size
+  claim result == one_each(trail(book, number, id, followed)).get(1)?.person
+  claim result == match followed {
+    :bone(bone) => if book.person(id).origin is :born(birth) {
+      some(birth.giver(bone))
+    } else {
+      none
+    }
+    :habit(worn) => lessons(book.pages[..number + 1], id, worn).first()?.teacher
+  }
+
+  // Bones pass only from birth parents, and expressions only within a shared home.
+  claim if result is some(from) {
+    match followed {
+      :bone(_) => book.person(id).has_birth_parent(from)
+      :habit(worn) => any page in 0..=number {
+        was_taught(book.pages, Lesson { learner: id, teacher: from, page }, worn)
+      }
+    }
+  }
 
   next = (try trail(book, number, id, followed).get(1)).person
   if next == id { none } else { next }
+}
+
+// So the tree, which is drawn from the album as of a page, agrees with that page's trails.
+pub proof fn past_has_same_givers(book: Album, number: Size, id: Id, followed: Feature) {
+  require number < book.pages.size and id < book.as_of(number).family.people.size
+  claim if giver(book.as_of(number), number, id, followed) returns forward {
+    if giver(book, number, id, followed) returns back { forward == back }
+  }
 }
 
 // A likeness is easiest to see between two people of the same age.
@@ -199,6 +231,8 @@ fn habit_trail(book: Album, number: Size, start: Id, expression: Expression) -> 
   claim every step in result { step.page <= number }
   claim follows_homes(book, one_each(result), expression)
   claim reaches_first_wearer(book, one_each(result), expression)
+  claim one_each(result).get(1)?.person
+    == lessons(book.pages[..number + 1], start, expression).first()?.teacher
   claim if wore(book, number + 1, start, expression) {
     closes_where_it_began(book, result, expression)
   }
