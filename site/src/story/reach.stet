@@ -35,11 +35,17 @@ pub fn reach(book: Album, start: Id, followed: Feature) -> Reach {
 
   number = book.pages.size - 1
   first = source(book, number, start, followed)
-  handings = relatives(book)
-    .filter(
-      it => has_feature(it.portrait, followed) and source(book, number, it.id, followed) == first
-    )
-    .filter_map(it => Handing { to: it.id, from: try giver(book, number, it.id, followed) })
+  lit = relatives(book).filter(
+    it => has_feature(it.portrait, followed) and source(book, number, it.id, followed) == first
+  )
+  handings =
+    lit.filter_map(it => Handing { to: it.id, from: try giver(book, number, it.id, followed) })
+
+  // Each handing is to one of those who are lit.
+  prove every it in handings {
+    any member in lit { member.id == it.to }
+  }
+
   Reach { feature: followed, first, handings }
 }
 

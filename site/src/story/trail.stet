@@ -259,6 +259,8 @@ fn habit_trail(book: Album, number: Size, start: Id, expression: Expression) -> 
   spec end = if taught.is_empty() { number + 1 } else { shown }
   proof every_child_copies(book, end, id, expression)
   prove pages[..end] == book.pages[..end]
+
+  // The lessons stopped at someone who didn't copy it, and every child copies.
   prove not wore_as_child(book, end, id, expression)
 
   if pages[..shown].find_where(it => it.portrait(id)?.expression == expression) is some(first) {
