@@ -1,3 +1,4 @@
+import json
 import test_tabs { BrowserTab, css, open_tab }
 import ./steps {
   amorys_in, choose_in_tree, follow_forward, lit_in_tree, look_at, move, open_story, raised,
@@ -174,4 +175,27 @@ test "starting another album, here or in another tab, clears the person and the 
   starter.click("Start another album")
   starter.click("Start again")
   expect tab.count(css(".member")) == 8 and tab.count(css("#close-up")) == 0 and is_nothing_lit(tab)
+}
+
+// All the tree's words, and the paths of the lines and threads to each of these people.
+fn drawn(tab: BrowserTab, names: [Str]) -> List<Text?> {
+  paths = names.flat_map(name => [".tie", ".red-thread"].map(kind => css("{kind}[data-to={name}]")))
+  [some(tab.texts(css("#tree"))[0])] + paths.map(it => tab.attribute(it, "d"))
+}
+
+test "a page's tree has the same words and threads at the album's end as when it was new" {
+  set_time_limit(2m)
+  tab = open_story(amorys_in(1965))
+  tab.click("Family tree")
+  follow_forward(tab, "Bertha", "wonder")
+  when_new = drawn(tab, ["Mina", "Tomas"])
+  expect when_new.all(it => it is not none)
+
+  // On the way back, what's followed loses its person, and everyone whom it had reached.
+  tab.store(:local, "story", json.encode(amorys_in(2025)))
+  follow_forward(tab, "Esme", "grin")
+  tab.click("1965")
+  expect is_nothing_lit(tab) and tab.count(css("#close-up")) == 0
+  follow_forward(tab, "Bertha", "wonder")
+  expect drawn(tab, ["Mina", "Tomas"]) == when_new
 }
