@@ -35,15 +35,14 @@ pub fn reach(book: Album, start: Id, followed: Feature) -> Reach {
 
   number = book.pages.size - 1
   first = source(book, number, start, followed)
-  lit = relatives(book).filter(
-    it => has_feature(it.portrait, followed) and source(book, number, it.id, followed) == first
-  )
-  handings =
-    lit.filter_map(it => Handing { to: it.id, from: try giver(book, number, it.id, followed) })
+  var handings = List<Handing>()
+  for it in relatives(book) {
+    if not has_feature(it.portrait, followed) or source(book, number, it.id, followed) != first {
+      continue
+    }
 
-  // Each handing is to one of those who are lit.
-  prove every it in handings {
-    any member in lit { member.id == it.to }
+    from = giver(book, number, it.id, followed) else continue
+    handings.push(Handing { to: it.id, from })
   }
 
   Reach { feature: followed, first, handings }
