@@ -40,6 +40,9 @@ pub view FamilyTree() {
 view Chosen(who: Sitter) {
   live raised_by = raisers(tracing.book, who.id)
 
+  // On a phone it's below the drawing, and may be off the screen.
+  task come_into_view { Window.scroll_into_view("chosen") }
+
   <section id="chosen" class="sheet" aria-label="{who.name()}’s close-up" tabindex="-1">
     <CloseUp
       who={who}

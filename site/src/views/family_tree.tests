@@ -138,3 +138,14 @@ test "everyone in a crowded tree can be reached, seen and chosen by keyboard alo
   tab.press_in("To the close-up", "enter")
   expect tab.is_focused(css("#chosen"))
 }
+
+test "on a phone, choosing someone brings their close-up onto the screen" {
+  tab = open_tab("/")
+  tab.resize(390, 700)
+  tab.click("Family tree")
+  tab.scroll_by(css("h1"), 0.0, -500.0)
+  choose_in_tree(tab, "Leopold")
+  window = BoundingBox { x: 0.0, y: 0.0, width: 390.0, height: 701.0 }
+  expect is_inside(tab.bounding_box(css("#chosen")), window)
+  expect is_inside(tab.bounding_box(css(".member[data-name=Leopold]")), window)
+}
