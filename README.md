@@ -25,16 +25,20 @@ The album is saved in the browser. Everyone's first is of the Amorys, and "Start
 |-|-|-|
 | Inherited features trace only to birth parents. | When a page is turned, each baby is born to whoever planned it and to their living partner, and nobody joins who wasn't planned. Whoever is born into the family has each bone of a birth parent. The trail that the page is given goes to the birth parent who gave the bone at every step, keeps the same shape, and ends only at someone whose birth parents aren't in the album. An adopted child's leads to nobody. A bone is only lit on faces that have its shape. | The words of each step, and that an ancestor is shown at the nearest age. |
 | Learned expressions trace only to people who shared a home. | At every handing down in the trail that the page is given, the two lived in one home on the page that's shown, as child and adult, while the adult wore it. An expression that was worn in any childhood photograph leads to someone, even if it was dropped. Each lesson is earlier than the one that it led to. The trail ends only at someone who never wore it as a child, and closes on the first photograph in which they wear it. | That it names the adult who was seen most in the years that count, and how a tie and that adult's picture are settled. The words of each step, and the home that they name. That a second picture counts toward no find. |
-| A child copies the expression seen most during childhood. | On every page of any album, everyone under 20 lives with an adult, and wears an expression that they've seen for at least as many hours as any other. The portraits that are made for a new page settle ties as described below. Anyone who has seen an expression as a child has shares, and they total 100. | The size of each share, which ones get the spare points, and the forecasts. |
+| A child copies the expression seen most during childhood. | On every page of any album, everyone under 20 lives with an adult, and wears an expression that they've seen for at least as many hours as any other. The portraits that are made for a new page settle ties as described below. Anyone who has seen an expression as a child has shares, and they total 100. | The size of each share, which ones get the spare points, and a child's forecast. |
+| A baby's forecast is what their first photograph then shows. | If the page can be turned, whoever plans a baby or an adoption has a forecast. It's the portrait, on the page that the turn adds, of a newcomer whose first parent they are. | Its shares, and that nobody else has one. |
 | Earlier photographs never change. | Nothing that can be done to a story changes a page or a person that's already in its album. The only other way for the page to save is to start another album, and it does that only after the reader has said yes in a dialog. None of that protects a save that can't be read. | That an old page has the same figures, notes and trails at the album's end. In the browser, that every page has the same writing then, and that three pages keep every stroke after later turns or a reload. That two real saves with old-style lines are read with nothing changed. |
 | Everyone's age agrees with the page's year. | Pages are five years apart from 1890, and the age of each portrait, and of each sitter who is drawn from one, is its page's year less the year of birth. | The ages in the captions, on every page of the first album. |
 | Repeated expressions crease a face. | An adult's portrait has the lines of their own last one, with five more years of the expression that they wear, which is their pursuit's if it has one. A newcomer has worn theirs since 15. On a new page, a child's portrait has the lines of their last one too, with the years since then, up to 15, added to the expression that they wear. Nobody on a new page loses a year of any expression, or gains one of an expression that they aren't wearing. | Drawing the creases. |
-| The reader chooses homes and pursuits. | A move or a new pursuit changes that person's choice and nobody else's. A turn portrays everyone in the plan just once, in the chosen home and, if they're an adult, at the chosen pursuit. A newcomer is in the home of whoever hoped for them. Each new plan has everyone who is alive, and nobody else. A change that was meant for other years or another family does nothing. | That the controls ask for the right change, and for the years that they show. That an allowed hope is taken up, that a fair plan's turn succeeds, and that a chosen suitor stays the same. |
+| The reader chooses homes and pursuits. | A move or a new pursuit changes that person's choice and nobody else's. A turn portrays everyone in the plan just once, in the chosen home and, if they're an adult, at the chosen pursuit. A newcomer is in the home of whoever hoped for them. Each new plan has everyone who is alive, and nobody else. A change that was meant for other years or another family does nothing. | That the controls ask for the right change, and for the years that they show. That a dropped choice is reported, and that the tree saves nothing. That an allowed hope is taken up, that a fair plan's turn succeeds, and that a chosen suitor stays the same. |
+| Forward and back agree. | The tree is told that one person had a feature from another just when their portrait has it, their trail ends at the same person as the chosen one's, and that's its first handing down. A bone is handed down only by a birth parent, and an expression only by an adult who wore it in the child's home. Leaving out the later pages changes nobody's first handing down. | That the first person is lit too, and is the same with the later pages. The words, their order, the threads and the fading. |
+| A page's tree shows nothing from a later page, and never changes. | The album as of a page has just the pages up to it, and is identical however the album grows. | That it has nobody who joined later, and that the tree is drawn from it. |
+| The tree has everyone, and no overlaps. | Its list has everyone who was photographed, once each and in their latest portrait. The layout puts no two in a row less than a column apart. | That everyone on the list gets a place, in the right row and order. Their dates, their lines and who raised them. That portraits and names keep to their columns, for 37 people at 1400 and 390 pixels wide. |
 | The limits below. | A hope never takes a plan past 18 people. | The ages for each hope, that no page has over 18, and that a family only dies out of old age. |
 
 For either kind of feature, it's also proved that the faces to light are just those on the page that have it and whose trails end at the same person, and that each step of a trail has a photograph from no later than the open page. Which faces count as having an expression is only tested.
 
-**Where the proofs stop.** They're about calls that return, so a panic isn't ruled out. None is about what a view draws, or about the page and person that it asks for. Page tests read back the captions, notes, forecasts, trails and lit features, and touch each of the 24 creases. That every story which can be played reads back from its save is tested, and not proved. The two claims about saving, in app.stet, rest on Stet's experimental model of a page. They let off `apply` and `start_new_album` in reading.stet, so only tests would notice if `apply` did more than call `Story.apply`. They don't say what the dialog asks.
+**Where the proofs stop.** They're about calls that return, so a panic isn't ruled out. None is about what a view draws, or about the page and person that it asks for. Page tests read back the captions, notes, forecasts, trails, trees and lit features, and touch each of the 24 creases. That every story which can be played reads back from its save is tested, and not proved. The two claims about saving, in app.stet, rest on Stet's experimental model of a page. They let off `apply` and `start_new_album` in reading.stet, so only tests would notice if `apply` did more than call `Story.apply`. They don't say what the dialog asks.
 
 **Checked at run time.**
 
@@ -47,6 +51,8 @@ For either kind of feature, it's also proved that the faces to light are just th
 - Each generation has a row, and a partner is in the row of whoever they joined. Children hang below their own parents, eldest to the left, on a solid line for a birth and a dashed one for an adoption. People who were born in the same year go by name.
 - "Raised by" names every adult whom someone saw at home in childhood, up to the open page, with the most hours first, and then the eldest.
 - At a reunion, a feature is traced to its first person by the rules for trails. Everyone whose portrait in the tree has it, and whose own trail ends at that person, is lit. Forward and back agree: one person had it from another just when that's the first handing down in their own trail.
+- Brows "have reached" others, where every other feature "has". On a page with old-style lines, an expression that a child dropped isn't in their portrait, so it doesn't light them.
+- The drawing is as wide as the album, and a close-up takes its right-hand side, or on a phone its lower half. A tree that doesn't fit scrolls. By keyboard, Tab goes through the people row by row, with a way to the close-up after whoever is chosen.
 - The person and feature stay chosen when the year changes or the tree is closed. Choosing a person lets go of the feature, and starting another album clears both.
 - Nothing in the tree counts toward a find, or changes the save. Nor does a trail in "Look closer" count while the tree covers it.
 
@@ -74,15 +80,16 @@ It's all in site/src.
 | | |
 |-|-|
 | rules/ | The family, the album and the trails, with their claims. Start at album.stet. |
-| story/ | Plans, invented people, the opening pages, the notes and the things to find. |
-| drawing/ | Plain functions from a portrait to a list of strokes. |
-| reading.stet, looking.stet | The page's state. |
+| story/ | Plans, invented people, the opening pages, the notes, the things to find, and what the tree says. |
+| drawing/ | Plain functions from a portrait to a list of strokes, and the tree's layout and lines. |
+| reading.stet, looking.stet, tracing.stet | The page's state. |
 | app.stet, views/ | The markup. |
 | old_saves/ | Two saves with old-style lines, for old_saves.tests. |
 
 Of Stet's own parts it uses the look, icons, dialog, menus, tabs, toasts and extra/sortable. These were left:
 
-- **extra/tree_view,** since a trail is one line of portraits, with no branches to open.
-- **extra/zoomable,** since touching a face already opens a close-up whose features can be touched.
+- **extra/tree_view,** since a trail is one line of portraits, with no branches to open, and the family tree has couples and threads across branches, which an indented list can't show.
+- **extra/zoomable,** since touching a face already opens a close-up whose features can be touched. Its scale is counted from the whole picture, at which a large tree's names can't be read on a phone. The tree scrolls at a readable size instead, which also follows the keyboard's focus.
+- **extra/panes,** since the tree's close-up has one size that suits it, and goes below the drawing on a phone.
 - **extra/undo,** since undoing a turn would change a photograph.
-- **widgets/shortcuts** and **widgets/tooltips,** since the page has no shortcuts of its own, and its hints are written out so that they work on a phone.
+- **widgets/shortcuts** and **widgets/tooltips,** since the page's only key of its own is Escape, to close the tree, and its hints are written out so that they work on a phone.
