@@ -12,6 +12,7 @@ It's written in Stet, whose pages are experimental. It has been tried only in Ch
 ## How to use it
 
 - **Plan the next five years** on the right-hand page. Choose what each adult does, drag people between the four homes, and decide who finds a partner, has a baby or adopts. The family fills in its own ideas first, so you can also just turn the page. A turn can't be undone.
+- **Rename someone** from their row in the plan. The pages that are already in the album keep the old name.
 - **Touch a face** to see how it has aged, and which expressions it grew up with.
 - **At a reunion,** every fifteen years, touch a nose, a jaw, a brow, a mouth or a crease to follow it back. By keyboard, use the names under the photograph, and then the buttons beside the close-up.
 - **Open the family tree** to see everyone up to the open page, and choose someone for a close-up. At a reunion, follow any of their features forward, to everyone whom it has reached. "See where it went", under a trail, does the same.
@@ -45,14 +46,24 @@ For either kind of feature, it's also proved that the faces to light are just th
 - That a baby's birth parents are a woman and a man is checked whenever one is added.
 - A save is checked as it's read, and one that fails gives a fresh album and a notice. The next choice or find replaces it, without asking. It has to keep the rules above on bones, ages, copying and lines (though it may begin with any number of pages that have old-style lines), have each baby born to a couple, have nobody on a page twice or back after missing one, have 1 to 18 people on each page, show each of them until their lifespan and no longer, and have a plan that's allowed. An edit by hand that keeps all of those, such as a new name or a find that wasn't earned, isn't noticed.
 
+## Names
+
+- Nobody gets a name that someone else in the album has or has had, whether the reader gives it or they arrive with it. A new name changes nobody's face, home or pursuit, nor whom any feature comes from.
+- The planner shows a new name at once, and the album has it from the next page on, with a note. Only the last name given before a turn counts, so one that never reached a page is free again, and there's no note if it's the one they had.
+- A page's captions, notes, close-ups, trails and tree call everyone what they were called on that page, even beside an older or a later picture of them. So no earlier page changes, and nor does the one that's open while the name is given.
+- Spaces at a name's ends are dropped, and the rest is shown as typed. It needs 1 to 12 characters, where a letter with its accents, or an emoji, is one.
+- A name is taken if someone else in the family has it or has had it, or a chosen suitor has it. Capitals make no difference, but accents do. People can take back their own names. A refusal changes nothing.
+- A suitor or a baby whose name would have been a taken one has another, and is otherwise the same. That goes for a suitor who is chosen in a tab that hasn't heard that the name is taken, too. If every name on the list is taken, they have one with an initial, such as "Otto A".
+
 ## The family tree
 
 - A page's tree has everyone who was photographed up to that page, in their latest portrait. It shows nothing from a later page, and never changes as the album grows. A year of death is given from the page of the last photograph on.
 - Each generation has a row, and a partner is in the row of whoever they joined. Children hang below their own parents, eldest to the left, on a solid line for a birth and a dashed one for an adoption. People who were born in the same year go by name.
 - "Raised by" names every adult whom someone saw at home in childhood, up to the open page, with the most hours first, and then the eldest.
 - At a reunion, a feature is traced to its first person by the rules for trails. Everyone whose portrait in the tree has it, and whose own trail ends at that person, is lit. Forward and back agree: one person had it from another just when that's the first handing down in their own trail.
+- A thread passes between people, and touches nobody else's portrait, name or dates. It doesn't pass between two partners, where their children's line begins.
 - Brows "have reached" others, where every other feature "has". On a page with old-style lines, an expression that a child dropped isn't in their portrait, so it doesn't light them.
-- The drawing is as wide as the album, and a close-up takes its right-hand side, or on a phone its lower half. A tree that doesn't fit scrolls. By keyboard, Tab goes through the people row by row, with a way to the close-up after whoever is chosen.
+- The drawing is as wide as the album, and a close-up takes its right-hand side, or on a phone its lower half. Following a feature leaves whoever is chosen in view. A tree that doesn't fit scrolls. By keyboard, Tab goes through the people row by row, with a way to the close-up after whoever is chosen.
 - The person and feature stay chosen when the year changes or the tree is closed. Choosing a person lets go of the feature, and starting another album clears both.
 - Nothing in the tree counts toward a find, or changes the save. Nor does a trail in "Look closer" count while the tree covers it.
 
