@@ -25,6 +25,9 @@ pub live latest: Size = @book.pages.size - 1
 var earlier_page: Size? = none
 pub live number: Size = min(@earlier_page else @latest, @latest)
 
+// What someone is called on the open page.
+pub fn name(id: Id) -> Text { @book.name_on(@number, id) }
+
 pub fn open(wanted: Size) {
   @earlier_page = if wanted < @latest { wanted } else { none }
 }

@@ -37,7 +37,7 @@ pub fn sitter_on(book: Album, number: Int, id: Id) -> Sitter? {
   sitters_on(book, number).first_where(it => it.id == id)
 }
 
-pub fn Sitter.name(self) -> Str { @person.profile.name }
+pub fn Sitter.name(self) -> Text { @person.name(@portrait.goes_by) }
 
 pub fn Sitter.year(self) -> Int { @person.profile.born + @portrait.age }
 

@@ -73,7 +73,19 @@ pub fn Album.new() -> Album { Album { family: Family(), pages: [] } }
 
 pub fn Album.person(self, id: Id) -> read Person { @family.people[id] }
 
-pub fn Album.name(self, id: Id) -> Str { @family.name(id) }
+// What someone is called on page `number`, which is their name in their latest portrait by then.
+pub fn Album.name_on(self, number: Size, id: Id) -> Text {
+  require number < @pages.size
+
+  for sheet in reverse @pages[..number + 1] {
+    if sheet.portrait(id) is some(it) { return @person(id).name(it.goes_by) }
+  }
+
+  @person(id).profile.name
+}
+
+// What someone is called on the latest page.
+pub fn Album.name(self, id: Id) -> Text { @name_on(@pages.size - 1, id) }
 
 pub fn Album.next_year(self) -> Int { year_of(@pages.size) }
 

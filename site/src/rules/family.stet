@@ -32,8 +32,6 @@ pub fn Family.first(self, count: Size) -> Family {
   Family { people: @people[..count] }
 }
 
-pub fn Family.name(self, id: Id) -> Str { @people[id].profile.name }
-
 pub fn Family.age(self, id: Id, year: Int) -> Int { year - @people[id].profile.born }
 
 pub fn Family.welcome(edit self, profile: Profile, features: Bones, arrival: Arrival) -> Id {

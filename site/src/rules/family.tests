@@ -17,7 +17,7 @@ fn three_generations() -> Family {
 
 fn names_on_trail(start: Id, bone: Bone) -> Text {
   family = three_generations()
-  family.bone_trail(start, bone).map(id => family.name(id)).join(" ")
+  family.bone_trail(start, bone).map(id => family.people[id].profile.name).join(" ")
 }
 
 test "a baby has each bone from the side that gave it" {

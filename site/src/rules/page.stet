@@ -13,7 +13,15 @@ pub table Home | label: Str           | phrase: Str {
   farm         | "The hill farm"      | "the hill farm"
 }
 
-pub data Portrait { key person: Id, age: Int, home: Home, expression: Expression, lines: Lines }
+pub data Portrait {
+  key person: Id,
+  age: Int,
+  home: Home,
+  expression: Expression,
+  lines: Lines,
+  // Their name on this page, unless it's the one that they came with.
+  goes_by: Text? = none,
+}
 
 pub data Adult { portrait: Portrait, pursuit: Pursuit }
 

@@ -13,6 +13,7 @@ pub type Hair = black | brown | auburn | fair
 pub type Tone = Int where 0 <= it <= 100
 
 pub data Profile {
+  // The name that they came with. A portrait may have another.
   name: Text,
   sex: Sex,
   born: Int,
@@ -46,6 +47,9 @@ pub type Arrival = founder | partner_of(Id) | adopted_by(List<Id>)
 pub type Origin = born(Birth) | arrived(Arrival)
 
 pub data Person { key id: Id, profile: Profile, bones: Bones, origin: Origin }
+
+// Their name in a portrait or a choice that has this `goes_by`.
+pub fn Person.name(self, goes_by: Text?) -> Text { goes_by else @profile.name }
 
 pub fn Person.has_birth_parent(self, parent: Id) -> Bool {
   @origin is :born(birth) and (parent == birth.mother or parent == birth.father)

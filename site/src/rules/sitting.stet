@@ -6,7 +6,7 @@ import ./person { Id }
 import ./upbringing { copies_most_seen, hours_at_home, hours_seen, settles_ties }
 
 // Where someone spends five years, and how. A child's pursuit is ignored.
-pub data Stay { key person: Id, home: Home, pursuit: Pursuit }
+pub data Stay { key person: Id, home: Home, pursuit: Pursuit, goes_by: Text? = none }
 
 pub fn is_still_child(age: Int) -> Bool { age < childhood_years + years_a_page }
 
@@ -71,13 +71,18 @@ pub spec fn keeps_every_year(before: Portrait?, now: Portrait) -> Bool {
   }
 }
 
-// Whether the page has this person in this home and, if they're an adult, at this pursuit.
+// Whether the page has this person in this home, by this name and, if they're an adult, at this
+// pursuit.
 pub spec fn is_portrayed(sheet: Page, stay: Stay) -> Bool {
   (any adult in sheet.adults {
     adult.portrait.person == stay.person
       and adult.portrait.home == stay.home
+      and adult.portrait.goes_by == stay.goes_by
       and adult.pursuit == stay.pursuit
-  }) or (any child in sheet.children { child.person == stay.person and child.home == stay.home })
+  })
+    or (any child in sheet.children {
+      child.person == stay.person and child.home == stay.home and child.goes_by == stay.goes_by
+    })
 }
 
 pub spec fn are_distinct(stays: [Stay]) -> Bool {
@@ -165,6 +170,7 @@ pub fn has_left(earlier: [Page], id: Id) -> Bool {
 pub fn portray_adult(before: Portrait?, stay: Stay, age: Int) -> Adult {
   claim result.portrait.person == stay.person
     and result.portrait.home == stay.home
+    and result.portrait.goes_by == stay.goes_by
     and result.portrait.age == age
     and result.pursuit == stay.pursuit
   claim if stay.pursuit.expression is some(expression) { result.portrait.expression == expression }
@@ -195,7 +201,14 @@ pub fn portray_adult(before: Portrait?, stay: Stay, age: Int) -> Adult {
   }
 
   Adult {
-    portrait: Portrait { person: stay.person, age, home: stay.home, expression, lines },
+    portrait: Portrait {
+      person: stay.person,
+      age,
+      home: stay.home,
+      expression,
+      lines,
+      goes_by: stay.goes_by,
+    },
     pursuit: stay.pursuit,
   }
 }
@@ -207,6 +220,7 @@ fn deepest_habit(before: Portrait?) -> Expression {
 
 fn portray_child(earlier: [Page], adults: [Adult], stay: Stay, age: Int) -> Portrait {
   claim result.person == stay.person and result.home == stay.home and result.age == age
+  claim result.goes_by == stay.goes_by
   claim copies_most_seen(earlier, adults, result)
   claim settles_ties(earlier, adults, result, last_portrait(earlier, stay.person)?.expression)
   claim has_childs_lines(last_portrait(earlier, stay.person), result)
@@ -220,5 +234,5 @@ fn portray_child(earlier: [Page], adults: [Adult], stay: Stay, age: Int) -> Port
 
   years = min(age, childhood_years) - min(before?.age else 0, childhood_years)
   lines = (before?.lines else Lines()).deepened(expression, years)
-  Portrait { person: stay.person, age, home: stay.home, expression, lines }
+  Portrait { person: stay.person, age, home: stay.home, expression, lines, goes_by: stay.goes_by }
 }

@@ -17,20 +17,24 @@ pub fn are_partners(book: Album, one: Id, other: Id) -> Bool {
   book.person(one).is_partner_of(book.person(other))
 }
 
-pub fn names_of(book: Album, ids: [Id]) -> Text {
-  called = ids.map(id => book.name(id))
+// These people as they're called on page `number`, such as "Ida, Otto and Bea".
+pub fn names_of(book: Album, number: Size, ids: [Id]) -> Text {
+  listed(ids.map(id => book.name_on(number, id)))
+}
+
+fn listed(called: [Text]) -> Text {
   if called.size <= 1 { return called.join("") }
   "{called[..called.size - 1].join(", ")} and {called[called.size - 1]}"
 }
 
 // How someone came to be in the family, such as "adopted son of Ida and Otto".
-pub fn relation(book: Album, id: Id) -> Text {
+pub fn relation(book: Album, id: Id, name_of: fn(Id) -> Text) -> Text {
   member = book.person(id)
-  child_of = "{member.profile.sex.child} of {names_of(book, member.parents())}"
+  child_of = "{member.profile.sex.child} of {listed(member.parents().map(name_of))}"
   match member.origin {
     :born(_) => child_of
     :arrived(:adopted_by(_)) => "adopted {child_of}"
-    :arrived(:partner_of(partner)) => "{book.name(partner)}’s partner"
+    :arrived(:partner_of(partner)) => "{name_of(partner)}’s partner"
     :arrived(:founder) => "the old conductor"
   }
 }

@@ -11,34 +11,46 @@ pub fn news(book: Album, number: Size) -> List<Text> {
 
   before = book.pages[number - 1]
   everyone = now.portraits()
-  everyone.filter(it => before.portrait(it.person) is none).map(it => arrival(book, it))
-    + Home.all.filter_map(home => moves(book, before, now, home))
+  everyone.filter_map(it => new_name(book, before, it))
+    + everyone.filter(it => before.portrait(it.person) is none).map(it => arrival(book, number, it))
+    + Home.all.filter_map(home => moves(book, number, home))
     + everyone.filter_map(it => new_ways(book, before, now, it))
     + everyone.filter(it => is_last_portrait(book, it)).map(it => farewell(book, it))
 }
 
-fn arrival(book: Album, portrait: Portrait) -> Text {
+fn new_name(book: Album, before: Page, portrait: Portrait) -> Text? {
+  (was, now) = (name_in(book, try before.portrait(portrait.person)), name_in(book, portrait))
+  if was == now { return none }
+  "{was} now goes by {now}."
+}
+
+fn name_in(book: Album, portrait: Portrait) -> Text {
+  book.person(portrait.person).name(portrait.goes_by)
+}
+
+fn arrival(book: Album, number: Size, portrait: Portrait) -> Text {
   member = book.person(portrait.person)
   (name, born, parents) =
-    (member.profile.name, member.profile.born, names_of(book, member.parents()))
+    (name_in(book, portrait), member.profile.born, names_of(book, number, member.parents()))
   match member.origin {
     :born(_) => "{name} was born to {parents} in {born}."
     :arrived(:adopted_by(_)) => "{parents} adopted baby {name} in {born}."
-    :arrived(:partner_of(partner)) => "{book.name(partner)} settled down with {name}."
+    :arrived(:partner_of(partner)) => "{book.name_on(number, partner)} settled down with {name}."
     :arrived(:founder) => "{name} began this album."
   }
 }
 
-fn moves(book: Album, before: Page, now: Page, home: Home) -> Text? {
+fn moves(book: Album, number: Size, home: Home) -> Text? {
+  (before, now) = (book.pages[number - 1], book.pages[number])
   movers = now.portraits()
     .filter(it => it.home == home and before.portrait(it.person) is some(was) and was.home != home)
   if movers.is_empty() { return none }
-  "{names_of(book, movers.map(it => it.person))} moved to {home.phrase}."
+  "{names_of(book, number, movers.map(it => it.person))} moved to {home.phrase}."
 }
 
 fn new_ways(book: Album, before: Page, now: Page, portrait: Portrait) -> Text? {
   was = try before.portrait(portrait.person)
-  name = book.name(portrait.person)
+  name = name_in(book, portrait)
   if now.adult(portrait.person) is some(adult) {
     if before.adult(portrait.person)?.pursuit == adult.pursuit { return none }
     return "{name} started {adult.pursuit.label}."
@@ -49,5 +61,5 @@ fn new_ways(book: Album, before: Page, now: Page, portrait: Portrait) -> Text? {
 }
 
 fn farewell(book: Album, portrait: Portrait) -> Text {
-  "This is the last photograph of {book.name(portrait.person)}, who died that winter at {portrait.age}."
+  "This is the last photograph of {name_in(book, portrait)}, who died that winter at {portrait.age}."
 }

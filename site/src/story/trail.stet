@@ -109,7 +109,7 @@ pub fn trail(book: Album, number: Size, start: Id, followed: Feature) -> List<St
       book.family.bone_trail(start, bone).map(id => Step {
         person: id,
         page: page_nearest(pages, id, age),
-        note: inheritance(book, id, bone),
+        note: inheritance(book, number, id, bone),
       })
     }
     :habit(expression) => habit_trail(book, number, start, expression)
@@ -210,14 +210,14 @@ fn page_nearest(pages: [Page], id: Id, age: Int) -> Size {
   (gaps.min() else panic("a parent is photographed no later than their child")).1
 }
 
-fn inheritance(book: Album, id: Id, bone: Bone) -> Text {
+fn inheritance(book: Album, number: Size, id: Id, bone: Bone) -> Text {
   member = book.person(id)
   (sex, shape) = (member.profile.sex, member.bones.describe(bone))
   match member.origin {
     :born(birth) => {
       from = birth.giver(bone)
       parent = if from == birth.mother { "mother" } else { "father" }
-      "Has the {shape} of {sex.their} {parent}, {book.name(from)}."
+      "Has the {shape} of {sex.their} {parent}, {book.name_on(number, from)}."
     }
     :arrived(:adopted_by(_)) =>
       "Was adopted, and has the {shape} of a birth parent who isn’t in this album."
@@ -251,7 +251,7 @@ fn habit_trail(book: Album, number: Size, start: Id, expression: Expression) -> 
         and step.page == if i == 0 { number } else { taught[i - 1].page }
     }
 
-    steps.push(Step { person: id, page: shown, note: copying(book, lesson, expression) })
+    steps.push(Step { person: id, page: shown, note: copying(book, number, lesson, expression) })
     id = lesson.teacher
     shown = lesson.page
   }
@@ -273,9 +273,9 @@ fn habit_trail(book: Album, number: Size, start: Id, expression: Expression) -> 
   steps
 }
 
-fn copying(book: Album, lesson: Lesson, expression: Expression) -> Text {
+fn copying(book: Album, number: Size, lesson: Lesson, expression: Expression) -> Text {
   home = main_home(book.pages, lesson, expression)
-  "Copied it from {book.name(lesson.teacher)}, growing up at {home.phrase}."
+  "Copied it from {book.name_on(number, lesson.teacher)}, growing up at {home.phrase}."
 }
 
 // The pursuit in which someone first wore an expression as an adult.

@@ -15,7 +15,7 @@ pub view CloseUp(who: Sitter, followed: Feature?, children: view(), on.touch: Fe
     <div>
       <h2>"{who.name()}, {who.portrait.age}"</h2>
       <p class="aside sentence">
-        "{relation(reading.book, who.id)}, born {who.person.profile.born}"
+        "{relation(reading.book, who.id, id => reading.name(id))}, born {who.person.profile.born}"
       </p>
       <h3>"Born with"</h3>
       <div class="features">

@@ -51,7 +51,7 @@ view Lifetime(who: Sitter) {
       then = sitter_on(reading.book, number, who.id) else continue
       <button
         class="plain"
-        aria-label="{then.name()} at {then.portrait.age}, in {then.year()}"
+        aria-label="{who.name()} at {then.portrait.age}, in {then.year()}"
         aria-pressed={number == reading.number}
         on.click={reading.open(number)}
       >

@@ -50,7 +50,7 @@ view Chosen(who: Sitter) {
       on.touch={tracing.choose(who.id, value)}
     >
       if not @raised_by.is_empty() {
-        <p class="raised">"Raised by {names_of(tracing.book, @raised_by)}."</p>
+        <p class="raised">"Raised by {names_of(tracing.book, reading.number, @raised_by)}."</p>
       }
     </CloseUp>
     <div id="reach" role="status">

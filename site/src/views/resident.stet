@@ -24,7 +24,7 @@ pub view Resident(choice: Choice) {
     <div class="details">
       <div class="heading">
         <span class="name"><strong>{who.name()}</strong> ", {who.portrait.age}"</span>
-        <span class="aside relation">{relation(reading.book, who.id)}</span>
+        <span class="aside relation">{relation(reading.book, who.id, id => reading.name(id))}</span>
         <MoveMenu who={who} home={choice.home}/>
       </div>
       if choice.home != who.portrait.home {

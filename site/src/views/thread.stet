@@ -18,10 +18,11 @@ pub view Thread(who: Sitter, following: Following) {
   <ol class="thread" key={(who.id, following.feature)}>
     for i, step in following.steps key (i, step.person) {
       then = sitter_on(reading.book, step.page, step.person) else continue
-      <li style.animation-delay="{i * 160}ms" data-name={then.name()}>
+      name = reading.name(step.person)
+      <li style.animation-delay="{i * 160}ms" data-name={name}>
         <Cameo who={then} lit={following.feature}/>
         <div>
-          <strong>"{then.name()} at {then.portrait.age}, in {then.year()}"</strong>
+          <strong>"{name} at {then.portrait.age}, in {then.year()}"</strong>
           <p>{step.note}</p>
         </div>
       </li>
@@ -29,7 +30,7 @@ pub view Thread(who: Sitter, following: Following) {
   </ol>
   if not @others.is_empty() {
     <p class="aside others">
-      "In this photograph, the same thread also reaches {names_of(reading.book, @others)}."
+      "In this photograph, the same thread also reaches {names_of(reading.book, reading.number, @others)}."
     </p>
   }
   <button class="small" on.click={see_where_it_went()}>"See where it went"</button>

@@ -2,6 +2,7 @@
 import ../drawing/branches { Place, column_width, lay_out, row_height }
 import ../drawing/sitter { sitter_on }
 import ../drawing/ties { thread, ties }
+import ../reading
 import ../story/kin { names_of }
 import ../story/tree { Relative, dates, relatives }
 import ../tracing
@@ -28,7 +29,7 @@ pub view TreeDrawing() {
           <path
             class="tie tie-{tie.bond.name}"
             d={tie.path}
-            data-from={names_of(tracing.book, tie.from)}
+            data-from={names_of(tracing.book, reading.number, tie.from)}
             data-to={tracing.book.name(tie.id)}
           />
         }
