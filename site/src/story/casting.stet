@@ -31,7 +31,7 @@ pub fn stranger(edit dice: Rng, sex: Sex, born: Int, taken: [Text]) -> Stranger 
 
   Stranger {
     profile: Profile {
-      name: first_name(edit dice, sex, born, taken),
+      name: first_name(sex, born, taken, ahead: dice.below(8)),
       sex,
       born,
       lifespan: shortest_life + dice.below(longest_life - shortest_life + 1),

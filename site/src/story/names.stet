@@ -1,4 +1,4 @@
-import random { Rng }
+import unicode { name_key }
 import ../rules/person { Sex }
 
 // Each list runs from the names of the 1850s to those of the 2020s.
@@ -26,10 +26,29 @@ pub fn surname(seed: u32) -> Text {
   all[Int(seed) % all.size]
 }
 
-// A name that suits the year of birth. It's only one of `taken` if every name is.
-pub fn first_name(edit dice: Rng, sex: Sex, born: Int, taken: [Text]) -> Text {
+// Capitals make no difference to this.
+pub fn is_among(name: Str, names: [Text]) -> Bool {
+  key = name_key(name)
+  names.any(it => name_key(it) == key)
+}
+
+// The free name that best suits the year of birth, or one that's a few places `ahead` of its time.
+pub fn first_name(sex: Sex, born: Int, taken: [Text], ahead: Int = 0) -> Text {
   all = (if sex == :female { womens_names } else { mens_names }).words().list()
-  in_fashion = (born - 1855) * all.size / 185 + dice.below(8)
+  in_fashion = (born - 1855) * all.size / 185 + ahead
   nearest_first = List.filled_by(all.size, i => i).sorted_by(i => (i - in_fashion).abs())
-  all[nearest_first.first_where(i => not taken.has(all[i])) else nearest_first[0]]
+  keys = Set.of(taken.map(it => name_key(it)))
+  for i in nearest_first {
+    if not keys.has(name_key(all[i])) { return all[i] }
+  }
+
+  // A reader can use up a whole list by renaming people.
+  for initial in "ABCDEFGHIJKLMNOPQRSTUVWXYZ".chars {
+    for i in nearest_first {
+      name = "{all[i]} {initial}"
+      if not keys.has(name_key(name)) { return name }
+    }
+  }
+
+  panic("that's over 2,000 names, and an album's portraits can only use 504")
 }

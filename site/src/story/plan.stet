@@ -2,9 +2,11 @@
 import ../rules/album { Album }
 import ../rules/habits { Pursuit }
 import ../rules/page { Home, childhood_years, years_a_page }
-import ../rules/person { Id }
+import ../rules/person { Id, Profile }
 import ./casting { Stranger }
 import ./kin { are_partners, survivors }
+import ./names { first_name, is_among }
+import ./naming { Holder, names_taken }
 
 // This is as many as fit in a reunion photograph.
 pub const most_living = 18
@@ -14,7 +16,13 @@ pub const oldest_suitor = 64
 
 pub type Hope = partner(Stranger) | baby | adoption
 
-pub data Choice { key person: Id, home: Home, pursuit: Pursuit, hope: Hope? = none }
+pub data Choice {
+  key person: Id,
+  home: Home,
+  pursuit: Pursuit,
+  hope: Hope? = none,
+  goes_by: Text? = none,
+}
 
 // There's one choice for each survivor.
 pub data Plan { choices: List<Choice> }
@@ -43,6 +51,7 @@ pub fn Plan.unchanged(book: Album) -> Plan {
     person: it.person,
     home: it.home,
     pursuit: latest.adult(it.person)?.pursuit else :ease,
+    goes_by: it.goes_by,
   })
 
   Plan { choices }
@@ -133,9 +142,19 @@ pub fn Plan.hope_for(edit self, book: Album, id: Id, hope: Hope) {
 
   has_room = not @is_full()
   if not @allows(book, id, hope) { return }
+  granted = @with_free_name(book, id, hope)
   if edit @choice(id) is some(choice) and (has_room or choice.hope is not none) {
-    choice.hope = hope
+    choice.hope = granted
   }
+}
+
+// Another tab may have given a suitor's name to someone else since they were offered.
+fn Plan.with_free_name(self, book: Album, id: Id, hope: Hope) -> Hope {
+  :partner(suitor) = hope else return hope
+  taken = names_taken(book, self, except: Holder.suitor_of(id))
+  if not is_among(suitor.profile.name, taken) { return hope }
+  name = first_name(suitor.profile.sex, suitor.profile.born, taken)
+  :partner(Stranger { ..suitor, profile: Profile { ..suitor.profile, name } })
 }
 
 pub fn Plan.give_up_hope(edit self, id: Id) {

@@ -5,6 +5,7 @@ import ../rules/page { years_a_page }
 import ../rules/person { Id, Person, Sex }
 import ../rules/sitting { Stay, is_portrayed }
 import ./casting { Stranger, baby, pick, stranger }
+import ./naming { names_taken }
 import ./plan { Choice, Hope, Plan, age_now, oldest_suitor, youngest_suitor }
 
 pub type Occasion = suitors | child | suggestion
@@ -38,17 +39,13 @@ pub fn suitors(seed: u32, book: Album, next: Plan, id: Id) -> List<Stranger> {
   found
 }
 
-fn names_taken(book: Album, next: Plan) -> List<Text> {
-  var taken = book.family.people.map(it => it.profile.name)
-  for choice in next.choices {
-    if choice.hope is some(:partner(suitor)) { taken.push(suitor.profile.name) }
-  }
-
-  taken
-}
-
 pub spec fn chosen_stay(choice: Choice) -> Stay {
-  Stay { person: choice.person, home: choice.home, pursuit: choice.pursuit }
+  Stay {
+    person: choice.person,
+    home: choice.home,
+    pursuit: choice.pursuit,
+    goes_by: choice.goes_by,
+  }
 }
 
 pub spec fn first_stay(newcomer: Id, choice: Choice) -> Stay {
@@ -85,7 +82,7 @@ pub fn turned(seed: u32, book: Album, next: Plan) -> Album {
     album.continues(book, result) and result.pages.size == book.pages.size + 1
   }
 
-  // Everyone is photographed in the home and at the pursuit that were chosen for them.
+  // Everyone is photographed in the home, at the pursuit and by the name that were chosen for them.
   claim if succeeds {
     every it in next.choices { is_portrayed(result.pages[book.pages.size], chosen_stay(it)) }
   }
@@ -134,7 +131,13 @@ pub fn turned(seed: u32, book: Album, next: Plan) -> Album {
       )
     }
 
-    stays.push(Stay { person: choice.person, home: choice.home, pursuit: choice.pursuit })
+    stays.push(Stay {
+      person: choice.person,
+      home: choice.home,
+      pursuit: choice.pursuit,
+      goes_by: choice.goes_by,
+    })
+
     hope = choice.hope else continue
     var dice = dice_for(seed, book, choice.person, :child)
     newcomer = fulfill(edit later, edit dice, next, choice, next.partner(book, choice.person))

@@ -69,3 +69,34 @@ test "whoever else courts, a chosen suitor is still offered, and no name is offe
     if next.choice(id)?.hope is some(:partner(chosen)) { expect offered.has(chosen) }
   }
 }
+
+test "a name that's planned goes on the next page and stays, and no suitor is offered with it" {
+  book = conductors_album()
+  var next = Plan.unchanged(book)
+  offered = suitors(1, book, next, mina)[each(0..6)].profile.name
+  next.choices[0].goes_by = offered.upper_ascii()
+  expect suitors(1, book, next, mina).all(it => it.profile.name != offered)
+
+  later = turned(1, book, next)
+  expect turned(1, later, Plan.unchanged(later)).name(clara) == offered.upper_ascii()
+}
+
+test "a suitor whose name was taken after they were offered is chosen under another" {
+  book = conductors_album()
+  var next = Plan.unchanged(book)
+  suitor = suitors(1, book, next, mina)[3]
+  if each(true, false) {
+    next.choices[0].goes_by = suitor.profile.name.lower_ascii()
+  } else {
+    next.hope_for(book, clara, :partner(suitor))
+  }
+
+  next.hope_for(book, mina, :partner(suitor))
+  some(:partner(chosen)) = next.choice(mina)?.hope else panic("the choice was made")
+  expect chosen.is_same_but_for_name(suitor) and chosen.profile.name != suitor.profile.name
+  expect suitors(1, book, next, mina)[3] == chosen
+
+  // Their own name doesn't count against them.
+  next.hope_for(book, mina, :partner(chosen))
+  expect next.choice(mina)?.hope == Hope.partner(chosen)
+}
