@@ -1,4 +1,5 @@
 // The choices for the next five years, and what they're allowed to be.
+import unicode
 import ../rules/album { Album }
 import ../rules/habits { Pursuit }
 import ../rules/page { Home, childhood_years, years_a_page }
@@ -13,6 +14,14 @@ pub const most_living = 18
 
 pub const youngest_suitor = 18
 pub const oldest_suitor = 64
+
+const longest_name = 12
+
+// Why a name is refused.
+pub table Objection | message: Str {
+  wrong_length      | "A name needs 1 to 12 characters."
+  taken             | "That name is taken."
+}
 
 pub type Hope = partner(Stranger) | baby | adoption
 
@@ -63,6 +72,11 @@ pub fn age_now(book: Album, id: Id) -> Int { book.family.age(id, book.next_year(
 pub fn is_child(book: Album, id: Id) -> Bool { age_now(book, id) < childhood_years }
 
 pub fn Plan.choice(self, id: Id) -> edit Choice? { @choices.first_where(it => it.person == id) }
+
+// What someone is to be called on the next page.
+pub fn Plan.name(self, book: Album, id: Id) -> Text {
+  if @choice(id) is some(it) { book.person(id).name(it.goes_by) } else { book.name(id) }
+}
 
 pub fn Plan.living_in(self, home: Home) -> List<Choice> { @choices.filter(it => it.home == home) }
 
@@ -133,6 +147,24 @@ pub fn Plan.take_up(edit self, id: Id, pursuit: Pursuit) {
   claim if (old self).choice(id) is some(was) { @choice(id) == Choice { ..was, pursuit } }
 
   if edit @choice(id) is some(choice) { choice.pursuit = pursuit }
+}
+
+pub fn Plan.objection(self, book: Album, id: Id, typed: Str) -> Objection? {
+  name = unicode.trim(typed)
+  if not (1 <= unicode.grapheme_count(name) <= longest_name) { return :wrong_length }
+
+  // An old save may have two people of one name, and each can keep it.
+  if name == book.name(id) { return none }
+  if is_among(name, names_taken(book, self, except: Holder.member(id))) { :taken } else { none }
+}
+
+// Does nothing if there's an objection.
+pub fn Plan.rename(edit self, book: Album, id: Id, typed: Str) {
+  if @objection(book, id, typed) is not none { return }
+  name = unicode.trim(typed)
+  if edit @choice(id) is some(choice) {
+    choice.goes_by = if name == book.person(id).profile.name { none } else { name }
+  }
 }
 
 // Does nothing if the hope isn't allowed, or would add to a family that's full.

@@ -35,6 +35,7 @@ pub Story is Json
 pub type Change =
   | move(Id, Home)
   | take_up(Id, Pursuit)
+  | rename(Id, Text)
   | hope_for(Id, Hope)
   | give_up_hope(Id)
   | record(List<Sighting>)
@@ -53,7 +54,7 @@ pub fn Story.new(seed: u32) -> Story {
 // Gives none for text that isn't a story, breaks one of its limits, or has a plan that isn't one
 // for its album. The claims of its types are tested as it's decoded.
 pub fn read_saved(text: Str) -> Story? {
-  tale = try json.try_decode<Story>(text)
+  var tale = try json.try_decode<Story>(text)
   people = tale.album.family.people
   if not (1 <= tale.album.pages.size <= page_count) { return none }
   if people.any(it => it.parents().any(parent => parent >= it.id)) { return none }
@@ -67,7 +68,16 @@ pub fn read_saved(text: Str) -> Story? {
   if not are_parents_photographed(tale.album) { return none }
   if tale.plan.headcount() > most_living { return none }
   if tale.plan.choices.any(it => has_unlikely_suitor(tale.album, it)) { return none }
-  if tale.plan.fits(tale.album) { tale } else { none }
+  if not tale.plan.fits(tale.album) { return none }
+
+  // In an old save, two tabs may have chosen suitors of one name. Choosing again parts them.
+  for it in copy tale.plan.choices {
+    if it.hope is some(:partner(suitor)) {
+      tale.plan.hope_for(tale.album, it.person, :partner(suitor))
+    }
+  }
+
+  tale
 }
 
 // Everyone stays in the album until their last photograph, and is in none after it.
@@ -131,7 +141,7 @@ pub fn Story.apply(edit self, change: Change, seen: Stage) {
         and if (old @plan).choice(id) is some(was) { @plan.choice(id) == Choice { ..was, home } }
       :take_up(id, pursuit) => changes_only(old @plan, @plan, id)
         and if (old @plan).choice(id) is some(was) { @plan.choice(id) == Choice { ..was, pursuit } }
-      :hope_for(id, _) | :give_up_hope(id) => changes_only(old @plan, @plan, id)
+      :rename(id, _) | :hope_for(id, _) | :give_up_hope(id) => changes_only(old @plan, @plan, id)
         and if old @plan.headcount() <= 18 { @plan.headcount() <= 18 }
       :record(_) => identical(@plan, old @plan)
       :turn_page => if succeeds and old @can_turn() {
@@ -144,6 +154,7 @@ pub fn Story.apply(edit self, change: Change, seen: Stage) {
   match change {
     :move(id, home) => @plan.move(id, home)
     :take_up(id, pursuit) => @plan.take_up(id, pursuit)
+    :rename(id, typed) => @plan.rename(@album, id, typed)
     :hope_for(id, hope) => @plan.hope_for(@album, id, hope)
     :give_up_hope(id) => @plan.give_up_hope(id)
     :record(sightings) => @record(sightings)

@@ -1,5 +1,6 @@
 // Who is in the family tree, and what it says of them. For the tree of an earlier page, give these
 // the album as of that page.
+import unicode
 import ../rules/album { Album }
 import ../rules/page { Portrait }
 import ../rules/person { Id }
@@ -30,7 +31,7 @@ pub fn relatives(book: Album) -> List<Relative> {
 
   book.family.people
     .filter_map(it => relative(book, it.id))
-    .sorted_by(it => (book.person(it.id).profile.born, book.name(it.id)))
+    .sorted_by(it => (book.person(it.id).profile.born, unicode.name_key(book.name(it.id))))
 }
 
 pub fn relative(book: Album, id: Id) -> Relative? {

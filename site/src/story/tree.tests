@@ -1,5 +1,6 @@
 import ../rules/habits { Expression }
 import ../rules/samples { profile, soft, stay }
+import ../rules/sitting { Stay }
 import ./story { Story, Whim, daily_hours_seen, played }
 
 test "in any album, every page's album is the one that there was when that page was new" (
@@ -54,6 +55,20 @@ test "people who were born in the same year go by name, and someone with no phot
   pip = book.welcome(profile("Pip", 1887), soft, :adopted_by([zoe, ada]))
   book.add_page([zoe, ada, pip].map(id => stay(id, :house, :baking)))
   expect relatives(book).map(it => it.id) == [ada, zoe, pip] and raisers(book, pip) == [ada, zoe]
+}
+
+test "the name that they go by is the one on that page, whatever its capitals" {
+  var book = Album()
+  ada = book.welcome(profile("Ada", 1860), soft, :founder)
+  meg = book.welcome(profile("Meg", 1860), soft, :partner_of(ada))
+  for name in ["Ada", "Zoe", "bea"] {
+    book.add_page([
+      Stay { ..stay(ada, :house, :baking), goes_by: name },
+      stay(meg, :house, :baking),
+    ])
+  }
+
+  expect [0, 1, 2].map(number => relatives(book.as_of(number))[0].id) == [ada, meg, ada]
 }
 
 test "a year of death is given from the last photograph on" {

@@ -1,0 +1,196 @@
+import json
+import ../rules/bones { Bone }
+import ../rules/feature { Feature }
+import ../rules/habits { Expression }
+import ../rules/page { Page, Portrait }
+import ./news { news }
+import ./plan { Objection }
+import ./story { Story, read_saved }
+import ./trail { trail }
+import ./turning { suitors }
+
+const leopold = 0
+const rosa = 3
+const mina = 4
+const bea = 6
+
+// Returns the objection, if there was one, and checks that nothing changed then.
+fn try_name(edit tale: Story, id: Id, typed: Str) -> Objection? {
+  before = copy tale
+  objection = tale.plan.objection(tale.album, id, typed)
+  tale.apply(:rename(id, typed), tale.stage())
+  if objection is not none { expect tale == before }
+  objection
+}
+
+test "a name has 1 to 12 characters as a reader counts them, once its ends are trimmed" {
+  var tale = Story(22)
+  for typed in ["", "   ", "\t\u{a0}\u{3000}", "Wilhelminette", "é".repeat(13)] {
+    expect try_name(edit tale, bea, typed) == Objection.wrong_length
+  }
+
+  for name in ["B", "Wilhelminett", "e\u{301}".repeat(12), "🇳🇴".repeat(12), "Mary  Ann"] {
+    expect try_name(edit tale, bea, " {name}\u{a0} ") is none
+    expect tale.plan.name(tale.album, bea) == name and tale.album.name(bea) == "Bea"
+  }
+}
+
+test "capitals make no difference in any alphabet, and nor does how an accent was typed" {
+  (hers, typed, is_taken) = each(
+    ("Zoë", "ZOË", true),
+    ("Zoë", "Zoe\u{308}", true),
+    ("Οδυσσεύς", "ΟΔΥΣΣΕΎΣ", true),
+    ("Strauß", "STRAUSS", true),
+    ("Zoë", "Zoe", false),
+  )
+
+  var tale = Story(22)
+  expect try_name(edit tale, bea, hers) is none
+  expect (try_name(edit tale, mina, typed) == Objection.taken) == is_taken
+}
+
+test "a name that reached a page stays that person's, and one that didn't is free again" {
+  var tale = Story(22)
+  for name in ["Trixie", "Beatrice"] { expect try_name(edit tale, bea, name) is none }
+  expect try_name(edit tale, mina, "Bea") == Objection.taken
+  tale.turn_page()
+  expect try_name(edit tale, bea, "Bee") is none
+  tale.turn_page()
+
+  for name in ["Bea", "Beatrice", "Bee"] {
+    expect try_name(edit tale, mina, name) == Objection.taken
+    expect try_name(edit tale, bea, name) is none
+  }
+
+  expect try_name(edit tale, mina, "Trixie") is none
+}
+
+test "a name that's changed and changed back leaves the story as it was" {
+  var tale = Story(22)
+  for name in ["Trixie", "bea", "Bea"] { expect try_name(edit tale, bea, name) is none }
+  expect tale == Story(22)
+}
+
+test "in an old save, two people who share a name can each keep it" {
+  saved = json.encode(Story(22)).replace(`"Rosa"`, `"Mina"`)
+  var tale = read_saved(saved) else panic("it opens")
+  for name in ["Rose", "Mina"] { expect try_name(edit tale, rosa, name) is none }
+  expect json.encode(tale) == saved
+}
+
+test "in an old save, two chosen suitors who share a name don't both arrive with it" {
+  var tale = Story(22)
+  for _ in 0..3 { tale.turn_page() }
+  suitor = suitors(22, tale.album, tale.plan, mina)[3]
+  for edit it in tale.plan.choices {
+    if it.person == mina or it.person == bea { it.hope = :partner(suitor) }
+  }
+
+  var opened = read_saved(json.encode(tale)) else panic("it opens")
+  expect opened.plan.headcount() == tale.plan.headcount()
+  opened.turn_page()
+  expect opened.album.family.people.count(it => it.profile.name == suitor.profile.name) == 1
+}
+
+// Where the reader gets a name from. Most of these are ones that could clash.
+type Source = anyones(u8) | next_newcomers | suitors(u8) | made_up(u8)
+
+fn name_from(tale: Story, id: Id, source: Source) -> Text {
+  match source {
+    :anyones(which) => tale.plan.name(tale.album, Int(which) % tale.album.family.people.size)
+    :next_newcomers => {
+      var later = copy tale
+      later.turn_page()
+      later.album.name(later.album.family.people.size - 1)
+    }
+    :suitors(which) => suitors(tale.seed, tale.album, tale.plan, id)[which % 6].profile.name
+    :made_up(which) => "Pip {which % 8}"
+  }
+}
+
+// The page as it would be if nobody had been renamed.
+fn nameless(take sheet: Page) -> Page {
+  for edit it in sheet.adults { it.portrait.goes_by = none }
+  for edit it in sheet.children { it.goes_by = none }
+  sheet
+}
+
+fn handings(book: Album, portrait: Portrait) -> List<List<(Id, Size)>> {
+  features =
+    Bone.all.map(it => Feature.bone(it)) + portrait.lines.marks().map(it => Feature.habit(it))
+  features.map(
+    followed => trail(book, book.pages.size - 1, portrait.person, followed)
+      .map(it => (it.person, it.page))
+  )
+}
+
+test "however people are renamed, no name is ever shared, and nothing but names changes" (
+  seed: u32,
+  tries: [(u8, Source, Bool); 4],
+) {
+  set_time_limit(5m)
+  var tale = Story(seed), plain = Story(seed)
+
+  // A slow model, which keeps whose each name has been.
+  var owners = Map.of(tale.album.family.people, it => (it.profile.name.lower_ascii(), it.id))
+  while not tale.is_over() {
+    var called = Map.of(tale.plan.choices, it => (it.person, tale.album.name(it.person)))
+    courting = tale.plan.choices.filter_map(it => match it.hope {
+      some(:partner(suitor)) => some(suitor.profile.name.lower_ascii())
+      else => none
+    })
+
+    for (place, source, is_shouted) in tries {
+      id = tale.plan.choices[Int(place) % tale.plan.choices.size].person
+      found = name_from(tale, id, source)
+      name = if is_shouted { found.upper_ascii() } else { found }
+      key = name.lower_ascii()
+      is_taken = (owners.get(key) is some(owner) and owner != id)
+        or called.any((other, theirs) => other != id and theirs.lower_ascii() == key)
+        or courting.has(key)
+      expect try_name(edit tale, id, name) == if is_taken { some(Objection.taken) } else { none }
+      if not is_taken { called[id] = name }
+    }
+
+    before = copy tale.album
+    tale.turn_page()
+    plain.turn_page()
+    (book, number) = (tale.album, before.pages.size)
+    expect called.all((id, name) => book.name(id) == name)
+    expect news(book, number).filter(it => it.contains(" now goes by ")).sorted()
+      == called.keys()
+        .filter(id => called[id] != before.name(id))
+        .map(id => "{before.name(id)} now goes by {called[id]}.")
+        .sorted()
+    expect news(book, number - 1) == news(before, number - 1)
+    for it in book.pages[number].portraits() {
+      expect owners.get_or_insert(book.name(it.person).lower_ascii(), it.person) == it.person
+    }
+  }
+
+  expect read_saved(json.encode(tale)) == tale
+  expect tale.album.pages.map(it => nameless(it)) == plain.album.pages
+  for id, it in copy tale.album.family.people {
+    var twin = copy plain.album.person(id)
+    twin.profile.name = it.profile.name
+    expect twin == it
+  }
+
+  for it in plain.album.pages[plain.album.pages.size - 1].portraits() {
+    expect handings(tale.album, it) == handings(plain.album, it)
+  }
+}
+
+test "a baby doesn't take the name of someone who has died, or one that they gave up" {
+  var tale = Story(22)
+  expect try_name(edit tale, leopold, "Frieda") is none
+  tale.turn_page()
+  expect try_name(edit tale, leopold, "Tomas") is none
+  var plain = Story(22)
+  while not tale.is_over() { tale.turn_page() }
+  while not plain.is_over() { plain.turn_page() }
+  for name in ["Frieda", "Tomas"] {
+    expect plain.album.family.people.any(it => it.profile.name == name)
+    expect not tale.album.family.people.any(it => it.profile.name == name)
+  }
+}
