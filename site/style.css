@@ -101,6 +101,8 @@ p > .tone { white-space: nowrap; }
 .tone-squint { --tone: #3f6b24; }
 .tone-wonder { --tone: #11697d; }
 
+dialog.renamer { width: min(24rem, 96vw); background: var(--paper); color: var(--ink); }
+
 /* A dialog that offers a choice of portraits. */
 dialog.chooser { width: min(66rem, 96vw); max-width: none; background: var(--paper); color: var(--ink); cursor: auto; }
 .chooser header { display: flex; flex-wrap: nowrap; gap: 1rem; align-items: baseline; justify-content: space-between; }

@@ -65,6 +65,16 @@ test "a new page adds to an old save's lines by today's rule" {
   expect worn_in(tab) == ["smirk, 13 years", "grimace, 2 years"]
 }
 
+test "someone in an old save can be renamed" {
+  tab = open_saved(bea_with_mina)
+  steps.rename(tab, "Bea", "Beatrice")
+  turn_to(tab, 1935)
+  tab.reload()
+  expect tab.is_visible("Bea now goes by Beatrice.") and tab.texts(role(:alert)) == []
+  look_at(tab, "Beatrice, 18")
+  expect worn_in(tab) == ["grimace, 15 years"]
+}
+
 test "an old save reads back after every turn to its end" {
   var tale = read_saved(each(bea_with_mina, bea_with_leopold)) else panic("it opens")
   while not tale.is_over() {

@@ -6,7 +6,7 @@ import ./rules/page { Home }
 import ./rules/person { Id }
 import ./story/finds { Sighting }
 import ./story/outlook { outlook }
-import ./story/plan { Hope }
+import ./story/plan { Hope, Objection }
 import ./story/story { Change, Story }
 
 // Everyone's first album is of the same family. Later ones are drawn at random.
@@ -27,6 +27,9 @@ pub live number: Size = min(@earlier_page else @latest, @latest)
 
 // What someone is called on the open page.
 pub fn name(id: Id) -> Text { @book.name_on(@number, id) }
+
+// What the planner calls them.
+pub fn planned_name(id: Id) -> Text { @plan.name(@book, id) }
 
 pub fn open(wanted: Size) {
   @earlier_page = if wanted < @latest { wanted } else { none }
@@ -56,6 +59,16 @@ fn apply(change: Change) {
 pub fn move(id: Id, home: Home) { apply(:move(id, home)) }
 
 pub fn take_up(id: Id, pursuit: Pursuit) { apply(:take_up(id, pursuit)) }
+
+// Returns why the name was refused, if it was.
+pub fn rename(id: Id, typed: Str) -> Objection? {
+  if @plan.objection(@book, id, typed) is some(objection) { return objection }
+  seen = @tale.stage()
+  apply(:rename(id, typed))
+
+  // That caught up with any other tab, which may have given the name to someone else.
+  if @tale.stage() == seen { @plan.objection(@book, id, typed) } else { none }
+}
 
 pub fn hope_for(id: Id, hope: Hope) { apply(:hope_for(id, hope)) }
 

@@ -53,7 +53,7 @@ test "a tab that has only missed a move makes its own choice, and says nothing" 
   expect residents(tab, "farm") == ["Leopold, 65", "Bertha, 58"] and tab.count(css(".toast")) == 0
 }
 
-type Press = move | pursuit | suitor | adoption | give_up | find | turn
+type Press = move | pursuit | rename | suitor | adoption | give_up | find | turn
 
 test "whatever is pressed in a tab that's behind, it catches up and the save stays as it was" {
   set_time_limit(5m)
@@ -67,6 +67,7 @@ test "whatever is pressed in a tab that's behind, it catches up and the save sta
   match press {
     :move => steps.move(tab, "Mina", "the hill farm")
     :pursuit => steps.take_up(tab, "Leopold", "sailing")
+    :rename => steps.rename(tab, "Mina", "Minnie")
     :suitor => {
       tab.click("Find a partner")
       tab.click(css(".suitor:first-child"))

@@ -5,7 +5,7 @@
 // and Felix, a satirist, have adopted Bea (1917). Rosa, a baker, lives with Julius, who keeps
 // accounts.
 import json
-import test_tabs { BrowserTab, css, open_tab, wait }
+import test_tabs { BoundingBox, BrowserTab, css, open_tab, wait }
 import ./story/plan { Hope }
 import ./story/story { Story }
 
@@ -22,6 +22,12 @@ pub fn move(tab: BrowserTab, name: Str, home: Str) {
 pub fn take_up(tab: BrowserTab, name: Str, pursuit: Str) {
   tab.click(css(".resident[data-name={name}] .pursuit"))
   tab.click(css("[data-pursuit={pursuit}]"))
+}
+
+pub fn rename(tab: BrowserTab, name: Str, typed: Str) {
+  tab.click("Rename {name}")
+  tab.type("Name", typed)
+  tab.click("Rename")
 }
 
 // Presses one of the hopes in someone's row, such as "Adopt".
@@ -98,3 +104,10 @@ pub fn reached(tab: BrowserTab) -> List<Text> { tab.texts(css("#reach h3, #reach
 
 // Those who are lit in the tree, in reading order.
 pub fn lit_in_tree(tab: BrowserTab) -> Text { tab.texts(css(".member.reached strong")).join(" ") }
+
+pub fn is_inside(inner: BoundingBox, outer: BoundingBox) -> Bool {
+  outer.x <= inner.x
+    and inner.x + inner.width <= outer.x + outer.width
+    and outer.y <= inner.y
+    and inner.y + inner.height <= outer.y + outer.height
+}

@@ -1,5 +1,5 @@
 import test_tabs { BoundingBox, BrowserTab, css, open_tab }
-import ../steps { amorys_in, choose_in_tree, crowded_amorys, hope, open_story, raised, turn_to }
+import ../steps { amorys_in, choose_in_tree, crowded_amorys, hope, is_inside, open_story, raised, turn_to }
 
 with test_tabs
 
@@ -105,13 +105,6 @@ test "no portraits or names overlap in a crowded tree, on a desk or a phone" {
   for i, box in boxes {
     expect box.height >= 13.0 and not boxes[..i].any(other => other.overlaps(box))
   }
-}
-
-fn is_inside(inner: BoundingBox, outer: BoundingBox) -> Bool {
-  outer.x <= inner.x
-    and inner.x + inner.width <= outer.x + outer.width
-    and outer.y <= inner.y
-    and inner.y + inner.height <= outer.y + outer.height
 }
 
 test "everyone in a crowded tree can be reached, seen and chosen by keyboard alone" {

@@ -3,10 +3,12 @@ import icons { Icon }
 import extra/sortable
 import ../reading
 import ../rules/page { Home, year_of }
+import ../rules/person { Id }
 import ../story/plan { most_living }
 import ../story/story { pages_between_reunions }
 import ./ending { Ending }
 import ./lived { AlreadyLived }
+import ./rename { RenameDialog }
 import ./resident { Resident }
 
 pub view NextYears() {
@@ -22,11 +24,12 @@ pub view NextYears() {
 }
 
 view Planner() {
+  var renaming: Id? = none
   live households = Home.all.map(home => reading.plan.living_in(home))
   live board = sortable.board(
     @households,
     choice => choice.person,
-    choice => reading.book.name(choice.person),
+    choice => reading.planned_name(choice.person),
     on.move: reading.move(value.id, Home.all[value.to.list]),
   )
 
@@ -49,7 +52,9 @@ view Planner() {
           </p>
         }
         <sortable.Column board={@board} index={index} label={home.label}>
-          view row(choice) { <Resident choice={choice}/> }
+          view row(choice) {
+            <Resident choice={choice} on.rename={@renaming = choice.person}/>
+          }
         </sortable.Column>
         if @households[index].is_empty() {
           <p class="aside vacant">"Standing empty. Drag someone here."</p>
@@ -57,6 +62,7 @@ view Planner() {
       </section>
     }
   </div>
+  if @renaming is some(id) { <RenameDialog id={id} on.close={@renaming = none}/> }
 }
 
 view TurnBar() {

@@ -2,12 +2,17 @@
 .resident > :global(.cameo) { width: 2.9rem; }
 .details { flex: 1; min-width: 0; }
 
-.heading { display: flex; gap: 0.5rem; align-items: baseline; }
+.heading { display: flex; flex-wrap: wrap; gap: 0 0.5rem; align-items: baseline; }
 .name { white-space: nowrap; }
 .relation { flex: 1; font-size: 0.85rem; }
+.actions { display: flex; margin-left: auto; }
 
 .moving { color: var(--primary); font-size: 0.85rem; }
 
 .forecast { margin: 0.15rem 0 0; font-size: 0.95rem; }
 .baby { margin-top: 0.4rem; }
 .pursuit { background: var(--print); font-size: inherit; }
+
+@media (max-width: 1100px) {
+  .relation { flex-basis: 100%; order: 1; }
+}

@@ -4,7 +4,7 @@ import widgets/menus
 import ../drawing/sitter { Sitter, sitter_on }
 import ../reading
 import ../rules/habits { Pursuit }
-import ../rules/page { Home, childhood_years, years_a_page }
+import ../rules/page { Home, Portrait, childhood_years, years_a_page }
 import ../rules/person { Id }
 import ../story/kin { relation }
 import ../story/outlook { expected_baby, shares_seen }
@@ -14,18 +14,26 @@ import ./picture { Cameo }
 import ./pursuits { PursuitDialog }
 import ./upbringing_bar { UpbringingBar }
 
-pub view Resident(choice: Choice) {
+pub view Resident(choice: Choice, on.rename) {
   live sitter = sitter_on(reading.book, reading.latest, choice.person)
 
-  who = @sitter else return
+  pictured = @sitter else return
+  who = Sitter { ..pictured, portrait: Portrait { ..pictured.portrait, goes_by: choice.goes_by } }
 
   <div class="resident" data-name={who.name()}>
     <Cameo who={who}/>
     <div class="details">
       <div class="heading">
         <span class="name"><strong>{who.name()}</strong> ", {who.portrait.age}"</span>
-        <span class="aside relation">{relation(reading.book, who.id, id => reading.name(id))}</span>
-        <MoveMenu who={who} home={choice.home}/>
+        <span class="aside relation">
+          {relation(reading.book, who.id, id => reading.planned_name(id))}
+        </span>
+        <span class="actions">
+          <button class="ghost small" aria-label="Rename {who.name()}" on.click={on.rename()}>
+            "Rename"
+          </button>
+          <MoveMenu who={who} home={choice.home}/>
+        </span>
       </div>
       if choice.home != who.portrait.home {
         <p class="aside moving">"Moving here from {who.portrait.home.phrase}"</p>

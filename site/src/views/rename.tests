@@ -1,0 +1,252 @@
+import json
+import test_tabs { BoundingBox, BrowserTab, css, open_tab, role }
+import ../steps {
+  follow_forward, hope, is_inside, look_at, raised, reached, rename, residents, thread, turn_to,
+}
+import ../story/story { Story }
+
+with test_tabs
+
+const wrong_length = "A name needs 1 to 12 characters."
+const taken = "That name is taken."
+
+fn captions(tab: BrowserTab) -> List<Text> { tab.texts(css(".photos .name")) }
+
+fn notes_on_names(tab: BrowserTab) -> List<Text> {
+  tab.texts(css(".news li")).filter(it => it.contains("goes by"))
+}
+
+// What the reader is told of this name, before they give up on it.
+fn refusal(tab: BrowserTab, name: Str, typed: Str) -> List<Text> {
+  rename(tab, name, typed)
+  told = tab.texts(role(:alert))
+  tab.click("Cancel")
+  told
+}
+
+test "a new name is in the planner at once, and in the album from the next page on" {
+  set_time_limit(2m)
+  tab = open_tab("/")
+  rename(tab, "Bea", "  Beatrice ")
+  expect residents(tab, "flat") == ["Mabel, 33", "Felix, 32", "Beatrice, 3"]
+  tab.reload()
+  expect residents(tab, "flat").has("Beatrice, 3") and captions(tab).has("Bea, 3")
+
+  turn_to(tab, 1925)
+  expect captions(tab).has("Beatrice, 8") and notes_on_names(tab) == ["Bea now goes by Beatrice."]
+  tab.click("Family tree")
+  expect tab.attribute(css(".tie-adoption[data-to=Beatrice]"), "data-from") == "Mabel and Felix"
+  expect tab.texts(css(".member strong")).has("Beatrice")
+  tab.click("Close the tree")
+  turn_to(tab, 1930)
+  expect captions(tab).has("Beatrice, 13") and notes_on_names(tab) == []
+}
+
+test "relations, notes, trails and the tree all use a parent's new name" {
+  set_time_limit(2m)
+  tab = open_tab("/")
+  rename(tab, "Felix", "Max")
+  expect tab.texts(css("[data-name=Bea] .relation")) == ["adopted daughter of Mabel and Max"]
+  turn_to(tab, 1925)
+  expect tab.is_visible("Mabel and Max adopted baby Desmond in 1924.")
+  for year in [1930, 1935] { turn_to(tab, year) }
+
+  look_at(tab, "Bea, 18")
+  expect tab.has_text(css("#close-up"), "daughter of Mabel and Max, born 1917")
+  tab.click("smirk, 15 years")
+  expect thread(tab) == [
+    "Bea at 18, in 1935. Copied it from Max, growing up at the attic flat.",
+    "Max at 47, in 1935. Copied it from nobody in this album.",
+    "Max at 27, in 1915. It began here, with years of writing satire.",
+  ]
+
+  tab.click("Family tree")
+  expect raised(tab, "Bea") == ["Raised by Max and Mabel."]
+  follow_forward(tab, "Bea", "smirk")
+  expect reached(tab) == ["Max’s smirk has reached 2 others.", "Bea, from Max", "Desmond, from Max"]
+}
+
+// The words of the page of 1920: its photograph and notes, a close-up with its trail, and its tree.
+fn words_of_1920(tab: BrowserTab) -> List<Text> {
+  tab.click("1920")
+  look_at(tab, "Bea, 3")
+  tab.click("smirk, 3 years")
+  var words = tab.texts(css(".photos, #close-up, .thread, .others"))
+  tab.click("See where it went")
+  words.append(tab.texts(css("#tree")))
+  tab.click("Close the tree")
+  tab.click("Next five years")
+  words
+}
+
+test "the page that was open keeps its names, before the turn and after it" {
+  set_time_limit(2m)
+  tab = open_tab("/")
+  at_first = words_of_1920(tab)
+  expect at_first.count(it => it.contains("Felix")) == 4
+  for (name, typed) in [("Felix", "Max"), ("Bea", "Trixie"), ("Rosa", "Rose")] {
+    rename(tab, name, typed)
+  }
+
+  expect words_of_1920(tab) == at_first
+  turn_to(tab, 1925)
+  expect words_of_1920(tab) == at_first
+}
+
+test "a name that's refused or cancelled changes nothing, and the reader can try again" {
+  set_time_limit(2m)
+  tab = open_tab("/")
+  hope(tab, "Mina", "Find a partner")
+  tab.click(css(".suitor", showing: "Otto"))
+  saved = tab.stored(:local, "story")
+
+  tab.click("Rename Bea")
+  expect tab.value("Name") == "Bea"
+  for (typed, told) in [
+    ("", wrong_length),
+    ("   ", wrong_length),
+    ("Wilhelminette", wrong_length),
+    ("rosa", taken),
+    ("Otto", taken),
+  ] {
+    tab.type("Name", typed)
+    expect tab.texts(role(:alert)) == []
+    tab.click("Rename")
+    expect tab.texts(role(:alert)) == [told]
+      and tab.value("Name") == typed
+      and tab.is_focused("Name")
+  }
+
+  tab.type("Name", "Trixie")
+  tab.click("Cancel")
+  expect tab.stored(:local, "story") == saved and residents(tab, "flat").has("Bea, 3")
+
+  var present = "Bea"
+  for typed in ["Zoë", "Mary-Ann O’B", "<b>Al</b>"] {
+    tab.click("Rename {present}")
+    expect tab.value("Name") == present
+    tab.type("Name", typed)
+    tab.click("Rename")
+    expect residents(tab, "flat").has("{typed}, 3") and tab.count(css("dialog, .resident b")) == 0
+    present = typed
+  }
+}
+
+test "a refusal doesn't replace a save that can't be read" {
+  tab = open_tab("/")
+  tab.store(:local, "story", "[1, 2")
+  tab.reload()
+  expect refusal(tab, "Bea", "Rosa").has(taken) and tab.stored(:local, "story") == "[1, 2"
+}
+
+test "only the last name before a turn counts, and a name stays its owner's, even in death" {
+  set_time_limit(2m)
+  tab = open_tab("/")
+  for (name, typed) in [("Bea", "Trixie"), ("Trixie", "Bea"), ("Mina", "Trixie")] {
+    rename(tab, name, typed)
+  }
+
+  turn_to(tab, 1925)
+  expect notes_on_names(tab) == ["Mina now goes by Trixie."]
+    and refusal(tab, "Rosa", "Mina") == [taken]
+  rename(tab, "Trixie", "Mina")
+  expect residents(tab, "house").has("Mina, 28")
+  for year in 1930..=1945 by 5 { turn_to(tab, year) }
+  expect refusal(tab, "Ernest", "Leopold") == [taken]
+}
+
+// Every stroke of someone in the open page's photographs.
+fn strokes(tab: BrowserTab, name: Str) -> List<Text?> {
+  figure = ".photos [data-name={name}] > .figure > path"
+  List
+    .filled_by(tab.count(css(figure)), i => css("{figure}:nth-of-type({i + 1})"))
+    .flat_map(path => [tab.attribute(path, "d"), tab.attribute(path, "fill")])
+}
+
+test "suitors and babies leave a given name alone, and keep their faces" {
+  set_time_limit(2m)
+  (tab, plain) = (open_tab("/"), open_tab("/", browser: "other"))
+  rename(tab, "Leopold", "Otto")
+  rename(tab, "Bea", "desmond")
+  hope(tab, "Mina", "Find a partner")
+  offered = tab.texts(css(".suitor strong"))
+  expect offered.size == 6 and not offered.any(it => it.starts_with("Otto"))
+  tab.click("Close")
+
+  for it in [tab, plain] { turn_to(it, 1925) }
+  expect plain.is_visible("Mabel and Felix adopted baby Desmond in 1924.")
+  expect tab.is_visible("Mabel and Felix adopted baby Cyril in 1924.")
+  expect strokes(tab, "Cyril").size > 20 and strokes(tab, "Cyril") == strokes(plain, "Desmond")
+}
+
+test "a tab that has missed a turn catches up, and says that the name wasn't given" {
+  tab = open_tab("/")
+  newer = json.encode(steps.amorys_in(1925))
+  tab.store(:local, "story", newer, is_heard: false)
+  rename(tab, "Bea", "Beatrice")
+  expect tab.texts(css(".photos h2")) == ["1925"] and residents(tab, "flat").has("Bea, 8")
+  expect tab.is_visible("The album had moved on in another tab, so that choice wasn’t made.")
+  expect tab.stored(:local, "story") == newer and tab.count(css("dialog")) == 0
+}
+
+// Another tab renames Leopold and moves Bea, and this one doesn't hear of it.
+fn miss_otto(tab: BrowserTab) {
+  var newer = Story(22)
+  newer.apply(:rename(0, "Otto"), newer.stage())
+  newer.apply(:move(6, :house), newer.stage())
+  tab.store(:local, "story", json.encode(newer), is_heard: false)
+}
+
+test "a tab that has missed a new name can't give it to someone else" {
+  tab = open_tab("/")
+  tab.click("Rename Bea")
+  miss_otto(tab)
+  saved = tab.stored(:local, "story")
+  tab.type("Name", "otto")
+  tab.click("Rename")
+  expect tab.texts(role(:alert)) == [taken] and tab.stored(:local, "story") == saved
+  tab.type("Name", "Ottilie")
+  tab.click("Rename")
+  expect residents(tab, "house") == ["Otto, 65", "Bertha, 58", "Mina, 23", "Ottilie, 3"]
+}
+
+test "a tab that has missed a new name can't choose a suitor by it" {
+  tab = open_tab("/")
+  hope(tab, "Mina", "Find a partner")
+  miss_otto(tab)
+  tab.click(css(".suitor", showing: "Otto"))
+  expect tab.is_visible("Will settle down with Lionel") and residents(tab, "house").has("Otto, 65")
+}
+
+test "someone can be renamed, or left alone, by keyboard" {
+  tab = open_tab("/")
+  tab.press_in("Rename Bea", "enter")
+  expect tab.is_focused("Name")
+  tab.type("Name", "Trixie")
+  tab.press("escape")
+  expect tab.is_focused("Rename Bea") and tab.stored(:local, "story") is none
+
+  tab.press("space")
+  tab.type("Name", "Bea")
+  for key in ["space", "J", "enter"] { tab.press(key) }
+  expect residents(tab, "flat").has("Bea J, 3") and tab.is_focused("Rename Bea J")
+}
+
+test "someone can be renamed on a phone, and the widest name fits it" {
+  set_time_limit(2m)
+  tab = test_tabs.open_blank_tab()
+  tab.add_touch_screen()
+  tab.resize(360, 740)
+  tab.visit("/")
+  window = BoundingBox { x: 0.0, y: 0.0, width: 360.0, height: 740.0 }
+  widest = "W".repeat(12)
+  tab.tap("Rename Leopold")
+  expect is_inside(tab.bounding_box(css("dialog")), window)
+  tab.type("Name", widest)
+  tab.tap("Rename")
+  expect residents(tab, "house")[0] == "{widest}, 65"
+    and not tab.overflows_horizontally(css("html"))
+  turn_to(tab, 1925)
+  look_at(tab, "{widest}, 70")
+  expect not tab.overflows_horizontally(css("html"))
+}
