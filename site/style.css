@@ -31,6 +31,9 @@ svg { stroke-linecap: round; stroke-linejoin: round; }
   background: none;
 }
 
+/* A name is shown as it was typed, even with two spaces in a row. */
+.desk, .desk button { white-space-collapse: preserve; }
+
 .masthead { display: flex; flex-wrap: wrap; gap: 0 1.2rem; align-items: baseline; padding: 0.7rem 0.6rem; color: var(--chalk); }
 .masthead h1 { margin: 0; color: var(--gold); font-size: 1.75rem; font-weight: normal; letter-spacing: 0.01em; }
 .masthead p { flex: 1; margin: 0; font-style: italic; }

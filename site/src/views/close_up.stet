@@ -14,7 +14,8 @@ pub view CloseUp(who: Sitter, followed: Feature?, children: view(), on.touch: Fe
     </svg>
     <div>
       <h2>"{who.name()}, {who.portrait.age}"</h2>
-      <p class="aside sentence">
+      // A partner's line begins with a name, which keeps the capitals that it was given.
+      <p class="aside" class.sentence={who.person.joined() is none}>
         "{relation(reading.book, who.id, id => reading.name(id))}, born {who.person.profile.born}"
       </p>
       <h3>"Born with"</h3>

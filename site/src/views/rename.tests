@@ -250,3 +250,40 @@ test "someone can be renamed on a phone, and the widest name fits it" {
   look_at(tab, "{widest}, 70")
   expect not tab.overflows_horizontally(css("html"))
 }
+
+test "a name keeps its small first letter and its spaces, wherever it's shown" {
+  set_time_limit(2m)
+  tab = open_tab("/")
+  rename(tab, "Leopold", "i          i")
+  rename(tab, "Mina", "i i")
+  turn_to(tab, 1925)
+  for part in [".resident[data-name^=i] strong", ".photos figure:first-child .name"] {
+    names = tab.texts(css(part))
+    widths = tab.bounding_boxes(css(part)).map(it => it.width)
+    spaced = List.filled_by(names.size, i => i).filter(i => names[i].starts_with("i "))
+    expect spaced.size == 2 and (widths[spaced[0]] - widths[spaced[1]]).abs() > 20.0
+  }
+
+  look_at(tab, "Bertha, 63")
+  expect tab.has_text(css("#close-up"), "i’s partner")
+    and tab.count(css("#close-up .sentence")) == 0
+  look_at(tab, "Rosa, 34")
+  expect tab.count(css("#close-up .sentence")) == 1
+}
+
+test "the tree shows all of a long name, within its column" {
+  set_time_limit(2m)
+  var tale = Story(22)
+  names = ["WWWWWWWWWWWW", "Mary-Ann O’B", "Wilhelminett", "MMMMMM", "ALEXANDRINA", "W WWWWWWWW W"]
+  for id, name in names { tale.apply(:rename(id, name), tale.stage()) }
+  tale.turn_page()
+  tab = steps.open_story(tale)
+  tab.resize(each(1400, 390), 800)
+  tab.click("Family tree")
+  for id, name in names {
+    tab.click(css("#member-{id}"))
+    label = css("#member-{id} strong")
+    expect tab.texts(label) == [name] and not tab.overflows_horizontally(label)
+    expect is_inside(tab.bounding_box(label), tab.bounding_box(css("#member-{id}")))
+  }
+}

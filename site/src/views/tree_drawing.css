@@ -39,12 +39,23 @@ svg { position: absolute; width: 100%; height: 100%; overflow: visible; fill: no
   background: none;
   font: inherit;
   line-height: 1.1;
-  white-space: nowrap;
+  text-wrap: nowrap;
   cursor: pointer;
   scroll-margin: 1rem 7rem;
 }
 .member :global(.cameo) { width: calc(56 * var(--unit)); height: calc(70 * var(--unit)); margin-bottom: 0.33em; }
-.member strong { max-width: 100%; overflow: clip visible; text-overflow: ellipsis; }
+
+/* A long name is smaller, and may take two lines, but is no taller. */
+.member strong {
+  display: flex;
+  align-items: center;
+  height: calc(17.6 * var(--unit));
+  font-size: var(--size);
+  line-height: 0.85;
+  text-align: center;
+  text-wrap: wrap;
+  word-break: break-all;
+}
 .dates { color: var(--faint-ink); font-size: 0.9em; font-style: italic; }
 
 /* A thread can pass behind a name. */
@@ -55,7 +66,7 @@ svg { position: absolute; width: 100%; height: 100%; overflow: visible; fill: no
 .faded strong { color: var(--faint-ink); font-weight: normal; }
 
 .member:hover strong { text-decoration: underline; }
-.member[aria-pressed="true"] strong { padding: 0 0.3em; background: var(--ink); color: var(--print); }
+.member[aria-pressed="true"] strong { padding: 0 0.2em; background: var(--ink); color: var(--print); }
 
 .skip { position: absolute; z-index: 1; top: 100%; left: 50%; translate: -50%; background: var(--print); white-space: nowrap; }
 .skip:not(:focus) { opacity: 0; pointer-events: none; }

@@ -1,5 +1,6 @@
 // The people of the family tree, and the lines between them.
 import ../drawing/branches { Place, column_width, lay_out, row_height }
+import ../drawing/lettering { name_size }
 import ../drawing/sitter { sitter_on }
 import ../drawing/ties { thread, ties }
 import ../reading
@@ -86,7 +87,7 @@ view Member(member: Relative, place: Place) {
       on.click={tracing.choose(who.id, none)}
     >
       <Cameo who={who} lit={if @is_lit == true { tracing.following?.feature } else { none }}/>
-      <strong>{who.name()}</strong>
+      <strong style.--size="{name_size(who.name())}%">{who.name()}</strong>
       <span class="dates">{dates(tracing.book, who.portrait)}</span>
     </button>
     // The close-up comes after everyone in the tree, which is a long way by keyboard.
