@@ -1,5 +1,5 @@
 import json
-import test_tabs { BrowserTab, css, open_tab }
+import test_tabs { BoundingBox, BrowserTab, css, open_tab }
 import ./steps {
   amorys_in, choose_in_tree, follow_forward, lit_in_tree, look_at, move, open_story, raised,
   reached, take_up, turn_to,
@@ -198,4 +198,80 @@ test "a page's tree has the same words and threads at the album's end as when it
   expect is_nothing_lit(tab) and tab.count(css("#close-up")) == 0
   follow_forward(tab, "Bertha", "wonder")
   expect drawn(tab, ["Mina", "Tomas"]) == when_new
+}
+
+// Points all along a thread that's drawn with this path, in the drawing's own lengths.
+fn points_along(path: Str) -> List<(F64, F64)> {
+  numbers = path.words().list().filter_map(it => it.to_float())
+  var points = List<(F64, F64)>()
+  for at in 0..numbers.size - 2 by 6 {
+    for step in 0..=400 {
+      t = F64(step) / 400.0
+      rest = 1.0 - t
+      var x = 0.0, y = 0.0
+      for i, weight in [rest * rest * rest, 3.0 * rest * rest * t, 3.0 * rest * t * t, t * t * t] {
+        x += weight * numbers[at + 2 * i]
+        y += weight * numbers[at + 2 * i + 1]
+      }
+
+      points.push((x, y))
+    }
+  }
+
+  points
+}
+
+// Lays each thread, at its full width, over the portraits, names and dates as the browser has them.
+fn expect_threads_clear(tab: BrowserTab) {
+  drawing = tab.bounding_box(css(".drawing > svg"))
+  view_width = tab.attribute(css(".drawing > svg"), "viewBox")?.words().list().get(2)?.to_float()
+  unit = drawing.width / (view_width else panic("it has a size"))
+  (names, boxes) = (tab.texts(css(".member strong")), tab.bounding_boxes(css(".member > *")))
+  expect boxes.size == 3 * names.size
+  for handing in reached(tab)[1..] {
+    (to, some(from)) = handing.cut_text(", from ") else panic("it names both")
+    path = tab.attribute(css(".red-thread[data-to={to}]"), "d") else panic("it has a thread")
+    dots = points_along(path).map(((x, y)) => BoundingBox {
+      x: drawing.x + (x - 1.3) * unit,
+      y: drawing.y + (y - 1.3) * unit,
+      width: 2.6 * unit,
+      height: 2.6 * unit,
+    })
+
+    for i, box in boxes {
+      name = names[i / 3]
+      expect name == to or name == from or not dots.any(it => it.overlaps(box))
+    }
+  }
+}
+
+test "the conductor's grimace skips a row without touching anyone in it" {
+  set_time_limit(2m)
+  tab = open_tab("/")
+  move(tab, "Leopold", "the attic flat")
+  for year in [1925, 1930, 1935] { turn_to(tab, year) }
+  tab.resize(each(1400, 390), 800)
+  tab.click("Family tree")
+  follow_forward(tab, "Leopold", "grimace")
+  expect_reach(
+    tab,
+    "Leopold’s grimace has reached 3 others.",
+    [("Mina", "Leopold"), ("Bea", "Leopold"), ("Desmond", "Leopold")],
+    "Leopold Mina Bea Desmond",
+  )
+  expect_threads_clear(tab)
+}
+
+test "in a crowded tree, Felix's smirk touches nobody on its way, even with the widest names" {
+  set_time_limit(5m)
+  (width, is_renamed) = each((1400, false), (390, true))
+  var saved = json.encode(steps.crowded_amorys())
+  if is_renamed { saved = saved.replace(`"name":"`, `"name":"WWWW`) }
+  tab = open_tab("/")
+  tab.store(:local, "story", saved)
+  tab.resize(width, 800)
+  tab.click("Family tree")
+  follow_forward(tab, if is_renamed { "WWWWFelix" } else { "Felix" }, "smirk")
+  expect tab.count(css(".red-thread")) > 5
+  expect_threads_clear(tab)
 }

@@ -1,7 +1,7 @@
 // The lines between people in the family tree, as SVG paths.
 import ../rules/album { Album }
 import ../rules/person { Id }
-import ./branches { Place, middle, row_height }
+import ./branches { Place, column_width, middle, row_height }
 
 // These agree with views/tree_drawing.css, and are measured from the top middle of a place.
 const half_portrait_width = 28
@@ -58,21 +58,92 @@ fn passes_another_stem(book: Album, places: [Place], child: Place) -> Bool {
   stems.any(((stem, _)) => stem != own and ends.any(x => min(x, own) <= stem <= max(x, own)))
 }
 
-// A thread is a curve, which no family line is, and it meets a place to one side of them.
-pub fn thread(places: [Place], from: Id, to: Id) -> Text? {
-  (start, end) =
-    (try places.first_where(it => it.id == from), try places.first_where(it => it.id == to))
-  (leaving, outward) = thread_end(start, end)
-  (arriving, inward) = thread_end(end, start)
-  "M {leaving} C {outward} {inward} {arriving}"
+data Point { x: Int, y: Int }
+
+fn Point.text(self) -> Text { "{@x} {@y}" }
+
+// A stretch of thread, which keeps inside any box that holds these four points.
+data Curve { start: Point, outward: Point, inward: Point, end: Point }
+
+// Whether a curve is wholly above, below or to one side of someone's portrait, name and dates.
+spec fn keeps_clear(curve: Curve, place: Place) -> Bool {
+  points = [curve.start, curve.outward, curve.inward, curve.end]
+  (every it in points { it.y <= place.row * 152 - 2 })
+    or (every it in points { it.y >= place.row * 152 + 110 })
+    or (every it in points { it.x <= place.x - 48 })
+    or (every it in points { it.x >= place.x + 48 })
 }
 
-// Where a thread meets a place on its way to the `other`, and the point that it heads for.
-fn thread_end(place: Place, other: Place) -> (Text, Text) {
-  side = if other.x < place.x { -1 } else { 1 }
-  across = (other.x - place.x).abs()
+// A thread is a curve, which no family line is, and it meets a place to one side of them.
+pub fn thread(book: Album, places: [Place], from: Id, to: Id) -> Text? {
+  (start, end) =
+    (try places.first_where(it => it.id == from), try places.first_where(it => it.id == to))
+  curves = route(book, places, start, end)
+  stretches = curves.map(it => "C {it.outward.text()} {it.inward.text()} {it.end.text()}")
+  "M {curves[0].start.text()} {stretches.join(" ")}"
+}
+
+// A thread bends only between rows, and goes straight through a gap in each row that it skips.
+fn route(book: Album, places: [Place], start: Place, end: Place) -> List<Curve> {
+  claim every curve in result {
+    every place in places { keeps_clear(curve, place) }
+  }
+
+  rows = (end.row - start.row).abs()
+  step = if end.row > start.row { 1 } else { -1 }
+  var curves = List<Curve>(), last = Stop { row: start.row, x: start.x, is_gap: false }
+  for done in 1..rows {
+    row = last.row + step
+    x = gap(book, places, row, start.x + (end.x - start.x) * done / rows)
+    next = Stop { row, x, is_gap: true }
+    (near, far) = (edge(row, last.row), edge(row, row + step))
+    curves.push(bend(last, next))
+    curves.push(straight(Point { x, y: near }, Point { x, y: far }))
+    last = next
+  }
+
+  curves.push(bend(last, Stop { row: end.row, x: end.x, is_gap: false }))
+  curves
+}
+
+// The nearest point to `wanted` at which a thread can cross a row. Between two partners, it would
+// hide their children's line, and seem to come from them.
+fn gap(book: Album, places: [Place], row: Int, wanted: Int) -> Int {
+  people = places.filter(it => it.row == row)
+  couples = people.filter_map(it => {
+    joined = try book.person(it.id).joined()
+    (it.x, (try people.first_where(other => other.id == joined)).x)
+  })
+
+  margin = column_width / 2
+  ([wanted] + people.map(it => it.x - margin) + people.map(it => it.x + margin))
+      .filter(x => people.all(it => (it.x - x).abs() >= margin))
+      .filter(x => not couples.any(((one, other)) => min(one, other) < x < max(one, other)))
+      .min_by(x => (x - wanted).abs())
+    else panic("there's always room at the end of a row")
+}
+
+// Someone at a thread's end, or a gap that it goes through.
+data Stop { row: Int, x: Int, is_gap: Bool }
+
+// The side of a row that faces the `other`. Within one row, a thread goes over the top.
+fn edge(row: Int, other: Int) -> Int {
+  row * row_height + if other > row { below_dates } else { -2 }
+}
+
+fn straight(start: Point, end: Point) -> Curve { Curve { start, outward: start, inward: end, end } }
+
+fn bend(from: Stop, to: Stop) -> Curve {
+  ((start, outward), (end, inward)) = (bend_end(from, to), bend_end(to, from))
+  Curve { start, outward, inward, end }
+}
+
+// Where a thread meets a stop on its way to the `other`, and the point that it heads for.
+fn bend_end(stop: Stop, other: Stop) -> (Point, Point) {
+  side = if stop.is_gap { 0 } else if other.x < stop.x { -1 } else { 1 }
+  across = (other.x - stop.x).abs()
   (lean, pull) = (max(8, across / 5), min(36, 14 + across / 6))
-  (x, top) = (place.x + side * 14, place.row * row_height)
-  (y, away) = if other.row > place.row { (top + below_dates, pull) } else { (top - 2, -pull) }
-  ("{x} {y}", "{x + side * lean} {y + away}")
+  (x, y) = (stop.x + side * 14, edge(stop.row, other.row))
+  away = if other.row > stop.row { pull } else { -pull }
+  (Point { x, y }, Point { x: x + side * lean, y: y + away })
 }

@@ -1,4 +1,6 @@
 import ../rules/samples { profile, soft }
+import ../story/story { Whim, played }
+import ../story/tree { relatives }
 import ./branches { lay_out }
 
 test "of a parent's bar and a couple's, the one that passes the other's stem ducks under it" {
@@ -32,7 +34,42 @@ test "a thread leaves the side of each place that faces the other" {
     Place { id: 2, row: 1, x: 348 },
   ]
 
-  expect thread(places, 0, 1) == "M 62 110 C 70 124 70 136 62 150"
-  expect thread(places, 2, 1) == "M 334 150 C 274 114 122 114 62 150"
-  expect thread(places, 2, 0) == "M 334 150 C 274 114 122 146 62 110"
+  expect thread(Album(), places, 0, 1) == "M 62 110 C 70 124 70 136 62 150"
+  expect thread(Album(), places, 2, 1) == "M 334 150 C 274 114 122 114 62 150"
+  expect thread(Album(), places, 2, 0) == "M 334 150 C 274 114 122 146 62 110"
+}
+
+test "a thread crosses a row at the nearest gap that isn't between partners, going down or up" {
+  var book = Album()
+  for name in ["Ada", "Bea", "Cora"] { _ = book.welcome(profile(name, 1860), soft, :founder) }
+  is_couple = each(true, false)
+  _ = book.welcome(profile("Dot", 1860), soft, if is_couple { :partner_of(2) } else { :founder })
+  places = [
+    Place { id: 0, row: 0, x: 84 },
+    Place { id: 1, row: 2, x: 84 },
+    Place { id: 2, row: 1, x: 48 },
+    Place { id: 3, row: 1, x: 144 },
+  ]
+
+  x = if is_couple { 0 } else { 96 }
+  expect thread(book, places, 0, 1)?.contains(" {x} 150 C {x} 150 {x} 262 {x} 262 C {x} ") == true
+  expect thread(book, places, 1, 0)?.contains(" {x} 262 C {x} 262 {x} 150 {x} 150 C {x} ") == true
+}
+
+test "in any album, a thread between any two people runs unbroken from one to the other" (
+  seed: u32,
+  whims: [(u8, Whim); 8],
+) {
+  set_time_limit(5m)
+  book = played(seed, whims).album
+  places = lay_out(book, relatives(book).map(it => it.id))
+  for start in places {
+    for end in places {
+      curves = route(book, places, start, end)
+      (first, last) = (curves[0].start, curves[curves.size - 1].end)
+      expect (first.x - start.x).abs() == 14 and first.y - start.row * 152 is -2 | 110
+      expect (last.x - end.x).abs() == 14 and last.y - end.row * 152 is -2 | 110
+      for i in 1..curves.size { expect curves[i].start == curves[i - 1].end }
+    }
+  }
 }

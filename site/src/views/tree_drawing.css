@@ -58,15 +58,12 @@ svg { position: absolute; width: 100%; height: 100%; overflow: visible; fill: no
 }
 .dates { color: var(--faint-ink); font-size: 0.9em; font-style: italic; }
 
-/* A thread can pass behind a name. */
-.member strong, .dates { border-radius: 0.6em; background: var(--paper); }
-
 .reached :global(.cameo) { box-shadow: 0 0 0 2px var(--print), 0 0 0 4px var(--thread); }
 .faded :global(.cameo) { opacity: 0.35; filter: grayscale(0.7); }
 .faded strong { color: var(--faint-ink); font-weight: normal; }
 
 .member:hover strong { text-decoration: underline; }
-.member[aria-pressed="true"] strong { padding: 0 0.2em; background: var(--ink); color: var(--print); }
+.member[aria-pressed="true"] strong { padding: 0 0.2em; border-radius: 0.6em; background: var(--ink); color: var(--print); }
 
 .skip { position: absolute; z-index: 1; top: 100%; left: 50%; translate: -50%; background: var(--print); white-space: nowrap; }
 .skip:not(:focus) { opacity: 0; pointer-events: none; }

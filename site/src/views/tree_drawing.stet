@@ -57,7 +57,7 @@ view Threads(places: [Place]) {
     <path class="arrow" d="M 0 0 L 6 3 L 0 6 Z"/>
   </marker>
   for handing in tracing.following?.handings else [] {
-    path = thread(places, handing.from, handing.to) else continue
+    path = thread(tracing.book, places, handing.from, handing.to) else continue
     <path
       class="red-thread"
       d={path}
