@@ -27,5 +27,7 @@ header button { border: 1px solid #a8946f; background: var(--print); }
   header p, .key { flex-basis: 100%; order: 1; justify-content: start; font-size: 0.8rem; }
   .key { column-gap: 0.6rem; }
   .spread { flex-direction: column; }
-  #chosen { width: auto; max-height: 50%; padding: 0.7rem; border-top: 1px solid var(--rule); border-left: 0; }
+
+  /* Its height is fixed, since it would otherwise grow over whoever is chosen. */
+  #chosen { width: auto; height: 50%; padding: 0.7rem; border-top: 1px solid var(--rule); border-left: 0; }
 }

@@ -1,5 +1,7 @@
 import test_tabs { BoundingBox, BrowserTab, css, open_tab }
-import ../steps { amorys_in, choose_in_tree, crowded_amorys, hope, is_inside, open_story, raised, turn_to }
+import ../steps {
+  amorys_in, choose_in_tree, crowded_amorys, hope, is_inside, open_story, raised, turn_to,
+}
 
 with test_tabs
 
@@ -141,4 +143,24 @@ test "on a phone, choosing someone brings their close-up onto the screen" {
   window = BoundingBox { x: 0.0, y: 0.0, width: 390.0, height: 701.0 }
   expect is_inside(tab.bounding_box(css("#chosen")), window)
   expect is_inside(tab.bounding_box(css(".member[data-name=Leopold]")), window)
+}
+
+test "on a phone, following a feature leaves whoever is chosen in view, above what it has reached" {
+  set_time_limit(2m)
+  tab = open_story(amorys_in(1950))
+  tab.resize(390, 800)
+  if each(true, false) {
+    tab.click("Family tree")
+    steps.follow_forward(tab, "Ernest", "nose")
+  } else {
+    tab.click(css(".photos [data-name=Ernest] .narrow[data-touch=nose]"))
+    tab.click("See where it went")
+  }
+
+  window = BoundingBox { x: 0.0, y: 0.0, width: 390.0, height: 800.0 }
+  (ernest, summary) =
+    (tab.bounding_box(css(".member[data-name=Ernest]")), tab.bounding_box(css("#reach-title")))
+  expect tab.texts(css("#reach-title")) == ["Leopold’s nose has reached 3 others."]
+  expect is_inside(ernest, tab.bounding_box(css(".frame"))) and is_inside(ernest, window)
+  expect is_inside(summary, tab.bounding_box(css("#chosen"))) and is_inside(summary, window)
 }
