@@ -93,6 +93,11 @@ fn route(book: Album, places: [Place], start: Place, end: Place) -> List<Curve> 
   step = if end.row > start.row { 1 } else { -1 }
   var curves = List<Curve>(), last = Stop { row: start.row, x: start.x, is_gap: false }
   for done in 1..rows {
+    invariant last.row == start.row + step * (done - 1)
+    invariant every curve in curves {
+      every place in places { keeps_clear(curve, place) }
+    }
+
     row = last.row + step
     x = gap(book, places, row, start.x + (end.x - start.x) * done / rows)
     next = Stop { row, x, is_gap: true }
@@ -109,6 +114,8 @@ fn route(book: Album, places: [Place], start: Place, end: Place) -> List<Curve> 
 // The nearest point to `wanted` at which a thread can cross a row. Between two partners, it would
 // hide their children's line, and seem to come from them.
 fn gap(book: Album, places: [Place], row: Int, wanted: Int) -> Int {
+  claim every it in places { it.row != row or (it.x - result).abs() >= 48 }
+
   people = places.filter(it => it.row == row)
   couples = people.filter_map(it => {
     joined = try book.person(it.id).joined()
@@ -134,6 +141,10 @@ fn edge(row: Int, other: Int) -> Int {
 fn straight(start: Point, end: Point) -> Curve { Curve { start, outward: start, inward: end, end } }
 
 fn bend(from: Stop, to: Stop) -> Curve {
+  claim if (from.row - to.row).abs() <= 1 {
+    every place: Place { keeps_clear(result, place) }
+  }
+
   ((start, outward), (end, inward)) = (bend_end(from, to), bend_end(to, from))
   Curve { start, outward, inward, end }
 }
