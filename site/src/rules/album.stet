@@ -73,15 +73,27 @@ pub fn Album.new() -> Album { Album { family: Family(), pages: [] } }
 
 pub fn Album.person(self, id: Id) -> read Person { @family.people[id] }
 
+// Whether someone came with this name, or has had it in any photograph.
+pub spec fn has_had(book: Album, id: Id, name: Text) -> Bool {
+  (id < book.family.people.size and book.family.people[id].profile.name == name)
+    or any sheet in book.pages { sheet.calls(id, name) }
+}
+
 // What someone is called on page `number`, which is their name in their latest portrait by then.
 pub fn Album.name_on(self, number: Size, id: Id) -> Text {
   require number < @pages.size
+  claim if @pages[number].portrait(id) is some(it) { result == @person(id).name(it.goes_by) }
+  claim has_had(self, id, result)
 
-  for sheet in reverse @pages[..number + 1] {
-    if sheet.portrait(id) is some(it) { return @person(id).name(it.goes_by) }
-  }
+  latest = @pages[..number + 1].find_last_where(it => it.portrait(id) is not none)
+    else return @person(id).profile.name
+  @person(id).name(@pages[latest].portrait(id)?.goes_by)
+}
 
-  @person(id).profile.name
+// However an album grows, everyone is called the same on each page that it already had.
+pub proof fn past_has_same_names(was: Album, now: Album, number: Size, id: Id) {
+  require continues(was, now) and number < was.pages.size and id < was.family.people.size
+  claim was.name_on(number, id) == now.name_on(number, id)
 }
 
 // What someone is called on the latest page.
@@ -129,6 +141,19 @@ pub fn Album.add_page(edit self, stays: [Stay]) {
     added = @pages[@pages.size - 1]
     added.adults.size + added.children.size == stays.size
       and every stay in stays { is_portrayed(added, stay) }
+  }
+
+  claim if succeeds { are_distinct(stays) }
+
+  // Nobody has a name on it that they weren't to have.
+  claim if succeeds {
+    every id: Id {
+      every name: Text {
+        if @pages[@pages.size - 1].calls(id, name) {
+          any stay in stays { stay.person == id and stay.goes_by == name }
+        }
+      }
+    }
   }
 
   // A new page is never in the old style. Nobody loses a year on it, or gains one that they don't

@@ -36,6 +36,10 @@ pub fn year_of(page_number: Size) -> Int { first_year + years_a_page * page_numb
 
 pub fn Page.portraits(self) -> List<Portrait> {
   claim every it in result { @shows(it.person) }
+  claim every it in result {
+    @children.has(it) or any adult in @adults { adult.portrait == it }
+  }
+
   claim every adult in @adults { result.has(adult.portrait) }
   claim every child in @children { result.has(child) }
 
@@ -72,6 +76,13 @@ pub fn Page.portrait(self, id: Id) -> Portrait? {
 pub spec fn Page.shows(self, id: Id) -> Bool {
   (any adult in @adults { adult.portrait.person == id })
     or (any child in @children { child.person == id })
+}
+
+// Whether someone goes by this name here, in place of the one that they came with.
+pub spec fn Page.calls(self, id: Id, name: Text) -> Bool {
+  (any adult in @adults {
+    adult.portrait.person == id and adult.portrait.goes_by == name
+  }) or (any child in @children { child.person == id and child.goes_by == name })
 }
 
 pub spec fn Page.shows_nobody_twice(self) -> Bool {

@@ -120,11 +120,15 @@ pub fn next_page(relatives: Family, earlier: [Page], stays: [Stay]) -> Page {
   // Everyone is portrayed where and how they stayed, and nobody else is.
   claim every stay in stays { is_portrayed(result, stay) }
   claim every adult in result.adults {
-    any stay in stays { stay.person == adult.portrait.person }
+    any stay in stays {
+      stay.person == adult.portrait.person and stay.goes_by == adult.portrait.goes_by
+    }
   }
 
   claim every child in result.children {
-    any stay in stays { stay.person == child.person }
+    any stay in stays {
+      stay.person == child.person and stay.goes_by == child.goes_by
+    }
   }
 
   claim if are_distinct(stays) { result.shows_nobody_twice() }

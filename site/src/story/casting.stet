@@ -3,7 +3,7 @@ import random { Rng }
 import ../rules/bones { Bones, Brows, Jaw, Nose }
 import ../rules/habits { Pursuit }
 import ../rules/person { Birth, Hair, Person, Profile, Sex, Side }
-import ./names { first_name }
+import ./names { first_name, is_unlike }
 
 // Nobody dies younger, so every child has a parent alive until they've grown up.
 pub const shortest_life = 70
@@ -28,6 +28,7 @@ pub fn any_work(edit dice: Rng) -> Pursuit {
 pub fn stranger(edit dice: Rng, sex: Sex, born: Int, taken: [Text]) -> Stranger {
   claim result.profile.sex == sex and result.profile.born == born
   claim result.profile.lifespan >= 70
+  claim is_unlike(result.profile.name, taken)
 
   Stranger {
     profile: Profile {
@@ -57,6 +58,7 @@ pub fn baby(
   taken: [Text],
 ) -> (Profile, Birth) {
   claim result.0.born == born and result.1.mother == mother.id and result.1.father == father.id
+  claim is_unlike(result.0.name, taken)
 
   sex = pick(edit dice, Sex.all)
   share = 3 + dice.below(5)

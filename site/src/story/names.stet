@@ -26,14 +26,22 @@ pub fn surname(seed: u32) -> Text {
   all[Int(seed) % all.size]
 }
 
+pub spec fn is_unlike(name: Str, names: [Text]) -> Bool {
+  every it in names { name_key(it) != name_key(name) }
+}
+
 // Capitals make no difference to this.
 pub fn is_among(name: Str, names: [Text]) -> Bool {
+  claim result == not is_unlike(name, names)
+
   key = name_key(name)
   names.any(it => name_key(it) == key)
 }
 
 // The free name that best suits the year of birth, or one that's a few places `ahead` of its time.
 pub fn first_name(sex: Sex, born: Int, taken: [Text], ahead: Int = 0) -> Text {
+  claim is_unlike(result, taken)
+
   all = (if sex == :female { womens_names } else { mens_names }).words().list()
   in_fashion = (born - 1855) * all.size / 185 + ahead
   nearest_first = List.filled_by(all.size, i => i).sorted_by(i => (i - in_fashion).abs())

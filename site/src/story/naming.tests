@@ -1,7 +1,6 @@
 import json
 import ../rules/bones { Bone }
 import ../rules/feature { Feature }
-import ../rules/habits { Expression }
 import ../rules/page { Page, Portrait }
 import ./news { news }
 import ./plan { Objection }

@@ -5,6 +5,7 @@ import ../rules/person { Profile }
 import ../rules/sitting { Stay }
 import ./casting { baby, stranger }
 import ./kin { survivors }
+import ./naming { has_no_namesakes }
 import ./plan { Plan }
 import ./suggestions { new_pursuit, settle_down }
 import ./turning { dice_for, turned }
@@ -15,21 +16,32 @@ const eldest = 2
 const second = 3
 
 pub fn opening_pages(seed: u32) -> Album {
+  claim if succeeds { has_no_namesakes(result, []) }
+
   var book = first_page(seed)
-  while book.next_year() <= 1920 { book = turned(seed, book, opening_plan(seed, book)) }
+  while book.next_year() <= 1920 {
+    invariant has_no_namesakes(book, [])
+
+    book = turned(seed, book, opening_plan(seed, book))
+  }
+
   book
 }
 
 fn first_page(seed: u32) -> Album {
+  claim if succeeds { has_no_namesakes(result, []) }
+
   var dice = random.new(seed), book = Album()
   man = stranger(edit dice, :male, 1855, [])
-  woman = stranger(edit dice, :female, 1862, [])
+  woman = stranger(edit dice, :female, 1862, [man.profile.name])
 
   // The conductor lives long enough to raise a grandchild.
   _ = book.welcome(Profile { ..man.profile, lifespan: 85 }, man.bones, :founder)
   _ = book.welcome(woman.profile, woman.bones, :partner_of(conductor))
-  (profile, birth) =
-    baby(edit dice, book.person(wife), book.person(conductor), 1887, [woman.profile.name])
+  (profile, birth) = baby(edit dice, book.person(wife), book.person(conductor), 1887, [
+    man.profile.name,
+    woman.profile.name,
+  ])
   _ = book.add_baby(profile, birth)
 
   book.add_page([
@@ -41,8 +53,12 @@ fn first_page(seed: u32) -> Album {
 }
 
 fn opening_plan(seed: u32, book: Album) -> Plan {
+  claim if has_no_namesakes(book, []) { has_no_namesakes(book, result.choices) }
+
   var next = Plan.unchanged(book)
   for portrait in survivors(book) {
+    invariant if has_no_namesakes(book, []) { has_no_namesakes(book, next.choices) }
+
     var dice = dice_for(seed, book, portrait.person, :suggestion)
     if new_pursuit(edit dice, portrait) is some(pursuit) { next.take_up(portrait.person, pursuit) }
   }

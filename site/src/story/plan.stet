@@ -7,7 +7,7 @@ import ../rules/person { Id, Profile }
 import ./casting { Stranger }
 import ./kin { are_partners, survivors }
 import ./names { first_name, is_among }
-import ./naming { Holder, names_taken }
+import ./naming { Holder, has_no_namesakes, is_taken, names_taken }
 
 // This is as many as fit in a reunion photograph.
 pub const most_living = 18
@@ -33,6 +33,10 @@ pub data Choice {
   goes_by: Text? = none,
 }
 
+pub fn Choice.suitors_name(self) -> Text? {
+  if @hope is some(:partner(suitor)) { suitor.profile.name } else { none }
+}
+
 // There's one choice for each survivor.
 pub data Plan { choices: List<Choice> }
 
@@ -54,6 +58,7 @@ pub spec fn is_for_the_living(next: Plan, book: Album) -> Bool {
 // The plan in which everyone goes on as they are.
 pub fn Plan.unchanged(book: Album) -> Plan {
   claim is_for_the_living(result, book)
+  claim if has_no_namesakes(book, []) { has_no_namesakes(book, result.choices) }
 
   latest = book.pages.last() else return Plan { choices: [] }
   choices = survivors(book).map(it => Choice {
@@ -63,6 +68,11 @@ pub fn Plan.unchanged(book: Album) -> Plan {
     goes_by: it.goes_by,
   })
 
+  prove every it in choices {
+    if it.goes_by is some(name) { latest.calls(it.person, name) }
+  }
+
+  prove every it in choices { it.hope is none }
   Plan { choices }
 }
 
@@ -135,9 +145,16 @@ pub spec fn changes_only(was: Plan, now: Plan, id: Id) -> Bool {
   }
 }
 
+spec fn has_same_names(was: [Choice], now: [Choice]) -> Bool {
+  now.size == was.size and every i, it in was {
+    now[i].person == it.person and now[i].goes_by == it.goes_by and now[i].hope == it.hope
+  }
+}
+
 pub fn Plan.move(edit self, id: Id, home: Home) {
   claim changes_only(old self, self, id)
   claim if (old self).choice(id) is some(was) { @choice(id) == Choice { ..was, home } }
+  claim has_same_names(old @choices, @choices)
 
   if edit @choice(id) is some(choice) { choice.home = home }
 }
@@ -145,11 +162,20 @@ pub fn Plan.move(edit self, id: Id, home: Home) {
 pub fn Plan.take_up(edit self, id: Id, pursuit: Pursuit) {
   claim changes_only(old self, self, id)
   claim if (old self).choice(id) is some(was) { @choice(id) == Choice { ..was, pursuit } }
+  claim has_same_names(old @choices, @choices)
 
   if edit @choice(id) is some(choice) { choice.pursuit = pursuit }
 }
 
 pub fn Plan.objection(self, book: Album, id: Id, typed: Str) -> Objection? {
+  spec trimmed = unicode.trim(typed)
+  spec has_good_length = 1 <= unicode.grapheme_count(trimmed) <= 12
+  claim (result == Objection.wrong_length) == not has_good_length
+  claim (result == Objection.taken)
+    == (has_good_length
+      and trimmed != book.name(id)
+      and is_taken(book, @choices, trimmed, Holder.member(id)))
+
   name = unicode.trim(typed)
   if not (1 <= unicode.grapheme_count(name) <= longest_name) { return :wrong_length }
 
@@ -160,6 +186,18 @@ pub fn Plan.objection(self, book: Album, id: Id, typed: Str) -> Objection? {
 
 // Does nothing if there's an objection.
 pub fn Plan.rename(edit self, book: Album, id: Id, typed: Str) {
+  claim changes_only(old self, self, id)
+  claim (old self).objection(book, id, typed) is none or identical(self, old self)
+
+  // A name that's accepted is theirs, and nothing else about their choice changes.
+  claim if (old self).objection(book, id, typed) is none and (old self).choice(id) is some(was) {
+    @name(book, id) == unicode.trim(typed)
+      and @choice(id) is some(now)
+      and now == Choice { ..was, goes_by: now.goes_by }
+  }
+
+  claim if has_no_namesakes(book, old @choices) { has_no_namesakes(book, @choices) }
+
   if @objection(book, id, typed) is not none { return }
   name = unicode.trim(typed)
   if edit @choice(id) is some(choice) {
@@ -171,6 +209,7 @@ pub fn Plan.rename(edit self, book: Album, id: Id, typed: Str) {
 pub fn Plan.hope_for(edit self, book: Album, id: Id, hope: Hope) {
   claim changes_only(old self, self, id)
   claim if old @headcount() <= 18 { @headcount() <= 18 }
+  claim if has_no_namesakes(book, old @choices) { has_no_namesakes(book, @choices) }
 
   has_room = not @is_full()
   if not @allows(book, id, hope) { return }
@@ -182,6 +221,10 @@ pub fn Plan.hope_for(edit self, book: Album, id: Id, hope: Hope) {
 
 // Another tab may have given a suitor's name to someone else since they were offered.
 fn Plan.with_free_name(self, book: Album, id: Id, hope: Hope) -> Hope {
+  claim if result is :partner(it) {
+    not is_taken(book, @choices, it.profile.name, Holder.suitor_of(id))
+  }
+
   :partner(suitor) = hope else return hope
   taken = names_taken(book, self, except: Holder.suitor_of(id))
   if not is_among(suitor.profile.name, taken) { return hope }

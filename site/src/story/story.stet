@@ -7,6 +7,7 @@ import ../rules/person { Id }
 import ./casting { has_likely_lifespan }
 import ./finds { Find, Sighting }
 import ./kin { is_last_portrait }
+import ./naming { has_no_namesakes }
 import ./opening { opening_pages }
 import ./plan {
   Choice, Hope, Plan, changes_only, is_for_the_living, most_living, oldest_suitor, youngest_suitor,
@@ -46,6 +47,7 @@ pub type Stage { seed: u32, pages: Size }
 
 pub fn Story.new(seed: u32) -> Story {
   claim is_for_the_living(result.plan, result.album)
+  claim has_no_namesakes(result.album, result.plan.choices)
 
   book = opening_pages(seed) catch _ { panic("the opening leaves no child alone") }
   Story { seed, album: book, plan: suggested_plan(seed, book) }
@@ -150,6 +152,11 @@ pub fn Story.apply(edit self, change: Change, seen: Stage) {
     }
   }
 
+  // No change gives anyone a name that someone else has or has had.
+  claim if succeeds and has_no_namesakes(old @album, old @plan.choices) {
+    has_no_namesakes(@album, @plan.choices)
+  }
+
   if seen != @stage() { return }
   match change {
     :move(id, home) => @plan.move(id, home)
@@ -177,6 +184,10 @@ pub fn Story.turn_page(edit self) {
 
   // Nobody is left out of the next five years, and nobody who has died is planned for.
   claim if succeeds and old @can_turn() { is_for_the_living(@plan, @album) }
+
+  claim if succeeds and has_no_namesakes(old @album, old @plan.choices) {
+    has_no_namesakes(@album, @plan.choices)
+  }
 
   if not @can_turn() { return }
   @album = turned(@seed, @album, @plan)

@@ -6,6 +6,7 @@ import ../rules/page { Home, Portrait, childhood_years, years_a_page }
 import ../rules/person { Id }
 import ./casting { any_work, pick }
 import ./kin { survivors }
+import ./naming { has_no_namesakes }
 import ./plan { Plan, age_now, is_child, is_for_the_living }
 import ./turning { dice_for, suitors }
 
@@ -16,9 +17,12 @@ const comfortable_size = 14
 
 pub fn suggested_plan(seed: u32, book: Album) -> Plan {
   claim is_for_the_living(result, book)
+  claim if has_no_namesakes(book, []) { has_no_namesakes(book, result.choices) }
 
   var next = Plan.unchanged(book)
   for portrait in survivors(book) {
+    invariant if has_no_namesakes(book, []) { has_no_namesakes(book, next.choices) }
+
     var dice = dice_for(seed, book, portrait.person, :suggestion)
     if new_pursuit(edit dice, portrait) is some(pursuit) { next.take_up(portrait.person, pursuit) }
     if next.headcount() >= comfortable_size { continue }
@@ -73,6 +77,8 @@ pub fn settle_down(edit next: Plan, seed: u32, book: Album, id: Id) {
 
 // Children whose last adult has died go to live with a parent.
 fn take_in_children(edit next: Plan, book: Album) {
+  claim if has_no_namesakes(book, old next.choices) { has_no_namesakes(book, next.choices) }
+
   for child in next.choices.filter(it => is_child(book, it.person)) {
     if not next.has_children_alone(book, child.home) { continue }
     homes = book.person(child.person).parents().filter_map(parent => next.choice(parent)?.home)

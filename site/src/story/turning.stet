@@ -1,11 +1,15 @@
 // Lives out a plan, to make the album's next page.
 import random { Rng }
+import unicode { name_key }
 import ../rules/album { Album }
 import ../rules/page { years_a_page }
 import ../rules/person { Id, Person, Sex }
-import ../rules/sitting { Stay, is_portrayed }
+import ../rules/sitting { Stay, are_distinct, is_portrayed }
 import ./casting { Stranger, baby, pick, stranger }
-import ./naming { names_taken }
+import ./naming {
+  Holder, has_no_namesakes, have_new_names, holds, is_taken, names_taken,
+  new_page_makes_no_namesakes,
+}
 import ./plan { Choice, Hope, Plan, age_now, oldest_suitor, youngest_suitor }
 
 pub type Occasion = suitors | child | suggestion
@@ -113,6 +117,9 @@ pub fn turned(seed: u32, book: Album, next: Plan) -> Album {
     added.adults.size + added.children.size == next.choices.size + hopeful.size
   }
 
+  // Nobody is given a name that someone else has had, or arrives with one.
+  claim if succeeds and has_no_namesakes(book, next.choices) { has_no_namesakes(result, []) }
+
   var later = copy book, stays = List<Stay>()
   spec var granted: [Choice] = []
   for done, choice in next.choices {
@@ -131,6 +138,40 @@ pub fn turned(seed: u32, book: Album, next: Plan) -> Album {
       )
     }
 
+    // Each has a name that's no one else's, though it may be their own as a suitor.
+    invariant if has_no_namesakes(book, next.choices) {
+      every i, it in granted {
+        not is_taken(
+          book,
+          next.choices,
+          later.family.people[known + i].profile.name,
+          Holder.suitor_of(it.person),
+        )
+      }
+    }
+
+    invariant if has_no_namesakes(book, next.choices) {
+      every i, it in granted {
+        every other in 0..i {
+          granted[other].person == it.person
+            or name_key(later.family.people[known + other].profile.name)
+              != name_key(later.family.people[known + i].profile.name)
+        }
+      }
+    }
+
+    invariant every it in granted { stays.has(chosen_stay(it)) }
+    invariant if are_distinct(stays) {
+      every i, it in granted {
+        every other in 0..i { granted[other].person != it.person }
+      }
+    }
+
+    invariant every stay in stays {
+      if stay.goes_by is some(name) { holds(book, next.choices, :member(stay.person), name) }
+    }
+
+    spec kept = stays
     stays.push(Stay {
       person: choice.person,
       home: choice.home,
@@ -140,13 +181,53 @@ pub fn turned(seed: u32, book: Album, next: Plan) -> Album {
 
     hope = choice.hope else continue
     var dice = dice_for(seed, book, choice.person, :child)
+    spec earlier = later
     newcomer = fulfill(edit later, edit dice, next, choice, next.partner(book, choice.person))
     pursuit = if hope is :partner(suitor) { suitor.pursuit } else { :ease }
     stays.push(Stay { person: newcomer, home: choice.home, pursuit })
+    prove every i in 0..granted.size {
+      later.family.people[known + i] == earlier.family.people[known + i]
+    }
+
+    prove every i in 0..granted.size {
+      holds(
+        earlier,
+        next.choices,
+        :member(known + i),
+        earlier.family.people[known + i].profile.name,
+      )
+    }
+
+    prove if hope is :partner(_) {
+      holds(
+        book,
+        next.choices,
+        :suitor_of(choice.person),
+        later.family.people[newcomer].profile.name,
+      )
+    }
+
+    prove if hope is not :partner(_) {
+      every i in 0..granted.size {
+        name_key(earlier.family.people[known + i].profile.name)
+          != name_key(later.family.people[newcomer].profile.name)
+      }
+    }
+
+    prove stays[kept.size].person == choice.person and stays[..kept.size] == kept
+    prove if are_distinct(stays) {
+      every it in kept { it.person != choice.person }
+    }
+
+    prove if are_distinct(stays) { are_distinct(kept) }
     spec granted = granted + [choice]
   }
 
   later.add_page(stays)
+  prove if has_no_namesakes(book, next.choices) { has_no_namesakes(later, []) } by {
+    new_page_makes_no_namesakes(book, next.choices, later)
+  }
+
   later
 }
 
@@ -155,6 +236,8 @@ fn fulfill(edit book: Album, edit dice: Rng, next: Plan, choice: Choice, partner
   claim album.continues(old book, book) and book.pages.size == old book.pages.size
   claim result == old book.family.people.size and book.family.people.size == result + 1
   claim is_hoped_for(book.family.people[result], choice, partner, 1890 + 5 * book.pages.size)
+  claim choice.hope is some(:partner(_))
+    or not is_taken(old book, next.choices, book.family.people[result].profile.name, none)
 
   id = choice.person
   hope = choice.hope else panic("only a hope is fulfilled")
