@@ -100,7 +100,6 @@ fn holdings(book: Album, choices: [Choice]) -> List<Holding> {
 
   var found = holdings_in(book)
   for done, choice in choices {
-    invariant every it in found { holds(book, choices, it.holder, it.name) }
     invariant every it: Holding {
       if holds(book, choices[..done], it.holder, it.name) { found.has(it) }
     }
@@ -125,11 +124,6 @@ fn holdings_in(book: Album) -> List<Holding> {
   var found =
     book.family.people.map(it => Holding { holder: :member(it.id), name: it.profile.name })
   for done, sheet in book.pages {
-    invariant every it in found { it.holder is :member(id) and has_had(book, id, it.name) }
-    invariant every it in book.family.people {
-      found.has(Holding { holder: :member(it.id), name: it.profile.name })
-    }
-
     invariant every earlier in book.pages[..done] {
       every id: Id {
         every name: Text {

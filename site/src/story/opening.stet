@@ -19,12 +19,7 @@ pub fn opening_pages(seed: u32) -> Album {
   claim if succeeds { has_no_namesakes(result, []) }
 
   var book = first_page(seed)
-  while book.next_year() <= 1920 {
-    invariant has_no_namesakes(book, [])
-
-    book = turned(seed, book, opening_plan(seed, book))
-  }
-
+  while book.next_year() <= 1920 { book = turned(seed, book, opening_plan(seed, book)) }
   book
 }
 

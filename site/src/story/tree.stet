@@ -29,9 +29,14 @@ pub fn relatives(book: Album) -> List<Relative> {
     every i in 0..later { result[i].id != it.id }
   }
 
-  book.family.people
-    .filter_map(it => relative(book, it.id))
-    .sorted_by(it => (book.person(it.id).profile.born, unicode.name_key(book.name(it.id))))
+  pictured = book.family.people.filter_map(it => relative(book, it.id))
+
+  // This step makes the proof that nobody is listed twice quicker and steadier.
+  prove every later, it in pictured {
+    every i in 0..later { pictured[i].id < it.id }
+  }
+
+  pictured.sorted_by(it => (book.person(it.id).profile.born, unicode.name_key(book.name(it.id))))
 }
 
 pub fn relative(book: Album, id: Id) -> Relative? {

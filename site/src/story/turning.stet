@@ -160,6 +160,7 @@ pub fn turned(seed: u32, book: Album, next: Plan) -> Album {
       }
     }
 
+    // Nobody brings two newcomers, or the page would be refused.
     invariant every it in granted { stays.has(chosen_stay(it)) }
     invariant if are_distinct(stays) {
       every i, it in granted {
@@ -171,7 +172,6 @@ pub fn turned(seed: u32, book: Album, next: Plan) -> Album {
       if stay.goes_by is some(name) { holds(book, next.choices, :member(stay.person), name) }
     }
 
-    spec kept = stays
     stays.push(Stay {
       person: choice.person,
       home: choice.home,
@@ -185,10 +185,8 @@ pub fn turned(seed: u32, book: Album, next: Plan) -> Album {
     newcomer = fulfill(edit later, edit dice, next, choice, next.partner(book, choice.person))
     pursuit = if hope is :partner(suitor) { suitor.pursuit } else { :ease }
     stays.push(Stay { person: newcomer, home: choice.home, pursuit })
-    prove every i in 0..granted.size {
-      later.family.people[known + i] == earlier.family.people[known + i]
-    }
 
+    // A suitor's name was kept for them, and a baby's is chosen after the earlier newcomers'.
     prove every i in 0..granted.size {
       holds(
         earlier,
@@ -214,12 +212,6 @@ pub fn turned(seed: u32, book: Album, next: Plan) -> Album {
       }
     }
 
-    prove stays[kept.size].person == choice.person and stays[..kept.size] == kept
-    prove if are_distinct(stays) {
-      every it in kept { it.person != choice.person }
-    }
-
-    prove if are_distinct(stays) { are_distinct(kept) }
     spec granted = granted + [choice]
   }
 
