@@ -28,13 +28,16 @@ The album is saved in the browser. Everyone's first is of the Amorys, and "Start
 | Learned expressions trace only to people who shared a home. | At every handing down in the trail that the page is given, the two lived in one home on the page that's shown, as child and adult, while the adult wore it. An expression that was worn in any childhood photograph leads to someone, even if it was dropped. Each lesson is earlier than the one that it led to. The trail ends only at someone who never wore it as a child, and closes on the first photograph in which they wear it. | That it names the adult who was seen most in the years that count, and how a tie and that adult's picture are settled. The words of each step, and the home that they name. That a second picture counts toward no find. |
 | A child copies the expression seen most during childhood. | On every page of any album, everyone under 20 lives with an adult, and wears an expression that they've seen for at least as many hours as any other. The portraits that are made for a new page settle ties as described below. Anyone who has seen an expression as a child has shares, and they total 100. | The size of each share, which ones get the spare points, and a child's forecast. |
 | A baby's forecast is what their first photograph then shows. | If the page can be turned, whoever plans a baby or an adoption has a forecast. It's the portrait, on the page that the turn adds, of a newcomer whose first parent they are. | Its shares, and that nobody else has one. |
-| Earlier photographs never change. | Nothing that can be done to a story changes a page or a person that's already in its album. The only other way for the page to save is to start another album, and it does that only after the reader has said yes in a dialog. None of that protects a save that can't be read. | That an old page has the same figures, notes and trails at the album's end. In the browser, that every page has the same writing then, and that three pages keep every stroke after later turns or a reload. That two real saves with old-style lines are read with nothing changed. |
+| Earlier photographs never change. | Nothing that can be done to a story changes a page or a person that's already in its album, or what anyone is called on such a page. The only other way for the page to save is to start another album, and it does that only after the reader has said yes in a dialog. None of that protects a save that can't be read. | That an old page has the same figures, notes and trails at the album's end. In the browser, that a new name changes none of the words of the page that was open, that every page has the same writing then, and that three pages keep every stroke after later turns or a reload. That two real saves with old-style lines are read with nothing changed. |
 | Everyone's age agrees with the page's year. | Pages are five years apart from 1890, and the age of each portrait, and of each sitter who is drawn from one, is its page's year less the year of birth. | The ages in the captions, on every page of the first album. |
 | Repeated expressions crease a face. | An adult's portrait has the lines of their own last one, with five more years of the expression that they wear, which is their pursuit's if it has one. A newcomer has worn theirs since 15. On a new page, a child's portrait has the lines of their last one too, with the years since then, up to 15, added to the expression that they wear. Nobody on a new page loses a year of any expression, or gains one of an expression that they aren't wearing. | Drawing the creases. |
 | The reader chooses homes and pursuits. | A move or a new pursuit changes that person's choice and nobody else's. A turn portrays everyone in the plan just once, in the chosen home and, if they're an adult, at the chosen pursuit. A newcomer is in the home of whoever hoped for them. Each new plan has everyone who is alive, and nobody else. A change that was meant for other years or another family does nothing. | That the controls ask for the right change, and for the years that they show. That a dropped choice is reported, and that the tree saves nothing. That an allowed hope is taken up, that a fair plan's turn succeeds, and that a chosen suitor stays the same. |
+| Nobody gets a name that someone else has or has had. | A new album has no name that is, was or is planned to be two people's, counting chosen suitors and ignoring capitals. No choice or turn changes that. A name is refused for its length just when it hasn't 1 to 12 characters once it's trimmed. Otherwise it's refused just when it's someone else's, unless it's the person's own on the latest page. A refusal leaves the plan as it was. | What counts as a space, a character or a capital, which comes from Stet's Unicode library. That a free name is always found for a newcomer. An old save in which two people or two suitors already share a name. |
+| A new name changes nothing else. | A name that's accepted is that person's in the plan, and no other part of anyone's choice changes. A turn portrays everyone by the name in the plan. | That an album with new names has the same people, portraits and trails as one without, but for the names. That a name lasts to later pages, its note, and which name each view shows. That it's shown as typed. |
 | Forward and back agree. | The tree is told that one person had a feature from another just when their portrait has it, their trail ends at the same person as the chosen one's, and that's its first handing down. A bone is handed down only by a birth parent, and an expression only by an adult who wore it in the child's home. Leaving out the later pages changes nobody's first handing down. | That the first person is lit too, and is the same with the later pages. The words, their order, the threads and the fading. |
 | A page's tree shows nothing from a later page, and never changes. | The album as of a page has just the pages up to it, and is identical however the album grows. | That it has nobody who joined later, and that the tree is drawn from it. |
-| The tree has everyone, and no overlaps. | Its list has everyone who was photographed, once each and in their latest portrait. The layout puts no two in a row less than a column apart. | That everyone on the list gets a place, in the right row and order. Their dates, their lines and who raised them. That portraits and names keep to their columns, for 37 people at 1400 and 390 pixels wide. |
+| The tree has everyone, and no overlaps. | Its list has everyone who was photographed, once each and in their latest portrait. The layout puts no two in a row less than a column apart. | That everyone on the list gets a place, in the right row and order. Their dates, their lines and who raised them. That portraits and names keep to their columns, for 37 people at 1400 and 390 pixels wide. That whoever is chosen stays in view on a phone. |
+| A thread touches nobody else. | The four points that set each curve of a thread are all above, all below or all to one side of each person's column and row, so the curve is too. | That it's unbroken, joins the right two, and avoids the gap between partners. That the browser keeps portraits, names and dates clear of it, in two trees at 1400 and 390 pixels wide. |
 | The limits below. | A hope never takes a plan past 18 people. | The ages for each hope, that no page has over 18, and that a family only dies out of old age. |
 
 For either kind of feature, it's also proved that the faces to light are just those on the page that have it and whose trails end at the same person, and that each step of a trail has a photograph from no later than the open page. Which faces count as having an expression is only tested.
@@ -44,24 +47,25 @@ For either kind of feature, it's also proved that the faces to light are just th
 **Checked at run time.**
 
 - That a baby's birth parents are a woman and a man is checked whenever one is added.
-- A save is checked as it's read, and one that fails gives a fresh album and a notice. The next choice or find replaces it, without asking. It has to keep the rules above on bones, ages, copying and lines (though it may begin with any number of pages that have old-style lines), have each baby born to a couple, have nobody on a page twice or back after missing one, have 1 to 18 people on each page, show each of them until their lifespan and no longer, and have a plan that's allowed. An edit by hand that keeps all of those, such as a new name or a find that wasn't earned, isn't noticed.
+- A save is checked as it's read, and one that fails gives a fresh album and a notice. The next choice or find replaces it, without asking. It has to keep the rules above on bones, ages, copying and lines (though it may begin with any number of pages that have old-style lines), have each baby born to a couple, have nobody on a page twice or back after missing one, have 1 to 18 people on each page, show each of them until their lifespan and no longer, and have a plan that's allowed. An edit by hand that keeps all of those, such as a name that's taken or a find that wasn't earned, isn't noticed.
 
 ## Names
 
 - Nobody gets a name that someone else in the album has or has had, whether the reader gives it or they arrive with it. A new name changes nobody's face, home or pursuit, nor whom any feature comes from.
 - The planner shows a new name at once, and the album has it from the next page on, with a note. Only the last name given before a turn counts, so one that never reached a page is free again, and there's no note if it's the one they had.
 - A page's captions, notes, close-ups, trails and tree call everyone what they were called on that page, even beside an older or a later picture of them. So no earlier page changes, and nor does the one that's open while the name is given.
-- Spaces at a name's ends are dropped, and the rest is shown as typed. It needs 1 to 12 characters, where a letter with its accents, or an emoji, is one.
+- Spaces at a name's ends are dropped, and the rest is shown as typed. It needs 1 to 12 characters, where a letter with its accents, or an emoji, is one. In the tree, a long name is written smaller, and on two lines if need be.
 - A name is taken if someone else in the family has it or has had it, or a chosen suitor has it. Capitals make no difference, but accents do. People can take back their own names. A refusal changes nothing.
 - A suitor or a baby whose name would have been a taken one has another, and is otherwise the same. That goes for a suitor who is chosen in a tab that hasn't heard that the name is taken, too. If every name on the list is taken, they have one with an initial, such as "Otto A".
+- In an album that was saved before names could be given, two tabs could choose suitors of one name. If both have arrived, each can keep it. If not, one gets another name as the save is read.
 
 ## The family tree
 
 - A page's tree has everyone who was photographed up to that page, in their latest portrait. It shows nothing from a later page, and never changes as the album grows. A year of death is given from the page of the last photograph on.
-- Each generation has a row, and a partner is in the row of whoever they joined. Children hang below their own parents, eldest to the left, on a solid line for a birth and a dashed one for an adoption. People who were born in the same year go by name.
+- Each generation has a row, and a partner is in the row of whoever they joined. Children hang below their own parents, eldest to the left, on a solid line for a birth and a dashed one for an adoption. People who were born in the same year go by their names on that page, whatever the capitals.
 - "Raised by" names every adult whom someone saw at home in childhood, up to the open page, with the most hours first, and then the eldest.
 - At a reunion, a feature is traced to its first person by the rules for trails. Everyone whose portrait in the tree has it, and whose own trail ends at that person, is lit. Forward and back agree: one person had it from another just when that's the first handing down in their own trail.
-- A thread passes between people, and touches nobody else's portrait, name or dates. It doesn't pass between two partners, where their children's line begins.
+- A thread passes between people, and touches nobody else's portrait, name or dates. It doesn't pass between two partners, where their children's line begins. Threads that need the same gap share it.
 - Brows "have reached" others, where every other feature "has". On a page with old-style lines, an expression that a child dropped isn't in their portrait, so it doesn't light them.
 - The drawing is as wide as the album, and a close-up takes its right-hand side, or on a phone its lower half. Following a feature leaves whoever is chosen in view. A tree that doesn't fit scrolls. By keyboard, Tab goes through the people row by row, with a way to the close-up after whoever is chosen.
 - The person and feature stay chosen when the year changes or the tree is closed. Choosing a person lets go of the feature, and starting another album clears both.
@@ -91,7 +95,7 @@ It's all in site/src.
 | | |
 |-|-|
 | rules/ | The family, the album and the trails, with their claims. Start at album.stet. |
-| story/ | Plans, invented people, the opening pages, the notes, the things to find, and what the tree says. |
+| story/ | Plans, invented people, whose each name is, the opening pages, the notes, the things to find, and what the tree says. |
 | drawing/ | Plain functions from a portrait to a list of strokes, and the tree's layout and lines. |
 | reading.stet, looking.stet, tracing.stet | The page's state. |
 | app.stet, views/ | The markup. |
