@@ -1,5 +1,6 @@
 // One family's album so far, and the plan for its next page.
 import json { Json }
+import unicode
 import ../rules/album { Album }
 import ../rules/habits { Pursuit }
 import ../rules/page { Home, years_a_page }
@@ -149,6 +150,17 @@ pub fn Story.apply(edit self, change: Change, seen: Stage) {
       :turn_page => if succeeds and old @can_turn() {
         @album == turned(@seed, old @album, old @plan) and is_for_the_living(@plan, @album)
       }
+    }
+  }
+
+  // A name that's accepted is theirs, and their choice is otherwise the same.
+  claim if is_current and change is :rename(id, typed) {
+    if (old @plan).objection(@album, id, typed) is not none {
+      identical(@plan, old @plan)
+    } else if (old @plan).choice(id) is some(was) {
+      @plan.name(@album, id) == unicode.trim(typed)
+        and @plan.choice(id) is some(now)
+        and now == Choice { ..was, goes_by: now.goes_by }
     }
   }
 
