@@ -22,27 +22,34 @@ The album is saved in the browser. Everyone's first is of the Amorys, and "Start
 
 ## The rules, and how each is checked
 
+The proofs are about what the page works out, and what it then draws is only tested. A *bone* is a nose, a jaw or brows, and a *trail* is the line of portraits that follows a feature back. A portrait's *lines* are its years of each expression.
+
 | Rule | Proved | Only tested |
 |-|-|-|
-| Inherited features trace only to birth parents. | When a page is turned, each baby is born to whoever planned it and to their living partner, and nobody joins who wasn't planned. Whoever is born into the family has each bone of a birth parent. The trail that the page is given goes to the birth parent who gave the bone at every step, keeps the same shape, and ends only at someone whose birth parents aren't in the album. An adopted child's leads to nobody. A bone is only lit on faces that have its shape. | The words of each step, and that an ancestor is shown at the nearest age. |
-| Learned expressions trace only to people who shared a home. | At every handing down in the trail that the page is given, the two lived in one home on the page that's shown, as child and adult, while the adult wore it. An expression that was worn in any childhood photograph leads to someone, even if it was dropped. Each lesson is earlier than the one that it led to. The trail ends only at someone who never wore it as a child, and closes on the first photograph in which they wear it. | That it names the adult who was seen most in the years that count, and how a tie and that adult's picture are settled. The words of each step, and the home that they name. That a second picture counts toward no find. |
-| A child copies the expression seen most during childhood. | On every page of any album, everyone under 20 lives with an adult, and wears an expression that they've seen for at least as many hours as any other. The portraits that are made for a new page settle ties as described below. Anyone who has seen an expression as a child has shares, and they total 100. | The size of each share, which ones get the spare points, and a child's forecast. |
-| A baby's forecast is what their first photograph then shows. | If the page can be turned, whoever plans a baby or an adoption has a forecast. It's the portrait, on the page that the turn adds, of a newcomer whose first parent they are. | Its shares, and that nobody else has one. |
-| Earlier photographs never change. | Nothing that can be done to a story changes a page or a person that's already in its album, or what anyone is called on such a page. The only other way for the page to save is to start another album, and it does that only after the reader has said yes in a dialog. None of that protects a save that can't be read. | That an old page has the same figures, notes and trails at the album's end. In the browser, that a new name changes none of the words of the page that was open, that every page has the same writing then, and that three pages keep every stroke after later turns or a reload. That two real saves with old-style lines are read with nothing changed. |
-| Everyone's age agrees with the page's year. | Pages are five years apart from 1890, and the age of each portrait, and of each sitter who is drawn from one, is its page's year less the year of birth. | The ages in the captions, on every page of the first album. |
-| Repeated expressions crease a face. | An adult's portrait has the lines of their own last one, with five more years of the expression that they wear, which is their pursuit's if it has one. A newcomer has worn theirs since 15. On a new page, a child's portrait has the lines of their last one too, with the years since then, up to 15, added to the expression that they wear. Nobody on a new page loses a year of any expression, or gains one of an expression that they aren't wearing. | Drawing the creases. |
-| The reader chooses homes and pursuits. | A move or a new pursuit changes that person's choice and nobody else's. A turn portrays everyone in the plan just once, in the chosen home and, if they're an adult, at the chosen pursuit. A newcomer is in the home of whoever hoped for them. Each new plan has everyone who is alive, and nobody else. A change that was meant for other years or another family does nothing. | That the controls ask for the right change, and for the years that they show. That a dropped choice is reported, and that the tree saves nothing. That an allowed hope is taken up, that a fair plan's turn succeeds, and that a chosen suitor stays the same. |
-| Nobody gets a name that someone else has or has had. | A new album has no name that is, was or is planned to be two people's, counting chosen suitors and ignoring capitals. No choice or turn changes that. A name is refused for its length just when it hasn't 1 to 12 characters once it's trimmed. Otherwise it's refused just when it's someone else's, unless it's the person's own on the latest page. A refusal leaves the plan as it was. | What counts as a space, a character or a capital, which comes from Stet's Unicode library. That a free name is always found for a newcomer. An old save in which two people or two suitors already share a name. |
-| A new name changes nothing else. | A name that's accepted is that person's in the plan, and no other part of anyone's choice changes. A turn portrays everyone by the name in the plan. | That an album with new names has the same people, portraits and trails as one without, but for the names. That a name lasts to later pages, its note, and which name each view shows. That it's shown as typed. |
-| Forward and back agree. | The tree is told that one person had a feature from another just when their portrait has it, their trail ends at the same person as the chosen one's, and that's its first handing down. A bone is handed down only by a birth parent, and an expression only by an adult who wore it in the child's home. Leaving out the later pages changes nobody's first handing down. | That the first person is lit too, and is the same with the later pages. The words, their order, the threads and the fading. |
-| A page's tree shows nothing from a later page, and never changes. | The album as of a page has just the pages up to it, and is identical however the album grows. | That it has nobody who joined later, and that the tree is drawn from it. |
-| The tree has everyone, and no overlaps. | Its list has everyone who was photographed, once each and in their latest portrait. The layout puts no two in a row less than a column apart. | That everyone on the list gets a place, in the right row and order. Their dates, their lines and who raised them. That portraits and names keep to their columns, for 37 people at 1400 and 390 pixels wide. That whoever is chosen stays in view on a phone. |
-| A thread touches nobody else. | The four points that set each curve of a thread are all above, all below or all to one side of each person's column and row, so the curve is too. | That it's unbroken, joins the right two, and avoids the gap between partners. That the browser keeps portraits, names and dates clear of it, in two trees at 1400 and 390 pixels wide. |
-| The limits below. | A hope never takes a plan past 18 people. | The ages for each hope, that no page has over 18, and that a family only dies out of old age. |
+| Inherited features trace only to birth parents. | A baby is born to whoever planned it and their living partner, and has each bone from one of them. Nobody joins the family unplanned. Each step of a bone's trail goes to the birth parent who gave it, until it reaches someone whose birth parents aren't in the album. So an adopted child's leads to nobody. Every face on the trail, or lit with it, has a bone of that shape. | That an ancestor is shown at the nearest age. |
+| Learned expressions trace only to people who shared a home. | Wherever a trail passes from one person to another, it goes to an adult who wore the expression in that child's home, on the page that's shown. Each such page is earlier than the last. The trail goes on from anyone who wore it in a childhood photograph, even if they dropped it. It ends on the first photograph in which its last person wears it. | That it picks the adult who was seen most, and the right picture and home. How a tie is settled. That a second picture of someone counts toward no find. |
+| A child copies the expression seen most during childhood. | On every page, everyone under 20 lives with an adult, and wears an expression that they've seen for at least as many hours as any other. On a new page, ties are settled as described below. A childhood's percentages total 100. | The size of each percentage, and a child's forecast. |
+| A baby's forecast is what their first photograph then shows. | If the page can be turned, whoever plans a baby or an adoption has a forecast, and it's their new child's portrait on the next page. | Its percentages, and that nobody else has one. |
+| Earlier photographs never change. | No choice or turn changes a page that's in the album, the people on it or what they're called there. The album is only replaced after the reader says yes in a dialog, unless its save can't be read. | That an old page has the same drawings, notes and trails at the album's end. That a new name leaves the open page's words alone. That two real saves with old-style lines (see below) are read unchanged. |
+| Everyone's age agrees with the page's year. | Pages are five years apart from 1890, and each portrait's age is its page's year less the year of birth. | The ages in the captions, on every page of the first album. |
+| Repeated expressions crease a face. | Each page adds five years to the expression that an adult wears, which is their pursuit's if it has one. An adult newcomer has worn theirs since 15. A new page adds a child's years since their last photograph, up to the age of 15, to the one that they wear. It takes no years away, and adds none to any other expression. | How years become creases. |
+| The reader chooses homes and pursuits. | A move or a new pursuit changes that person's choice and nobody else's. A turn shows everyone in the plan just once, in the chosen home and, if they're an adult, at the chosen pursuit. A newcomer lives with whoever planned for them. Each new plan has everyone who is alive, and nobody else. A choice that was meant for other years or another family does nothing. | That a dropped choice is reported. That choosing an allowed partner, baby or adoption puts it in the plan, and that a chosen suitor stays the same. That an allowed plan can always be turned. |
+| Nobody gets a name that someone else has or has had. | A new album has no shared name, and no choice or turn makes one. That counts the dead, former names, planned names and chosen suitors, whatever the capitals. A new name is refused just when it hasn't 1 to 12 characters once its ends are trimmed, or is someone else's. A refusal leaves the plan as it was. This compares characters, and not how they look, so an invisible character can make a name that looks blank, or just like someone else's. | What counts as a space, a character or a capital. That follows Unicode's defaults, by which Turkish "Işık" and "IŞIK" are two names. That a free name is always found for a newcomer. An old save in which two people or suitors already share a name. |
+| A new name changes nobody's face, home or pursuit. | A name that's accepted goes into the plan, and nothing else in the plan changes. The next page has everyone under their planned name. | That the rest of the album then has the same faces, homes, pursuits and trails as it would have had. That a name lasts to later pages, has its note, and is shown as typed. |
+| Following a feature forward agrees with following it back. | The tree lists everyone whose portrait has the feature and whose trail ends at the same first person, and nobody else. Each had it from the next person in their own trail, who is a birth parent for a bone, or an adult who wore it in their childhood home. Later pages don't change who that is. | That the first person is lit too, and that later pages don't change who they are. The list's order. |
+| A page's tree shows nothing from a later page, and never changes. | The album can be cut back to any page, and what's left has no later page and is the same however the album grows. | That what's left has nobody who joined later, and that the tree is drawn from it. |
+| The tree has everyone, and no overlaps. | Its list has everyone who was photographed, once each and in their latest portrait. No two places in a row are less than a column apart. | That everyone on the list gets a place, in the right row and order. Their dates, their family lines and who raised them. That portraits and names keep to their columns, for 37 people at 1400 and 390 pixels wide. That whoever is chosen stays in view on an upright phone. On one that's held sideways, they may not. |
+| A thread touches nobody else. | A thread's route never enters the space that's kept for anyone's portrait, name and dates. | That it's unbroken, joins the right two, and doesn't pass between partners. That portraits, names and dates fit that space, in two trees at 1400 and 390 pixels wide. |
+| At most 18 people are alive at once. | Choosing a partner, a baby or an adoption never takes a plan past 18. | That no page has over 18. The ages at which each of those is allowed, and that a family only dies out of old age. |
 
-For either kind of feature, it's also proved that the faces to light are just those on the page that have it and whose trails end at the same person, and that each step of a trail has a photograph from no later than the open page. Which faces count as having an expression is only tested.
+For any feature in a reunion photograph, it's also proved that the faces to light are just those that have it and whose trails end at the same person. No step of a trail is from later than the open page. Which faces count as having an expression is only tested.
 
-**Where the proofs stop.** They're about calls that return, so a panic isn't ruled out. None is about what a view draws, or about the page and person that it asks for. Page tests read back the captions, notes, forecasts, trails, trees and lit features, and touch each of the 24 creases. That every story which can be played reads back from its save is tested, and not proved. The two claims about saving, in app.stet, rest on Stet's experimental model of a page. They let off `apply` and `start_new_album` in reading.stet, so only tests would notice if `apply` did more than call `Story.apply`. They don't say what the dialog asks.
+**Where the proofs stop.**
+
+- They don't cover the screen: its words and drawings, which page and person it shows, or which choice a control makes. Page tests read back the captions, notes, forecasts, trails, trees and lit features, touch each of the 24 creases, and check that the tree saves nothing.
+- They don't rule out a panic.
+- That every album which can be played reads back from its save is only tested.
+- It's proved that the page saves in just two places, one for a choice or a find and one for starting again, and that the second follows a yes in a dialog. That rests on Stet's experimental model of a page. That the first saves nothing but the choice or find is only tested, and no claim says what the dialog asks.
 
 **Checked at run time.**
 
