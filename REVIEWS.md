@@ -44,3 +44,45 @@ All of it was in the built page, in Chromium.
 - What a touch would hit along each feature of each face, in six reunion photographs. Following a feature at 13 phone and tablet sizes.
 
 I didn't try another browser, a real phone or a screen reader.
+
+## 2027-01-08, second review, of e4d5166
+
+Two more bugs, both small and both in the planner on a narrow screen. I found no wrong face, trail or find, no lost album and no panic. The code hasn't changed since the review above, so its two bugs are still open.
+
+### Bugs, worst first
+
+Each starts from a fresh first album, in Chromium.
+
+**1. In a window of up to 900 pixels wide, the keyboard's focus goes out of sight behind the "Turn to 1925" bar.**
+
+- Input: in a window of 800 by 700 pixels, press Tab down through the planner until Felix's "Adopt" has the focus, and press Enter.
+- Right answer: the button that has the focus is in view, as it is at 901 by 700, so that the reader can see what Enter will do.
+- What the page did: the button was wholly behind the bar, and Enter planned an adoption with no sign of it on the screen. The next turn would make that permanent. Of the planner's 39 stops, 5 are wholly hidden at that size, and 7 at 683 by 360, which is a small laptop zoomed to 200%. Scrolling by hand shows them.
+
+**2. A wide name that's allowed runs off a small phone, and pushes the turn button off the screen.**
+
+- Input: in a touch window of 320 by 568 pixels, rename Bea to twelve of "🌸".
+- Right answer: her row shows the whole name and her age, and "Turn to 1925" stays in view. README.md allows twelve emoji, and the ticket says that renaming works on a phone.
+- What the page did: the end of the name and her age were off the right edge, and the page grew to 372 pixels wide. That put the turn button wholly below the screen's edge. At 360 by 740, a third of the button is cut off. Twelve of "W" overflow by 4 pixels at 320. All of these fit at 390, and "WILHELMINA M" fits at 320.
+
+### For the owner to decide
+
+- **Should a second tap on "Return to 1920" be able to turn the page?** "Turn to 1925" takes that button's place, and a turn can't be undone. Open 1905, and tap it twice on a phone. With 0.25 seconds between the taps, the second is ignored. With 0.4, the album is turned to 1925. A mouse's double click is safe.
+- **Should a suitor keep a name that nobody has taken?** Mina is offered "Otto, 21" and "Moritz, 25". Rename Leopold to "Otto", and they become "Moritz, 21" and "Lionel, 25". A reader who goes back for Moritz gets another man.
+- **Should Escape close the tree from the strip of years?** Open the tree, click 1905, and press Escape. It stays open. README.md says just that Escape closes the tree.
+
+The question above on replacing an unreadable save already has an answer. The ticket of 6c1480f says that the page needn't ask.
+
+### What I tried
+
+All of it was in the released page, in Chromium, and away from what the review above covered.
+
+- Every feature of every face at each reunion from 1920 on, in eight albums, which is about 4,600 trails. A separate model of README.md's rules agreed on each trail's pictures, teachers, homes and pursuits, on what it counts as finding, and on 650 childhoods' percentages. All seven things can be found, though "The family nose" took steering.
+- Twelve albums that were begun in four earlier versions of the page, and finished in this one. Each opened with no notice, and its old pages kept their drawings, captions and notes. A tab that still ran the last version couldn't save over a new name.
+- About 4,300 random clicks, taps, drags and keys at three sizes, with no reload. Captions and the planner always agreed with the save, and no page changed.
+- The planner by keyboard and by touch, with its menus, dialogs and drag handles. Dragging inside a dialog, turning while someone is lifted, and holding Enter on the turn button.
+- Storage that's blocked, cleared, or full and then freed. Two tabs turning at the same moment.
+- A family that dies out, and two that grew to over 40 people. With the processor slowed four times, none of ten kinds of press in a large album took half a second.
+- Dark mode, forced colors and a large font.
+
+I didn't try another browser, a real phone or a screen reader.
