@@ -1,5 +1,5 @@
-// Albums that the page really saved when a child's years all counted toward their latest
-// expression. Today's code can't make them again. Both are the Amorys in 1930.
+// Albums that the page really saved, and that today's code can't make again. The first two are the
+// Amorys in 1930, from when a child's years all counted toward their latest expression.
 import json
 import test_tabs { BrowserTab, css, open_tab, role }
 import ./steps { follow_forward, lit_in_tree, look_at, marks_on, reached, thread, turn_to, worn_in }
@@ -13,11 +13,14 @@ const bea_with_mina: Str = embed "old_saves/bea_with_mina.json"
 // Bea has been at the hill farm since 1925 with Leopold. There's one find, and Julius is to sail.
 const bea_with_leopold: Str = embed "old_saves/bea_with_leopold.json"
 
-fn open_saved(saved: Str) -> BrowserTab {
+// In 1925, Bea is "Rosa" and U+200B, and Mina is U+200B alone. Felix is to be U+3164.
+const unseen_names: Str = embed "old_saves/unseen_names.json"
+
+fn open_saved(saved: Str, year: Int = 1930) -> BrowserTab {
   tab = open_tab("/")
   tab.store(:local, "story", saved)
   tab.reload()
-  expect tab.texts(role(:alert)) == [] and tab.texts(css(".photos h2")) == ["1930"]
+  expect tab.texts(role(:alert)) == [] and tab.texts(css(".photos h2")) == ["{year}"]
   tab
 }
 
@@ -93,4 +96,35 @@ test "an old save has a tree, in which old-style lines don't show a dropped expr
   follow_forward(tab, "Leopold", "grimace")
   expect not lit_in_tree(tab).contains("Mina") and lit_in_tree(tab).contains("Leopold")
   expect tab.stored(:local, "story") == bea_with_mina
+}
+
+test "an old page keeps names that would now be refused, but a plan doesn't add one" {
+  set_time_limit(2m)
+  tab = open_saved(unseen_names, year: 1925)
+  words: List<Text> = [
+    "\u{200b}, 28",
+    "Leopold, 70",
+    "Bertha, 63",
+    "Rosa\u{200b}, 8",
+    "Mabel, 38",
+    "Felix, 37",
+    "Desmond, 1",
+    "Ernest, 3",
+    "Rosa, 34",
+    "Julius, 32",
+    "Mina now goes by \u{200b}.",
+    "Bea now goes by Rosa\u{200b}.",
+    "Mabel and Felix adopted baby Desmond in 1924.",
+    "Ernest was born to Rosa and Julius in 1922.",
+    "Leopold started taking it easy.",
+  ]
+  expect tab.texts(css(".photos .name, .news li")) == words
+
+  steps.rename(tab, "Rosa\u{200b}", "Bea")
+  steps.rename(tab, "\u{200b}", "Mina")
+  turn_to(tab, 1930)
+  for it in ["Bea, 13", "Mina, 33", "Felix, 42"] { expect tab.texts(css(".photos .name")).has(it) }
+  tab.reload()
+  tab.click("1925")
+  expect tab.texts(css(".photos .name, .news li")) == words
 }

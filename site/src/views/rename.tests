@@ -132,6 +132,48 @@ test "a name that's refused or cancelled changes nothing, and the reader can try
   }
 }
 
+test "a name with nothing to see is refused" {
+  set_time_limit(2m)
+  tab = open_tab("/")
+  for typed in ["\u{200b}", "\u{3164}", "\u{2800}", "\u{fe0f}", "\u{202e}", "\u{200b} \u{200b}"] {
+    expect refusal(tab, "Bea", typed) == [wrong_length] and tab.stored(:local, "story") is none
+  }
+}
+
+test "a taken name stays taken, whatever its unseen characters, spaces and apostrophes" {
+  set_time_limit(2m)
+  tab = open_tab("/")
+  for typed in ["Rosa\u{200b}", "\u{200e}rosa", "Ro\u{ad}sa"] {
+    expect refusal(tab, "Bea", typed) == [taken]
+  }
+
+  rename(tab, "Bea", "Mary Ann")
+  for typed in ["Mary\u{a0}Ann", "Mary  Ann"] { expect refusal(tab, "Mina", typed) == [taken] }
+  rename(tab, "Mina", "MaryAnn")
+  rename(tab, "Felix", "O'Neil")
+  expect refusal(tab, "Julius", "O’Neil") == [taken]
+
+  rename(tab, "Leopold", "Otto\u{200b}")
+  hope(tab, "MaryAnn", "Find a partner")
+  offered = tab.texts(css(".suitor strong"))
+  expect offered.size == 6 and not offered.any(it => it.starts_with("Otto"))
+}
+
+test "a mark that sets the direction of text is dropped, and the rest is kept as typed" {
+  set_time_limit(2m)
+  tab = open_tab("/")
+  rename(tab, "Felix", "\u{202e}Max")
+  expect residents(tab, "flat").has("Max, 32")
+  (family, heart) = ("👩\u{200d}👩\u{200d}👧", "❤\u{fe0f}")
+  for (name, typed) in [("Bea", family), ("Mina", heart), ("Rosa", "שרה")] {
+    rename(tab, name, typed)
+  }
+
+  turn_to(tab, 1925)
+  for it in ["Max, 37", "{family}, 8", "{heart}, 28", "שרה, 34"] { expect captions(tab).has(it) }
+  expect tab.is_visible("Mabel and Max adopted baby Desmond in 1924.")
+}
+
 test "a refusal doesn't replace a save that can't be read" {
   tab = open_tab("/")
   tab.store(:local, "story", "[1, 2")
