@@ -1,10 +1,10 @@
 // Whose each name is, so that no two people ever have the same one.
-import unicode { name_key }
 import ../rules/album { Album, has_had }
 import ../rules/page { Page }
 import ../rules/person { Id, Person }
 import ./names { is_unlike }
 import ./plan { Choice, Plan }
+import ./spelling { name_key }
 
 // A chosen suitor has no id yet, so they're known by whoever chose them.
 pub type Holder = member(Id) | suitor_of(Id)
@@ -18,7 +18,7 @@ pub spec fn holds(book: Album, choices: [Choice], holder: Holder, name: Text) ->
   }
 }
 
-// Whether anyone but `except` holds this name, whatever its capitals.
+// Whether anyone but `except` holds this name, however it's written.
 pub spec fn is_taken(book: Album, choices: [Choice], name: Str, except: Holder?) -> Bool {
   any holder: Holder {
     any theirs: Text {

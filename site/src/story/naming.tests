@@ -1,4 +1,5 @@
 import json
+import unicode
 import ../rules/bones { Bone }
 import ../rules/feature { Feature }
 import ../rules/page { Page, Portrait }
@@ -46,6 +47,80 @@ test "capitals make no difference in any alphabet, and nor does how an accent wa
   var tale = Story(22)
   expect try_name(edit tale, bea, hers) is none
   expect (try_name(edit tale, mina, typed) == Objection.taken) == is_taken
+}
+
+// One of the characters that have any of these Unicode properties.
+fn char_with(properties: [Str], which: u16) -> Char {
+  ranges = properties.flat_map(it => unicode.property_ranges(it) else panic("it's a property"))
+  pair = 2 * (Int(which) % (ranges.size / 2))
+  code = ranges[pair] + Int(which) / 64 % (ranges[pair + 1] - ranges[pair] + 1)
+  Char.of(code) else panic("it's a character")
+}
+
+// What can come along with pasted text, and leave it looking the same.
+type Stowaway = ignorable(u16) | direction(u16) | control(u8) | blank(u8)
+
+fn Stowaway.text(self) -> Text {
+  match self {
+    :ignorable(which) => "{char_with(["Default_Ignorable_Code_Point"], which)}"
+    :direction(which) => "{char_with(["Bidi_Control"], which)}"
+    :control(which) => ["\u{0}", "\u{8}", "\u{1b}", "\u{7f}", "\u{9f}"][which % 5]
+    :blank(which) => ["\u{2800}", "\u{fff9}", "\u{fffc}", "\u{1d159}"][which % 4]
+  }
+}
+
+fn any_space(which: u16) -> Text { "{char_with(["White_Space"], which)}" }
+
+// These parts, with each stowaway before, between or after them.
+fn smuggling(take parts: List<Text>, stowaways: [(u8, Stowaway)]) -> Text {
+  for (at, it) in stowaways { parts.insert(Int(at) % (parts.size + 1), it.text()) }
+  parts.join("")
+}
+
+test "no mixture of spaces and unseen characters is a name" (
+  spaces: [u16?; 2],
+  stowaways: [(u8, Stowaway); 3],
+) {
+  var tale = Story(22)
+  typed = smuggling(spaces.filter_map(it => any_space(try it)), stowaways)
+  expect try_name(edit tale, bea, typed) == Objection.wrong_length
+}
+
+test "a name that reads the same is taken, whichever of the two is in disguise" (
+  spaces: (u16, u16?),
+  apostrophe: u8,
+  stowaways: [(u8, Stowaway); 3],
+  is_disguised_first: Bool,
+) {
+  var tale = Story(22)
+  gap = any_space(spaces.0) + (spaces.1.map(it => any_space(it)) else "")
+  parts: List<Text> = ["J", gap, "o", ["'", "’", "‘", "ʼ"][apostrophe % 4], "E", "\u{301}"]
+  (plain, disguised) = ("J O'É", smuggling(parts, stowaways))
+  expect try_name(edit tale, bea, if is_disguised_first { disguised } else { plain }) is none
+  expect try_name(edit tale, mina, if is_disguised_first { plain } else { disguised })
+    == Objection.taken
+  for other in ["JO'É", "J OÉ", "J O'E"] { expect try_name(edit tale, mina, other) is none }
+}
+
+test "no suitor or baby has a name that reads the same as someone's" (
+  stowaways: [(u8, Stowaway); 2],
+) {
+  var tale = Story(22)
+  expect try_name(edit tale, leopold, smuggling(["Ot", "to"], stowaways)) is none
+  expect try_name(edit tale, bea, smuggling(["Des", "mond"], stowaways)) is none
+  expect suitors(22, tale.album, tale.plan, mina).all(it => it.profile.name != "Otto")
+  tale.turn_page()
+  expect news(tale.album, 7).has("Mabel and Felix adopted baby Cyril in 1924.")
+}
+
+test "a name loses its marks of direction, and the spaces at its ends, and nothing else" (
+  marks: [(u8, u16); 4],
+) {
+  var tale = Story(22)
+  parts: List<Text> = [" ", "ש", "\u{200c}", " ", " ", "❤", "\u{fe0f}", "’", " "]
+  typed = smuggling(parts, marks.map(((at, which)) => (at, Stowaway.direction(which))))
+  expect try_name(edit tale, bea, typed) is none
+  expect tale.plan.name(tale.album, bea) == "ש\u{200c}  ❤\u{fe0f}’"
 }
 
 test "a name that reached a page stays that person's, and one that didn't is free again" {

@@ -8,6 +8,7 @@ import ./casting { Stranger }
 import ./kin { are_partners, survivors }
 import ./names { first_name, is_among }
 import ./naming { Holder, has_no_namesakes, is_taken, names_taken }
+import ./spelling { can_be_seen, tidied }
 
 // This is as many as fit in a reunion photograph.
 pub const most_living = 18
@@ -168,13 +169,13 @@ pub fn Plan.take_up(edit self, id: Id, pursuit: Pursuit) {
 }
 
 pub fn Plan.objection(self, book: Album, id: Id, typed: Str) -> Objection? {
-  spec trimmed = unicode.trim(typed)
-  spec has_good_length = 1 <= unicode.grapheme_count(trimmed) <= 12
+  spec wanted = tidied(typed)
+  spec has_good_length = can_be_seen(wanted) and 1 <= unicode.grapheme_count(wanted) <= 12
   claim (result == Objection.wrong_length) == not has_good_length
   claim (result == Objection.taken)
     == (has_good_length
-      and trimmed != book.name(id)
-      and is_taken(book, @choices, trimmed, Holder.member(id)))
+      and wanted != book.name(id)
+      and is_taken(book, @choices, wanted, Holder.member(id)))
 
   name = unicode.trim(typed)
   if not (1 <= unicode.grapheme_count(name) <= longest_name) { return :wrong_length }
@@ -191,12 +192,15 @@ pub fn Plan.rename(edit self, book: Album, id: Id, typed: Str) {
 
   // A name that's accepted is theirs, and nothing else about their choice changes.
   claim if (old self).objection(book, id, typed) is none and (old self).choice(id) is some(was) {
-    @name(book, id) == unicode.trim(typed)
+    @name(book, id) == tidied(typed)
       and @choice(id) is some(now)
       and now == Choice { ..was, goes_by: now.goes_by }
   }
 
   claim if has_no_namesakes(book, old @choices) { has_no_namesakes(book, @choices) }
+
+  // Whatever is typed, nobody is left with a name that can't be seen.
+  claim @name(book, id) == (old self).name(book, id) or can_be_seen(@name(book, id))
 
   if @objection(book, id, typed) is not none { return }
   name = unicode.trim(typed)

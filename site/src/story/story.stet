@@ -1,6 +1,5 @@
 // One family's album so far, and the plan for its next page.
 import json { Json }
-import unicode
 import ../rules/album { Album }
 import ../rules/habits { Pursuit }
 import ../rules/page { Home, years_a_page }
@@ -13,6 +12,7 @@ import ./opening { opening_pages }
 import ./plan {
   Choice, Hope, Plan, changes_only, is_for_the_living, most_living, oldest_suitor, youngest_suitor,
 }
+import ./spelling { tidied }
 import ./suggestions { suggested_plan }
 import ./turning { turned }
 
@@ -158,7 +158,7 @@ pub fn Story.apply(edit self, change: Change, seen: Stage) {
     if (old @plan).objection(@album, id, typed) is not none {
       identical(@plan, old @plan)
     } else if (old @plan).choice(id) is some(was) {
-      @plan.name(@album, id) == unicode.trim(typed)
+      @plan.name(@album, id) == tidied(typed)
         and @plan.choice(id) is some(now)
         and now == Choice { ..was, goes_by: now.goes_by }
     }

@@ -1,6 +1,5 @@
 // Lives out a plan, to make the album's next page.
 import random { Rng }
-import unicode { name_key }
 import ../rules/album { Album }
 import ../rules/page { years_a_page }
 import ../rules/person { Id, Person, Sex }
@@ -11,6 +10,7 @@ import ./naming {
   new_page_makes_no_namesakes,
 }
 import ./plan { Choice, Hope, Plan, age_now, oldest_suitor, youngest_suitor }
+import ./spelling { name_key }
 
 pub type Occasion = suitors | child | suggestion
 
