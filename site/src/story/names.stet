@@ -1,6 +1,5 @@
-import unicode { name_key }
 import ../rules/person { Sex }
-import ./spelling
+import ./spelling { name_key }
 
 // Each list runs from the names of the 1850s to those of the 2020s.
 const womens_names = """
@@ -28,10 +27,9 @@ pub fn surname(seed: u32) -> Text {
 }
 
 pub spec fn is_unlike(name: Str, names: [Text]) -> Bool {
-  every it in names { spelling.name_key(it) != spelling.name_key(name) }
+  every it in names { name_key(it) != name_key(name) }
 }
 
-// Capitals make no difference to this.
 pub fn is_among(name: Str, names: [Text]) -> Bool {
   claim result == not is_unlike(name, names)
 

@@ -166,6 +166,39 @@ test "in an old save, two chosen suitors who share a name don't both arrive with
   expect opened.album.family.people.count(it => it.profile.name == suitor.profile.name) == 1
 }
 
+test "in an old save, a name that has yet to reach a page is judged by today's rules" {
+  (planned, kept) = each(
+    ("\u{202e}Max", "Max"),
+    ("\u{2800}", "Trixie"),
+    ("Rosa\u{200b}", "Trixie"),
+    ("Ot\u{ad}to", "Trixie"),
+    ("Bee\u{200b}", "Bee\u{200b}"),
+    ("Bea", "Bea"),
+  )
+
+  var tale = Story(22)
+  tale.plan.hope_for(tale.album, mina, :partner(suitors(22, tale.album, tale.plan, mina)[3]))
+  expect try_name(edit tale, bea, "Trixie") is none
+  tale.turn_page()
+  var wanted = copy tale
+  expect try_name(edit wanted, bea, kept) is none
+  if edit tale.plan.choice(bea) is some(it) { it.goes_by = planned }
+  expect read_saved(json.encode(tale)) == wanted
+}
+
+test "in an old save, a chosen suitor keeps their name, and one of two planned names is dropped" {
+  var tale = Story(22)
+  tale.plan.hope_for(tale.album, mina, :partner(suitors(22, tale.album, tale.plan, mina)[3]))
+  for (id, name) in [(leopold, "Otto\u{200b}"), (rosa, "O’Neil"), (bea, "O'Neil")] {
+    if edit tale.plan.choice(id) is some(it) { it.goes_by = name }
+  }
+
+  opened = read_saved(json.encode(tale)) else panic("it opens")
+  expect opened.plan.choice(mina)?.suitors_name() == "Otto"
+  expect [leopold, rosa, bea].map(id => opened.plan.name(opened.album, id))
+    == ["Leopold", "Rosa", "O'Neil"]
+}
+
 // Where the reader gets a name from. Most of these are ones that could clash.
 type Source = anyones(u8) | next_newcomers | suitors(u8) | made_up(u8)
 

@@ -170,15 +170,15 @@ pub fn Plan.take_up(edit self, id: Id, pursuit: Pursuit) {
 
 pub fn Plan.objection(self, book: Album, id: Id, typed: Str) -> Objection? {
   spec wanted = tidied(typed)
-  spec has_good_length = can_be_seen(wanted) and 1 <= unicode.grapheme_count(wanted) <= 12
+  spec has_good_length = can_be_seen(wanted) and unicode.grapheme_count(wanted) <= 12
   claim (result == Objection.wrong_length) == not has_good_length
   claim (result == Objection.taken)
     == (has_good_length
       and wanted != book.name(id)
       and is_taken(book, @choices, wanted, Holder.member(id)))
 
-  name = unicode.trim(typed)
-  if not (1 <= unicode.grapheme_count(name) <= longest_name) { return :wrong_length }
+  name = tidied(typed)
+  if not can_be_seen(name) or unicode.grapheme_count(name) > longest_name { return :wrong_length }
 
   // An old save may have two people of one name, and each can keep it.
   if name == book.name(id) { return none }
@@ -203,7 +203,7 @@ pub fn Plan.rename(edit self, book: Album, id: Id, typed: Str) {
   claim @name(book, id) == (old self).name(book, id) or can_be_seen(@name(book, id))
 
   if @objection(book, id, typed) is not none { return }
-  name = unicode.trim(typed)
+  name = tidied(typed)
   if edit @choice(id) is some(choice) {
     choice.goes_by = if name == book.person(id).profile.name { none } else { name }
   }

@@ -6,7 +6,7 @@ import ../rules/page { Home, years_a_page }
 import ../rules/person { Id }
 import ./casting { has_likely_lifespan }
 import ./finds { Find, Sighting }
-import ./kin { is_last_portrait }
+import ./kin { is_last_portrait, survivors }
 import ./naming { has_no_namesakes }
 import ./opening { opening_pages }
 import ./plan {
@@ -72,6 +72,14 @@ pub fn read_saved(text: Str) -> Story? {
   if tale.plan.headcount() > most_living { return none }
   if tale.plan.choices.any(it => has_unlikely_suitor(tale.album, it)) { return none }
   if not tale.plan.fits(tale.album) { return none }
+
+  // An old save may plan a name that's now refused, so each new name is given again.
+  for i, it in survivors(tale.album) {
+    if tale.plan.choices[i].goes_by == it.goes_by { continue }
+    planned = tale.plan.name(tale.album, it.person)
+    tale.plan.choices[i].goes_by = it.goes_by
+    tale.plan.rename(tale.album, it.person, planned)
+  }
 
   // In an old save, two tabs may have chosen suitors of one name. Choosing again parts them.
   for it in copy tale.plan.choices {

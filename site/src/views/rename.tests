@@ -297,7 +297,7 @@ test "a name keeps its small first letter and its spaces, wherever it's shown" {
   set_time_limit(2m)
   tab = open_tab("/")
   rename(tab, "Leopold", "i          i")
-  rename(tab, "Mina", "i i")
+  rename(tab, "Mina", "i j")
   turn_to(tab, 1925)
   for part in [".resident[data-name^=i] strong", ".photos figure:first-child .name"] {
     names = tab.texts(css(part))
