@@ -174,6 +174,22 @@ test "a mark that sets the direction of text is dropped, and the rest is kept as
   expect tab.is_visible("Mabel and Max adopted baby Desmond in 1924.")
 }
 
+test "an age comes after its name on the screen, whichever way the name runs" {
+  set_time_limit(2m)
+
+  // Only an old save can have the last of these.
+  name = each("שרה", "علي 2", "\u{202e}Max")
+  var tale = Story(22)
+  if edit tale.plan.choice(5) is some(felix) { felix.goes_by = name }
+  tale.turn_page()
+  tab = steps.open_story(tale)
+  for part in [".resident .name", ".photos .name", "#close-up h2"] {
+    if part == "#close-up h2" { look_at(tab, "{name}, 37") }
+    expect tab.bounding_box(css("{part} > *", text: name)).x
+      == tab.bounding_box(css(part, text: "{name}, 37")).x
+  }
+}
+
 test "a refusal doesn't replace a save that can't be read" {
   tab = open_tab("/")
   tab.store(:local, "story", "[1, 2")
