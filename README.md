@@ -62,12 +62,13 @@ For any feature in a reunion photograph, it's also proved that the faces to ligh
 - The planner shows a new name at once, and the album has it from the next page on, with a note. Only the last name given before a turn counts, so one that never reached a page is free again, and there's no note if it's the one they had.
 - A page's captions, notes, close-ups, trails and tree call everyone what they were called on that page, even beside an older or a later picture of them. So no earlier page changes, and nor does the one that's open while the name is given.
 - Marks that set the direction of text (U+061C, U+200E, U+200F, U+202A to U+202E and U+2066 to U+2069) are dropped from a name, and then the spaces at its ends. The rest is shown as typed. It needs something to see, and 1 to 12 characters, where a letter with its accents, or an emoji, is one. An unseen one that stands by itself counts too. In the tree, a long name is written smaller, and on two lines if need be.
+- An age comes after its name on the screen, even a name that runs from right to left.
 - A name is taken if someone else in the family has it or has had it, or a chosen suitor has it. People can take back their own names. A refusal changes nothing.
 - These make no difference to whether a name is taken: capitals, characters that show nothing, the kind or number of spaces between words, and whether an apostrophe is straight or curly (', ‘, ’ or ʼ). Accents do, and so does having no space at all, as in "MaryAnn". Other names that look alike stay different, such as one with a Cyrillic "о" for a Latin "o". So do Turkish "Işık" and "IŞIK", and Greek "Νίκος" and "ΝΙΚΟΣ".
 - The characters that show nothing are Unicode's default ignorable ones (such as zero-width spaces and joiners, the soft hyphen, variation selectors, tags and Hangul fillers), control characters other than spaces, and these blanks: U+2800, U+FFF9 to U+FFFC, U+13441, U+13442, U+16FE4 and U+1D159. One that leaves a gap still isn't a space. Two emoji that differ only by such characters, as the flags of Scotland and Wales do, count as one name.
 - A suitor or a baby whose name would have been a taken one has another, and is otherwise the same. That goes for a suitor who is chosen in a tab that hasn't heard that the name is taken, too. A suitor's name can change until they're chosen. If every name on the list is taken, they have one with an initial, such as "Otto A".
 - In an album that was saved before names could be given, two tabs could choose suitors of one name. If both have arrived, each can keep it. If not, one gets another name as the save is read. Someone who gives up a name that they shared in an old save can't take it back.
-- An old save's pages keep names that would now be refused, and those people go by them until they're renamed. A name that had yet to reach a page is judged again as the save is read, and is dropped if it's refused.
+- An old save's pages keep names that would now be refused, and those people go by them until they're renamed. An override in such a name can still turn the rest of a note backward. A name that had yet to reach a page is judged again as the save is read, and is dropped if it's refused.
 
 ## The family tree
 

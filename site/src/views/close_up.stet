@@ -13,7 +13,7 @@ pub view CloseUp(who: Sitter, followed: Feature?, children: view(), on.touch: Fe
       <Touchable who={who} lit={followed} on.touch={on.touch(value)}/>
     </svg>
     <div>
-      <h2>"{who.name()}, {who.portrait.age}"</h2>
+      <h2><bdi>{who.name()}</bdi> ", {who.portrait.age}"</h2>
       // A partner's line begins with a name, which keeps the capitals that it was given.
       <p class="aside" class.sentence={who.person.joined() is none}>
         "{relation(reading.book, who.id, id => reading.name(id))}, born {who.person.profile.born}"

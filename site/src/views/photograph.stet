@@ -55,7 +55,7 @@ view Names(group: Group) {
       if group.rows.size > 1 { <small>{row_name(depth, group.rows.size)}</small> }
       for spot in row key spot.who.id {
         <button class="plain name" on.click={looking.touch(spot.who.id, none)}>
-          "{spot.who.name()}, {spot.who.portrait.age}"
+          <bdi>{spot.who.name()}</bdi> ", {spot.who.portrait.age}"
         </button>
       }
     </p>

@@ -24,7 +24,7 @@ pub view Resident(choice: Choice, on.rename) {
     <Cameo who={who}/>
     <div class="details">
       <div class="heading">
-        <span class="name"><strong>{who.name()}</strong> ", {who.portrait.age}"</span>
+        <span class="name"><strong dir="auto">{who.name()}</strong> ", {who.portrait.age}"</span>
         <span class="aside relation">
           {relation(reading.book, who.id, id => reading.planned_name(id))}
         </span>

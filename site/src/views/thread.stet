@@ -22,7 +22,7 @@ pub view Thread(who: Sitter, following: Following) {
       <li style.animation-delay="{i * 160}ms" data-name={name}>
         <Cameo who={then} lit={following.feature}/>
         <div>
-          <strong>"{name} at {then.portrait.age}, in {then.year()}"</strong>
+          <strong><bdi>{name}</bdi> " at {then.portrait.age}, in {then.year()}"</strong>
           <p>{step.note}</p>
         </div>
       </li>
