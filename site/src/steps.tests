@@ -61,6 +61,14 @@ pub fn open_story(tale: Story) -> BrowserTab {
   tab
 }
 
+pub fn open_on_touch_screen(width: Int, height: Int) -> BrowserTab {
+  tab = test_tabs.open_blank_tab()
+  tab.add_touch_screen()
+  tab.resize(width, height)
+  tab.visit("/")
+  tab
+}
+
 // The first album, left to itself until this year.
 pub fn amorys_in(year: Int) -> Story {
   var tale = Story(22)

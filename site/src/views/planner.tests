@@ -1,5 +1,5 @@
-import test_tabs { css, open_tab, role, wait }
-import ../steps { move, residents, turn_to }
+import test_tabs { BoundingBox, BrowserTab, css, open_tab, role, wait }
+import ../steps { move, open_on_touch_screen, residents, turn_to }
 
 with test_tabs
 
@@ -32,6 +32,44 @@ test "a double click turns one page" {
   tab = open_tab("/")
   tab.double_click(css(".sheet-footer button"))
   wait(2s)
+  expect tab.texts(css(".photos h2")) == ["1925"]
+}
+
+data Spot { x: F64, y: F64 }
+
+fn middle(box: BoundingBox) -> Spot {
+  Spot { x: box.x + box.width / 2.0, y: box.y + box.height / 2.0 }
+}
+
+// Presses whatever is at this spot of the window.
+fn press_at(tab: BrowserTab, spot: Spot, is_touch: Bool) {
+  sheet = tab.bounding_box(css("html"))
+  (x, y) = (spot.x - sheet.x, spot.y - sheet.y)
+  if is_touch {
+    tab.finger_down(css("html"), x, y)
+    tab.finger_up()
+  } else {
+    tab.point_at(css("html"), x, y)
+    tab.pointer_down()
+    tab.pointer_up()
+  }
+}
+
+test "a second press on the way back to the latest page doesn't turn it" {
+  set_time_limit(2m)
+  is_touch = each(false, true)
+  tab = if is_touch { open_on_touch_screen(390, 800) } else { open_tab("/") }
+  if not is_touch { tab.resize(1400, 900) }
+  tab.click("1905")
+  tab.focus("Return to 1920")
+  spot = middle(tab.bounding_box("Return to 1920"))
+  press_at(tab, spot, is_touch)
+  wait(each(400ms, 600ms, 900ms))
+  press_at(tab, spot, is_touch)
+  expect tab.texts(css(".photos h2")) == ["1920"] and tab.stored(:local, "story") is none
+
+  wait(2s)
+  press_at(tab, middle(tab.bounding_box("Turn to 1925")), is_touch)
   expect tab.texts(css(".photos h2")) == ["1925"]
 }
 

@@ -292,10 +292,7 @@ test "someone can be renamed, or left alone, by keyboard" {
 
 test "someone can be renamed on a phone, and the widest name fits it" {
   set_time_limit(2m)
-  tab = test_tabs.open_blank_tab()
-  tab.add_touch_screen()
-  tab.resize(360, 740)
-  tab.visit("/")
+  tab = steps.open_on_touch_screen(360, 740)
   window = BoundingBox { x: 0.0, y: 0.0, width: 360.0, height: 740.0 }
   widest = "W".repeat(12)
   tab.tap("Rename Leopold")
