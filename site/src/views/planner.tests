@@ -42,15 +42,17 @@ fn middle(box: BoundingBox) -> Spot {
 }
 
 // Presses whatever is at this spot of the window.
-fn press_at(tab: BrowserTab, spot: Spot, is_touch: Bool) {
-  sheet = tab.bounding_box(css("html"))
-  (x, y) = (spot.x - sheet.x, spot.y - sheet.y)
+fn press_at(tab: BrowserTab, spot: Spot, is_touch: Bool, held: Duration = 0s) {
+  top = css(if tab.count(css("dialog[open]")) > 0 { "dialog[open]" } else { "html" })
+  (x, y) = (spot.x - tab.bounding_box(top).x, spot.y - tab.bounding_box(top).y)
   if is_touch {
-    tab.finger_down(css("html"), x, y)
+    tab.finger_down(top, x, y)
+    wait(held)
     tab.finger_up()
   } else {
-    tab.point_at(css("html"), x, y)
+    tab.point_at(top, x, y)
     tab.pointer_down()
+    wait(held)
     tab.pointer_up()
   }
 }
@@ -70,6 +72,57 @@ test "a second press on the way back to the latest page doesn't turn it" {
 
   wait(2s)
   press_at(tab, middle(tab.bounding_box("Turn to 1925")), is_touch)
+  expect tab.texts(css(".photos h2")) == ["1925"]
+}
+
+// All that a press can take away from where the turn button is.
+type Cover = earlier_page | pursuits | suitors | new_name | notice
+
+test "whatever a press uncovers the turn button from, only a press a second later turns the page" {
+  set_time_limit(5m)
+  tab = open_on_touch_screen(390, 800)
+  tab.focus("Rename Mina")
+  var spot = middle(tab.bounding_box("Turn to 1925"))
+  match each(Cover.all) {
+    :earlier_page => {
+      tab.click("1905")
+      tab.focus("Return to 1920")
+      spot = middle(tab.bounding_box("Return to 1920"))
+    }
+    :pursuits => tab.click("Mabel: clowning")
+    :suitors => tab.click("Find a partner")
+    :new_name => tab.click("Rename Mina")
+    :notice => {
+      steps.look_at(tab, "Mabel, 33")
+      tab.click("hawk nose")
+      tab.click("Next five years")
+      tab.focus("Rename Mina")
+      cross = tab.bounding_box(css(".toast button"))
+      spot = Spot { ..middle(cross), y: cross.y + cross.height - 3.0 }
+    }
+  }
+
+  // The second press is a little to one side, and only ends once the second is over.
+  is_touch = each(false, true)
+  press_at(tab, spot, is_touch)
+  wait(900ms)
+  press_at(tab, Spot { ..spot, x: spot.x - 4.0 }, is_touch, held: 150ms)
+  expect tab.texts(css(".photos h2")) == ["1920"]
+  press_at(tab, spot, is_touch)
+  expect tab.texts(css(".photos h2")) == ["1925"]
+}
+
+test "the page turns at once after a press elsewhere, or by keyboard" {
+  tab = open_tab("/")
+  tab.click("1905")
+  if each(true, false) {
+    tab.click("1920")
+    tab.click("Turn to 1925")
+  } else {
+    tab.click("Return to 1920")
+    tab.press_in("Turn to 1925", "enter")
+  }
+
   expect tab.texts(css(".photos h2")) == ["1925"]
 }
 
