@@ -11,14 +11,14 @@ It's written in Stet, whose pages are experimental. It has been tried only in Ch
 
 ## How to use it
 
-- **Plan the next five years** on the right-hand page. Choose what each adult does, drag people between the four homes, and decide who finds a partner, has a baby or adopts. The family fills in its own ideas first, so you can also just turn the page. A turn can't be undone.
+- **Plan the next five years** on the right-hand page. Choose what each adult does, drag people between the four homes, and decide who finds a partner, has a baby or adopts. The family fills in its own ideas first, so you can also just turn the page. A turn can't be undone, so the button ignores a click or a tap that comes within a second of one on whatever was in its place, such as "Return to 1920" or a dialog.
 - **Rename someone** from their row in the plan. The pages that are already in the album keep the old name.
 - **Touch a face** to see how it has aged, and which expressions it grew up with.
 - **At a reunion,** every fifteen years, touch a nose, a jaw, a brow, a mouth or a crease to follow it back. By keyboard, use the names under the photograph, and then the buttons beside the close-up.
 - **Open the family tree** to see everyone up to the open page, and choose someone for a close-up. At a reunion, follow any of their features forward, to everyone whom it has reached. "See where it went", under a trail, does the same.
 - **There are seven things to find.** One counts as soon as its trail is shown. To start with, try moving the old conductor in with his adopted grandchild.
 
-The album is saved in the browser. Everyone's first is of the Amorys, and "Start another album" replaces it with a random family. Tabs share the album. If one has missed a turn or a new album, the first choice that's made in it is dropped, and it catches up and says so. Turning the page is a choice, and following a feature isn't.
+The album is saved in the browser. Everyone's first is of the Amorys, and "Start another album" replaces it with a random family. Tabs share the album. If one has missed a turn or a new album, the first choice that's made in it is dropped, and it catches up and says so. Turning the page is a choice, and following a feature isn't. A turn includes choices that were made in another tab.
 
 ## The rules, and how each is checked
 

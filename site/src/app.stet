@@ -3,6 +3,7 @@ import widgets/dialog
 import widgets/tabs
 import widgets/toasts
 import ./looking { Notes }
+import ./pressing
 import ./reading
 import ./story/names { surname }
 import ./tracing
@@ -31,7 +32,7 @@ fn start_over() {
 }
 
 view Page() {
-  <div class="desk light">
+  <div class="desk light" on.pointerup={pressing.remember(event)}>
     <header class="masthead">
       <h1>"The Family Face"</h1>
       <p>

@@ -1,6 +1,7 @@
 // The right-hand page, on which the next five years are planned.
 import icons { Icon }
 import extra/sortable
+import ../pressing
 import ../reading
 import ../rules/page { Home, year_of }
 import ../rules/person { Id }
@@ -66,11 +67,23 @@ view Planner() {
 }
 
 view TurnBar() {
+  var pressed_at = 0.0
   live next_reunion = (reading.latest / pages_between_reunions + 1) * pages_between_reunions
   live unattended =
     Home.all.first_where(home => reading.plan.has_children_alone(reading.book, home))
 
-  <footer class="sheet-footer">
+  // A turn can't be undone, so it ignores a second press that was meant for whatever was here
+  // before, such as "Return to 1920".
+  fn turn(click: PointerEvent) {
+    if not pressing.is_repeat(click, @pressed_at) { reading.turn_page() }
+  }
+
+  // A press on the bar itself uncovers nothing, so the page needn't remember it.
+  <footer
+    class="sheet-footer"
+    on.pointerdown={@pressed_at = event.time_stamp}
+    on.pointerup={event.stop_propagation()}
+  >
     <p class="aside">
       if @unattended is some(home) {
         "{home.label} needs an adult."
@@ -78,7 +91,7 @@ view TurnBar() {
         "The next reunion is in {year_of(@next_reunion)}."
       }
     </p>
-    <button class="primary" disabled={not reading.tale.can_turn()} on.click={reading.turn_page()}>
+    <button class="primary" disabled={not reading.tale.can_turn()} on.click={turn(event)}>
       "Turn to {reading.book.next_year()}" <Icon name={icons.arrow_right}/>
     </button>
   </footer>

@@ -20,6 +20,13 @@ test "a person can be dragged to another home" {
   expect residents(tab, "farm") == ["Mina, 23"]
 }
 
+test "a person who is dropped on the turn button is let go, and the page doesn't turn" {
+  tab = open_tab("/")
+  tab.drag(css(".resident[data-name=Mina] .cameo"), "Turn to 1925")
+  wait(1s)
+  expect not residents(tab, "house").has("Mina, 23") and tab.texts(css(".photos h2")) == ["1920"]
+}
+
 test "the page won't turn while a child lives alone" {
   tab = open_tab("/")
   move(tab, "Bea", "the hill farm")
