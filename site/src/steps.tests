@@ -113,6 +113,10 @@ pub fn reached(tab: BrowserTab) -> List<Text> { tab.texts(css("#reach h3, #reach
 // Those who are lit in the tree, in reading order.
 pub fn lit_in_tree(tab: BrowserTab) -> Text { tab.texts(css(".member.reached strong")).join(" ") }
 
+pub fn window_of(width: Int, height: Int) -> BoundingBox {
+  BoundingBox { x: 0.0, y: 0.0, width: F64(width), height: F64(height) }
+}
+
 pub fn is_inside(inner: BoundingBox, outer: BoundingBox) -> Bool {
   outer.x <= inner.x
     and inner.x + inner.width <= outer.x + outer.width

@@ -1,5 +1,5 @@
 import test_tabs { BoundingBox, BrowserTab, css, open_tab, role, wait }
-import ../steps { move, open_on_touch_screen, residents, turn_to }
+import ../steps { is_inside, move, open_on_touch_screen, residents, turn_to, window_of }
 
 with test_tabs
 
@@ -131,6 +131,35 @@ test "the page turns at once after a press elsewhere, or by keyboard" {
   }
 
   expect tab.texts(css(".photos h2")) == ["1925"]
+}
+
+fn expect_focus_in_view(tab: BrowserTab, window: BoundingBox) {
+  focused = tab.bounding_box(css(":focus"))
+  expect is_inside(focused, window) and not focused.overlaps(tab.bounding_box(css(".sheet-footer")))
+}
+
+// Tabs from the top of the page to the turn button and back, and returns how many of the stops on
+// each way were in the planner.
+fn tab_through_planner(tab: BrowserTab, window: BoundingBox) -> List<Int> {
+  [("tab", ".sheet-footer :focus"), ("shift+tab", "[role=tab]:focus")].map(((key, end)) => {
+    var stops = 0
+    while tab.count(css(end)) == 0 {
+      tab.press(key)
+      if tab.count(css(".sheet :focus")) == 0 { continue }
+      expect_focus_in_view(tab, window)
+      stops += 1
+    }
+
+    stops
+  })
+}
+
+test "each stop in the planner is in view and clear of the bar while it has the focus" {
+  set_time_limit(5m)
+  (width, height) = each((800, 700), (683, 360), (390, 800))
+  tab = open_tab("/")
+  tab.resize(width, height)
+  expect tab_through_planner(tab, window_of(width, height)) == [39, 39]
 }
 
 test "an earlier page can't be planned again" {
