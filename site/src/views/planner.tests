@@ -162,6 +162,34 @@ test "each stop in the planner is in view and clear of the bar while it has the 
   expect tab_through_planner(tab, window_of(width, height)) == [39, 39]
 }
 
+test "the focus stays in view in any shape of window, however it moves about the planner" {
+  set_time_limit(5m)
+  (width, height) = each((320, 568), (568, 320), (900, 300), (901, 300), (1400, 900))
+  (tab, window) = (open_on_touch_screen(width, height), window_of(width, height))
+
+  // The focus follows whoever is moved, and a child who is alone gives the bar more to say.
+  for (name, home) in [("Bea", "the hill farm"), ("Mina", "the harbor cottage")] {
+    tab.press_in("Move {name} to another home", "enter")
+    tab.press_in("To {home}", "enter")
+    expect tab.is_focused("Move {name} to another home")
+    expect_focus_in_view(tab, window)
+  }
+
+  // Bea is carried from the last home to the first, by her handle.
+  tab.press_in("Move Bea", "space")
+  for key in ["left", "left", "left", "space"] {
+    tab.press(key)
+    expect_focus_in_view(tab, window)
+  }
+
+  expect residents(tab, "house").has("Bea, 3")
+  tab.press_in("Find a partner", "enter")
+  tab.press_in(css(".suitor:last-child"), "enter")
+  expect_focus_in_view(tab, window)
+  tab.focus("Next five years")
+  expect tab_through_planner(tab, window) == [39, 39]
+}
+
 test "an earlier page can't be planned again" {
   tab = open_tab("/")
   turn_to(tab, 1925)
