@@ -11,7 +11,7 @@ It's written in Stet, whose pages are experimental. It has been tried only in Ch
 
 ## How to use it
 
-- **Plan the next five years** on the right-hand page. Choose what each adult does, drag people between the four homes, and decide who finds a partner, has a baby or adopts. The family fills in its own ideas first, so you can also just turn the page. A turn can't be undone, so the button ignores a click or a tap that comes within a second of one on whatever was in its place, such as "Return to 1920" or a dialog.
+- **Plan the next five years** on the right-hand page. Choose what each adult does, drag people between the four homes, and decide who finds a partner, has a baby or adopts. The family fills in its own ideas first, so you can also just turn the page. Whatever has the keyboard's focus there is kept in view. A turn can't be undone, so the button ignores a click or a tap that comes within a second of one on whatever was in its place, such as "Return to 1920" or a dialog.
 - **Rename someone** from their row in the plan. The pages that are already in the album keep the old name.
 - **Touch a face** to see how it has aged, and which expressions it grew up with.
 - **At a reunion,** every fifteen years, touch a nose, a jaw, a brow, a mouth or a crease to follow it back. By keyboard, use the names under the photograph, and then the buttons beside the close-up.

@@ -80,6 +80,9 @@ svg { stroke-linecap: round; stroke-linejoin: round; }
 .sheet-footer { display: flex; gap: 1rem; align-items: center; padding: 0.6rem 1.2rem 0.6rem 1.9rem; border-top: 1px solid var(--rule); }
 .sheet-footer p { flex: 1; }
 
+/* Whatever has the focus is scrolled to with room for its ring. */
+html:has(.sheet-footer), .sheet { scroll-padding-block: 0.5rem; }
+
 .sheet .ruled {
   margin: 0.9rem 0 0.3rem;
   border-bottom: 1px solid var(--rule);
@@ -162,6 +165,10 @@ dialog.chooser { width: min(66rem, 96vw); max-width: none; background: var(--pap
   .notes [role="tablist"] { margin-inline: 0.8rem; }
   .sheet { flex: none; overflow: visible; padding: 0.8rem; }
   .sheet-footer { position: sticky; bottom: 0; padding: 0.6rem 0.8rem; background: var(--paper); }
+
+  /* The bar lies over the sheet, so whatever is scrolled to has to stop short of it. */
+  html:has(.sheet-footer) { scroll-padding-bottom: 5rem; }
+
   .desk { height: auto; padding: 0 0.3rem 1rem; }
   .masthead p { flex-basis: 100%; order: 1; }
   .book { display: block; padding: 5px; perspective: none; }
