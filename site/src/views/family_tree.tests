@@ -1,6 +1,8 @@
+import json
 import test_tabs { BoundingBox, BrowserTab, css, open_tab }
 import ../steps {
-  amorys_in, choose_in_tree, crowded_amorys, hope, is_inside, open_story, raised, turn_to,
+  amorys_in, choose_in_tree, crowded_amorys, hope, is_inside, open_on_touch_screen, open_story,
+  raised, turn_to, window_of,
 }
 
 with test_tabs
@@ -163,4 +165,31 @@ test "on a phone, following a feature leaves whoever is chosen in view, above wh
   expect tab.texts(css("#reach-title")) == ["Leopold’s nose has reached 3 others."]
   expect is_inside(ernest, tab.bounding_box(css(".frame"))) and is_inside(ernest, window)
   expect is_inside(summary, tab.bounding_box(css("#chosen"))) and is_inside(summary, window)
+}
+
+// Whoever is chosen has their portrait and name on the screen, and so has any line on what their
+// feature has reached.
+fn expect_chosen_in_view(tab: BrowserTab, window: BoundingBox) {
+  for part in tab.bounding_boxes(css(".member[aria-pressed=true] > :is(.cameo, strong)")) {
+    expect is_inside(part, tab.bounding_box(css(".frame"))) and is_inside(part, window)
+  }
+
+  if tab.count(css("#reach-title")) > 0 {
+    summary = tab.bounding_box(css("#reach-title"))
+    expect is_inside(summary, tab.bounding_box(css("#chosen"))) and is_inside(summary, window)
+  }
+}
+
+test "on a phone that's held sideways, whoever is chosen stays in view after each step" {
+  set_time_limit(5m)
+  (width, height) = each((667, 331), (800, 360), (800, 300))
+  (year, name, others) = each((1920, "Leopold", 2), (1950, "Ernest", 3))
+  tab = open_on_touch_screen(width, height)
+  tab.store(:local, "story", json.encode(amorys_in(year)))
+  tab.tap("Family tree")
+  tab.tap(css(".member[data-name={name}]"))
+  expect_chosen_in_view(tab, window_of(width, height))
+  tab.tap("hawk nose")
+  expect tab.texts(css("#reach-title")) == ["Leopold’s nose has reached {others} others."]
+  expect_chosen_in_view(tab, window_of(width, height))
 }
