@@ -193,3 +193,34 @@ test "on a phone that's held sideways, whoever is chosen stays in view after eac
   expect tab.texts(css("#reach-title")) == ["Leopold’s nose has reached {others} others."]
   expect_chosen_in_view(tab, window_of(width, height))
 }
+
+test "in any shape of window, each row's people stay in view, however they come to be chosen" {
+  set_time_limit(10m)
+  (width, height) = each(
+    (320, 480),
+    (320, 568),
+    (480, 400),
+    (568, 260),
+    (700, 481),
+    (900, 560),
+    (932, 340),
+    (1400, 900),
+  )
+
+  (tab, window) = (open_on_touch_screen(width, height), window_of(width, height))
+  tab.store(:local, "story", json.encode(amorys_in(1950)))
+  steps.look_at(tab, "Ernest, 28")
+  tab.tap("hawk nose")
+  tab.tap("See where it went")
+  expect_chosen_in_view(tab, window)
+
+  for name in ["Bertha", "Frieda", "Mina"] {
+    tab.tap(css(".member[data-name={name}]"))
+    expect_chosen_in_view(tab, window)
+    for feature in [":first-of-type > :first-child", ":last-of-type > :last-child"] {
+      tab.tap(css(".features{feature}"))
+      expect tab.count(css("#reach-title")) == 1
+      expect_chosen_in_view(tab, window)
+    }
+  }
+}
