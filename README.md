@@ -38,7 +38,7 @@ The proofs are about what the page works out, and what it then draws is only tes
 | A new name changes nobody's face, home or pursuit. | A name that's accepted goes into the plan, and nothing else in the plan changes. The next page has everyone under their planned name. | That the rest of the album then has the same faces, homes, pursuits and trails as it would have had. That a name lasts to later pages, has its note, and is shown as typed. |
 | Following a feature forward agrees with following it back. | The tree lists everyone whose portrait has the feature and whose trail ends at the same first person, and nobody else. Each had it from the next person in their own trail, who is a birth parent for a bone, or an adult who wore it in their childhood home. Later pages don't change who that is. | That the first person is lit too, and that later pages don't change who they are. The list's order. |
 | A page's tree shows nothing from a later page, and never changes. | The album can be cut back to any page, and what's left has no later page and is the same however the album grows. | That what's left has nobody who joined later, and that the tree is drawn from it. |
-| The tree has everyone, and no overlaps. | Its list has everyone who was photographed, once each and in their latest portrait. No two places in a row are less than a column apart. | That everyone on the list gets a place, in the right row and order. Their dates, their family lines and who raised them. That portraits and names keep to their columns, for 37 people at 1400 and 390 pixels wide. That whoever is chosen stays in view on an upright phone. On one that's held sideways, they may not. |
+| The tree has everyone, and no overlaps. | Its list has everyone who was photographed, once each and in their latest portrait. No two places in a row are less than a column apart. | That everyone on the list gets a place, in the right row and order. Their dates, their family lines and who raised them. That portraits and names keep to their columns, for 37 people at 1400 and 390 pixels wide. That whoever is chosen stays in view, in windows from 320 pixels wide and from 260 high. |
 | A thread touches nobody else. | A thread's route never enters the space that's kept for anyone's portrait, name and dates. | That it's unbroken, joins the right two, and doesn't pass between partners. That portraits, names and dates fit that space, in two trees at 1400 and 390 pixels wide. |
 | At most 18 people are alive at once. | Choosing a partner, a baby or an adoption never takes a plan past 18. | That no page has over 18. The ages at which each of those is allowed, and that a family only dies out of old age. |
 
@@ -78,7 +78,7 @@ For any feature in a reunion photograph, it's also proved that the faces to ligh
 - At a reunion, a feature is traced to its first person by the rules for trails. Everyone whose portrait in the tree has it, and whose own trail ends at that person, is lit. Forward and back agree: one person had it from another just when that's the first handing down in their own trail.
 - A thread passes between people, and touches nobody else's portrait, name or dates. It doesn't pass between two partners, where their children's line begins. Threads that need the same gap share it.
 - Brows "have reached" others, where every other feature "has". On a page with old-style lines, an expression that a child dropped isn't in their portrait, so it doesn't light them.
-- The drawing is as wide as the album, and a close-up takes its right-hand side, or on a phone its lower half. Following a feature leaves whoever is chosen in view. A tree that doesn't fit scrolls. By keyboard, Tab goes through the people row by row, with a way to the close-up after whoever is chosen.
+- The drawing is as wide as the album, and a close-up takes its right-hand side, or on an upright phone its lower half. Choosing someone or following a feature leaves them in view, with the line that says how many it has reached. A tree that doesn't fit scrolls. By keyboard, Tab goes through the people row by row, with a way to the close-up after whoever is chosen. Escape closes the tree only from inside it.
 - The person and feature stay chosen when the year changes or the tree is closed. Choosing a person lets go of the feature, and starting another album clears both.
 - Nothing in the tree counts toward a find, or changes the save. Nor does a trail in "Look closer" count while the tree covers it.
 

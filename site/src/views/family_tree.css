@@ -11,7 +11,8 @@ header button { border: 1px solid #a8946f; background: var(--print); }
 .sample-adoption { border-top-style: dashed; }
 .sample-thread { height: 0.6rem; margin-top: 0.3rem; border-top: 3px solid var(--thread); border-radius: 50% 50% 0 0 / 100% 100% 0 0; }
 
-.spread { display: flex; flex: 1; min-height: 0; }
+/* It's never taller than the screen, or showing the close-up could push whoever is chosen off it. */
+.spread { display: flex; flex: 1; min-height: 0; max-height: calc(100dvh - 1rem); }
 #chosen { flex: none; width: 25rem; overflow-y: auto; padding: 1rem; border-left: 1px solid var(--rule); outline-offset: -2px; }
 #chosen :global(#close-up) { grid-template-columns: min(11vw + 3rem, 9.5rem) 1fr; }
 .raised { margin: 0.6rem 0 0; line-height: 1.3; }
@@ -30,4 +31,11 @@ header button { border: 1px solid #a8946f; background: var(--print); }
 
   /* Its height is fixed, since it would otherwise grow over whoever is chosen. */
   #chosen { width: auto; height: 50%; padding: 0.7rem; border-top: 1px solid var(--rule); border-left: 0; }
+}
+
+/* A phone that's held sideways has no height to share, so the close-up stays at the side. */
+@media (max-width: 900px) and (max-height: 30rem) and (orientation: landscape) {
+  #tree { height: 100dvh; min-height: 0; }
+  .spread { flex-direction: row; }
+  #chosen { width: 50%; height: auto; border-top: 0; border-left: 1px solid var(--rule); }
 }
