@@ -306,6 +306,28 @@ test "someone can be renamed on a phone, and the widest name fits it" {
   expect not tab.overflows_horizontally(css("html"))
 }
 
+test "twelve flowers and twelve Ws fit a small phone" {
+  set_time_limit(5m)
+  (tab, window) = (steps.open_on_touch_screen(320, 568), steps.window_of(320, 568))
+  (flowers, letters) = ("🌸".repeat(12), "W".repeat(12))
+  for (name, typed, age) in [("Bea", flowers, 3), ("Felix", letters, 32)] {
+    rename(tab, name, typed)
+    expect is_inside(tab.bounding_box(css(".resident .name", text: "{typed}, {age}")), window)
+    expect is_inside(tab.bounding_box("Turn to 1925"), window)
+    expect not tab.overflows_horizontally(css("html, .resident .heading"))
+  }
+
+  for year in [1925, 1930, 1935] { turn_to(tab, year) }
+  expect not tab.overflows_horizontally(css("html"))
+  look_at(tab, "{flowers}, 18")
+  for target in ["smirk, 15 years", "See where it went"] {
+    tab.tap(target)
+    expect not tab.overflows_horizontally(css("html"))
+  }
+
+  expect tab.texts(css("#chosen h2")) == ["{flowers}, 18"]
+}
+
 test "a name keeps its small first letter and its spaces, wherever it's shown" {
   set_time_limit(2m)
   tab = open_tab("/")
