@@ -328,6 +328,44 @@ test "twelve flowers and twelve Ws fit a small phone" {
   expect tab.texts(css("#chosen h2")) == ["{flowers}, 18"]
 }
 
+// Nothing that holds words is narrower than they are, and so nothing scrolls sideways to show them.
+fn expect_words_fit(tab: BrowserTab) {
+  expect not tab.overflows_horizontally(
+    css("html, dialog[open], .photos, .sheet, :is(.photos, .sheet) :is(h2, h3, p, li, button)")
+  )
+}
+
+test "with the widest names for everyone, every screen's words fit it" {
+  set_time_limit(10m)
+  (letter, width) = each(("🌸", 320), ("W", 320), ("‱", 320), ("‱", 901))
+  names = List.filled_by(8, id => "{letter.repeat(11)}{id}")
+  var tale = Story(22)
+  for id, name in names { tale.apply(:rename(id, name), tale.stage()) }
+  for _ in 0..3 { tale.turn_page() }
+  tab = steps.open_on_touch_screen(width, 568)
+  tab.store(:local, "story", json.encode(tale))
+  bea = names[6]
+
+  for target in [
+    "1925",
+    "1935",
+    "Rename {bea}",
+    "Cancel",
+    css(".resident[data-name='{bea}'] .pursuit"),
+    "Close",
+    css("[data-name='{bea}'] .hopes button", text: "Find a partner"),
+    css(".suitor:first-child"),
+    css(".photos .name", text: "{bea}, 18"),
+    "smirk, 15 years",
+    "See where it went",
+  ] {
+    tab.tap(target)
+    expect_words_fit(tab)
+  }
+
+  expect not tab.overflows_horizontally(css(".member, .member strong"))
+}
+
 test "a name keeps its small first letter and its spaces, wherever it's shown" {
   set_time_limit(2m)
   tab = open_tab("/")
