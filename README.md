@@ -61,7 +61,8 @@ For any feature in a reunion photograph, it's also proved that the faces to ligh
 - Nobody gets a name that someone else in the album has or has had, whether the reader gives it or they arrive with it. A new name changes nobody's face, home or pursuit, nor whom any feature comes from.
 - The planner shows a new name at once, and the album has it from the next page on, with a note. Only the last name given before a turn counts, so one that never reached a page is free again, and there's no note if it's the one they had.
 - A page's captions, notes, close-ups, trails and tree call everyone what they were called on that page, even beside an older or a later picture of them. So no earlier page changes, and nor does the one that's open while the name is given.
-- Marks that set the direction of text (U+061C, U+200E, U+200F, U+202A to U+202E and U+2066 to U+2069) are dropped from a name, and then the spaces at its ends. The rest is shown as typed. It needs something to see, and 1 to 12 characters, where a letter with its accents, or an emoji, is one. An unseen one that stands by itself counts too. In the tree, a long name is written smaller, and on two lines if need be.
+- Marks that set the direction of text (U+061C, U+200E, U+200F, U+202A to U+202E and U+2066 to U+2069) are dropped from a name, and then the spaces at its ends. The rest is shown as typed. It needs something to see, and 1 to 12 characters, where a letter with its accents, or an emoji, is one. An unseen one that stands by itself counts too.
+- A name that's wider than its place goes on to another line. In the tree it's also written smaller, and only signs far wider than an emoji, such as "‱", take a third line, which a thread may cross. A single character that's wider than the whole line, such as thirty emoji that are joined into one, can't wrap, and is cut off.
 - An age comes after its name on the screen, even a name that runs from right to left.
 - A name is taken if someone else in the family has it or has had it, or a chosen suitor has it. People can take back their own names. A refusal changes nothing.
 - These make no difference to whether a name is taken: capitals, characters that show nothing, the kind or number of spaces between words, and whether an apostrophe is straight or curly (', ‘, ’ or ʼ). Accents do, and so does having no space at all, as in "MaryAnn". Other names that look alike stay different, such as one with a Cyrillic "о" for a Latin "o". So do Turkish "Işık" and "IŞIK", and Greek "Νίκος" and "ΝΙΚΟΣ".

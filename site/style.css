@@ -34,6 +34,12 @@ svg { stroke-linecap: round; stroke-linejoin: round; }
 /* A name is shown as it was typed, even with two spaces in a row. */
 .desk, .desk button { white-space-collapse: preserve; }
 
+/* Wherever there may be a name, one that's wider than its place goes on to another line. */
+.sheet, .news, .name, dialog h2 { overflow-wrap: anywhere; }
+
+/* One character can be of any size, as a chain of joined emoji is, and has nowhere to break. */
+.name, .relation, .news li { max-width: 100%; overflow: clip; overflow-clip-margin: 0.3em; }
+
 .masthead { display: flex; flex-wrap: wrap; gap: 0 1.2rem; align-items: baseline; padding: 0.7rem 0.6rem; color: var(--chalk); }
 .masthead h1 { margin: 0; color: var(--gold); font-size: 1.75rem; font-weight: normal; letter-spacing: 0.01em; }
 .masthead p { flex: 1; margin: 0; font-style: italic; }
@@ -125,6 +131,7 @@ dialog.chooser { width: min(66rem, 96vw); max-width: none; background: var(--pap
   font-size: 0.9rem;
   line-height: 1.25;
   text-align: center;
+  overflow-wrap: normal;
   cursor: pointer;
   transition: translate 120ms;
 }
@@ -163,7 +170,7 @@ dialog.chooser { width: min(66rem, 96vw); max-width: none; background: var(--pap
 
 @media (max-width: 900px) {
   .notes [role="tablist"] { margin-inline: 0.8rem; }
-  .sheet { flex: none; overflow: visible; padding: 0.8rem; }
+  .sheet { flex: none; overflow: clip visible; padding: 0.8rem; }
   .sheet-footer { position: sticky; bottom: 0; padding: 0.6rem 0.8rem; background: var(--paper); }
 
   /* The bar lies over the sheet, so whatever is scrolled to has to stop short of it. */

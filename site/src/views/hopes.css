@@ -5,6 +5,7 @@
   gap: 0.3rem;
   align-items: center;
   width: auto;
+  max-width: 100%;
   margin-top: 0.3rem;
   padding: 0.1rem 0.6rem;
   border: 1px dashed #a8946f;

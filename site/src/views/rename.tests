@@ -366,6 +366,19 @@ test "with the widest names for everyone, every screen's words fit it" {
   expect not tab.overflows_horizontally(css(".member, .member strong"))
 }
 
+test "one character that's wider than a phone leaves the page its width, and the age in view" {
+  set_time_limit(2m)
+  (tab, window) = (steps.open_on_touch_screen(320, 568), steps.window_of(320, 568))
+  chain = "🌸\u{200d}".repeat(30) + "🌸"
+  rename(tab, "Felix", chain)
+  expect is_inside(tab.bounding_box(css(".resident .name", text: "{chain}, 32")), window)
+  turn_to(tab, 1925)
+  for target in ["Next five years", css(".photos .name", showing: chain), "Family tree"] {
+    tab.tap(target)
+    expect not tab.overflows_horizontally(css("html"))
+  }
+}
+
 test "a name keeps its small first letter and its spaces, wherever it's shown" {
   set_time_limit(2m)
   tab = open_tab("/")

@@ -45,11 +45,11 @@ svg { position: absolute; width: 100%; height: 100%; overflow: visible; fill: no
 }
 .member :global(.cameo) { width: calc(56 * var(--unit)); height: calc(70 * var(--unit)); margin-bottom: 0.33em; }
 
-/* A long name is smaller, and may take two lines, but is no taller. */
+/* A long name is smaller, so that two lines of it are no taller. The very widest need more. */
 .member strong {
   display: flex;
   align-items: center;
-  height: calc(17.6 * var(--unit));
+  min-height: calc(17.6 * var(--unit));
   font-size: var(--size);
   line-height: 0.85;
   text-align: center;
