@@ -34,7 +34,7 @@ The proofs are about what the page works out, and what it then draws is only tes
 | Everyone's age agrees with the page's year. | Pages are five years apart from 1890, and each portrait's age is its page's year less the year of birth. | The ages in the captions, on every page of the first album. |
 | Repeated expressions crease a face. | Each page adds five years to the expression that an adult wears, which is their pursuit's if it has one. An adult newcomer has worn theirs since 15. A new page adds a child's years since their last photograph, up to the age of 15, to the one that they wear. It takes no years away, and adds none to any other expression. | How years become creases. |
 | The reader chooses homes and pursuits. | A move or a new pursuit changes that person's choice and nobody else's. A turn shows everyone in the plan just once, in the chosen home and, if they're an adult, at the chosen pursuit. A newcomer lives with whoever planned for them. Each new plan has everyone who is alive, and nobody else. A choice that was meant for other years or another family does nothing. | That a dropped choice is reported. That choosing an allowed partner, baby or adoption puts it in the plan, and that a chosen suitor stays the same. That an allowed plan can always be turned. |
-| Nobody gets a name that someone else has or has had. | A new album has no shared name, and no choice or turn makes one. That counts the dead, former names, planned names and chosen suitors, whatever the capitals. A new name is refused just when it hasn't 1 to 12 characters once its ends are trimmed, or is someone else's. A refusal leaves the plan as it was. This compares characters, and not how they look, so an invisible character can make a name that looks blank, or just like someone else's. | What counts as a space, a character or a capital. That follows Unicode's defaults, by which Turkish "Işık" and "IŞIK" are two names. That a free name is always found for a newcomer. An old save in which two people or suitors already share a name. |
+| Nobody gets a name that someone else has or has had. | A new album has no shared name, and no choice or turn makes one. That counts the dead, former names, planned names and chosen suitors. A new name is refused just when it has nothing to see, has over 12 characters or is someone else's. A refusal leaves the plan as it was, and renaming never gives anyone a name with nothing to see. | Which names count as the same, which characters show nothing or are dropped, and how they're counted (see Names). The proofs take those definitions from the code. That a free name is always found for a newcomer. An old save in which a name is already shared, or can't be seen. |
 | A new name changes nobody's face, home or pursuit. | A name that's accepted goes into the plan, and nothing else in the plan changes. The next page has everyone under their planned name. | That the rest of the album then has the same faces, homes, pursuits and trails as it would have had. That a name lasts to later pages, has its note, and is shown as typed. |
 | Following a feature forward agrees with following it back. | The tree lists everyone whose portrait has the feature and whose trail ends at the same first person, and nobody else. Each had it from the next person in their own trail, who is a birth parent for a bone, or an adult who wore it in their childhood home. Later pages don't change who that is. | That the first person is lit too, and that later pages don't change who they are. The list's order. |
 | A page's tree shows nothing from a later page, and never changes. | The album can be cut back to any page, and what's left has no later page and is the same however the album grows. | That what's left has nobody who joined later, and that the tree is drawn from it. |
@@ -46,7 +46,7 @@ For any feature in a reunion photograph, it's also proved that the faces to ligh
 
 **Where the proofs stop.**
 
-- They don't cover the screen: its words and drawings, which page and person it shows, or which choice a control makes. Page tests read back the captions, notes, forecasts, trails, trees and lit features, touch each of the 24 creases, and check that the tree saves nothing.
+- They don't cover the screen: its words and drawings, which page and person it shows, or which choice a control makes. Page tests read back the captions, notes, forecasts, trails, trees and lit features, touch each of the 24 creases, and check that the tree saves nothing. They also check that a second press doesn't turn the page, that the planner's focus is in view in eight sizes of window, and that the widest names fit a screen of 320 pixels.
 - They don't rule out a panic.
 - That every album which can be played reads back from its save is only tested.
 - It's proved that the page saves in just two places, one for a choice or a find and one for starting again, and that the second follows a yes in a dialog. That rests on Stet's experimental model of a page. That the first saves nothing but the choice or find is only tested, and no claim says what the dialog asks.
@@ -54,7 +54,7 @@ For any feature in a reunion photograph, it's also proved that the faces to ligh
 **Checked at run time.**
 
 - That a baby's birth parents are a woman and a man is checked whenever one is added.
-- A save is checked as it's read, and one that fails gives a fresh album and a notice. The next choice or find replaces it, without asking. It has to keep the rules above on bones, ages, copying and lines (though it may begin with any number of pages that have old-style lines), have each baby born to a couple, have nobody on a page twice or back after missing one, have 1 to 18 people on each page, show each of them until their lifespan and no longer, and have a plan that's allowed. An edit by hand that keeps all of those, such as a name that's taken or a find that wasn't earned, isn't noticed.
+- A save is checked as it's read, and one that fails gives a fresh album and a notice. The next choice or find replaces it, without asking. It has to keep the rules above on bones, ages, copying and lines (though it may begin with any number of pages that have old-style lines), have each baby born to a couple, have nobody on a page twice or back after missing one, have 1 to 18 people on each page, show each of them until their lifespan and no longer, and have a plan that's allowed. An edit by hand that keeps all of those, such as a taken name on a page, or a find that wasn't earned, isn't noticed.
 
 ## Names
 
@@ -107,11 +107,11 @@ It's all in site/src.
 | | |
 |-|-|
 | rules/ | The family, the album and the trails, with their claims. Start at album.stet. |
-| story/ | Plans, invented people, whose each name is, the opening pages, the notes, the things to find, and what the tree says. |
+| story/ | Plans, invented people, how names are compared and whose each is, the opening pages, the notes, the things to find, and what the tree says. |
 | drawing/ | Plain functions from a portrait to a list of strokes, and the tree's layout and lines. |
-| reading.stet, looking.stet, tracing.stet | The page's state. |
+| reading.stet, looking.stet, tracing.stet, pressing.stet | The page's state. |
 | app.stet, views/ | The markup. |
-| old_saves/ | Two saves with old-style lines, for old_saves.tests. |
+| old_saves/ | Two saves with old-style lines, and one with names that can't be seen, for old_saves.tests. |
 
 Of Stet's own parts it uses the look, icons, dialog, menus, tabs, toasts and extra/sortable. These were left:
 
