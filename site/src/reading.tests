@@ -84,3 +84,15 @@ test "whatever is pressed in a tab that's behind, it catches up and the save sta
   expect tab.count(css(".toast"), showing: moved_on) == notices
   expect tab.texts(css(".photos .name")) == open_tab("/").texts(css(".photos .name"))
 }
+
+test "a save in which someone joins a later arrival gives a fresh album, and is left as it was" {
+  // Felix joins Julius in place of Mabel, or Julius adopts Bea in place of Felix.
+  (origin, edited) =
+    each((`"partner_of":2`, `"partner_of":7`), (`"adopted_by":[2,5]`, `"adopted_by":[2,7]`))
+  damaged = json.encode(Story(first_seed)).replace(origin, edited)
+  tab = open_tab("/")
+  tab.store(:local, "story", damaged)
+  tab.reload()
+  expect tab.texts(role(:alert)) == ["The saved album couldn’t be read, so this is a fresh one."]
+  expect tab.texts(css(".photos h2")) == ["1920"] and tab.stored(:local, "story") == damaged
+}

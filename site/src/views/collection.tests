@@ -93,3 +93,11 @@ test "the grimace is found through Mina, who dropped it, but four pictures make 
     expect tab.count(css("[data-find={find}] button")) == 1
   }
 }
+
+test "a find is announced once, with its hint" {
+  tab = open_tab("/")
+  look_at(tab, "Mabel, 33")
+  tab.click("hawk nose")
+  hint = "Someone whose nose, jaw and brows all came from one parent."
+  expect tab.texts(css(".toast")) == ["Found: The spitting image. {hint} ×"]
+}

@@ -85,6 +85,21 @@ test "a child who was adopted by one person still hangs from them alone once the
   expect tie(tab, baby, "adoption") == "Mina"
 }
 
+test "children of one year go by their names on that page, with a curly apostrophe after letters" {
+  set_time_limit(2m)
+  tab = open_tab("/")
+  hope(tab, "Felix", "Adopt")
+  turn_to(tab, 1925)
+  steps.rename(tab, "Desmond", "O’Neil")
+  steps.rename(tab, "Lena", "Olive")
+  turn_to(tab, 1930)
+  tab.click("Family tree")
+  expect dates_of(tab, "Olive") == "born 1924" and dates_of(tab, "O’Neil") == "born 1924"
+  expect rows(tab)[2] == "Bea Olive O’Neil Ernest"
+  tab.click("1925")
+  expect rows(tab)[2] == "Bea Desmond Lena Ernest"
+}
+
 test "the tree stays open until it's closed, and the focus goes there and back" {
   tab = open_tab("/")
   tab.press_in("Family tree", "enter")

@@ -42,6 +42,18 @@ test "a double click turns one page" {
   expect tab.texts(css(".photos h2")) == ["1925"]
 }
 
+test "a second press of the turn button, or of its key, turns a page only after 0.7 seconds" {
+  (pause, year) = each((650ms, "1925"), (750ms, "1930"))
+  is_key = each(false, true)
+  tab = open_tab("/")
+  for button in ["Turn to 1925", "Turn to 1930"] {
+    if is_key { tab.press_in(button, "enter") } else { tab.click(button) }
+    wait(pause)
+  }
+
+  expect tab.texts(css(".photos h2")) == [year]
+}
+
 data Spot { x: F64, y: F64 }
 
 fn middle(box: BoundingBox) -> Spot {

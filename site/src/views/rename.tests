@@ -66,6 +66,30 @@ test "relations, notes, trails and the tree all use a parent's new name" {
   expect reached(tab) == ["Max’s smirk has reached 2 others.", "Bea, from Max", "Desmond, from Max"]
 }
 
+test "a row's dialogs ask by the new name, while the close-up keeps the old one" {
+  tab = open_tab("/")
+  rename(tab, "Mina", "Minnie")
+  hope(tab, "Minnie", "Find a partner")
+  expect tab.texts(css("dialog h2")) == ["Who will Minnie settle down with?"]
+  tab.click("Close")
+  tab.click("Minnie: growing orchids")
+  expect tab.texts(css("dialog h2")) == ["How will Minnie spend the next five years?"]
+  tab.click("Close")
+  look_at(tab, "Mina, 23")
+  expect tab.texts(css("#close-up h2")) == ["Mina, 23"]
+}
+
+test "the list of years that are already lived has the names that they were lived under" {
+  tab = open_tab("/")
+  rename(tab, "Felix", "Max")
+  turn_to(tab, 1925)
+  tab.click("1920")
+  expect captions(tab).has("Felix, 32") and tab.texts(css(".sheet h2")) == ["1920 to 1925"]
+  expect tab.texts(css("#lived-flat li")).has("Max was writing satire with a smirk")
+  tab.click("1915")
+  expect tab.texts(css("#lived-flat li")).has("Felix was writing satire with a smirk")
+}
+
 // The words of the page of 1920: its photograph and notes, a close-up with its trail, and its tree.
 fn words_of_1920(tab: BrowserTab) -> List<Text> {
   tab.click("1920")
