@@ -6,8 +6,8 @@ import ../rules/page { Page, Portrait }
 import ./news { news }
 import ./plan { Objection }
 import ./story { Story, read_saved }
+import ./suitors { suitors }
 import ./trail { trail }
-import ./turning { suitors }
 
 const leopold = 0
 const rosa = 3

@@ -5,10 +5,11 @@ import ../rules/person { Profile }
 import ../rules/sitting { Stay }
 import ./casting { baby, stranger }
 import ./kin { survivors }
+import ./luck { dice_for }
 import ./naming { has_no_namesakes }
 import ./plan { Plan }
 import ./suggestions { new_pursuit, settle_down }
-import ./turning { dice_for, turned }
+import ./turning { turned }
 
 const conductor = 0
 const wife = 1

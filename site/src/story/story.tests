@@ -3,7 +3,7 @@ import ../rules/person { Birth }
 import ../rules/samples { man, profile, sharp, soft, stay }
 import ../rules/teachers { lessons }
 import ./outlook { expected_baby, outlook, shares_seen }
-import ./turning { suitors }
+import ./suitors { suitors }
 
 pub type Whim = move(Home) | take_up(Pursuit) | court(u8) | baby | adopt | give_up
 

@@ -6,9 +6,10 @@ import ../rules/page { Home, Portrait, childhood_years, years_a_page }
 import ../rules/person { Id }
 import ./casting { any_work, pick }
 import ./kin { survivors }
+import ./luck { dice_for }
 import ./naming { has_no_namesakes }
 import ./plan { Plan, age_now, is_child, is_for_the_living }
-import ./turning { dice_for, suitors }
+import ./suitors { suitors }
 
 const retirement_age = 65
 

@@ -4,44 +4,13 @@ import ../rules/album { Album }
 import ../rules/page { years_a_page }
 import ../rules/person { Id, Person, Sex }
 import ../rules/sitting { Stay, are_distinct, is_portrayed }
-import ./casting { Stranger, baby, pick, stranger }
+import ./casting { baby, pick, stranger }
+import ./luck { dice_for }
 import ./naming {
-  Holder, has_no_namesakes, have_new_names, holds, is_taken, names_taken,
-  new_page_makes_no_namesakes,
+  Holder, has_no_namesakes, holds, is_taken, names_taken, new_page_makes_no_namesakes,
 }
-import ./plan { Choice, Hope, Plan, age_now, oldest_suitor, youngest_suitor }
+import ./plan { Choice, Plan }
 import ./spelling { name_key }
-
-pub type Occasion = suitors | child | suggestion
-
-// Each person has dice of their own for each occasion, so that changing one person's choice doesn't
-// change what happens to another.
-pub fn dice_for(seed: u32, book: Album, id: Id, occasion: Occasion) -> Rng {
-  random.stream(seed, (book.next_year() * 1000 + id) * Occasion.all.size + Int(occasion))
-}
-
-// Three women and three men of about the same age as `id`.
-pub fn suitors(seed: u32, book: Album, next: Plan, id: Id) -> List<Stranger> {
-  var dice = dice_for(seed, book, id, :suitors)
-  var taken = names_taken(book, next)
-  var found = List<Stranger>()
-  for sex in Sex.all {
-    for _ in 0..3 {
-      age = (age_now(book, id) - 4 + dice.below(9)).clamp(youngest_suitor, oldest_suitor)
-      var suitor = stranger(edit dice, sex, book.next_year() - years_a_page - age, taken)
-
-      // Which names are free depends on the rest of the plan, but whoever is chosen keeps theirs.
-      if next.choice(id)?.hope is some(:partner(chosen)) and chosen.is_same_but_for_name(suitor) {
-        suitor = chosen
-      }
-
-      taken.push(suitor.profile.name)
-      found.push(suitor)
-    }
-  }
-
-  found
-}
 
 pub spec fn chosen_stay(choice: Choice) -> Stay {
   Stay {

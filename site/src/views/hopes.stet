@@ -8,7 +8,7 @@ import ../rules/person { Person }
 import ../rules/sitting { Stay, portray_adult }
 import ../story/casting { Stranger }
 import ../story/plan { Hope }
-import ../story/turning { suitors }
+import ../story/suitors { suitors }
 import ./picture { Cameo }
 
 pub view Hopes(who: Sitter, hope: Hope?) {
