@@ -87,6 +87,14 @@ pub fn names_taken(book: Album, next: Plan, except: Holder? = none) -> List<Text
     }
   }
 
+  claim if except is none {
+    every it in book.family.people { result.has(it.profile.name) }
+  } by {
+    prove every id, it in book.family.people {
+      holds(book, next.choices, :member(id), it.profile.name)
+    }
+  }
+
   holdings(book, next.choices).filter(it => except != it.holder).map(it => it.name)
 }
 

@@ -1,53 +1,13 @@
-// Lives out a plan, to make the album's next page.
-import random { Rng }
+// Lives out a plan, to make the album's next page. The newcomers join the family, and then everyone
+// is photographed where they stayed.
 import ../rules/album { Album }
-import ../rules/page { years_a_page }
-import ../rules/person { Id, Person, Sex }
+import ../rules/person { Id }
 import ../rules/sitting { Stay, are_distinct, is_portrayed }
-import ./casting { baby, pick, stranger }
-import ./luck { dice_for }
-import ./naming {
-  Holder, has_no_namesakes, holds, is_taken, names_taken, new_page_makes_no_namesakes,
+import ./naming { has_no_namesakes, new_page_makes_no_namesakes }
+import ./newcomers {
+  are_for_different_people, are_hoped_for, hopeful_in, newcomers_have_new_names, with_newcomers,
 }
 import ./plan { Choice, Plan }
-import ./spelling { name_key }
-
-pub spec fn chosen_stay(choice: Choice) -> Stay {
-  Stay {
-    person: choice.person,
-    home: choice.home,
-    pursuit: choice.pursuit,
-    goes_by: choice.goes_by,
-  }
-}
-
-pub spec fn first_stay(newcomer: Id, choice: Choice) -> Stay {
-  pursuit = if choice.hope is some(:partner(suitor)) { suitor.pursuit } else { :ease }
-  Stay { person: newcomer, home: choice.home, pursuit }
-}
-
-// Whether a newcomer is who this choice hoped for. A baby is born to whoever planned it and to
-// their living partner, and an adopted child has no birth parent in the family.
-pub spec fn is_hoped_for(newcomer: Person, choice: Choice, partner: Id?, year: Int) -> Bool {
-  is_newborn = year - 5 < newcomer.profile.born < year
-  match choice.hope {
-    some(:baby) => is_newborn
-      and newcomer.origin is :born(birth)
-      and birth.mother == choice.person
-      and partner == birth.father
-    some(:adoption) => is_newborn
-      and newcomer.origin is :arrived(:adopted_by(parents))
-      and if partner is some(other) {
-        parents == [choice.person, other]
-      } else {
-        parents == [choice.person]
-      }
-    some(:partner(suitor)) => newcomer.origin == :arrived(:partner_of(choice.person))
-      and newcomer.profile == suitor.profile
-      and newcomer.bones == suitor.bones
-    none => false
-  }
-}
 
 // The album with one more page. It fails if the plan leaves children alone.
 pub fn turned(seed: u32, book: Album, next: Plan) -> Album {
@@ -61,20 +21,10 @@ pub fn turned(seed: u32, book: Album, next: Plan) -> Album {
   }
 
   // Each hope brings the one who was hoped for to that home, and nobody else joins the family.
-  spec hopeful = next.choices.filter(it => it.hope is not none)
+  spec hopeful = hopeful_in(next.choices)
   spec known = book.family.people.size
   claim if succeeds { result.family.people.size == known + hopeful.size }
-  claim if succeeds {
-    every i, it in hopeful {
-      is_hoped_for(
-        result.family.people[known + i],
-        it,
-        next.partner(book, it.person),
-        1890 + 5 * book.pages.size,
-      )
-    }
-  }
-
+  claim if succeeds { are_hoped_for(book, next, hopeful, result.family.people) }
   claim if succeeds {
     every i, it in hopeful {
       is_portrayed(result.pages[book.pages.size], first_stay(known + i, it))
@@ -89,134 +39,70 @@ pub fn turned(seed: u32, book: Album, next: Plan) -> Album {
   // Nobody is given a name that someone else has had, or arrives with one.
   claim if succeeds and has_no_namesakes(book, next.choices) { has_no_namesakes(result, []) }
 
-  var later = copy book, stays = List<Stay>()
-  spec var granted: [Choice] = []
-  for done, choice in next.choices {
-    invariant every it in next.choices[..done] { stays.has(chosen_stay(it)) }
-    invariant granted == next.choices[..done].filter(it => it.hope is not none)
-    invariant later.family.people.size == known + granted.size and stays.size == done + granted.size
-    invariant every i, it in granted { stays.has(first_stay(known + i, it)) }
+  var later = with_newcomers(seed, book, next)
+  later.add_page(stays_for(next.choices, book.family.people.size))
 
-    // The newcomers join the family in the order of the hopes that brought them.
-    invariant every i, it in granted {
-      is_hoped_for(
-        later.family.people[known + i],
-        it,
-        next.partner(book, it.person),
-        1890 + 5 * book.pages.size,
-      )
-    }
-
-    // Each has a name that's no one else's, though it may be their own as a suitor.
-    invariant if has_no_namesakes(book, next.choices) {
-      every i, it in granted {
-        not is_taken(
-          book,
-          next.choices,
-          later.family.people[known + i].profile.name,
-          Holder.suitor_of(it.person),
-        )
-      }
-    }
-
-    invariant if has_no_namesakes(book, next.choices) {
-      every i, it in granted {
-        every other in 0..i {
-          granted[other].person == it.person
-            or name_key(later.family.people[known + other].profile.name)
-              != name_key(later.family.people[known + i].profile.name)
-        }
-      }
-    }
-
-    // Nobody brings two newcomers, or the page would be refused.
-    invariant every it in granted { stays.has(chosen_stay(it)) }
-    invariant if are_distinct(stays) {
-      every i, it in granted {
-        every other in 0..i { granted[other].person != it.person }
-      }
-    }
-
-    invariant every stay in stays {
-      if stay.goes_by is some(name) { holds(book, next.choices, :member(stay.person), name) }
-    }
-
-    stays.push(Stay {
-      person: choice.person,
-      home: choice.home,
-      pursuit: choice.pursuit,
-      goes_by: choice.goes_by,
-    })
-
-    hope = choice.hope else continue
-    var dice = dice_for(seed, book, choice.person, :child)
-    spec earlier = later
-    newcomer = fulfill(edit later, edit dice, next, choice, next.partner(book, choice.person))
-    pursuit = if hope is :partner(suitor) { suitor.pursuit } else { :ease }
-    stays.push(Stay { person: newcomer, home: choice.home, pursuit })
-
-    // A suitor's name was kept for them, and a baby's is chosen after the earlier newcomers'.
-    prove every i in 0..granted.size {
-      holds(
-        earlier,
-        next.choices,
-        :member(known + i),
-        earlier.family.people[known + i].profile.name,
-      )
-    }
-
-    prove if hope is :partner(_) {
-      holds(
-        book,
-        next.choices,
-        :suitor_of(choice.person),
-        later.family.people[newcomer].profile.name,
-      )
-    }
-
-    prove if hope is not :partner(_) {
-      every i in 0..granted.size {
-        name_key(earlier.family.people[known + i].profile.name)
-          != name_key(later.family.people[newcomer].profile.name)
-      }
-    }
-
-    spec granted = granted + [choice]
-  }
-
-  later.add_page(stays)
   prove if has_no_namesakes(book, next.choices) { has_no_namesakes(later, []) } by {
+    newcomers_have_new_names(book, next, later.family.people)
     new_page_makes_no_namesakes(book, next.choices, later)
   }
 
   later
 }
 
-// Adds the person that this choice hoped for to the family.
-fn fulfill(edit book: Album, edit dice: Rng, next: Plan, choice: Choice, partner: Id?) -> Id {
-  claim album.continues(old book, book) and book.pages.size == old book.pages.size
-  claim result == old book.family.people.size and book.family.people.size == result + 1
-  claim is_hoped_for(book.family.people[result], choice, partner, 1890 + 5 * book.pages.size)
-  claim choice.hope is some(:partner(_))
-    or not is_taken(old book, next.choices, book.family.people[result].profile.name, none)
+// Where everyone spends the five years. A newcomer follows whoever planned for them, and the
+// newcomers' ids count up from `first_newcomer`.
+fn stays_for(choices: [Choice], first_newcomer: Id) -> List<Stay> {
+  claim has_a_stay_for_each(choices, first_newcomer, result)
 
-  id = choice.person
-  hope = choice.hope else panic("only a hope is fulfilled")
-  born = book.next_year() - 1 - dice.below(years_a_page - 1)
-  match hope {
-    :partner(suitor) => book.welcome(suitor.profile, suitor.bones, :partner_of(id))
-    :baby => {
-      father = partner else panic("a baby is only planned by a couple")
-      (profile, birth) =
-        baby(edit dice, book.person(id), book.person(father), born, names_taken(book, next))
-      book.add_baby(profile, birth)
-    }
-    :adoption => {
-      sex = pick(edit dice, Sex.all)
-      child = stranger(edit dice, sex, born, names_taken(book, next))
-      var parents: List<Id> = [id]
-      if partner is some(other) { parents.push(other) }
-      book.welcome(child.profile, child.bones, :adopted_by(parents))
-    }
+  // These two are for the proof that no name is shared.
+  claim has_only_chosen_names(choices, result)
+  claim if are_distinct(result) { are_for_different_people(choices) }
+
+  var stays = List<Stay>(), newcomer = first_newcomer
+  for done, choice in choices {
+    invariant newcomer == first_newcomer + hopeful_in(choices[..done]).size
+    invariant has_a_stay_for_each(choices[..done], first_newcomer, stays)
+
+    invariant has_only_chosen_names(choices, stays)
+    invariant if are_distinct(stays) { are_for_different_people(choices[..done]) }
+
+    Choice { person, home, pursuit, hope, goes_by } = choice
+    stays.push(Stay { person, home, pursuit, goes_by })
+    if hope is none { continue }
+    their_pursuit = if hope is some(:partner(suitor)) { suitor.pursuit } else { :ease }
+    stays.push(Stay { person: newcomer, home, pursuit: their_pursuit })
+    newcomer += 1
   }
+
+  stays
+}
+
+// Whether these are the stays of those who chose, and of their newcomers, and no more.
+spec fn has_a_stay_for_each(choices: [Choice], first_newcomer: Id, stays: [Stay]) -> Bool {
+  stays.size == choices.size + hopeful_in(choices).size
+    and (every it in choices { stays.has(chosen_stay(it)) })
+    and every i, it in hopeful_in(choices) { stays.has(first_stay(first_newcomer + i, it)) }
+}
+
+spec fn has_only_chosen_names(choices: [Choice], stays: [Stay]) -> Bool {
+  every stay in stays {
+    stay.goes_by is none
+      or any it in choices { it.person == stay.person and it.goes_by == stay.goes_by }
+  }
+}
+
+// This and `first_stay` say what `stays_for` has to give, so they share no code with it.
+spec fn chosen_stay(choice: Choice) -> Stay {
+  Stay {
+    person: choice.person,
+    home: choice.home,
+    pursuit: choice.pursuit,
+    goes_by: choice.goes_by,
+  }
+}
+
+spec fn first_stay(newcomer: Id, choice: Choice) -> Stay {
+  pursuit = if choice.hope is some(:partner(suitor)) { suitor.pursuit } else { :ease }
+  Stay { person: newcomer, home: choice.home, pursuit }
 }
