@@ -180,14 +180,6 @@ pub fn portray_adult(before: Portrait?, stay: Stay, age: Int) -> Adult {
   claim if stay.pursuit.expression is some(expression) { result.portrait.expression == expression }
 
   // Lines never fade, and only those of the expression that was worn get deeper.
-  claim if before is some(was) {
-    every expression: Expression {
-      result.portrait.lines.years_of(expression)
-        == was.lines.years_of(expression)
-          + (if expression == result.portrait.expression { 5 } else { 0 })
-    }
-  }
-
   claim has_true_lines(before, result.portrait)
 
   // Someone who takes it easy wears their deepest habit.
