@@ -4,8 +4,8 @@ import ./drawing/sitter { Sitter, sitter_on }
 import ./reading
 import ./rules/feature { Feature }
 import ./rules/person { Id }
+import ./story/calendar { is_reunion }
 import ./story/finds { sightings }
-import ./story/story { is_reunion }
 import ./story/trail { Step, has_feature, sharers, trail }
 import ./tracing
 

@@ -3,8 +3,8 @@ import ./drawing/sitter { Sitter, sitter_on }
 import ./reading
 import ./rules/feature { Feature }
 import ./rules/person { Id }
+import ./story/calendar { is_reunion }
 import ./story/reach { Reach, reach }
-import ./story/story { is_reunion }
 import ./story/trail { has_feature }
 import ./story/tree { relative }
 

@@ -4,6 +4,7 @@ import ../rules/album { Album }
 import ../rules/habits { Pursuit }
 import ../rules/page { Home, years_a_page }
 import ../rules/person { Id }
+import ./calendar { page_count }
 import ./casting { has_likely_lifespan }
 import ./finds { Find, Sighting }
 import ./kin { is_last_portrait, survivors }
@@ -15,10 +16,6 @@ import ./plan {
 import ./spelling { tidied }
 import ./suggestions { suggested_plan }
 import ./turning { turned }
-
-// That's from 1890 to 2025.
-pub const page_count = 28
-pub const pages_between_reunions = 3
 
 pub type Story {
   pub readonly seed: u32,
@@ -121,10 +118,6 @@ fn has_unlikely_suitor(book: Album, choice: Choice) -> Bool {
   now = book.next_year() - years_a_page
   not (now - oldest_suitor <= suitor.profile.born <= now - youngest_suitor
     and has_likely_lifespan(suitor.profile))
-}
-
-pub fn is_reunion(page_number: Int) -> Bool {
-  page_number > 0 and page_number % pages_between_reunions == 0
 }
 
 pub fn Story.is_over(self) -> Bool { @album.pages.size >= page_count or @plan.choices.is_empty() }

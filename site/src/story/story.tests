@@ -2,6 +2,7 @@ import ../rules/habits { Expression, Pursuit }
 import ../rules/person { Birth }
 import ../rules/samples { man, profile, sharp, soft, stay }
 import ../rules/teachers { lessons }
+import ./calendar { is_reunion }
 import ./outlook { expected_baby, outlook, shares_seen }
 import ./suitors { suitors }
 

@@ -3,8 +3,8 @@ import ../drawing/sitter { Sitter }
 import ../reading
 import ../rules/bones { Bone }
 import ../rules/feature { Feature }
+import ../story/calendar { is_reunion }
 import ../story/kin { relation }
-import ../story/story { is_reunion }
 import ./touchable { Touchable }
 
 pub view CloseUp(who: Sitter, followed: Feature?, children: view(), on.touch: Feature) {

@@ -2,8 +2,8 @@
 import ../drawing/sitter { Sitter, sitter_on }
 import ../looking
 import ../reading
+import ../story/calendar { is_reunion }
 import ../story/outlook { shares_seen }
-import ../story/story { is_reunion }
 import ./close_up { CloseUp }
 import ./picture { Cameo }
 import ./thread { Thread }

@@ -3,9 +3,9 @@ import ../drawing/sitter { Sitter }
 import ../drawing/ties { Bond }
 import ../reading
 import ../rules/page { year_of }
+import ../story/calendar { is_reunion }
 import ../story/kin { names_of }
 import ../story/reach { Reach }
-import ../story/story { is_reunion }
 import ../story/tree { raisers }
 import ../tracing
 import ./close_up { CloseUp }

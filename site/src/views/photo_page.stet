@@ -2,8 +2,8 @@
 import ../drawing/sitter { sitters_on }
 import ../reading
 import ../rules/page { Home, year_of }
+import ../story/calendar { is_reunion }
 import ../story/news { news }
-import ../story/story { is_reunion }
 import ./photograph { Photograph }
 
 pub view PhotoPage(number: Size) {

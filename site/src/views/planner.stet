@@ -5,8 +5,8 @@ import ../pressing
 import ../reading
 import ../rules/page { Home, year_of }
 import ../rules/person { Id }
+import ../story/calendar { reunion_after }
 import ../story/plan { most_living }
-import ../story/story { pages_between_reunions }
 import ./ending { Ending }
 import ./lived { AlreadyLived }
 import ./rename { RenameDialog }
@@ -68,7 +68,6 @@ view Planner() {
 
 view TurnBar() {
   var pressed_at = 0.0
-  live next_reunion = (reading.latest / pages_between_reunions + 1) * pages_between_reunions
   live unattended =
     Home.all.first_where(home => reading.plan.has_children_alone(reading.book, home))
 
@@ -88,7 +87,7 @@ view TurnBar() {
       if @unattended is some(home) {
         "{home.label} needs an adult."
       } else {
-        "The next reunion is in {year_of(@next_reunion)}."
+        "The next reunion is in {year_of(reunion_after(reading.latest))}."
       }
     </p>
     <button class="primary" disabled={not reading.tale.can_turn()} on.click={turn(event)}>

@@ -4,7 +4,7 @@ import ../drawing/marks { Mark }
 import ../drawing/sitter { Sitter }
 import ../reading
 import ../rules/feature { Feature }
-import ../story/story { is_reunion }
+import ../story/calendar { is_reunion }
 import ./picture { Marks }
 
 // A figure inside an <svg>, which can be touched. At a reunion, so can each of its features. The

@@ -2,7 +2,7 @@
 import icons { Icon }
 import ../reading
 import ../rules/page { year_of }
-import ../story/story { is_reunion, page_count }
+import ../story/calendar { is_reunion, page_count }
 
 pub view Years() {
   task keep_in_view {
