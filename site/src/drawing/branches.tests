@@ -1,5 +1,5 @@
 import ../rules/samples { profile, soft }
-import ../story/story { Whim, played }
+import ../story/playing { Whim, played }
 import ../story/tree { relatives }
 
 test "in any album, everyone has one place, next to their partner or below their parents" (

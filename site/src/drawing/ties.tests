@@ -1,5 +1,5 @@
 import ../rules/samples { profile, soft }
-import ../story/story { Whim, played }
+import ../story/playing { Whim, played }
 import ../story/tree { relatives }
 import ./branches { lay_out }
 

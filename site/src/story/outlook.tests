@@ -1,5 +1,6 @@
 import ../rules/habits { Lines }
 import ../rules/page { Adult, Portrait }
+import ./playing { Whim, indulge }
 
 const pip = 0
 const in_order = [Expression.grin, :smirk, :frown, :grimace, :squint, :wonder]
@@ -53,4 +54,31 @@ test "a spare point goes to the larger share, then to the one that's copied, and
   expect shares_of([1, 0, 0, 0, 0, 7], :grin).map(it => it.percent) == [88, 12]
   expect shares_of([1, 0, 0, 0, 1, 1], :wonder).map(it => it.percent) == [33, 33, 34]
   expect shares_of([1, 1, 1, 1, 1, 1], :wonder).map(it => it.percent) == [17, 17, 17, 16, 16, 17]
+}
+
+test "in any album, a baby's forecast is what their first photograph then shows" (
+  seed: u32,
+  whims: [(u8, Whim); 8],
+) {
+  set_time_limit(5m)
+  var tale = Story(seed)
+  for _ in 0..seed % 10 { tale.turn_page() }
+  for (place, whim) in whims { indulge(edit tale, place, whim) }
+  if not tale.can_turn() { return }
+  var later = copy tale
+  later.turn_page()
+
+  // The newcomers join the family in the order of the hopes that brought them.
+  future = outlook(tale)
+  var newcomer = tale.album.family.people.size
+  for choice in tale.plan.choices {
+    forecast = expected_baby(tale.album, future, choice.person)
+    expect (forecast is not none) == (choice.hope is some(:baby | :adoption))
+    if forecast is some(baby) {
+      expect later.album.pages.last()?.child(newcomer) == baby
+      expect shares_seen(future.pages, baby.person) == shares_seen(later.album.pages, newcomer)
+    }
+
+    if choice.hope is not none { newcomer += 1 }
+  }
 }

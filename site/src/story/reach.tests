@@ -1,7 +1,7 @@
 import ../rules/bones { Bone }
 import ../rules/habits { Expression }
 import ../rules/samples { clara, conductors_album, ilse, mina }
-import ./story { Whim, played }
+import ./playing { Whim, played }
 import ./trail { sharers, trail }
 
 // Each person in someone's own trail, once.

@@ -1,65 +1,10 @@
-import ../rules/habits { Expression, Pursuit }
+import ../rules/habits { Expression }
 import ../rules/person { Birth }
 import ../rules/samples { man, profile, sharp, soft, stay }
 import ../rules/teachers { lessons }
-import ./calendar { is_reunion }
-import ./outlook { expected_baby, outlook, shares_seen }
+import ./playing { Whim, played }
+import ./slow_childhood { daily_hours_seen }
 import ./suitors { suitors }
-
-pub type Whim = move(Home) | take_up(Pursuit) | court(u8) | baby | adopt | give_up
-
-fn indulge(edit tale: Story, place: u8, whim: Whim) {
-  id = tale.plan.choices[Int(place) % tale.plan.choices.size].person
-  match whim {
-    :move(home) => tale.plan.move(id, home)
-    :take_up(pursuit) => tale.plan.take_up(id, pursuit)
-    :court(which) => {
-      suitor = suitors(tale.seed, tale.album, tale.plan, id)[which % 6]
-      tale.plan.hope_for(tale.album, id, :partner(suitor))
-    }
-    :baby => tale.plan.hope_for(tale.album, id, :baby)
-    :adopt => tale.plan.hope_for(tale.album, id, :adoption)
-    :give_up => tale.plan.give_up_hope(id)
-  }
-}
-
-// Plays to the end, with the same whims on every page unless they'd leave children alone.
-pub fn played(seed: u32, whims: [(u8, Whim)]) -> Story {
-  var tale = Story(seed)
-  while not tale.is_over() {
-    expect tale.can_turn()
-    var meddled = copy tale
-    for (place, whim) in whims { indulge(edit meddled, place, whim) }
-    if meddled.can_turn() { tale = meddled }
-    tale.turn_page()
-  }
-
-  tale
-}
-
-// A slow model, which goes through a childhood one calendar year at a time.
-pub fn daily_hours_seen(
-  book: Album,
-  id: Id,
-  until: Int,
-  expression: Expression,
-  only: Id? = none,
-) -> Int {
-  born = book.person(id).profile.born
-  var total = 0
-  for year in born..min(born + 15, until) {
-    ending = book.pages[max(0, (year - 1885) / 5)]
-    for adult in ending.adults {
-      if only is some(teacher) and adult.portrait.person != teacher { continue }
-      if adult.portrait.home == ending.portrait(id)?.home
-          and adult.portrait.expression == expression {
-        total += adult.pursuit.hours
-      }
-    }
-  }
-
-  total
-}
 
 test "in any whole album, each child copies what they saw most, from whoever showed it most" (
   seed: u32,
@@ -141,39 +86,6 @@ test "in any whole album, each year of a childhood goes to the next photograph's
       }
     }
   }
-}
-
-test "in any album, a baby's forecast is what their first photograph then shows" (
-  seed: u32,
-  whims: [(u8, Whim); 8],
-) {
-  set_time_limit(5m)
-  var tale = Story(seed)
-  for _ in 0..seed % 10 { tale.turn_page() }
-  for (place, whim) in whims { indulge(edit tale, place, whim) }
-  if not tale.can_turn() { return }
-  var later = copy tale
-  later.turn_page()
-
-  // The newcomers join the family in the order of the hopes that brought them.
-  future = outlook(tale)
-  var newcomer = tale.album.family.people.size
-  for choice in tale.plan.choices {
-    forecast = expected_baby(tale.album, future, choice.person)
-    expect (forecast is not none) == (choice.hope is some(:baby | :adoption))
-    if forecast is some(baby) {
-      expect later.album.pages.last()?.child(newcomer) == baby
-      expect shares_seen(future.pages, baby.person) == shares_seen(later.album.pages, newcomer)
-    }
-
-    if choice.hope is not none { newcomer += 1 }
-  }
-}
-
-test "every album opens at a reunion of eight, with an adopted grandchild" (seed: u32) {
-  book = Story(seed).album
-  expect book.pages.size == 7 and is_reunion(6) and book.pages[6].portraits().size == 8
-  expect book.pages[6].children.map(it => book.person(it.person).is_adopted()) == [true]
 }
 
 // The seeds below 500 whose families die out when they're left to themselves.

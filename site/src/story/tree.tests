@@ -1,7 +1,9 @@
 import ../rules/habits { Expression }
 import ../rules/samples { profile, soft, stay }
 import ../rules/sitting { Stay }
-import ./story { Story, Whim, daily_hours_seen, played }
+import ./playing { Whim, played }
+import ./slow_childhood { daily_hours_seen }
+import ./story { Story }
 
 test "in any album, every page's album is the one that there was when that page was new" (
   seed: u32,

@@ -1,6 +1,6 @@
 import test_tabs { css }
 import ../steps { amorys_in, open_story }
-import ../story/story { played }
+import ../story/playing { played }
 
 with test_tabs
 

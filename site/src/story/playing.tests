@@ -1,0 +1,36 @@
+// Plays whole albums as a whimsical reader might, for the tests that need any album.
+import ../rules/habits { Pursuit }
+import ../rules/page { Home }
+import ./story { Story }
+import ./suitors { suitors }
+
+pub type Whim = move(Home) | take_up(Pursuit) | court(u8) | baby | adopt | give_up
+
+pub fn indulge(edit tale: Story, place: u8, whim: Whim) {
+  id = tale.plan.choices[Int(place) % tale.plan.choices.size].person
+  match whim {
+    :move(home) => tale.plan.move(id, home)
+    :take_up(pursuit) => tale.plan.take_up(id, pursuit)
+    :court(which) => {
+      suitor = suitors(tale.seed, tale.album, tale.plan, id)[which % 6]
+      tale.plan.hope_for(tale.album, id, :partner(suitor))
+    }
+    :baby => tale.plan.hope_for(tale.album, id, :baby)
+    :adopt => tale.plan.hope_for(tale.album, id, :adoption)
+    :give_up => tale.plan.give_up_hope(id)
+  }
+}
+
+// Plays to the end, with the same whims on every page unless they'd leave children alone.
+pub fn played(seed: u32, whims: [(u8, Whim)]) -> Story {
+  var tale = Story(seed)
+  while not tale.is_over() {
+    expect tale.can_turn()
+    var meddled = copy tale
+    for (place, whim) in whims { indulge(edit meddled, place, whim) }
+    if meddled.can_turn() { tale = meddled }
+    tale.turn_page()
+  }
+
+  tale
+}
