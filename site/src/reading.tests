@@ -2,6 +2,7 @@
 import json
 import test_tabs { BrowserTab, css, open_tab, role }
 import ./steps { residents, turn_to }
+import ./story/amorys { amorys_in, bertha, felix, julius, mabel }
 
 with test_tabs
 
@@ -24,18 +25,14 @@ test "a find in an album that has been replaced doesn't cost the reader their ne
 
 test "turning to 1925 doesn't live the years to 1930 if another tab got there first" {
   tab = open_tab("/")
-  var newer = Story(first_seed)
-  newer.turn_page()
-  save_elsewhere(tab, newer)
+  save_elsewhere(tab, amorys_in(1925))
   turn_to(tab, 1925)
   expect tab.texts(css(".photos h2")) == ["1925"]
 }
 
 test "a tab that has missed a turn says that a move wasn't made, and makes the next one" {
   tab = open_tab("/")
-  var newer = Story(first_seed)
-  newer.turn_page()
-  save_elsewhere(tab, newer)
+  save_elsewhere(tab, amorys_in(1925))
   steps.move(tab, "Leopold", "the hill farm")
   expect tab.texts(css(".photos h2")) == ["1925"] and residents(tab, "house").has("Leopold, 70")
   expect tab.is_visible(moved_on)
@@ -46,8 +43,8 @@ test "a tab that has missed a turn says that a move wasn't made, and makes the n
 
 test "a tab that has only missed a move makes its own choice, and says nothing" {
   tab = open_tab("/")
-  var newer = Story(first_seed)
-  newer.plan.move(1, :farm)
+  var newer = amorys_in(1920)
+  newer.plan.move(bertha, :farm)
   save_elsewhere(tab, newer)
   steps.move(tab, "Leopold", "the hill farm")
   expect residents(tab, "farm") == ["Leopold, 65", "Bertha, 58"] and tab.count(css(".toast")) == 0
@@ -57,9 +54,7 @@ type Press = move | pursuit | rename | suitor | adoption | give_up | find | turn
 
 test "whatever is pressed in a tab that's behind, it catches up and the save stays as it was" {
   set_time_limit(5m)
-  var further_on = Story(first_seed)
-  further_on.turn_page()
-  newer = if each(true, false) { further_on } else { Story(5) }
+  newer = if each(true, false) { amorys_in(1925) } else { Story(5) }
   tab = open_tab("/")
   save_elsewhere(tab, newer)
 
@@ -86,10 +81,13 @@ test "whatever is pressed in a tab that's behind, it catches up and the save sta
 }
 
 test "a save in which someone joins a later arrival gives a fresh album, and is left as it was" {
-  // Felix joins Julius in place of Mabel, or Julius adopts Bea in place of Felix.
-  (origin, edited) =
-    each((`"partner_of":2`, `"partner_of":7`), (`"adopted_by":[2,5]`, `"adopted_by":[2,7]`))
-  damaged = json.encode(Story(first_seed)).replace(origin, edited)
+  // Felix is the one who joined Mabel, and Bea is the one whom they adopted.
+  (origin, edited) = each(
+    ("\"partner_of\":{mabel}", "\"partner_of\":{julius}"),
+    ("\"adopted_by\":[{mabel},{felix}]", "\"adopted_by\":[{mabel},{julius}]"),
+  )
+
+  damaged = json.encode(amorys_in(1920)).replace(origin, edited)
   tab = open_tab("/")
   tab.store(:local, "story", damaged)
   tab.reload()

@@ -1,12 +1,7 @@
-// What a reader does, for the page tests.
-//
-// They use the first album, in which Leopold conducts, and Bertha bakes until 1900 and then watches
-// the stars. Their daughters are Mabel (born 1887), Rosa (1891) and Mina (1897). Mabel, a clown,
-// and Felix, a satirist, have adopted Bea (1917). Rosa, a baker, lives with Julius, who keeps
-// accounts.
+// What a reader does, for the page tests. They use the first album, whose people are in
+// story/amorys.tests.
 import json
 import test_tabs { BoundingBox, BrowserTab, css, open_tab, wait }
-import ./story/plan { Hope }
 import ./story/story { Story }
 
 pub fn turn_to(tab: BrowserTab, year: Int) {
@@ -67,31 +62,6 @@ pub fn open_on_touch_screen(width: Int, height: Int) -> BrowserTab {
   tab.resize(width, height)
   tab.visit("/")
   tab
-}
-
-// The first album, left to itself until this year.
-pub fn amorys_in(year: Int) -> Story {
-  var tale = Story(22)
-  while tale.album.next_year() <= year { tale.turn_page() }
-  tale
-}
-
-// The first album in 2025, if everyone has a baby or adopts whenever that's allowed.
-pub fn crowded_amorys() -> Story {
-  var tale = Story(22)
-  while not tale.is_over() {
-    for choice in copy tale.plan.choices {
-      for wish in [Hope.baby, :adoption] {
-        if tale.plan.choice(choice.person)?.hope is none {
-          tale.apply(:hope_for(choice.person, wish), tale.stage())
-        }
-      }
-    }
-
-    tale.turn_page()
-  }
-
-  tale
 }
 
 // Chooses someone in the family tree.

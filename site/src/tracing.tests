@@ -1,9 +1,10 @@
 import json
 import test_tabs { BoundingBox, BrowserTab, css, open_tab }
 import ./steps {
-  amorys_in, choose_in_tree, follow_forward, lit_in_tree, look_at, move, open_story, raised,
-  reached, take_up, turn_to,
+  choose_in_tree, follow_forward, lit_in_tree, look_at, move, open_story, raised, reached, take_up,
+  turn_to,
 }
+import ./story/amorys { amorys_in, crowded_amorys, mina }
 
 with test_tabs
 
@@ -87,7 +88,7 @@ test "a trail that the tree covers doesn't count toward a find until it's shown"
 
   // Mina's grimace is no find in 1920, but by 1935 she has the lines of a fourth expression.
   var tale = amorys_in(1930)
-  tale.plan.take_up(4, :sailing)
+  tale.plan.take_up(mina, :sailing)
   tale.turn_page()
   tab = open_story(tale)
   saved = tab.stored(:local, "story")
@@ -265,7 +266,7 @@ test "the conductor's grimace skips a row without touching anyone in it" {
 test "in a crowded tree, Felix's smirk touches nobody on its way, even with the widest names" {
   set_time_limit(5m)
   (width, is_renamed) = each((1400, false), (390, true))
-  var saved = json.encode(steps.crowded_amorys())
+  var saved = json.encode(crowded_amorys())
   if is_renamed { saved = saved.replace(`"name":"`, `"name":"WWWW`) }
   tab = open_tab("/")
   tab.store(:local, "story", saved)

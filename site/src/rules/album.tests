@@ -37,8 +37,8 @@ test "a page is refused if a child is alone, or someone is on it twice or not ye
   at_sea = stay(mina, :cottage, :sailing)
 
   expect book.add_page([at_sea, stay(baby, :farm, :ease)]) fails Refusal.children_alone(:farm)
-  expect book.add_page([at_sea, stay(mina, :farm, :ease)]) fails Refusal.in_two_places(3)
-  expect book.add_page([at_sea, stay(unborn, :cottage, :ease)]) fails Refusal.not_born(5)
+  expect book.add_page([at_sea, stay(mina, :farm, :ease)]) fails Refusal.in_two_places(mina)
+  expect book.add_page([at_sea, stay(unborn, :cottage, :ease)]) fails Refusal.not_born(unborn)
   expect book.add_page([stay(99, :cottage, :ease)]) fails Refusal.not_born(99)
 }
 
@@ -60,7 +60,7 @@ test "a saved album is refused if someone is on a page twice" {
 
 test "someone who has missed a page can't come back with a newcomer's lines" {
   var book = conductors_album()
-  expect book.add_page([stay(ilse, :house, :judging)]) fails Refusal.gone(1)
+  expect book.add_page([stay(ilse, :house, :judging)]) fails Refusal.gone(ilse)
 }
 
 test "a saved album is refused if lines or a pursuit were tampered with" {

@@ -15,25 +15,30 @@ fn three_generations() -> Family {
   family
 }
 
-fn names_on_trail(start: Id, bone: Bone) -> Text {
+fn member_called(name: Str) -> Person {
+  three_generations().people.first_where(it => it.profile.name == name) else panic("they're in it")
+}
+
+fn names_on_trail(start: Str, bone: Bone) -> Text {
   family = three_generations()
-  family.bone_trail(start, bone).map(id => family.people[id].profile.name).join(" ")
+  family.bone_trail(member_called(start).id, bone)
+    .map(id => family.people[id].profile.name)
+    .join(" ")
 }
 
 test "a baby has each bone from the side that gave it" {
-  people = three_generations().people
-  expect people[2].bones == Bones { nose: :hawk, jaw: :round, brows: :winged }
-  expect people[4].bones == Bones { nose: :hawk, jaw: :round, brows: :arched }
+  expect member_called("Cora").bones == Bones { nose: :hawk, jaw: :round, brows: :winged }
+  expect member_called("Eve").bones == Bones { nose: :hawk, jaw: :round, brows: :arched }
 }
 
 test "a bone is followed through the parent who gave it, even if the other has one like it" {
-  expect names_on_trail(4, :nose) == "Eve Cora Ada"
-  expect names_on_trail(4, :jaw) == "Eve Cora Ben"
-  expect names_on_trail(4, :brows) == "Eve Dan"
+  expect names_on_trail("Eve", :nose) == "Eve Cora Ada"
+  expect names_on_trail("Eve", :jaw) == "Eve Cora Ben"
+  expect names_on_trail("Eve", :brows) == "Eve Dan"
 }
 
 test "an adopted child's nose isn't traced to a mother who happens to have the same one" {
-  expect names_on_trail(5, :nose) == "Fay"
+  expect names_on_trail("Fay", :nose) == "Fay"
 }
 
 test "a saved family is refused unless each baby's birth parents are a couple" {

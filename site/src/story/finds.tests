@@ -23,13 +23,17 @@ fn bakers(generations: Int) -> Album {
   book
 }
 
+fn found_on_youngest(book: Album, followed: Feature) -> List<Find> {
+  found(book, book.family.people.size - 1, followed)
+}
+
 test "long trails are found at just the length that their hints give" {
-  expect found(bakers(2), 2, :habit(:grin)).is_empty()
-  expect found(bakers(3), 4, :habit(:grin)) == [:never_met]
-  expect found(bakers(4), 6, :habit(:grin)) == [:never_met, :heirloom]
-  expect found(bakers(4), 6, :bone(:nose)).is_empty()
-  expect found(bakers(5), 8, :bone(:nose)) == [:family_nose]
-  expect found(bakers(5), 8, :bone(:brows)).is_empty()
+  expect found_on_youngest(bakers(2), :habit(:grin)).is_empty()
+  expect found_on_youngest(bakers(3), :habit(:grin)) == [:never_met]
+  expect found_on_youngest(bakers(4), :habit(:grin)) == [:never_met, :heirloom]
+  expect found_on_youngest(bakers(4), :bone(:nose)).is_empty()
+  expect found_on_youngest(bakers(5), :bone(:nose)) == [:family_nose]
+  expect found_on_youngest(bakers(5), :bone(:brows)).is_empty()
 }
 
 test "a sister counts as the village, but a grandfather doesn't" {

@@ -3,16 +3,12 @@ import unicode
 import ../rules/bones { Bone }
 import ../rules/feature { Feature }
 import ../rules/page { Page, Portrait }
+import ./amorys { amorys_in, bea, leopold, mina, rosa }
 import ./news { news }
 import ./plan { Objection }
 import ./story { Story, read_saved }
 import ./suitors { suitors }
 import ./trail { trail }
-
-const leopold = 0
-const rosa = 3
-const mina = 4
-const bea = 6
 
 // Returns the objection, if there was one, and checks that nothing changed then.
 fn try_name(edit tale: Story, id: Id, typed: Str) -> Objection? {
@@ -24,7 +20,7 @@ fn try_name(edit tale: Story, id: Id, typed: Str) -> Objection? {
 }
 
 test "a name has 1 to 12 characters as a reader counts them, once its ends are trimmed" {
-  var tale = Story(22)
+  var tale = amorys_in(1920)
   for typed in ["", "   ", "\t\u{a0}\u{3000}", "Wilhelminette", "é".repeat(13)] {
     expect try_name(edit tale, bea, typed) == Objection.wrong_length
   }
@@ -44,7 +40,7 @@ test "capitals make no difference in any alphabet, and nor does how an accent wa
     ("Zoë", "Zoe", false),
   )
 
-  var tale = Story(22)
+  var tale = amorys_in(1920)
   expect try_name(edit tale, bea, hers) is none
   expect (try_name(edit tale, mina, typed) == Objection.taken) == is_taken
 }
@@ -81,7 +77,7 @@ test "no mixture of spaces and unseen characters is a name" (
   spaces: [u16?; 2],
   stowaways: [(u8, Stowaway); 3],
 ) {
-  var tale = Story(22)
+  var tale = amorys_in(1920)
   typed = smuggling(spaces.filter_map(it => any_space(try it)), stowaways)
   expect try_name(edit tale, bea, typed) == Objection.wrong_length
 }
@@ -92,7 +88,7 @@ test "a name that reads the same is taken, whichever of the two is in disguise" 
   stowaways: [(u8, Stowaway); 3],
   is_disguised_first: Bool,
 ) {
-  var tale = Story(22)
+  var tale = amorys_in(1920)
   gap = any_space(spaces.0) + (spaces.1.map(it => any_space(it)) else "")
   parts: List<Text> = ["J", gap, "o", ["'", "’", "‘", "ʼ"][apostrophe % 4], "E", "\u{301}"]
   (plain, disguised) = ("J O'É", smuggling(parts, stowaways))
@@ -105,10 +101,10 @@ test "a name that reads the same is taken, whichever of the two is in disguise" 
 test "no suitor or baby has a name that reads the same as someone's" (
   stowaways: [(u8, Stowaway); 2],
 ) {
-  var tale = Story(22)
+  var tale = amorys_in(1920)
   expect try_name(edit tale, leopold, smuggling(["Ot", "to"], stowaways)) is none
   expect try_name(edit tale, bea, smuggling(["Des", "mond"], stowaways)) is none
-  expect suitors(22, tale.album, tale.plan, mina).all(it => it.profile.name != "Otto")
+  expect suitors(tale.seed, tale.album, tale.plan, mina).all(it => it.profile.name != "Otto")
   tale.turn_page()
   expect news(tale.album, 7).has("Mabel and Felix adopted baby Cyril in 1924.")
 }
@@ -116,7 +112,7 @@ test "no suitor or baby has a name that reads the same as someone's" (
 test "a name loses its marks of direction, and the spaces at its ends, and nothing else" (
   marks: [(u8, u16); 4],
 ) {
-  var tale = Story(22)
+  var tale = amorys_in(1920)
   parts: List<Text> = [" ", "ש", "\u{200c}", " ", " ", "❤", "\u{fe0f}", "’", " "]
   typed = smuggling(parts, marks.map(((at, which)) => (at, Stowaway.direction(which))))
   expect try_name(edit tale, bea, typed) is none
@@ -124,7 +120,7 @@ test "a name loses its marks of direction, and the spaces at its ends, and nothi
 }
 
 test "a name that reached a page stays that person's, and one that didn't is free again" {
-  var tale = Story(22)
+  var tale = amorys_in(1920)
   for name in ["Trixie", "Beatrice"] { expect try_name(edit tale, bea, name) is none }
   expect try_name(edit tale, mina, "Bea") == Objection.taken
   tale.turn_page()
@@ -140,22 +136,22 @@ test "a name that reached a page stays that person's, and one that didn't is fre
 }
 
 test "a name that's changed and changed back leaves the story as it was" {
-  var tale = Story(22)
+  var tale = amorys_in(1920)
   for name in ["Trixie", "bea", "Bea"] { expect try_name(edit tale, bea, name) is none }
-  expect tale == Story(22)
+  expect tale == amorys_in(1920)
 }
 
 test "in an old save, two people who share a name can each keep it" {
-  saved = json.encode(Story(22)).replace(`"Rosa"`, `"Mina"`)
+  saved = json.encode(amorys_in(1920)).replace(`"Rosa"`, `"Mina"`)
   var tale = read_saved(saved) else panic("it opens")
   for name in ["Rose", "Mina"] { expect try_name(edit tale, rosa, name) is none }
   expect json.encode(tale) == saved
 }
 
 test "in an old save, two chosen suitors who share a name don't both arrive with it" {
-  var tale = Story(22)
+  var tale = amorys_in(1920)
   for _ in 0..3 { tale.turn_page() }
-  suitor = suitors(22, tale.album, tale.plan, mina)[3]
+  suitor = suitors(tale.seed, tale.album, tale.plan, mina)[3]
   for edit it in tale.plan.choices {
     if it.person == mina or it.person == bea { it.hope = :partner(suitor) }
   }
@@ -176,8 +172,8 @@ test "in an old save, a name that has yet to reach a page is judged by today's r
     ("Bea", "Bea"),
   )
 
-  var tale = Story(22)
-  tale.plan.hope_for(tale.album, mina, :partner(suitors(22, tale.album, tale.plan, mina)[3]))
+  var tale = amorys_in(1920)
+  tale.plan.hope_for(tale.album, mina, :partner(suitors(tale.seed, tale.album, tale.plan, mina)[3]))
   expect try_name(edit tale, bea, "Trixie") is none
   tale.turn_page()
   var wanted = copy tale
@@ -187,8 +183,8 @@ test "in an old save, a name that has yet to reach a page is judged by today's r
 }
 
 test "in an old save, a chosen suitor keeps their name, and one of two planned names is dropped" {
-  var tale = Story(22)
-  tale.plan.hope_for(tale.album, mina, :partner(suitors(22, tale.album, tale.plan, mina)[3]))
+  var tale = amorys_in(1920)
+  tale.plan.hope_for(tale.album, mina, :partner(suitors(tale.seed, tale.album, tale.plan, mina)[3]))
   for (id, name) in [(leopold, "Otto\u{200b}"), (rosa, "O’Neil"), (bea, "O'Neil")] {
     if edit tale.plan.choice(id) is some(it) { it.goes_by = name }
   }
@@ -289,11 +285,11 @@ test "however people are renamed, no name is ever shared, and nothing but names 
 }
 
 test "a baby doesn't take the name of someone who has died, or one that they gave up" {
-  var tale = Story(22)
+  var tale = amorys_in(1920)
   expect try_name(edit tale, leopold, "Frieda") is none
   tale.turn_page()
   expect try_name(edit tale, leopold, "Tomas") is none
-  var plain = Story(22)
+  var plain = amorys_in(1920)
   while not tale.is_over() { tale.turn_page() }
   while not plain.is_over() { plain.turn_page() }
   for name in ["Frieda", "Tomas"] {

@@ -2,6 +2,7 @@ import ../rules/habits { Expression }
 import ../rules/person { Birth }
 import ../rules/samples { man, profile, sharp, soft, stay }
 import ../rules/teachers { lessons }
+import ./amorys { amorys_in, bea, bertha, leopold, mina }
 import ./playing { Whim, played }
 import ./slow_childhood { daily_hours_seen }
 import ./suitors { suitors }
@@ -133,21 +134,21 @@ test "a saved story reads back, unless its plan is for other people" {
 
 // Whether the first album's save is still read once this text in it has been replaced.
 fn is_read_with(text: Str, replacement: Str) -> Bool {
-  saved = json.encode(Story(22))
+  saved = json.encode(amorys_in(1920))
   expect saved.contains(text) and read_saved(saved) is not none
   read_saved(saved.replace(text, replacement)) is not none
 }
 
 test "a save is refused if a child wears what they didn't see most, or lives alone" {
-  bea = `"person":6,"age":3,"home":"flat","expression":"smirk"`
+  portrait = "\"person\":{bea}," + `"age":3,"home":"flat","expression":"smirk"`
 
   // Nobody squints, and she sees less of Mabel's grin than of Felix's smirk.
-  expect not is_read_with(bea, bea.replace("smirk", "squint"))
-  expect not is_read_with(bea, bea.replace("smirk", "grin"))
+  expect not is_read_with(portrait, portrait.replace("smirk", "squint"))
+  expect not is_read_with(portrait, portrait.replace("smirk", "grin"))
 
   // Nobody else lives at the farm, and nobody smirks at the cottage.
-  expect not is_read_with(bea, bea.replace("flat", "farm"))
-  expect not is_read_with(bea, bea.replace("flat", "cottage"))
+  expect not is_read_with(portrait, portrait.replace("flat", "farm"))
+  expect not is_read_with(portrait, portrait.replace("flat", "cottage"))
 }
 
 test "any story that can be played reads back" (seed: u32, whims: [(u8, Whim); 8]) {
@@ -157,8 +158,9 @@ test "any story that can be played reads back" (seed: u32, whims: [(u8, Whim); 8
 }
 
 test "a save is refused if one person is both of a baby's birth parents" {
-  mabel = `"mother":1,"father":0,"nose":"father","jaw":"father","brows":"father"`
-  expect not is_read_with(mabel, mabel.replace(`"mother":1`, `"mother":0`))
+  // Mabel has every bone from Leopold, so no other rule is broken by making him her mother too.
+  rest = ",\"father\":{leopold}," + `"nose":"father","jaw":"father","brows":"father"`
+  expect not is_read_with("\"mother\":{bertha}{rest}", "\"mother\":{leopold}{rest}")
 }
 
 test "a save is refused if someone would die before 70" {
@@ -168,15 +170,15 @@ test "a save is refused if someone would die before 70" {
 
 test "a save is refused if the suitor in its plan is a child, or not yet born" {
   (born, is_read) = each((1856, true), (1902, true), (1855, false), (1903, false), (1930, false))
-  var tale = Story(22)
-  var suitor = suitors(22, tale.album, tale.plan, 4)[0]
+  var tale = amorys_in(1920)
+  var suitor = suitors(tale.seed, tale.album, tale.plan, mina)[0]
   suitor.profile.born = born
-  tale.apply(:hope_for(4, :partner(suitor)), tale.stage())
+  tale.apply(:hope_for(mina, :partner(suitor)), tale.stage())
   expect (read_saved(json.encode(tale)) is not none) == is_read
 }
 
 test "a save is refused if its plan would bring a nineteenth person" {
-  var tale = Story(22)
+  var tale = amorys_in(1920)
   while not tale.plan.is_full() {
     tale.turn_page()
     for choice in copy tale.plan.choices {
@@ -212,8 +214,8 @@ test "a save is refused if a bone would lead to a parent who has no photograph" 
 }
 
 test "a save is refused if Mina vanishes at 23" {
-  var tale = Story(22)
-  tale.plan.choices.retain(it => tale.album.name(it.person) != "Mina")
+  var tale = amorys_in(1920)
+  tale.plan.choices.retain(it => it.person != mina)
   tale.turn_page()
   expect read_saved(json.encode(tale)) is none
 }

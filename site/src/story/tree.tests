@@ -1,6 +1,7 @@
 import ../rules/habits { Expression }
 import ../rules/samples { profile, soft, stay }
 import ../rules/sitting { Stay }
+import ./amorys { amorys_in }
 import ./playing { Whim, played }
 import ./slow_childhood { daily_hours_seen }
 import ./story { Story }
@@ -74,7 +75,7 @@ test "the name that they go by is the one on that page, whatever its capitals" {
 }
 
 test "a year of death is given from the last photograph on" {
-  book = played(22, []).album
+  book = amorys_in(2025).album
   (number, expected) = each((9, "born 1855"), (10, "1855–1940"), (27, "1855–1940"))
   past = book.as_of(number)
   expect dates(past, relatives(past)[0].portrait) == expected

@@ -3,6 +3,10 @@ import ../rules/samples { clara, conductors_album, mina }
 import ./plan { Hope }
 import ./suitors { suitors }
 
+// These two join the conductor's family of four.
+const minas_partner = 4
+const minas_child = 5
+
 // Mina, who is 23, settles down with the suitor at this place in the list.
 fn after_wedding(place: Int) -> Album {
   book = conductors_album()
@@ -20,7 +24,7 @@ test "a couple's baby is born during the five years, and lives with its mother" 
   later = turned(1, book, next)
   child = later.pages[10].children[0]
   expect child.home == :farm and child.expression == :squint and 1 <= child.age <= 4
-  expect later.person(child.person).parents() == [3, 4]
+  expect later.person(child.person).parents() == [mina, minas_partner]
     and not later.person(child.person).is_adopted()
 }
 
@@ -31,9 +35,9 @@ test "two women adopt together, and their child can't be left alone" {
   next.hope_for(book, mina, :adoption)
 
   later = turned(1, book, next)
-  expect later.person(5).origin == :arrived(:adopted_by([3, 4]))
+  expect later.person(minas_child).origin == :arrived(:adopted_by([mina, minas_partner]))
   var careless = Plan.unchanged(later)
-  careless.move(5, :house)
+  careless.move(minas_child, :house)
   expect careless.has_children_alone(later, :house)
     and not careless.has_children_alone(later, :farm)
   expect turned(1, later, careless) fails Refusal.children_alone(:house)
@@ -44,7 +48,7 @@ test "someone with a partner can't take another" {
   next = Plan.unchanged(book)
   suitor = Hope.partner(suitors(1, book, next, clara)[0])
   expect next.allows(book, clara, suitor) and not next.allows(book, mina, suitor)
-  expect not next.allows(book, 4, suitor)
+  expect not next.allows(book, minas_partner, suitor)
 }
 
 test "a name that's planned goes on the next page and stays, and no suitor is offered with it" {

@@ -1,7 +1,7 @@
 import json
 import test_tabs { css, open_tab }
 import ../steps { look_at, move, take_up, thread, turn_to, worn_in }
-import ../story/story { Story }
+import ../story/amorys { amorys_in, leopold }
 
 with test_tabs
 
@@ -50,8 +50,8 @@ test "the grimace is found when its trail is reached by turning to the reunion" 
 
 test "a trail counts by whichever control its page is reached, and is announced once" {
   set_time_limit(2m)
-  var tale = Story(22)
-  tale.plan.move(0, :flat)
+  var tale = amorys_in(1920)
+  tale.plan.move(leopold, :flat)
   for _ in 0..4 { tale.turn_page() }
   tab = open_tab("/")
   tab.store(:local, "story", json.encode(tale))

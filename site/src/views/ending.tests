@@ -1,5 +1,6 @@
 import test_tabs { css }
-import ../steps { amorys_in, open_story }
+import ../steps { open_story }
+import ../story/amorys { amorys_in }
 import ../story/playing { played }
 
 with test_tabs

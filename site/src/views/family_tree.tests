@@ -1,9 +1,9 @@
 import json
 import test_tabs { BoundingBox, BrowserTab, css, open_tab }
 import ../steps {
-  amorys_in, choose_in_tree, crowded_amorys, hope, is_inside, open_on_touch_screen, open_story,
-  raised, turn_to, window_of,
+  choose_in_tree, hope, is_inside, open_on_touch_screen, open_story, raised, turn_to, window_of,
 }
+import ../story/amorys { amorys_in, crowded_amorys }
 
 with test_tabs
 

@@ -3,7 +3,7 @@ import test_tabs { BoundingBox, BrowserTab, css, open_tab, role }
 import ../steps {
   follow_forward, hope, is_inside, look_at, raised, reached, rename, residents, thread, turn_to,
 }
-import ../story/story { Story }
+import ../story/amorys { amorys_in, bea, felix, leopold }
 
 with test_tabs
 
@@ -203,8 +203,8 @@ test "an age comes after its name on the screen, whichever way the name runs" {
 
   // Only an old save can have the last of these.
   name = each("שרה", "علي 2", "\u{202e}Max")
-  var tale = Story(22)
-  if edit tale.plan.choice(5) is some(felix) { felix.goes_by = name }
+  var tale = amorys_in(1920)
+  if edit tale.plan.choice(felix) is some(choice) { choice.goes_by = name }
   tale.turn_page()
   tab = steps.open_story(tale)
   for part in [".resident .name", ".photos .name", "#close-up h2"] {
@@ -263,7 +263,7 @@ test "suitors and babies leave a given name alone, and keep their faces" {
 
 test "a tab that has missed a turn catches up, and says that the name wasn't given" {
   tab = open_tab("/")
-  newer = json.encode(steps.amorys_in(1925))
+  newer = json.encode(amorys_in(1925))
   tab.store(:local, "story", newer, is_heard: false)
   rename(tab, "Bea", "Beatrice")
   expect tab.texts(css(".photos h2")) == ["1925"] and residents(tab, "flat").has("Bea, 8")
@@ -273,9 +273,9 @@ test "a tab that has missed a turn catches up, and says that the name wasn't giv
 
 // Another tab renames Leopold and moves Bea, and this one doesn't hear of it.
 fn miss_otto(tab: BrowserTab) {
-  var newer = Story(22)
-  newer.apply(:rename(0, "Otto"), newer.stage())
-  newer.apply(:move(6, :house), newer.stage())
+  var newer = amorys_in(1920)
+  newer.apply(:rename(leopold, "Otto"), newer.stage())
+  newer.apply(:move(bea, :house), newer.stage())
   tab.store(:local, "story", json.encode(newer), is_heard: false)
 }
 
@@ -363,23 +363,23 @@ test "with the widest names for everyone, every screen's words fit it" {
   set_time_limit(10m)
   (letter, width) = each(("🌸", 320), ("W", 320), ("‱", 320), ("‱", 901))
   names = List.filled_by(8, id => "{letter.repeat(11)}{id}")
-  var tale = Story(22)
+  var tale = amorys_in(1920)
   for id, name in names { tale.apply(:rename(id, name), tale.stage()) }
   for _ in 0..3 { tale.turn_page() }
   tab = steps.open_on_touch_screen(width, 568)
   tab.store(:local, "story", json.encode(tale))
-  bea = names[6]
+  hers = names[bea]
 
   for target in [
     "1925",
     "1935",
-    "Rename {bea}",
+    "Rename {hers}",
     "Cancel",
-    css(".resident[data-name='{bea}'] .pursuit"),
+    css(".resident[data-name='{hers}'] .pursuit"),
     "Close",
-    css("[data-name='{bea}'] .hopes button", text: "Find a partner"),
+    css("[data-name='{hers}'] .hopes button", text: "Find a partner"),
     css(".suitor:first-child"),
-    css(".photos .name", text: "{bea}, 18"),
+    css(".photos .name", text: "{hers}, 18"),
     "smirk, 15 years",
     "See where it went",
   ] {
@@ -425,7 +425,7 @@ test "a name keeps its small first letter and its spaces, wherever it's shown" {
 
 test "the tree shows all of a long name, within its column" {
   set_time_limit(2m)
-  var tale = Story(22)
+  var tale = amorys_in(1920)
   names = ["WWWWWWWWWWWW", "Mary-Ann O’B", "Wilhelminett", "MMMMMM", "ALEXANDRINA", "W WWWWWWWW W"]
   for id, name in names { tale.apply(:rename(id, name), tale.stage()) }
   tale.turn_page()
