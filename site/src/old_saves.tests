@@ -3,7 +3,7 @@
 import json
 import test_tabs { BrowserTab, css, open_tab, role }
 import ./steps { follow_forward, lit_in_tree, look_at, marks_on, reached, thread, turn_to, worn_in }
-import ./story/story { read_saved }
+import ./story/saves { read_saved }
 
 with test_tabs
 

@@ -7,12 +7,13 @@ import ./rules/person { Id }
 import ./story/finds { Sighting }
 import ./story/outlook { outlook }
 import ./story/plan { Hope, Objection }
+import ./story/saves { read_saved }
 import ./story/story { Change, Story }
 
 // Everyone's first album is of the same family. Later ones are drawn at random.
 const first_seed = 22
 
-live saved = storage.slot("story", Story(first_seed), from_text: story.read_saved)
+live saved = storage.slot("story", Story(first_seed), from_text: read_saved)
 
 pub live tale = @saved.value
 pub live was_unreadable = @saved.is_unreadable

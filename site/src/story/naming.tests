@@ -3,21 +3,14 @@ import unicode
 import ../rules/bones { Bone }
 import ../rules/feature { Feature }
 import ../rules/page { Page, Portrait }
-import ./amorys { amorys_in, bea, leopold, mina, rosa }
+import ./amorys { amorys_in, bea, leopold, mina }
 import ./news { news }
 import ./plan { Objection }
-import ./story { Story, read_saved }
+import ./playing { try_name }
+import ./saves { read_saved }
+import ./story { Story }
 import ./suitors { suitors }
 import ./trail { trail }
-
-// Returns the objection, if there was one, and checks that nothing changed then.
-fn try_name(edit tale: Story, id: Id, typed: Str) -> Objection? {
-  before = copy tale
-  objection = tale.plan.objection(tale.album, id, typed)
-  tale.apply(:rename(id, typed), tale.stage())
-  if objection is not none { expect tale == before }
-  objection
-}
 
 test "a name has 1 to 12 characters as a reader counts them, once its ends are trimmed" {
   var tale = amorys_in(1920)
@@ -139,60 +132,6 @@ test "a name that's changed and changed back leaves the story as it was" {
   var tale = amorys_in(1920)
   for name in ["Trixie", "bea", "Bea"] { expect try_name(edit tale, bea, name) is none }
   expect tale == amorys_in(1920)
-}
-
-test "in an old save, two people who share a name can each keep it" {
-  saved = json.encode(amorys_in(1920)).replace(`"Rosa"`, `"Mina"`)
-  var tale = read_saved(saved) else panic("it opens")
-  for name in ["Rose", "Mina"] { expect try_name(edit tale, rosa, name) is none }
-  expect json.encode(tale) == saved
-}
-
-test "in an old save, two chosen suitors who share a name don't both arrive with it" {
-  var tale = amorys_in(1920)
-  for _ in 0..3 { tale.turn_page() }
-  suitor = suitors(tale.seed, tale.album, tale.plan, mina)[3]
-  for edit it in tale.plan.choices {
-    if it.person == mina or it.person == bea { it.hope = :partner(suitor) }
-  }
-
-  var opened = read_saved(json.encode(tale)) else panic("it opens")
-  expect opened.plan.headcount() == tale.plan.headcount()
-  opened.turn_page()
-  expect opened.album.family.people.count(it => it.profile.name == suitor.profile.name) == 1
-}
-
-test "in an old save, a name that has yet to reach a page is judged by today's rules" {
-  (planned, kept) = each(
-    ("\u{202e}Max", "Max"),
-    ("\u{2800}", "Trixie"),
-    ("Rosa\u{200b}", "Trixie"),
-    ("Ot\u{ad}to", "Trixie"),
-    ("Bee\u{200b}", "Bee\u{200b}"),
-    ("Bea", "Bea"),
-  )
-
-  var tale = amorys_in(1920)
-  tale.plan.hope_for(tale.album, mina, :partner(suitors(tale.seed, tale.album, tale.plan, mina)[3]))
-  expect try_name(edit tale, bea, "Trixie") is none
-  tale.turn_page()
-  var wanted = copy tale
-  expect try_name(edit wanted, bea, kept) is none
-  if edit tale.plan.choice(bea) is some(it) { it.goes_by = planned }
-  expect read_saved(json.encode(tale)) == wanted
-}
-
-test "in an old save, a chosen suitor keeps their name, and one of two planned names is dropped" {
-  var tale = amorys_in(1920)
-  tale.plan.hope_for(tale.album, mina, :partner(suitors(tale.seed, tale.album, tale.plan, mina)[3]))
-  for (id, name) in [(leopold, "Otto\u{200b}"), (rosa, "O’Neil"), (bea, "O'Neil")] {
-    if edit tale.plan.choice(id) is some(it) { it.goes_by = name }
-  }
-
-  opened = read_saved(json.encode(tale)) else panic("it opens")
-  expect opened.plan.choice(mina)?.suitors_name() == "Otto"
-  expect [leopold, rosa, bea].map(id => opened.plan.name(opened.album, id))
-    == ["Leopold", "Rosa", "O'Neil"]
 }
 
 // Where the reader gets a name from. Most of these are ones that could clash.

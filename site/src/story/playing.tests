@@ -1,6 +1,8 @@
 // Plays whole albums as a whimsical reader might, for the tests that need any album.
 import ../rules/habits { Pursuit }
 import ../rules/page { Home }
+import ../rules/person { Id }
+import ./plan { Objection }
 import ./story { Story }
 import ./suitors { suitors }
 
@@ -33,4 +35,13 @@ pub fn played(seed: u32, whims: [(u8, Whim)]) -> Story {
   }
 
   tale
+}
+
+// Renames someone. Returns the objection, if there was one, and checks that nothing changed then.
+pub fn try_name(edit tale: Story, id: Id, typed: Str) -> Objection? {
+  before = copy tale
+  objection = tale.plan.objection(tale.album, id, typed)
+  tale.apply(:rename(id, typed), tale.stage())
+  if objection is not none { expect tale == before }
+  objection
 }

@@ -2,17 +2,13 @@
 import json { Json }
 import ../rules/album { Album }
 import ../rules/habits { Pursuit }
-import ../rules/page { Home, years_a_page }
+import ../rules/page { Home }
 import ../rules/person { Id }
 import ./calendar { page_count }
-import ./casting { has_likely_lifespan }
 import ./finds { Find, Sighting }
-import ./kin { is_last_portrait, survivors }
 import ./naming { has_no_namesakes }
 import ./opening { opening_pages }
-import ./plan {
-  Choice, Hope, Plan, changes_only, is_for_the_living, most_living, oldest_suitor, youngest_suitor,
-}
+import ./plan { Choice, Hope, Plan, changes_only, is_for_the_living }
 import ./spelling { tidied }
 import ./suggestions { suggested_plan }
 import ./turning { turned }
@@ -49,75 +45,6 @@ pub fn Story.new(seed: u32) -> Story {
 
   book = opening_pages(seed) catch _ { panic("the opening leaves no child alone") }
   Story { seed, album: book, plan: suggested_plan(seed, book) }
-}
-
-// Gives none for text that isn't a story, breaks one of its limits, or has a plan that isn't one
-// for its album. The claims of its types are tested as it's decoded.
-pub fn read_saved(text: Str) -> Story? {
-  var tale = try json.try_decode<Story>(text)
-  people = tale.album.family.people
-  if not (1 <= tale.album.pages.size <= page_count) { return none }
-  if people.any(it => it.parents().any(parent => parent >= it.id)) { return none }
-  if people.any(it => it.origin is :arrived(:partner_of(partner)) and partner >= it.id) {
-    return none
-  }
-
-  if not people.all(it => has_likely_lifespan(it.profile)) { return none }
-  if not tale.album.pages.all(it => 1 <= it.portraits().size <= most_living) { return none }
-  if not are_lives_whole(tale.album) { return none }
-  if not are_parents_photographed(tale.album) { return none }
-  if tale.plan.headcount() > most_living { return none }
-  if tale.plan.choices.any(it => has_unlikely_suitor(tale.album, it)) { return none }
-  if not tale.plan.fits(tale.album) { return none }
-
-  // An old save may plan a name that's now refused, so each new name is given again.
-  for i, it in survivors(tale.album) {
-    if tale.plan.choices[i].goes_by == it.goes_by { continue }
-    planned = tale.plan.name(tale.album, it.person)
-    tale.plan.choices[i].goes_by = it.goes_by
-    tale.plan.rename(tale.album, it.person, planned)
-  }
-
-  // In an old save, two tabs may have chosen suitors of one name. Choosing again parts them.
-  for it in copy tale.plan.choices {
-    if it.hope is some(:partner(suitor)) {
-      tale.plan.hope_for(tale.album, it.person, :partner(suitor))
-    }
-  }
-
-  tale
-}
-
-// Everyone stays in the album until their last photograph, and is in none after it.
-fn are_lives_whole(book: Album) -> Bool {
-  for number, sheet in book.pages {
-    for it in sheet.portraits() {
-      if it.age >= book.person(it.person).profile.lifespan + years_a_page { return false }
-      is_leaving = book.pages.get(number + 1) is some(next) and next.portrait(it.person) is none
-      if is_leaving and not is_last_portrait(book, it) { return false }
-    }
-  }
-
-  true
-}
-
-// A bone's trail needs a photograph of each parent, from no later than their child's.
-fn are_parents_photographed(book: Album) -> Bool {
-  var photographed = Set<Id>()
-  for sheet in book.pages {
-    ids = sheet.portraits().map(it => it.person)
-    for id in ids { photographed.add(id) }
-    if ids.any(id => book.person(id).parents().any(it => not photographed.has(it))) { return false }
-  }
-
-  true
-}
-
-fn has_unlikely_suitor(book: Album, choice: Choice) -> Bool {
-  some(:partner(suitor)) = choice.hope else return false
-  now = book.next_year() - years_a_page
-  not (now - oldest_suitor <= suitor.profile.born <= now - youngest_suitor
-    and has_likely_lifespan(suitor.profile))
 }
 
 pub fn Story.is_over(self) -> Bool { @album.pages.size >= page_count or @plan.choices.is_empty() }
