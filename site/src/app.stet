@@ -5,7 +5,7 @@ import widgets/toasts
 import ./looking { Notes }
 import ./pressing
 import ./reading
-import ./story/names { surname }
+import ./story/names/lists { surname }
 import ./tracing
 import ./views/closer { Closer }
 import ./views/collection { Collection }

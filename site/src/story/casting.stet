@@ -3,7 +3,8 @@ import random { Rng }
 import ../rules/bones { Bones, Brows, Jaw, Nose }
 import ../rules/habits { Pursuit }
 import ../rules/person { Birth, Hair, Person, Profile, Sex, Side }
-import ./names { first_name, is_unlike }
+import ./names/comparing { is_unlike }
+import ./names/lists { first_name }
 
 // Nobody dies younger, so every child has a parent alive until they've grown up.
 pub const shortest_life = 70

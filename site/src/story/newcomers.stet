@@ -5,9 +5,9 @@ import ../rules/page { years_a_page }
 import ../rules/person { Id, Person, Sex }
 import ./casting { baby, pick, stranger }
 import ./luck { dice_for }
-import ./naming { has_no_namesakes, have_new_names, holds, is_taken, names_taken }
+import ./names/comparing { sameness_key }
+import ./names/holders { has_no_namesakes, have_new_names, holds, is_taken, names_taken }
 import ./plan { Choice, Plan }
-import ./spelling { name_key }
 
 // The album with one more person in its family for each hope, in the plan's order.
 pub fn with_newcomers(seed: u32, book: Album, next: Plan) -> Album {
@@ -112,7 +112,7 @@ pub spec fn babies_have_free_names(book: Album, choices: [Choice], people: [Pers
 
 spec fn is_first_of_their_name(people: [Person], id: Int) -> Bool {
   every other in 0..id {
-    name_key(people[other].profile.name) != name_key(people[id].profile.name)
+    sameness_key(people[other].profile.name) != sameness_key(people[id].profile.name)
   }
 }
 

@@ -6,7 +6,7 @@ import ../rules/sitting { Stay }
 import ./casting { baby, stranger }
 import ./kin { survivors }
 import ./luck { dice_for }
-import ./naming { has_no_namesakes }
+import ./names/holders { has_no_namesakes }
 import ./plan { Plan }
 import ./suggestions { new_pursuit, settle_down }
 import ./turning { turned }

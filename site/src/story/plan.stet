@@ -6,9 +6,10 @@ import ../rules/page { Home, childhood_years, years_a_page }
 import ../rules/person { Id, Profile }
 import ./casting { Stranger }
 import ./kin { are_partners, survivors }
-import ./names { first_name, is_among }
-import ./naming { Holder, has_no_namesakes, is_taken, names_taken }
-import ./spelling { can_be_seen, tidied }
+import ./names/comparing { is_among }
+import ./names/holders { Holder, has_no_namesakes, is_taken, names_taken }
+import ./names/lists { first_name }
+import ./names/unseen { can_be_seen, tidied }
 
 // This is as many as fit in a reunion photograph.
 pub const most_living = 18

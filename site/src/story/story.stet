@@ -6,10 +6,10 @@ import ../rules/page { Home }
 import ../rules/person { Id }
 import ./calendar { page_count }
 import ./finds { Find, Sighting }
-import ./naming { has_no_namesakes }
+import ./names/holders { has_no_namesakes }
+import ./names/unseen { tidied }
 import ./opening { opening_pages }
 import ./plan { Choice, Hope, Plan, changes_only, is_for_the_living }
-import ./spelling { tidied }
 import ./suggestions { suggested_plan }
 import ./turning { turned }
 

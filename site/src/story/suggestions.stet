@@ -7,7 +7,7 @@ import ../rules/person { Id }
 import ./casting { any_work, pick }
 import ./kin { survivors }
 import ./luck { dice_for }
-import ./naming { has_no_namesakes }
+import ./names/holders { has_no_namesakes }
 import ./plan { Plan, age_now, is_child, is_for_the_living }
 import ./suitors { suitors }
 

@@ -4,7 +4,7 @@ import ../rules/page { years_a_page }
 import ../rules/person { Id, Sex }
 import ./casting { Stranger, stranger }
 import ./luck { dice_for }
-import ./naming { names_taken }
+import ./names/holders { names_taken }
 import ./plan { Plan, age_now, oldest_suitor, youngest_suitor }
 
 // Three women and three men of about the same age as `id`.

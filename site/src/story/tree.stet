@@ -1,11 +1,11 @@
 // Who is in the family tree, and what it says of them. For the tree of an earlier page, give these
 // the album as of that page.
-import unicode
 import ../rules/album { Album }
 import ../rules/page { Portrait }
 import ../rules/person { Id }
 import ../rules/upbringing { hours_with }
 import ./kin { is_last_portrait }
+import ./names/comparing { sorting_key }
 
 // `page` is the number of the last page that shows them, and `portrait` is from there.
 pub data Relative { key id: Id, page: Size, portrait: Portrait }
@@ -36,7 +36,7 @@ pub fn relatives(book: Album) -> List<Relative> {
     every i in 0..later { pictured[i].id < it.id }
   }
 
-  pictured.sorted_by(it => (book.person(it.id).profile.born, unicode.name_key(book.name(it.id))))
+  pictured.sorted_by(it => (book.person(it.id).profile.born, sorting_key(book.name(it.id))))
 }
 
 pub fn relative(book: Album, id: Id) -> Relative? {

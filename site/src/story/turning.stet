@@ -3,7 +3,7 @@
 import ../rules/album { Album }
 import ../rules/person { Id }
 import ../rules/sitting { Stay, are_distinct, is_portrayed }
-import ./naming { has_no_namesakes, new_page_makes_no_namesakes }
+import ./names/holders { has_no_namesakes, new_page_makes_no_namesakes }
 import ./newcomers {
   are_for_different_people, are_hoped_for, hopeful_in, newcomers_have_new_names, with_newcomers,
 }

@@ -2,7 +2,7 @@ import ../drawing/composite { family_face }
 import ../reading
 import ../rules/bones { Bone }
 import ../rules/page { first_year, year_of }
-import ../story/names { surname }
+import ../story/names/lists { surname }
 import ./picture { Cameo }
 
 pub view Ending() {

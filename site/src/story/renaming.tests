@@ -1,8 +1,11 @@
+// The rules for names, tried on a story as a reader would meet them.
 import json
 import unicode
+import ../rules/album { Album }
 import ../rules/bones { Bone }
 import ../rules/feature { Feature }
 import ../rules/page { Page, Portrait }
+import ../rules/person { Id }
 import ./amorys { amorys_in, bea, leopold, mina }
 import ./news { news }
 import ./plan { Objection }

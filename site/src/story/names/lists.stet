@@ -1,5 +1,6 @@
-import ../rules/person { Sex }
-import ./spelling { name_key }
+// The names that invented people and their families are given.
+import ../../rules/person { Sex }
+import ./comparing { is_unlike, sameness_key }
 
 // Each list runs from the names of the 1850s to those of the 2020s.
 const womens_names = """
@@ -26,17 +27,6 @@ pub fn surname(seed: u32) -> Text {
   all[Int(seed) % all.size]
 }
 
-pub spec fn is_unlike(name: Str, names: [Text]) -> Bool {
-  every it in names { name_key(it) != name_key(name) }
-}
-
-pub fn is_among(name: Str, names: [Text]) -> Bool {
-  claim result == not is_unlike(name, names)
-
-  key = name_key(name)
-  names.any(it => name_key(it) == key)
-}
-
 // The free name that best suits the year of birth, or one that's a few places `ahead` of its time.
 pub fn first_name(sex: Sex, born: Int, taken: [Text], ahead: Int = 0) -> Text {
   claim is_unlike(result, taken)
@@ -44,16 +34,16 @@ pub fn first_name(sex: Sex, born: Int, taken: [Text], ahead: Int = 0) -> Text {
   all = (if sex == :female { womens_names } else { mens_names }).words().list()
   in_fashion = (born - 1855) * all.size / 185 + ahead
   nearest_first = List.filled_by(all.size, i => i).sorted_by(i => (i - in_fashion).abs())
-  keys = Set.of(taken.map(it => name_key(it)))
+  keys = Set.of(taken.map(it => sameness_key(it)))
   for i in nearest_first {
-    if not keys.has(name_key(all[i])) { return all[i] }
+    if not keys.has(sameness_key(all[i])) { return all[i] }
   }
 
   // A reader can use up a whole list by renaming people.
   for initial in "ABCDEFGHIJKLMNOPQRSTUVWXYZ".chars {
     for i in nearest_first {
       name = "{all[i]} {initial}"
-      if not keys.has(name_key(name)) { return name }
+      if not keys.has(sameness_key(name)) { return name }
     }
   }
 

@@ -1,10 +1,9 @@
 // Whose each name is, so that no two people ever have the same one.
-import ../rules/album { Album, has_had }
-import ../rules/page { Page }
-import ../rules/person { Id, Person }
-import ./names { is_unlike }
-import ./plan { Choice, Plan }
-import ./spelling { name_key }
+import ../../rules/album { Album, has_had }
+import ../../rules/page { Page }
+import ../../rules/person { Id, Person }
+import ../plan { Choice, Plan }
+import ./comparing { is_unlike, sameness_key }
 
 // A chosen suitor has no id yet, so they're known by whoever chose them.
 pub type Holder = member(Id) | suitor_of(Id)
@@ -24,7 +23,7 @@ pub spec fn is_taken(book: Album, choices: [Choice], name: Str, except: Holder?)
     any theirs: Text {
       except != holder
         and holds(book, choices, holder, theirs)
-        and name_key(theirs) == name_key(name)
+        and sameness_key(theirs) == sameness_key(name)
     }
   }
 }
@@ -42,11 +41,11 @@ pub spec fn has_no_namesakes(book: Album, choices: [Choice]) -> Bool {
 // that a member has had or is to have.
 pub spec fn have_new_names(book: Album, choices: [Choice], people: [Person]) -> Bool {
   every id in book.family.people.size..people.size {
-    key = name_key(people[id].profile.name)
-    (every other in book.family.people.size..id { name_key(people[other].profile.name) != key })
+    key = sameness_key(people[id].profile.name)
+    (every other in book.family.people.size..id { sameness_key(people[other].profile.name) != key })
       and every other: Id {
         every name: Text {
-          if holds(book, choices, :member(other), name) { name_key(name) != key }
+          if holds(book, choices, :member(other), name) { sameness_key(name) != key }
         }
       }
   }
