@@ -19,9 +19,9 @@ pub const oldest_suitor = 64
 
 const longest_name = 12
 
-// Why a name is refused.
+// Why a name is refused. A blank one is any that has nothing to see.
 pub table Objection | message: Str {
-  wrong_length      | "A name needs 1 to 12 characters."
+  blank_or_too_long | "A name needs 1 to 12 characters."
   taken             | "That name is taken."
 }
 
@@ -171,15 +171,17 @@ pub fn Plan.take_up(edit self, id: Id, pursuit: Pursuit) {
 
 pub fn Plan.objection(self, book: Album, id: Id, typed: Str) -> Objection? {
   spec wanted = tidied(typed)
-  spec has_good_length = can_be_seen(wanted) and unicode.grapheme_count(wanted) <= 12
-  claim (result == Objection.wrong_length) == not has_good_length
+  spec is_seen_and_short = can_be_seen(wanted) and unicode.grapheme_count(wanted) <= 12
+  claim (result == Objection.blank_or_too_long) == not is_seen_and_short
   claim (result == Objection.taken)
-    == (has_good_length
+    == (is_seen_and_short
       and wanted != book.name(id)
       and is_taken(book, @choices, wanted, Holder.member(id)))
 
   name = tidied(typed)
-  if not can_be_seen(name) or unicode.grapheme_count(name) > longest_name { return :wrong_length }
+  if not can_be_seen(name) or unicode.grapheme_count(name) > longest_name {
+    return :blank_or_too_long
+  }
 
   // An old save may have two people of one name, and each can keep it.
   if name == book.name(id) { return none }

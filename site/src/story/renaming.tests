@@ -18,7 +18,7 @@ import ./trail { trail }
 test "a name has 1 to 12 characters as a reader counts them, once its ends are trimmed" {
   var tale = amorys_in(1920)
   for typed in ["", "   ", "\t\u{a0}\u{3000}", "Wilhelminette", "é".repeat(13)] {
-    expect try_name(edit tale, bea, typed) == Objection.wrong_length
+    expect try_name(edit tale, bea, typed) == Objection.blank_or_too_long
   }
 
   for name in ["B", "Wilhelminett", "e\u{301}".repeat(12), "🇳🇴".repeat(12), "Mary  Ann"] {
@@ -75,7 +75,7 @@ test "no mixture of spaces and unseen characters is a name" (
 ) {
   var tale = amorys_in(1920)
   typed = smuggling(spaces.filter_map(it => any_space(try it)), stowaways)
-  expect try_name(edit tale, bea, typed) == Objection.wrong_length
+  expect try_name(edit tale, bea, typed) == Objection.blank_or_too_long
 }
 
 test "a name that reads the same is taken, whichever of the two is in disguise" (

@@ -7,7 +7,7 @@ import ../story/amorys { amorys_in, bea, felix, leopold }
 
 with test_tabs
 
-const wrong_length = "A name needs 1 to 12 characters."
+const blank_or_too_long = "A name needs 1 to 12 characters."
 const taken = "That name is taken."
 
 fn captions(tab: BrowserTab) -> List<Text> { tab.texts(css(".photos .name")) }
@@ -127,9 +127,9 @@ test "a name that's refused or cancelled changes nothing, and the reader can try
   tab.click("Rename Bea")
   expect tab.value("Name") == "Bea"
   for (typed, told) in [
-    ("", wrong_length),
-    ("   ", wrong_length),
-    ("Wilhelminette", wrong_length),
+    ("", blank_or_too_long),
+    ("   ", blank_or_too_long),
+    ("Wilhelminette", blank_or_too_long),
     ("rosa", taken),
     ("Otto", taken),
   ] {
@@ -160,7 +160,7 @@ test "a name with nothing to see is refused" {
   set_time_limit(2m)
   tab = open_tab("/")
   for typed in ["\u{200b}", "\u{3164}", "\u{2800}", "\u{fe0f}", "\u{202e}", "\u{200b} \u{200b}"] {
-    expect refusal(tab, "Bea", typed) == [wrong_length] and tab.stored(:local, "story") is none
+    expect refusal(tab, "Bea", typed) == [blank_or_too_long] and tab.stored(:local, "story") is none
   }
 }
 
