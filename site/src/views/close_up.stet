@@ -5,6 +5,7 @@ import ../rules/bones { Bone }
 import ../rules/feature { Feature }
 import ../story/calendar { is_reunion }
 import ../story/kin { relation }
+import ./name_and_age { NameAndAge }
 import ./touchable { Touchable }
 
 pub view CloseUp(who: Sitter, followed: Feature?, children: view(), on.touch: Feature) {
@@ -13,7 +14,7 @@ pub view CloseUp(who: Sitter, followed: Feature?, children: view(), on.touch: Fe
       <Touchable who={who} lit={followed} on.touch={on.touch(value)}/>
     </svg>
     <div>
-      <h2><bdi>{who.name()}</bdi> ", {who.portrait.age}"</h2>
+      <h2><NameAndAge who={who}/></h2>
       // A partner's line begins with a name, which keeps the capitals that it was given.
       <p class="aside" class.sentence={who.person.joined() is none}>
         "{relation(reading.book, who.id, id => reading.name(id))}, born {who.person.profile.born}"

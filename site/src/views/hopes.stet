@@ -9,6 +9,7 @@ import ../rules/sitting { Stay, portray_adult }
 import ../story/casting { Stranger }
 import ../story/plan { Hope }
 import ../story/suitors { suitors }
+import ./name_and_age { NameAndAge }
 import ./picture { Cameo }
 
 pub view Hopes(who: Sitter, hope: Hope?) {
@@ -95,7 +96,7 @@ view SuitorDialog(who: Sitter, hope: Hope?, on.close) {
           on.click={choose(suitor)}
         >
           <Cameo who={guest} crop={:bust}/>
-          <strong>"{guest.name()}, {guest.portrait.age}"</strong>
+          <strong><NameAndAge who={guest}/></strong>
           <span class="tone tone-{guest.portrait.expression.name}">{suitor.pursuit.label}</span>
           for bone in Bone.all { <span class="aside">{suitor.bones.describe(bone)}</span> }
         </button>

@@ -6,6 +6,7 @@ import ../drawing/posing { Group, Spot, pose }
 import ../drawing/sitter { Sitter }
 import ../looking
 import ../rules/page { Home }
+import ./name_and_age { NameAndAge }
 import ./picture { Marks }
 import ./touchable { Touchable }
 
@@ -55,7 +56,7 @@ view Names(group: Group) {
       if group.rows.size > 1 { <small>{row_name(depth, group.rows.size)}</small> }
       for spot in row key spot.who.id {
         <button class="plain name" on.click={looking.touch(spot.who.id, none)}>
-          <bdi>{spot.who.name()}</bdi> ", {spot.who.portrait.age}"
+          <NameAndAge who={spot.who}/>
         </button>
       }
     </p>

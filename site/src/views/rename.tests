@@ -409,7 +409,7 @@ test "a name keeps its small first letter and its spaces, wherever it's shown" {
   rename(tab, "Leopold", "i          i")
   rename(tab, "Mina", "i j")
   turn_to(tab, 1925)
-  for part in [".resident[data-name^=i] strong", ".photos figure:first-child .name"] {
+  for part in [".resident[data-name^=i] bdi", ".photos figure:first-child .name"] {
     names = tab.texts(css(part))
     widths = tab.bounding_boxes(css(part)).map(it => it.width)
     spaced = List.filled_by(names.size, i => i).filter(i => names[i].starts_with("i "))

@@ -3,6 +3,7 @@
 .details { flex: 1; min-width: 0; }
 
 .heading { display: flex; flex-wrap: wrap; gap: 0 0.5rem; align-items: baseline; }
+.name :global(bdi) { font-weight: bolder; }
 .relation { flex: 1; min-width: 4rem; font-size: 0.85rem; }
 .actions { display: flex; margin-left: auto; }
 

@@ -10,6 +10,7 @@ import ../story/kin { relation }
 import ../story/outlook { expected_baby, shares_seen }
 import ../story/plan { Choice }
 import ./hopes { Hopes }
+import ./name_and_age { NameAndAge }
 import ./picture { Cameo }
 import ./pursuits { PursuitDialog }
 import ./upbringing_bar { UpbringingBar }
@@ -18,13 +19,13 @@ pub view Resident(choice: Choice, on.rename) {
   live sitter = sitter_on(reading.book, reading.latest, choice.person)
 
   pictured = @sitter else return
-  who = Sitter { ..pictured, portrait: Portrait { ..pictured.portrait, goes_by: choice.goes_by } }
+  who = under_planned_name(pictured, choice)
 
   <div class="resident" data-name={who.name()}>
     <Cameo who={who}/>
     <div class="details">
       <div class="heading">
-        <span class="name"><strong dir="auto">{who.name()}</strong> ", {who.portrait.age}"</span>
+        <span class="name"><NameAndAge who={who}/></span>
         <span class="aside relation">
           {relation(reading.book, who.id, id => reading.planned_name(id))}
         </span>
@@ -47,6 +48,12 @@ pub view Resident(choice: Choice, on.rename) {
       }
     </div>
   </div>
+}
+
+// The planner shows a new name at once, though no portrait has it until the page is turned. So a
+// row and its dialogs are drawn from a copy of the latest portrait that has the name.
+fn under_planned_name(pictured: Sitter, choice: Choice) -> Sitter {
+  Sitter { ..pictured, portrait: Portrait { ..pictured.portrait, goes_by: choice.goes_by } }
 }
 
 view Occupation(who: Sitter, pursuit: Pursuit) {
