@@ -1,19 +1,19 @@
 import test_tabs { css, open_tab }
-import ./steps { turn_to }
+import ./steps { caption_button, captions, open_year, turn_to }
 
 with test_tabs
 
 test "the pages can be turned back to 1890, but not past the latest" {
   tab = open_tab("/")
-  expect tab.texts(css(".photos h2")) == ["1920"] and tab.count(css(".photos [data-name]")) == 8
+  expect open_year(tab) == 1920 and tab.count(css(".photos [data-name]")) == 8
   expect tab.is_disabled("Later page") and tab.is_disabled("1925")
   tab.click("Earlier page")
   expect tab.texts(css("figcaption strong")) == ["Linden Street", "The attic flat"]
   tab.click("1890")
   expect tab.is_disabled("Earlier page")
-  expect tab.texts(css(".photos .name")) == ["Mabel, 3", "Leopold, 35", "Bertha, 28"]
+  expect captions(tab) == ["Mabel, 3", "Leopold, 35", "Bertha, 28"]
   tab.click("Later page")
-  expect tab.texts(css(".photos h2")) == ["1895"]
+  expect open_year(tab) == 1895
 }
 
 test "an album can be played to its last page, where the family face is drawn" {
@@ -30,7 +30,7 @@ test "every part fits a phone" {
   for target in [
     "1915",
     "1920",
-    css(".photos .name", text: "Bertha, 58"),
+    caption_button("Bertha, 58"),
     "button nose",
     "Things to find",
   ] {

@@ -1,5 +1,5 @@
 import test_tabs { css, open_tab }
-import ./steps { follow_forward, look_at, reached }
+import ./steps { captions, follow_forward, look_at, open_year, reached }
 
 with test_tabs
 
@@ -30,8 +30,8 @@ test "starting another album in a second tab clears the face and the feature" {
 
   other.click("Start another album")
   other.click("Start again")
-  expect tab.texts(css(".photos h2")) == ["1920"]
-  expect tab.texts(css(".photos .name")) == other.texts(css(".photos .name"))
-  expect not tab.texts(css(".photos .name")).has("Bea, 3")
+  expect open_year(tab) == 1920
+  expect captions(tab) == captions(other)
+  expect not captions(tab).has("Bea, 3")
   expect tab.is_visible("Touch a face in the photograph") and tab.count(css(".lit")) == 0
 }

@@ -1,8 +1,11 @@
 // Albums that the page really saved, and that today's code can't make again. The first two are the
 // Amorys in 1930, from when a child's years all counted toward their latest expression.
 import json
-import test_tabs { BrowserTab, css, open_tab, role }
-import ./steps { follow_forward, lit_in_tree, look_at, marks_on, reached, thread, turn_to, worn_in }
+import test_tabs { BrowserTab, css, role }
+import ./steps {
+  captions, follow_forward, lit_in_tree, look_at, marks_on, notes, open_save, open_year, reached,
+  rename, stored_save, thread, turn_to, worn_in,
+}
 import ./story/saves { read_saved }
 
 with test_tabs
@@ -16,11 +19,10 @@ const bea_with_leopold: Str = embed "old_saves/bea_with_leopold.json"
 // In 1925, Bea is "Rosa" and U+200B, and Mina is U+200B alone. Felix is to be U+3164.
 const unseen_names: Str = embed "old_saves/unseen_names.json"
 
-fn open_saved(saved: Str, year: Int = 1930) -> BrowserTab {
-  tab = open_tab("/")
-  tab.store(:local, "story", saved)
-  tab.reload()
-  expect tab.texts(role(:alert)) == [] and tab.texts(css(".photos h2")) == ["{year}"]
+// Opens a save that has to be read without complaint, and be at this year.
+fn expect_opens(saved: Str, year: Int = 1930) -> BrowserTab {
+  tab = open_save(saved)
+  expect tab.texts(role(:alert)) == [] and open_year(tab) == year
   tab
 }
 
@@ -30,7 +32,7 @@ test "an old save is read with nothing changed" {
 }
 
 test "an old save opens with its plan and its finds" {
-  tab = open_saved(bea_with_leopold)
+  tab = expect_opens(bea_with_leopold)
   expect tab.is_visible("Julius: sailing")
   tab.click("Things to find")
   expect tab.is_visible("See it again on Mabel, in 1920")
@@ -38,7 +40,7 @@ test "an old save opens with its plan and its finds" {
 
 test "an old save keeps its lines, and has today's trails, after a new page and a reload" {
   set_time_limit(2m)
-  tab = open_saved(bea_with_mina)
+  tab = expect_opens(bea_with_mina)
   turn_to(tab, 1935)
   if each(false, true) { tab.reload() }
   expect tab.texts(role(:alert)) == []
@@ -62,15 +64,15 @@ test "an old save keeps its lines, and has today's trails, after a new page and 
 }
 
 test "a new page adds to an old save's lines by today's rule" {
-  tab = open_saved(bea_with_leopold)
+  tab = expect_opens(bea_with_leopold)
   turn_to(tab, 1935)
   look_at(tab, "Bea, 18")
   expect worn_in(tab) == ["smirk, 13 years", "grimace, 2 years"]
 }
 
 test "someone in an old save can be renamed" {
-  tab = open_saved(bea_with_mina)
-  steps.rename(tab, "Bea", "Beatrice")
+  tab = expect_opens(bea_with_mina)
+  rename(tab, "Bea", "Beatrice")
   turn_to(tab, 1935)
   tab.reload()
   expect tab.is_visible("Bea now goes by Beatrice.") and tab.texts(role(:alert)) == []
@@ -87,7 +89,7 @@ test "an old save reads back after every turn to its end" {
 }
 
 test "an old save has a tree, in which old-style lines don't show a dropped expression" {
-  tab = open_saved(bea_with_mina)
+  tab = expect_opens(bea_with_mina)
   tab.click("Family tree")
   expect tab.count(css(".member")) == 10
   tab.click("1920")
@@ -95,12 +97,12 @@ test "an old save has a tree, in which old-style lines don't show a dropped expr
   expect reached(tab) == ["Bertha’s look of wonder has reached 1 other.", "Mina, from Bertha"]
   follow_forward(tab, "Leopold", "grimace")
   expect not lit_in_tree(tab).contains("Mina") and lit_in_tree(tab).contains("Leopold")
-  expect tab.stored(:local, "story") == bea_with_mina
+  expect stored_save(tab) == bea_with_mina
 }
 
 test "an old page keeps names that would now be refused, but a plan doesn't add one" {
   set_time_limit(2m)
-  tab = open_saved(unseen_names, year: 1925)
+  tab = expect_opens(unseen_names, year: 1925)
   words: List<Text> = [
     "\u{200b}, 28",
     "Leopold, 70",
@@ -118,13 +120,13 @@ test "an old page keeps names that would now be refused, but a plan doesn't add 
     "Ernest was born to Rosa and Julius in 1922.",
     "Leopold started taking it easy.",
   ]
-  expect tab.texts(css(".photos .name, .news li")) == words
+  expect captions(tab) + notes(tab) == words
 
-  steps.rename(tab, "Rosa\u{200b}", "Bea")
-  steps.rename(tab, "\u{200b}", "Mina")
+  rename(tab, "Rosa\u{200b}", "Bea")
+  rename(tab, "\u{200b}", "Mina")
   turn_to(tab, 1930)
-  for it in ["Bea, 13", "Mina, 33", "Felix, 42"] { expect tab.texts(css(".photos .name")).has(it) }
+  for it in ["Bea, 13", "Mina, 33", "Felix, 42"] { expect captions(tab).has(it) }
   tab.reload()
   tab.click("1925")
-  expect tab.texts(css(".photos .name, .news li")) == words
+  expect captions(tab) + notes(tab) == words
 }

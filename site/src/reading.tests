@@ -1,40 +1,37 @@
-// A tab that's frozen, or in the back/forward cache, doesn't hear what another tab saves.
 import json
-import test_tabs { BrowserTab, css, open_tab, role }
-import ./steps { residents, turn_to }
+import test_tabs { css, open_tab, role }
+import ./steps {
+  captions, hope, open_save, open_year, put_story, residents, stored_save, touch_feature, turn_to,
+}
 import ./story/amorys { amorys_in, bertha, felix, julius, mabel }
 
 with test_tabs
 
 const moved_on = "The album had moved on in another tab, so that choice wasn’t made."
 
-fn save_elsewhere(tab: BrowserTab, newer: Story) {
-  tab.store(:local, "story", json.encode(newer), is_heard: false)
-}
-
 test "a find in an album that has been replaced doesn't cost the reader their new one" {
   tab = open_tab("/")
   for year in [1925, 1930, 1935] { turn_to(tab, year) }
-  save_elsewhere(tab, Story(5))
+  put_story(tab, Story(5), is_heard: false)
 
   // Mabel is the spitting image of her father.
-  tab.click(css(".photos [data-name=Mabel] .narrow[data-touch=nose]"))
+  touch_feature(tab, "Mabel", "nose")
   tab.reload()
   expect tab.texts(role(:alert)) == [] and tab.has_text(css(".masthead"), "The Lindqvist album")
 }
 
 test "turning to 1925 doesn't live the years to 1930 if another tab got there first" {
   tab = open_tab("/")
-  save_elsewhere(tab, amorys_in(1925))
+  put_story(tab, amorys_in(1925), is_heard: false)
   turn_to(tab, 1925)
-  expect tab.texts(css(".photos h2")) == ["1925"]
+  expect open_year(tab) == 1925
 }
 
 test "a tab that has missed a turn says that a move wasn't made, and makes the next one" {
   tab = open_tab("/")
-  save_elsewhere(tab, amorys_in(1925))
+  put_story(tab, amorys_in(1925), is_heard: false)
   steps.move(tab, "Leopold", "the hill farm")
-  expect tab.texts(css(".photos h2")) == ["1925"] and residents(tab, "house").has("Leopold, 70")
+  expect open_year(tab) == 1925 and residents(tab, "house").has("Leopold, 70")
   expect tab.is_visible(moved_on)
 
   steps.move(tab, "Leopold", "the hill farm")
@@ -45,7 +42,7 @@ test "a tab that has only missed a move makes its own choice, and says nothing" 
   tab = open_tab("/")
   var newer = amorys_in(1920)
   newer.plan.move(bertha, :farm)
-  save_elsewhere(tab, newer)
+  put_story(tab, newer, is_heard: false)
   steps.move(tab, "Leopold", "the hill farm")
   expect residents(tab, "farm") == ["Leopold, 65", "Bertha, 58"] and tab.count(css(".toast")) == 0
 }
@@ -56,7 +53,7 @@ test "whatever is pressed in a tab that's behind, it catches up and the save sta
   set_time_limit(5m)
   newer = if each(true, false) { amorys_in(1925) } else { Story(5) }
   tab = open_tab("/")
-  save_elsewhere(tab, newer)
+  put_story(tab, newer, is_heard: false)
 
   press = each(Press.all)
   match press {
@@ -67,17 +64,17 @@ test "whatever is pressed in a tab that's behind, it catches up and the save sta
       tab.click("Find a partner")
       tab.click(css(".suitor:first-child"))
     }
-    :adoption => tab.click(css("[data-name=Mina] .hopes button", text: "Adopt"))
+    :adoption => hope(tab, "Mina", "Adopt")
     :give_up => tab.click("Will have a baby")
-    :find => tab.click(css(".photos [data-name=Mabel] .narrow[data-touch=nose]"))
+    :find => touch_feature(tab, "Mabel", "nose")
     :turn => turn_to(tab, 1925)
   }
 
-  is_unchanged = tab.stored(:local, "story") == json.encode(newer)
+  is_unchanged = stored_save(tab) == json.encode(newer)
   notices = if press == :find { 0 } else { 1 }
   expect is_unchanged and tab.count(css(".toast")) == notices
   expect tab.count(css(".toast"), showing: moved_on) == notices
-  expect tab.texts(css(".photos .name")) == open_tab("/").texts(css(".photos .name"))
+  expect captions(tab) == captions(open_tab("/"))
 }
 
 test "a save in which someone joins a later arrival gives a fresh album, and is left as it was" {
@@ -88,9 +85,7 @@ test "a save in which someone joins a later arrival gives a fresh album, and is 
   )
 
   damaged = json.encode(amorys_in(1920)).replace(origin, edited)
-  tab = open_tab("/")
-  tab.store(:local, "story", damaged)
-  tab.reload()
+  tab = open_save(damaged)
   expect tab.texts(role(:alert)) == ["The saved album couldn’t be read, so this is a fresh one."]
-  expect tab.texts(css(".photos h2")) == ["1920"] and tab.stored(:local, "story") == damaged
+  expect open_year(tab) == 1920 and stored_save(tab) == damaged
 }

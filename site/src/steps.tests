@@ -37,8 +37,25 @@ pub fn marks_on(tab: BrowserTab, name: Str, feature: Str) -> Int {
 
 pub fn residents(tab: BrowserTab, home: Str) -> List<Text> { tab.texts(css("#home-{home} .name")) }
 
-// `caption` is as it's written under the photograph, such as "Bea, 18".
-pub fn look_at(tab: BrowserTab, caption: Str) { tab.click(css(".photos .name", text: caption)) }
+// The year at which the album lies open.
+pub fn open_year(tab: BrowserTab) -> Int {
+  [heading] = tab.texts(css(".photos h2")) else panic("one page is open")
+  heading.to_int() else panic("its heading is a year")
+}
+
+// What's written under the open page's photographs, such as "Bea, 18".
+pub fn captions(tab: BrowserTab) -> List<Text> { tab.texts(css(".photos .name")) }
+
+pub fn notes(tab: BrowserTab) -> List<Text> { tab.texts(css(".news li")) }
+
+pub fn caption_button(caption: Str) -> Text { css(".photos .name", text: caption) }
+
+pub fn look_at(tab: BrowserTab, caption: Str) { tab.click(caption_button(caption)) }
+
+// Touches a feature, such as "nose" or "smirk", on someone's face in a reunion photograph.
+pub fn touch_feature(tab: BrowserTab, name: Str, feature: Str) {
+  tab.click(css(".photos [data-name={name}] .narrow[data-touch={feature}]"))
+}
 
 // The expressions that the close-up lists, which come after its three bones.
 pub fn worn_in(tab: BrowserTab) -> List<Text> { tab.texts(css(".features button"))[3..] }
@@ -49,10 +66,28 @@ pub fn thread(tab: BrowserTab) -> List<Text> {
   List.filled_by(pictures.size, i => "{pictures[i]}. {notes[i]}")
 }
 
+const save_key = "story"
+
+pub fn stored_save(tab: BrowserTab) -> Text? { tab.stored(:local, save_key) }
+
+// Saves a story as another tab would. A tab that's frozen, or in the back/forward cache, doesn't
+// hear of that.
+pub fn put_story(tab: BrowserTab, tale: Story, is_heard: Bool = true) {
+  tab.store(:local, save_key, json.encode(tale), is_heard: is_heard)
+}
+
 // Opens the page on an album that has been played elsewhere.
 pub fn open_story(tale: Story) -> BrowserTab {
   tab = open_tab("/")
-  tab.store(:local, "story", json.encode(tale))
+  put_story(tab, tale)
+  tab
+}
+
+// Loads the page with this text as its save, which may be old, edited or damaged.
+pub fn open_save(saved: Str) -> BrowserTab {
+  tab = open_tab("/")
+  tab.store(:local, save_key, saved)
+  tab.reload()
   tab
 }
 

@@ -1,8 +1,8 @@
 import json
 import test_tabs { BoundingBox, BrowserTab, css, open_tab }
 import ./steps {
-  choose_in_tree, follow_forward, lit_in_tree, look_at, move, open_story, raised, reached, take_up,
-  turn_to,
+  choose_in_tree, follow_forward, lit_in_tree, look_at, move, open_save, open_story, put_story,
+  raised, reached, stored_save, take_up, touch_feature, turn_to,
 }
 import ./story/amorys { amorys_in, crowded_amorys, mina }
 
@@ -56,7 +56,7 @@ test "a thread crosses branches, and following it finds nothing and saves nothin
   for name in ["Bea", "Mina"] { move(tab, name, "the hill farm") }
   take_up(tab, "Mina", "boxing")
   for year in [1925, 1930, 1935] { turn_to(tab, year) }
-  saved = tab.stored(:local, "story")
+  saved = stored_save(tab)
 
   tab.click("Family tree")
   follow_forward(tab, "Leopold", "grimace")
@@ -80,7 +80,7 @@ test "a thread crosses branches, and following it finds nothing and saves nothin
   follow_forward(tab, "Bea", "grimace")
   tab.click("Close the tree")
   tab.click("Things to find")
-  expect tab.is_visible("0 of 7 found") and tab.stored(:local, "story") == saved
+  expect tab.is_visible("0 of 7 found") and stored_save(tab) == saved
 }
 
 test "a trail that the tree covers doesn't count toward a find until it's shown" {
@@ -91,13 +91,13 @@ test "a trail that the tree covers doesn't count toward a find until it's shown"
   tale.plan.take_up(mina, :sailing)
   tale.turn_page()
   tab = open_story(tale)
-  saved = tab.stored(:local, "story")
+  saved = stored_save(tab)
   tab.click("1920")
   look_at(tab, "Mina, 23")
   tab.click("grimace, 5 years")
   tab.click("See where it went")
   tab.click("1935")
-  expect tab.stored(:local, "story") == saved and tab.count(css(".toast")) == 0
+  expect stored_save(tab) == saved and tab.count(css(".toast")) == 0
   tab.click("Close the tree")
   expect tab.has_text(css(".toast"), "A well-used face")
 }
@@ -105,7 +105,7 @@ test "a trail that the tree covers doesn't count toward a find until it's shown"
 test "a trail leads to the tree, where the dead can be followed too, at any reunion" {
   set_time_limit(2m)
   tab = open_story(amorys_in(1950))
-  tab.click(css(".photos [data-name=Ernest] .narrow[data-touch=nose]"))
+  touch_feature(tab, "Ernest", "nose")
   tab.click("See where it went")
   expect tab.texts(css("#close-up h2")) == ["Ernest, 28"] and tab.is_focused(css("#tree"))
   expect_reach(
@@ -193,7 +193,7 @@ test "a page's tree has the same words and threads at the album's end as when it
   expect when_new.all(it => it is not none)
 
   // On the way back, what's followed loses its person, and everyone whom it had reached.
-  tab.store(:local, "story", json.encode(amorys_in(2025)))
+  put_story(tab, amorys_in(2025))
   follow_forward(tab, "Esme", "grin")
   tab.click("1965")
   expect is_nothing_lit(tab) and tab.count(css("#close-up")) == 0
@@ -268,8 +268,7 @@ test "in a crowded tree, Felix's smirk touches nobody on its way, even with the 
   (width, is_renamed) = each((1400, false), (390, true))
   var saved = json.encode(crowded_amorys())
   if is_renamed { saved = saved.replace(`"name":"`, `"name":"WWWW`) }
-  tab = open_tab("/")
-  tab.store(:local, "story", saved)
+  tab = open_save(saved)
   tab.resize(width, 800)
   tab.click("Family tree")
   follow_forward(tab, if is_renamed { "WWWWFelix" } else { "Felix" }, "smirk")

@@ -4,7 +4,9 @@ import ../drawing/creases { creases }
 import ../rules/album { Album }
 import ../rules/habits { Pursuit }
 import ../rules/samples { man, sharp, stay }
-import ../steps { look_at, marks_on, move, take_up, thread, turn_to, worn_in }
+import ../steps {
+  look_at, marks_on, move, open_save, take_up, thread, touch_feature, turn_to, worn_in,
+}
 
 with test_tabs
 
@@ -17,7 +19,7 @@ fn lit_faces(tab: BrowserTab) -> Text {
 
 test "a nose is followed to the father who gave it, and lit on those who have it from him" {
   tab = open_tab("/")
-  tab.click(css(".photos [data-name=Mabel] .narrow[data-touch=nose]"))
+  touch_feature(tab, "Mabel", "nose")
   expect tab.texts(css(".thread strong")) == ["Mabel at 33, in 1920", "Leopold at 35, in 1890"]
   expect tab.texts(css(".thread p")) == [
     "Has the hawk nose of her father, Leopold.",
@@ -34,7 +36,7 @@ test "a nose is followed to the father who gave it, and lit on those who have it
 
 test "an adopted child's bones lead out of the album, and her smirk to the father who raises her" {
   tab = open_tab("/")
-  tab.click(css(".photos .name", text: "Bea, 3"))
+  look_at(tab, "Bea, 3")
   tab.click("button nose")
   expect tab.texts(css(".thread p"))
     == ["Was adopted, and has the button nose of a birth parent who isn’t in this album."]
@@ -60,7 +62,7 @@ test "pointing at each part of a face follows that part" {
     (-22.0, 32.0, "grin"),
   ]
   tab = open_tab("/")
-  tab.click(css(".photos .name", text: "Bertha, 58"))
+  look_at(tab, "Bertha, 58")
   for (x, y, title) in places {
     touch_close_up(tab, x, y)
     expect tab.is_visible("Following Bertha’s {title}")
@@ -72,7 +74,7 @@ test "a laugh line can be followed when it runs beside a grimace's crease" {
   tab = open_tab("/")
   take_up(tab, "Leopold", "baking")
   for year in [1925, 1930, 1935] { turn_to(tab, year) }
-  tab.click(css(".photos .name", text: "Leopold, 80"))
+  look_at(tab, "Leopold, 80")
   touch_close_up(tab, 22.25, 30.25)
   expect tab.texts(css(".features [aria-pressed=true]")) == ["grin, 15 years"]
 }
@@ -85,10 +87,8 @@ test "on a face with lines of all six expressions, each crease can be followed b
   anton = book.welcome(man("Anton", 1839), sharp, :founder)
   for pursuit in [lifes_work] + works { book.add_page([stay(anton, :house, pursuit)]) }
 
-  tab = open_tab("/")
-  saved = `{"seed":0,"plan":{"choices":[]},"album":` + json.encode(book) + `}`
-  tab.store(:local, "story", saved)
-  tab.click("Anton, 81")
+  tab = open_save(`{"seed":0,"plan":{"choices":[]},"album":` + json.encode(book) + `}`)
+  look_at(tab, "Anton, 81")
 
   // His life's work has left all four of its creases, and the others one each.
   drawn = creases(book.pages[6].adults[0].portrait)
@@ -111,12 +111,12 @@ test "on a face with lines of all six expressions, each crease can be followed b
 
 test "a close-up counts the years in each expression, and what was seen in childhood" {
   tab = open_tab("/")
-  tab.click(css(".photos .name", text: "Bertha, 58"))
+  look_at(tab, "Bertha, 58")
   expect worn_in(tab) == ["grin, 23 years", "look of wonder, 20 years"]
 
   // Mina had 3 years of baking at 5 hours, 12 of stargazing at 4, and 15 of conducting at 3. Her
   // grown sisters added 5 years of clowning at 2 hours, and 2 of baking.
-  tab.click(css(".photos .name", text: "Mina, 23"))
+  look_at(tab, "Mina, 23")
   expect tab.texts(css(".shares span")) == ["wonder 38%", "grimace 35%", "grin 27%"]
   expect tab.texts(css(".lifetime button")) == ["3", "8", "13", "18", "23"]
   tab.click("Mina at 8, in 1905")
@@ -125,7 +125,7 @@ test "a close-up counts the years in each expression, and what was seen in child
 
 test "a trail is dropped on a page that isn't a reunion, or lacks the feature or the person" {
   tab = open_tab("/")
-  tab.click(css(".photos .name", text: "Mina, 23"))
+  look_at(tab, "Mina, 23")
   tab.click("look of wonder, 12 years")
   expect tab.count(css(".thread li")) == 3
   tab.click("1915")
@@ -140,7 +140,7 @@ test "two who came by the same expression separately aren't linked" {
   tab = open_tab("/")
   take_up(tab, "Julius", "boxing")
   for year in [1925, 1930, 1935] { turn_to(tab, year) }
-  tab.click(css(".photos .name", text: "Julius, 42"))
+  look_at(tab, "Julius, 42")
   tab.click("grimace, 15 years")
   expect tab.texts(css(".thread p"))
     == ["Copied it from nobody in this album.", "It began here, with years of boxing."]
@@ -169,7 +169,7 @@ test "a dropped smirk leaves a crease to touch, and comes back when Bea takes it
 
   // Each has a crease, and the grimace has her mouth too.
   expect marks_on(tab, "Bea", "smirk") == 1 and marks_on(tab, "Bea", "grimace") == 2
-  tab.click(css(".photos [data-name=Bea] .narrow[data-touch=smirk]"))
+  touch_feature(tab, "Bea", "smirk")
   expect worn_in(tab) == ["smirk, 13 years", "grimace, 2 years"]
   expect lit_faces(tab) == "Felix Bea Desmond"
   expect thread(tab) == [

@@ -1,6 +1,5 @@
-import json
 import test_tabs { css, open_tab }
-import ../steps { look_at, move, take_up, thread, turn_to, worn_in }
+import ../steps { look_at, move, open_story, take_up, thread, turn_to, worn_in }
 import ../story/amorys { amorys_in, leopold }
 
 with test_tabs
@@ -9,7 +8,7 @@ test "the old conductor's grimace is found on his adopted granddaughter, once, a
   tab = open_tab("/")
   move(tab, "Leopold", "the attic flat")
   for year in [1925, 1930, 1935] { turn_to(tab, year) }
-  tab.click(css(".photos .name", text: "Bea, 18"))
+  look_at(tab, "Bea, 18")
   tab.click("grimace, 7 years")
   tab.click("grimace, 7 years")
   expect tab.count(css(".toast")) == 1 and tab.has_text(css(".toast"), "The conductor’s grimace")
@@ -53,8 +52,7 @@ test "a trail counts by whichever control its page is reached, and is announced 
   var tale = amorys_in(1920)
   tale.plan.move(leopold, :flat)
   for _ in 0..4 { tale.turn_page() }
-  tab = open_tab("/")
-  tab.store(:local, "story", json.encode(tale))
+  tab = open_story(tale)
 
   (year, control) = each(
     ("1930", "Later page"),

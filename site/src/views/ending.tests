@@ -1,5 +1,5 @@
 import test_tabs { css }
-import ../steps { open_story }
+import ../steps { open_story, open_year, turn_to }
 import ../story/amorys { amorys_in }
 import ../story/playing { played }
 
@@ -11,7 +11,7 @@ test "a full album ends with its size, and the family's face" {
   set_time_limit(2m)
   tab = open_story(amorys_in(2020))
   expect tab.texts(css("[role=tab]"))[0] == "Next five years"
-  steps.turn_to(tab, 2025)
+  turn_to(tab, 2025)
   expect tab.texts(css("[role=tab]"))[0] == "The end"
   expect tab.texts(css(".ending :is(h2, p)")) == [
     "The album is full. It holds 27 people and 135 years.",
@@ -23,7 +23,7 @@ test "a full album ends with its size, and the family's face" {
 test "a family that dies out has its ending early" {
   set_time_limit(2m)
   tab = open_story(played(84, []))
-  expect tab.texts(css(".photos h2")) == ["2010"] and tab.is_disabled("Later page")
+  expect open_year(tab) == 2010 and tab.is_disabled("Later page")
   expect tab.texts(css("[role=tab]"))[0] == "The end"
   expect tab.texts(css(".ending :is(h2, p)")) == [
     "Nobody is left to photograph. It holds 16 people and 120 years.",

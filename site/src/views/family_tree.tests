@@ -1,7 +1,7 @@
-import json
 import test_tabs { BoundingBox, BrowserTab, css, open_tab }
 import ../steps {
-  choose_in_tree, hope, is_inside, open_on_touch_screen, open_story, raised, turn_to, window_of,
+  choose_in_tree, follow_forward, hope, is_inside, look_at, open_on_touch_screen, open_story,
+  open_year, put_story, raised, rename, touch_feature, turn_to, window_of,
 }
 import ../story/amorys { amorys_in, crowded_amorys }
 
@@ -90,8 +90,8 @@ test "children of one year go by their names on that page, with a curly apostrop
   tab = open_tab("/")
   hope(tab, "Felix", "Adopt")
   turn_to(tab, 1925)
-  steps.rename(tab, "Desmond", "O’Neil")
-  steps.rename(tab, "Lena", "Olive")
+  rename(tab, "Desmond", "O’Neil")
+  rename(tab, "Lena", "Olive")
   turn_to(tab, 1930)
   tab.click("Family tree")
   expect dates_of(tab, "Olive") == "born 1924" and dates_of(tab, "O’Neil") == "born 1924"
@@ -107,7 +107,7 @@ test "the tree stays open until it's closed, and the focus goes there and back" 
   tab.click("Earlier page")
   expect tab.is_visible("The family in 1915")
   tab.press_in("Close the tree", each("enter", "escape"))
-  expect tab.count(css("#tree")) == 0 and tab.texts(css(".photos h2")) == ["1915"]
+  expect tab.count(css("#tree")) == 0 and open_year(tab) == 1915
   expect tab.is_focused("Family tree")
 }
 
@@ -131,7 +131,7 @@ test "everyone in a crowded tree can be reached, seen and chosen by keyboard alo
   tab = open_story(crowded_amorys())
   width = each(1400, 390)
   tab.resize(width, 800)
-  window = BoundingBox { x: 0.0, y: 0.0, width: F64(width), height: 800.0 }
+  window = window_of(width, 800)
   tab.press_in("Family tree", "enter")
   tab.press("tab")
   names = tab.texts(css(".member strong"))
@@ -157,7 +157,7 @@ test "on a phone, choosing someone brings their close-up onto the screen" {
   tab.click("Family tree")
   tab.scroll_by(css("h1"), 0.0, -500.0)
   choose_in_tree(tab, "Leopold")
-  window = BoundingBox { x: 0.0, y: 0.0, width: 390.0, height: 701.0 }
+  window = window_of(390, 700)
   expect is_inside(tab.bounding_box(css("#chosen")), window)
   expect is_inside(tab.bounding_box(css(".member[data-name=Leopold]")), window)
 }
@@ -168,13 +168,13 @@ test "on a phone, following a feature leaves whoever is chosen in view, above wh
   tab.resize(390, 800)
   if each(true, false) {
     tab.click("Family tree")
-    steps.follow_forward(tab, "Ernest", "nose")
+    follow_forward(tab, "Ernest", "nose")
   } else {
-    tab.click(css(".photos [data-name=Ernest] .narrow[data-touch=nose]"))
+    touch_feature(tab, "Ernest", "nose")
     tab.click("See where it went")
   }
 
-  window = BoundingBox { x: 0.0, y: 0.0, width: 390.0, height: 800.0 }
+  window = window_of(390, 800)
   (ernest, summary) =
     (tab.bounding_box(css(".member[data-name=Ernest]")), tab.bounding_box(css("#reach-title")))
   expect tab.texts(css("#reach-title")) == ["Leopold’s nose has reached 3 others."]
@@ -200,7 +200,7 @@ test "on a phone that's held sideways, whoever is chosen stays in view after eac
   (width, height) = each((667, 331), (800, 360), (800, 300))
   (year, name, others) = each((1920, "Leopold", 2), (1950, "Ernest", 3))
   tab = open_on_touch_screen(width, height)
-  tab.store(:local, "story", json.encode(amorys_in(year)))
+  put_story(tab, amorys_in(year))
   tab.tap("Family tree")
   tab.tap(css(".member[data-name={name}]"))
   expect_chosen_in_view(tab, window_of(width, height))
@@ -223,8 +223,8 @@ test "in any shape of window, each row's people stay in view, however they come 
   )
 
   (tab, window) = (open_on_touch_screen(width, height), window_of(width, height))
-  tab.store(:local, "story", json.encode(amorys_in(1950)))
-  steps.look_at(tab, "Ernest, 28")
+  put_story(tab, amorys_in(1950))
+  look_at(tab, "Ernest, 28")
   tab.tap("hawk nose")
   tab.tap("See where it went")
   expect_chosen_in_view(tab, window)

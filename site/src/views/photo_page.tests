@@ -1,9 +1,7 @@
 import test_tabs { BrowserTab, css, open_tab }
-import ../steps { move, take_up, turn_to }
+import ../steps { captions, move, notes, take_up, turn_to }
 
 with test_tabs
-
-fn notes(tab: BrowserTab) -> List<Text> { tab.texts(css(".news li")) }
 
 test "the notes tell what happened in the five years" {
   tab = open_tab("/")
@@ -69,7 +67,7 @@ test "every page reads in 2025 as it did when it was new, and each age fits its 
   for year in 1890..=2025 by 5 {
     if year <= 1920 { tab.click("{year}") } else { turn_to(tab, year) }
     when_new[year] = writing(tab)
-    for caption in tab.texts(css(".photos .name")) {
+    for caption in captions(tab) {
       (name, age) = caption.cut_text(", ")
       born = year - (age?.to_int() else panic("a caption has an age"))
       if not births.has(name) { births[name] = born }
@@ -119,7 +117,7 @@ test "an earlier page looks the same after later years have been lived" {
 test "a caption names each row, and its people from left to right" {
   tab = open_tab("/")
   expect tab.texts(css(".names small")) == ["Back", "Front"]
-  noses = tab.texts(css(".photos .name")).map(
+  noses = captions(tab).map(
     caption => tab.bounding_box(css(".photos [data-name={caption.cut(',').0}] [data-feature=nose]"))
   )
   expect noses.size == 8

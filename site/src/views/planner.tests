@@ -1,5 +1,8 @@
 import test_tabs { BoundingBox, BrowserTab, css, open_tab, role, wait }
-import ../steps { is_inside, move, open_on_touch_screen, residents, turn_to, window_of }
+import ../steps {
+  captions, is_inside, look_at, move, open_on_touch_screen, open_save, open_year, residents,
+  stored_save, turn_to, window_of,
+}
 
 with test_tabs
 
@@ -24,7 +27,7 @@ test "a person who is dropped on the turn button is let go, and the page doesn't
   tab = open_tab("/")
   tab.drag(css(".resident[data-name=Mina] .cameo"), "Turn to 1925")
   wait(1s)
-  expect not residents(tab, "house").has("Mina, 23") and tab.texts(css(".photos h2")) == ["1920"]
+  expect not residents(tab, "house").has("Mina, 23") and open_year(tab) == 1920
 }
 
 test "the page won't turn while a child lives alone" {
@@ -39,11 +42,11 @@ test "a double click turns one page" {
   tab = open_tab("/")
   tab.double_click(css(".sheet-footer button"))
   wait(2s)
-  expect tab.texts(css(".photos h2")) == ["1925"]
+  expect open_year(tab) == 1925
 }
 
 test "a second press of the turn button, or of its key, turns a page only after 0.7 seconds" {
-  (pause, year) = each((650ms, "1925"), (750ms, "1930"))
+  (pause, year) = each((650ms, 1925), (750ms, 1930))
   is_key = each(false, true)
   tab = open_tab("/")
   for button in ["Turn to 1925", "Turn to 1930"] {
@@ -51,7 +54,7 @@ test "a second press of the turn button, or of its key, turns a page only after 
     wait(pause)
   }
 
-  expect tab.texts(css(".photos h2")) == [year]
+  expect open_year(tab) == year
 }
 
 data Spot { x: F64, y: F64 }
@@ -87,11 +90,11 @@ test "a second press on the way back to the latest page doesn't turn it" {
   press_at(tab, spot, is_touch)
   wait(each(400ms, 600ms, 900ms))
   press_at(tab, spot, is_touch)
-  expect tab.texts(css(".photos h2")) == ["1920"] and tab.stored(:local, "story") is none
+  expect open_year(tab) == 1920 and stored_save(tab) is none
 
   wait(2s)
   press_at(tab, middle(tab.bounding_box("Turn to 1925")), is_touch)
-  expect tab.texts(css(".photos h2")) == ["1925"]
+  expect open_year(tab) == 1925
 }
 
 // All that a press can take away from where the turn button is.
@@ -112,7 +115,7 @@ test "whatever a press uncovers the turn button from, only a press a second late
     :suitors => tab.click("Find a partner")
     :new_name => tab.click("Rename Mina")
     :notice => {
-      steps.look_at(tab, "Mabel, 33")
+      look_at(tab, "Mabel, 33")
       tab.click("hawk nose")
       tab.click("Next five years")
       tab.focus("Rename Mina")
@@ -126,9 +129,9 @@ test "whatever a press uncovers the turn button from, only a press a second late
   press_at(tab, spot, is_touch)
   wait(900ms)
   press_at(tab, Spot { ..spot, x: spot.x - 4.0 }, is_touch, held: 150ms)
-  expect tab.texts(css(".photos h2")) == ["1920"]
+  expect open_year(tab) == 1920
   press_at(tab, spot, is_touch)
-  expect tab.texts(css(".photos h2")) == ["1925"]
+  expect open_year(tab) == 1925
 }
 
 test "the page turns at once after a press elsewhere, or by keyboard" {
@@ -142,7 +145,7 @@ test "the page turns at once after a press elsewhere, or by keyboard" {
     tab.press_in("Turn to 1925", "enter")
   }
 
-  expect tab.texts(css(".photos h2")) == ["1925"]
+  expect open_year(tab) == 1925
 }
 
 fn expect_focus_in_view(tab: BrowserTab, window: BoundingBox) {
@@ -228,20 +231,17 @@ test "the album and a half-made plan outlast a reload, and two tabs share them" 
 
 test "starting another album asks first" {
   tab = open_tab("/")
-  first_family = tab.texts(css(".photos .name"))
+  first_family = captions(tab)
   turn_to(tab, 1925)
   tab.click("Start another album")
   tab.click("Keep this one")
-  expect tab.texts(css(".photos h2")) == ["1925"]
+  expect open_year(tab) == 1925
   tab.click("Start another album")
   tab.click("Start again")
-  expect tab.texts(css(".photos h2")) == ["1920"]
-    and tab.texts(css(".photos .name")) != first_family
+  expect open_year(tab) == 1920 and captions(tab) != first_family
 }
 
 test "a damaged save gives a fresh album, and says so" {
-  tab = open_tab("/")
-  tab.store(:local, "story", "[1, 2")
-  tab.reload()
+  tab = open_save("[1, 2")
   expect tab.has_text(role(:alert), "couldn’t be read") and tab.is_enabled("Turn to 1925")
 }

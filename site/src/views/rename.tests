@@ -1,20 +1,19 @@
 import json
-import test_tabs { BoundingBox, BrowserTab, css, open_tab, role }
+import test_tabs { BrowserTab, css, open_tab, role }
 import ../steps {
-  follow_forward, hope, is_inside, look_at, raised, reached, rename, residents, thread, turn_to,
+  caption_button, captions, follow_forward, hope, is_inside, look_at, notes, open_on_touch_screen,
+  open_save, open_story, open_year, put_story, raised, reached, rename, residents, stored_save,
+  thread, turn_to, window_of,
 }
 import ../story/amorys { amorys_in, bea, felix, leopold }
+import ../story/story { Story }
 
 with test_tabs
 
 const blank_or_too_long = "A name needs 1 to 12 characters."
 const taken = "That name is taken."
 
-fn captions(tab: BrowserTab) -> List<Text> { tab.texts(css(".photos .name")) }
-
-fn notes_on_names(tab: BrowserTab) -> List<Text> {
-  tab.texts(css(".news li")).filter(it => it.contains("goes by"))
-}
+fn notes_on_names(tab: BrowserTab) -> List<Text> { notes(tab).filter(it => it.contains("goes by")) }
 
 // What the reader is told of this name, before they give up on it.
 fn refusal(tab: BrowserTab, name: Str, typed: Str) -> List<Text> {
@@ -122,7 +121,7 @@ test "a name that's refused or cancelled changes nothing, and the reader can try
   tab = open_tab("/")
   hope(tab, "Mina", "Find a partner")
   tab.click(css(".suitor", showing: "Otto"))
-  saved = tab.stored(:local, "story")
+  saved = stored_save(tab)
 
   tab.click("Rename Bea")
   expect tab.value("Name") == "Bea"
@@ -143,7 +142,7 @@ test "a name that's refused or cancelled changes nothing, and the reader can try
 
   tab.type("Name", "Trixie")
   tab.click("Cancel")
-  expect tab.stored(:local, "story") == saved and residents(tab, "flat").has("Bea, 3")
+  expect stored_save(tab) == saved and residents(tab, "flat").has("Bea, 3")
 
   var present = "Bea"
   for typed in ["Zoë", "Mary-Ann O’B", "<b>Al</b>"] {
@@ -160,7 +159,7 @@ test "a name with nothing to see is refused" {
   set_time_limit(2m)
   tab = open_tab("/")
   for typed in ["\u{200b}", "\u{3164}", "\u{2800}", "\u{fe0f}", "\u{202e}", "\u{200b} \u{200b}"] {
-    expect refusal(tab, "Bea", typed) == [blank_or_too_long] and tab.stored(:local, "story") is none
+    expect refusal(tab, "Bea", typed) == [blank_or_too_long] and stored_save(tab) is none
   }
 }
 
@@ -206,7 +205,7 @@ test "an age comes after its name on the screen, whichever way the name runs" {
   var tale = amorys_in(1920)
   if edit tale.plan.choice(felix) is some(choice) { choice.goes_by = name }
   tale.turn_page()
-  tab = steps.open_story(tale)
+  tab = open_story(tale)
   for part in [".resident .name", ".photos .name", "#close-up h2"] {
     if part == "#close-up h2" { look_at(tab, "{name}, 37") }
     expect tab.bounding_box(css("{part} > *", text: name)).x
@@ -215,10 +214,8 @@ test "an age comes after its name on the screen, whichever way the name runs" {
 }
 
 test "a refusal doesn't replace a save that can't be read" {
-  tab = open_tab("/")
-  tab.store(:local, "story", "[1, 2")
-  tab.reload()
-  expect refusal(tab, "Bea", "Rosa").has(taken) and tab.stored(:local, "story") == "[1, 2"
+  tab = open_save("[1, 2")
+  expect refusal(tab, "Bea", "Rosa").has(taken) and stored_save(tab) == "[1, 2"
 }
 
 test "only the last name before a turn counts, and a name stays its owner's, even in death" {
@@ -263,30 +260,30 @@ test "suitors and babies leave a given name alone, and keep their faces" {
 
 test "a tab that has missed a turn catches up, and says that the name wasn't given" {
   tab = open_tab("/")
-  newer = json.encode(amorys_in(1925))
-  tab.store(:local, "story", newer, is_heard: false)
+  newer = amorys_in(1925)
+  put_story(tab, newer, is_heard: false)
   rename(tab, "Bea", "Beatrice")
-  expect tab.texts(css(".photos h2")) == ["1925"] and residents(tab, "flat").has("Bea, 8")
+  expect open_year(tab) == 1925 and residents(tab, "flat").has("Bea, 8")
   expect tab.is_visible("The album had moved on in another tab, so that choice wasn’t made.")
-  expect tab.stored(:local, "story") == newer and tab.count(css("dialog")) == 0
+  expect stored_save(tab) == json.encode(newer) and tab.count(css("dialog")) == 0
 }
 
-// Another tab renames Leopold and moves Bea, and this one doesn't hear of it.
-fn miss_otto(tab: BrowserTab) {
+// What another tab saves when it renames Leopold and moves Bea.
+fn with_otto() -> Story {
   var newer = amorys_in(1920)
   newer.apply(:rename(leopold, "Otto"), newer.stage())
   newer.apply(:move(bea, :house), newer.stage())
-  tab.store(:local, "story", json.encode(newer), is_heard: false)
+  newer
 }
 
 test "a tab that has missed a new name can't give it to someone else" {
   tab = open_tab("/")
   tab.click("Rename Bea")
-  miss_otto(tab)
-  saved = tab.stored(:local, "story")
+  put_story(tab, with_otto(), is_heard: false)
+  saved = stored_save(tab)
   tab.type("Name", "otto")
   tab.click("Rename")
-  expect tab.texts(role(:alert)) == [taken] and tab.stored(:local, "story") == saved
+  expect tab.texts(role(:alert)) == [taken] and stored_save(tab) == saved
   tab.type("Name", "Ottilie")
   tab.click("Rename")
   expect residents(tab, "house") == ["Otto, 65", "Bertha, 58", "Mina, 23", "Ottilie, 3"]
@@ -295,7 +292,7 @@ test "a tab that has missed a new name can't give it to someone else" {
 test "a tab that has missed a new name can't choose a suitor by it" {
   tab = open_tab("/")
   hope(tab, "Mina", "Find a partner")
-  miss_otto(tab)
+  put_story(tab, with_otto(), is_heard: false)
   tab.click(css(".suitor", showing: "Otto"))
   expect tab.is_visible("Will settle down with Lionel") and residents(tab, "house").has("Otto, 65")
 }
@@ -306,7 +303,7 @@ test "someone can be renamed, or left alone, by keyboard" {
   expect tab.is_focused("Name")
   tab.type("Name", "Trixie")
   tab.press("escape")
-  expect tab.is_focused("Rename Bea") and tab.stored(:local, "story") is none
+  expect tab.is_focused("Rename Bea") and stored_save(tab) is none
 
   tab.press("space")
   tab.type("Name", "Bea")
@@ -316,8 +313,8 @@ test "someone can be renamed, or left alone, by keyboard" {
 
 test "someone can be renamed on a phone, and the widest name fits it" {
   set_time_limit(2m)
-  tab = steps.open_on_touch_screen(360, 740)
-  window = BoundingBox { x: 0.0, y: 0.0, width: 360.0, height: 740.0 }
+  tab = open_on_touch_screen(360, 740)
+  window = window_of(360, 740)
   widest = "W".repeat(12)
   tab.tap("Rename Leopold")
   expect is_inside(tab.bounding_box(css("dialog")), window)
@@ -332,7 +329,7 @@ test "someone can be renamed on a phone, and the widest name fits it" {
 
 test "twelve flowers and twelve Ws fit a small phone" {
   set_time_limit(5m)
-  (tab, window) = (steps.open_on_touch_screen(320, 568), steps.window_of(320, 568))
+  (tab, window) = (open_on_touch_screen(320, 568), window_of(320, 568))
   (flowers, letters) = ("🌸".repeat(12), "W".repeat(12))
   for (name, typed, age) in [("Bea", flowers, 3), ("Felix", letters, 32)] {
     rename(tab, name, typed)
@@ -366,8 +363,8 @@ test "with the widest names for everyone, every screen's words fit it" {
   var tale = amorys_in(1920)
   for id, name in names { tale.apply(:rename(id, name), tale.stage()) }
   for _ in 0..3 { tale.turn_page() }
-  tab = steps.open_on_touch_screen(width, 568)
-  tab.store(:local, "story", json.encode(tale))
+  tab = open_on_touch_screen(width, 568)
+  put_story(tab, tale)
   hers = names[bea]
 
   for target in [
@@ -379,7 +376,7 @@ test "with the widest names for everyone, every screen's words fit it" {
     "Close",
     css("[data-name='{hers}'] .hopes button", text: "Find a partner"),
     css(".suitor:first-child"),
-    css(".photos .name", text: "{hers}, 18"),
+    caption_button("{hers}, 18"),
     "smirk, 15 years",
     "See where it went",
   ] {
@@ -392,12 +389,12 @@ test "with the widest names for everyone, every screen's words fit it" {
 
 test "one character that's wider than a phone leaves the page its width, and the age in view" {
   set_time_limit(2m)
-  (tab, window) = (steps.open_on_touch_screen(320, 568), steps.window_of(320, 568))
+  (tab, window) = (open_on_touch_screen(320, 568), window_of(320, 568))
   chain = "🌸\u{200d}".repeat(30) + "🌸"
   rename(tab, "Felix", chain)
   expect is_inside(tab.bounding_box(css(".resident .name", text: "{chain}, 32")), window)
   turn_to(tab, 1925)
-  for target in ["Next five years", css(".photos .name", showing: chain), "Family tree"] {
+  for target in ["Next five years", caption_button("{chain}, 37"), "Family tree"] {
     tab.tap(target)
     expect not tab.overflows_horizontally(css("html"))
   }
@@ -429,7 +426,7 @@ test "the tree shows all of a long name, within its column" {
   names = ["WWWWWWWWWWWW", "Mary-Ann O’B", "Wilhelminett", "MMMMMM", "ALEXANDRINA", "W WWWWWWWW W"]
   for id, name in names { tale.apply(:rename(id, name), tale.stage()) }
   tale.turn_page()
-  tab = steps.open_story(tale)
+  tab = open_story(tale)
   tab.resize(each(1400, 390), 800)
   tab.click("Family tree")
   for id, name in names {
