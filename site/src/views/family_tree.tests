@@ -151,6 +151,21 @@ test "everyone in a crowded tree can be reached, seen and chosen by keyboard alo
   expect tab.is_focused(css("#chosen"))
 }
 
+// Whoever is chosen has their portrait and name on the screen, and so has any line on what their
+// feature has reached. A window that `is_roomy` has to show their whole button, with its dates.
+fn expect_chosen_in_view(tab: BrowserTab, window: BoundingBox, is_roomy: Bool = false) {
+  chosen = ".member[aria-pressed=true]"
+  parts = if is_roomy { css(chosen) } else { css("{chosen} > :is(.cameo, strong)") }
+  for part in tab.bounding_boxes(parts) {
+    expect is_inside(part, tab.bounding_box(css(".frame"))) and is_inside(part, window)
+  }
+
+  if tab.count(css("#reach-title")) > 0 {
+    summary = tab.bounding_box(css("#reach-title"))
+    expect is_inside(summary, tab.bounding_box(css("#chosen"))) and is_inside(summary, window)
+  }
+}
+
 test "on a phone, choosing someone brings their close-up onto the screen" {
   tab = open_tab("/")
   tab.resize(390, 700)
@@ -158,8 +173,9 @@ test "on a phone, choosing someone brings their close-up onto the screen" {
   tab.scroll_by(css("h1"), 0.0, -500.0)
   choose_in_tree(tab, "Leopold")
   window = window_of(390, 700)
+  expect tab.texts(css(".member[aria-pressed=true] strong")) == ["Leopold"]
   expect is_inside(tab.bounding_box(css("#chosen")), window)
-  expect is_inside(tab.bounding_box(css(".member[data-name=Leopold]")), window)
+  expect_chosen_in_view(tab, window, is_roomy: true)
 }
 
 test "on a phone, following a feature leaves whoever is chosen in view, above what it has reached" {
@@ -174,25 +190,9 @@ test "on a phone, following a feature leaves whoever is chosen in view, above wh
     tab.click("See where it went")
   }
 
-  window = window_of(390, 800)
-  (ernest, summary) =
-    (tab.bounding_box(css(".member[data-name=Ernest]")), tab.bounding_box(css("#reach-title")))
+  expect tab.texts(css(".member[aria-pressed=true] strong")) == ["Ernest"]
   expect tab.texts(css("#reach-title")) == ["Leopold’s nose has reached 3 others."]
-  expect is_inside(ernest, tab.bounding_box(css(".frame"))) and is_inside(ernest, window)
-  expect is_inside(summary, tab.bounding_box(css("#chosen"))) and is_inside(summary, window)
-}
-
-// Whoever is chosen has their portrait and name on the screen, and so has any line on what their
-// feature has reached.
-fn expect_chosen_in_view(tab: BrowserTab, window: BoundingBox) {
-  for part in tab.bounding_boxes(css(".member[aria-pressed=true] > :is(.cameo, strong)")) {
-    expect is_inside(part, tab.bounding_box(css(".frame"))) and is_inside(part, window)
-  }
-
-  if tab.count(css("#reach-title")) > 0 {
-    summary = tab.bounding_box(css("#reach-title"))
-    expect is_inside(summary, tab.bounding_box(css("#chosen"))) and is_inside(summary, window)
-  }
+  expect_chosen_in_view(tab, window_of(390, 800), is_roomy: true)
 }
 
 test "on a phone that's held sideways, whoever is chosen stays in view after each step" {
