@@ -43,3 +43,15 @@ test "clicking about at random breaks nothing" {
   set_time_limit(5m)
   open_tab("/").run_random_steps(120)
 }
+
+test "starting another album asks first" {
+  tab = open_tab("/")
+  first_family = captions(tab)
+  turn_to(tab, 1925)
+  tab.click("Start another album")
+  tab.click("Keep this one")
+  expect open_year(tab) == 1925
+  tab.click("Start another album")
+  tab.click("Start again")
+  expect open_year(tab) == 1920 and captions(tab) != first_family
+}

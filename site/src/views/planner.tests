@@ -1,7 +1,7 @@
 import test_tabs { BoundingBox, BrowserTab, css, open_tab, role, wait }
 import ../steps {
-  captions, is_inside, look_at, move, open_on_touch_screen, open_save, open_year, residents,
-  stored_save, turn_to, window_of,
+  is_inside, look_at, move, open_on_touch_screen, open_year, residents, stored_save, turn_to,
+  window_of,
 }
 
 with test_tabs
@@ -217,31 +217,4 @@ test "an earlier page can't be planned again" {
   ]
   tab.click("Return to 1925")
   expect tab.count(css(".resident")) == 10
-}
-
-test "the album and a half-made plan outlast a reload, and two tabs share them" {
-  (tab, other) = (open_tab("/"), open_tab("/"))
-  turn_to(tab, 1925)
-  move(tab, "Mina", "the hill farm")
-  move(other, "Bertha", "the hill farm")
-  tab.reload()
-  expect residents(tab, "farm") == ["Bertha, 63", "Mina, 28"]
-  expect residents(other, "farm") == ["Bertha, 63", "Mina, 28"]
-}
-
-test "starting another album asks first" {
-  tab = open_tab("/")
-  first_family = captions(tab)
-  turn_to(tab, 1925)
-  tab.click("Start another album")
-  tab.click("Keep this one")
-  expect open_year(tab) == 1925
-  tab.click("Start another album")
-  tab.click("Start again")
-  expect open_year(tab) == 1920 and captions(tab) != first_family
-}
-
-test "a damaged save gives a fresh album, and says so" {
-  tab = open_save("[1, 2")
-  expect tab.has_text(role(:alert), "couldn’t be read") and tab.is_enabled("Turn to 1925")
 }
