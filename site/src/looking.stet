@@ -4,9 +4,9 @@ import ./drawing/sitter { Sitter, sitter_on }
 import ./reading
 import ./rules/feature { Feature }
 import ./rules/person { Id }
-import ./story/calendar { is_reunion }
 import ./story/finds { sightings }
-import ./story/trail { Step, has_feature, sharers, trail }
+import ./story/pick { Pick }
+import ./story/trail { Step, sharers, trail }
 import ./tracing
 
 pub table Notes | label: Str {
@@ -17,25 +17,17 @@ pub table Notes | label: Str {
 
 pub var notes = Notes.plan
 
-// A touch is kept while the pages turn, and applies to any page of that album that it fits.
-data Touch { seed: u32, person: Id, feature: Feature? }
-var touched: Touch? = none
+// The tree has a pick of its own, and neither changes the other.
+var touched: Pick? = none
 
 pub data Following { feature: Feature, steps: List<Step>, sharers: List<Id> }
 
-pub live subject: Sitter? = {
-  if @touched is some(it) and it.seed == reading.tale.seed {
-    sitter_on(reading.book, reading.number, it.person)
-  } else {
-    none
-  }
-}
+pub live subject: Sitter? =
+  sitter_on(reading.book, reading.number, try @touched?.person_in(reading.tale.seed))
 
-pub live following = follow(@subject, @touched?.feature)
-
-fn follow(someone: Sitter?, wanted: Feature?) -> Following? {
-  (who, followed) = (try someone, try wanted)
-  if not is_reunion(reading.number) or not has_feature(who.portrait, followed) { return none }
+pub live following: Following? = {
+  who = try @subject
+  followed = try @touched?.feature_to_follow(who.portrait, reading.number)
   Following {
     feature: followed,
     steps: trail(reading.book, reading.number, who.id, followed),
@@ -44,7 +36,7 @@ fn follow(someone: Sitter?, wanted: Feature?) -> Following? {
 }
 
 pub fn touch(id: Id, wanted: Feature?) {
-  @touched = Touch { seed: reading.tale.seed, person: id, feature: wanted }
+  @touched = Pick(reading.tale.seed, id, wanted)
   @notes = :closer
   Window.scroll_into_view("close-up")
 }
