@@ -148,13 +148,14 @@ dialog.chooser { width: min(66rem, 96vw); max-width: none; background: var(--pap
 
 .toast { border-color: var(--gold); background: var(--print); color: var(--ink); }
 
+/* views/turn_bar.stet sets how long this takes, since no other page turns until it has landed. */
 .turning-leaf {
   position: absolute;
   inset: 10px 10px 10px 57%;
   background: var(--paper);
   box-shadow: 0 0 40px #0008;
   transform-origin: left;
-  animation: turn 700ms ease-in-out forwards;
+  animation: turn ease-in-out forwards;
   pointer-events: none;
 }
 

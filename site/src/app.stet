@@ -3,7 +3,6 @@ import widgets/dialog
 import widgets/tabs
 import widgets/toasts
 import ./looking { Notes }
-import ./pressing
 import ./reading
 import ./story/names/lists { surname }
 import ./tracing
@@ -12,6 +11,7 @@ import ./views/collection { Collection }
 import ./views/family_tree { FamilyTree }
 import ./views/photo_page { PhotoPage }
 import ./views/planner { NextYears }
+import ./views/turn_bar { TurningLeaf, remember_release }
 import ./views/years { Years }
 
 // The album is only ever added to, unless the reader has agreed to start another.
@@ -32,7 +32,9 @@ fn start_over() {
 }
 
 view Page() {
-  <div class="desk light" on.pointerup={pressing.remember(event)}>
+  // The turn button is told of each press, so that it can ignore a second one that's meant for the
+  // same thing.
+  <div class="desk light" on.pointerup={remember_release(event)}>
     <header class="masthead">
       <h1>"The Family Face"</h1>
       <p>
@@ -62,7 +64,7 @@ view Page() {
           <PhotoPage number={reading.number}/>
         </section>
         <section class="leaf notes" aria-label="Notes"><NotesPage/></section>
-        if reading.turn_page.running { <div class="turning-leaf"></div> }
+        <TurningLeaf/>
       }
     </main>
     <dialog.ConfirmDialog/>

@@ -82,14 +82,11 @@ pub fn record(sightings: [Sighting]) -> List<Sighting> {
   firsts.filter(it => @tale.found.has(it))
 }
 
-// A turn can't be taken back, so a second press does nothing while the leaf is still in the air.
-pub action turn_page() {
-  skip if running
-
+// This can't be undone. views/turn_bar.stet decides which presses lead here.
+pub fn turn_page() {
   apply(:turn_page)
   @earlier_page = none
   Window.scroll_into_view("page-top")
-  await sleep(700ms)
 }
 
 pub fn start_new_album() {

@@ -1,16 +1,14 @@
 // The right-hand page, on which the next five years are planned.
-import icons { Icon }
 import extra/sortable
-import ../pressing
 import ../reading
 import ../rules/page { Home, year_of }
 import ../rules/person { Id }
-import ../story/calendar { reunion_after }
 import ../story/plan { most_living }
 import ./ending { Ending }
 import ./lived { AlreadyLived }
 import ./rename { RenameDialog }
 import ./resident { Resident }
+import ./turn_bar { TurnBar }
 
 pub view NextYears() {
   if reading.number < reading.latest {
@@ -64,34 +62,4 @@ view Planner() {
     }
   </div>
   if @renaming is some(id) { <RenameDialog id={id} on.close={@renaming = none}/> }
-}
-
-view TurnBar() {
-  var pressed_at = 0.0
-  live unattended =
-    Home.all.first_where(home => reading.plan.has_children_alone(reading.book, home))
-
-  // A turn can't be undone, so it ignores a second press that was meant for whatever was here
-  // before, such as "Return to 1920".
-  fn turn(click: PointerEvent) {
-    if not pressing.is_repeat(click, @pressed_at) { reading.turn_page() }
-  }
-
-  // A press on the bar itself uncovers nothing, so the page needn't remember it.
-  <footer
-    class="sheet-footer"
-    on.pointerdown={@pressed_at = event.time_stamp}
-    on.pointerup={event.stop_propagation()}
-  >
-    <p class="aside">
-      if @unattended is some(home) {
-        "{home.label} needs an adult."
-      } else {
-        "The next reunion is in {year_of(reunion_after(reading.latest))}."
-      }
-    </p>
-    <button class="primary" disabled={not reading.tale.can_turn()} on.click={turn(event)}>
-      "Turn to {reading.book.next_year()}" <Icon name={icons.arrow_right}/>
-    </button>
-  </footer>
 }
