@@ -1,7 +1,39 @@
 import test_tabs { css, open_tab }
-import ./steps { caption_button, captions, open_year, turn_to }
+import ./steps {
+  caption_button, captions, look_at, move, open_year, reached, thread, turn_to, worn_in,
+}
 
 with test_tabs
+
+test "the example in README.md runs as it's shown" {
+  set_time_limit(2m)
+  tab = open_tab("/")
+  move(tab, "Leopold", "the attic flat")
+  expect tab.texts(css("[data-name=Leopold] .moving")) == ["Moving here from Linden Street"]
+  turn_to(tab, 1925)
+  expect tab.texts(css("[data-name=Bea] .forecast")) == ["Will be copying a grimace, having seen:"]
+  for year in [1930, 1935] { turn_to(tab, year) }
+
+  look_at(tab, "Bea, 18")
+  expect worn_in(tab) == ["smirk, 8 years", "grimace, 7 years"]
+  tab.click("grimace, 7 years")
+  expect tab.is_visible("Following Bea’s grimace")
+  expect thread(tab) == [
+    "Bea at 18, in 1935. Copied it from Leopold, growing up at the attic flat.",
+    "Leopold at 80, in 1935. Copied it from nobody in this album.",
+    "Leopold at 35, in 1890. It began here, with years of conducting.",
+  ]
+  expect tab.texts(css(".toast"))
+    == ["Found: The conductor’s grimace. The old conductor’s own grimace, on someone adopted. ×"]
+
+  tab.click("See where it went")
+  expect reached(tab) == [
+    "Leopold’s grimace has reached 3 others.",
+    "Mina, from Leopold",
+    "Bea, from Leopold",
+    "Desmond, from Leopold",
+  ]
+}
 
 test "the pages can be turned back to 1890, but not past the latest" {
   tab = open_tab("/")
