@@ -10,8 +10,8 @@ import ./kin { is_last_portrait, survivors }
 import ./plan { Choice, Plan, most_living, oldest_suitor, youngest_suitor }
 import ./story { Story }
 
-// Refuses a save that the page couldn't go on from, and repairs the plan of one that it can, where
-// that has names which are no longer allowed. The album itself is never changed.
+// Gives none for a save that the page couldn't go on from. Otherwise its album is kept as it is,
+// but its plan is changed if it has a name that's no longer allowed.
 pub fn read_saved(text: Str) -> Story? {
   // Decoding tests the claims of Story, Album and Family, such as those on bones, ages and copying.
   var tale = try json.try_decode<Story>(text)
