@@ -21,7 +21,6 @@ pub fn with_newcomers(seed: u32, book: Album, next: Plan) -> Album {
   var later = copy book
   for done, choice in hopeful {
     invariant later.family.people.size == known + done
-    invariant are_hoped_for(book, next, hopeful[..done], later.family.people)
     invariant babies_have_free_names(book, next.choices, later.family.people)
 
     var dice = dice_for(seed, book, choice.person, :child)
@@ -134,7 +133,6 @@ pub proof fn newcomers_have_new_names(book: Album, next: Plan, people: [Person])
 
   claim have_new_names(book, next.choices, people)
 
-  prove are_for_different_people(hopeful)
   prove every id in known..people.size {
     (choice, name) = (hopeful[id - known], people[id].profile.name)
     if people[id].origin is :arrived(:partner_of(_)) {

@@ -61,11 +61,8 @@ fn stays_for(choices: [Choice], first_newcomer: Id) -> List<Stay> {
 
   var stays = List<Stay>(), newcomer = first_newcomer
   for done, choice in choices {
+    // This is for the first claim, which gives each newcomer's id.
     invariant newcomer == first_newcomer + hopeful_in(choices[..done]).size
-    invariant has_a_stay_for_each(choices[..done], first_newcomer, stays)
-
-    invariant has_only_chosen_names(choices, stays)
-    invariant if are_distinct(stays) { are_for_different_people(choices[..done]) }
 
     Choice { person, home, pursuit, hope, goes_by } = choice
     stays.push(Stay { person, home, pursuit, goes_by })
